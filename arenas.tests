@@ -1,0 +1,30 @@
+test "a value can be read, changed and removed by its handle" {
+  var names = Arena<Text>.new()
+  gull = names.insert("Gull")
+  if edit names.get(gull) is some(name) { name.add("s") }
+  expect names.get(gull) == "Gulls" and names.size() == 1
+  expect names.remove(gull) == "Gulls"
+  expect names.remove(gull) is none and names.size() == 0
+}
+
+test "a removed value's handle doesn't find a later value" {
+  var names = Arena<Text>.new()
+  gull = names.insert("Gull")
+  _ = names.remove(gull)
+  tern = names.insert("Tern")
+  expect names.get(gull) is none and names.get(tern) == "Tern"
+}
+
+test "a handle finds nothing in another arena" {
+  var birds = Arena<Text>.new(), fish = Arena<Text>.new()
+  gull = birds.insert("Gull")
+  _ = fish.insert("Cod")
+  expect not fish.has(gull) and fish.get(gull) is none and fish.remove(gull) is none
+}
+
+test "handles are listed oldest first, even after a removal" {
+  var numbers = Arena<Int>.new()
+  handles = List.filled_by(4, n => numbers.insert(n))
+  _ = numbers.remove(handles[0])
+  expect numbers.handles() == handles[1..]
+}

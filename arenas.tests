@@ -28,3 +28,29 @@ test "handles are listed oldest first, even after a removal" {
   _ = numbers.remove(handles[0])
   expect numbers.handles() == handles[1..]
 }
+
+test "only one value at a time has a key" {
+  var colors = Arena<Text>.new()
+  red = colors.insert_shared("alarm", "red")
+  expect colors.find("alarm") == red and colors.key_of(red) == "alarm"
+  expect colors.insert_shared("alarm", "orange") fails :taken("alarm")
+  expect colors.size() == 1
+
+  blue = colors.insert_shared("calm", "blue")
+  expect colors.set_key(blue, "alarm") fails :taken("alarm")
+  expect colors.key_of(blue) == "calm"
+  colors.set_key(red, "alarm")
+}
+
+test "a key is freed when it's replaced or cleared, or its value is removed" {
+  var colors = Arena<Text>.new()
+  red = colors.insert_shared("alarm", "red")
+  colors.set_key(red, "stop")
+  expect colors.find("alarm") is none and colors.find("stop") == red
+  colors.clear_key(red)
+  expect colors.find("stop") is none and colors.key_of(red) is none
+  colors.set_key(red, "stop")
+  _ = colors.remove(red)
+  expect colors.find("stop") is none
+  expect colors.set_key(red, "stop") fails :missing(_)
+}

@@ -3,6 +3,8 @@
 
 pub module
 
+part src/links, src/piece, src/lift
+
 import ./src/keys { Keys }
 
 // Refers to one value in one arena. It finds nothing in any other arena, or once its value has been

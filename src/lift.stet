@@ -1,0 +1,97 @@
+part of arenas
+
+// `missing` is a selected handle that finds nothing, and `dangling` is an owned or shared one.
+pub type LiftError = missing(Handle) | dangling(Reference)
+
+pub LiftError is Shown {
+  fn text(self) -> Text {
+    match self {
+      :missing(handle) => "{handle} is selected, but isn't in this arena"
+      :dangling(link) => "{link.holder} needs {link.target}, which isn't in this arena"
+    }
+  }
+}
+
+// The links of each value in a piece.
+type Graph = Map<Handle, List<Link>>
+
+// Copies the selection into a piece, with all that it owns or shares, however indirectly.
+pub fn Arena.lift<T: Owned + Copy>(
+  self,
+  selection: [Handle],
+  visit: pure fn(edit T, edit Links),
+) -> Piece<T> fails LiftError {
+  @piece_of(selection, @gather(selection, visit))
+}
+
+fn Arena.gather<T: Owned + Copy>(
+  self,
+  selection: [Handle],
+  visit: pure fn(edit T, edit Links),
+) -> Graph fails LiftError {
+  var graph = Graph()
+  for handle in selection {
+    value = @get(handle) else fail :missing(handle)
+    if not graph.has(handle) { graph[handle] = links_of(value, visit) }
+  }
+
+  // A Map keeps its order, so it's also the queue of a breadth-first search.
+  var done = 0
+  while done < graph.size {
+    holder = graph.key_at(done)
+    for link in copy graph[holder] {
+      if link.label() is none and not graph.has(link.target) {
+        value = @get(link.target) else fail :dangling(link.held_by(holder))
+        graph[link.target] = links_of(value, visit)
+      }
+    }
+
+    done += 1
+  }
+
+  graph
+}
+
+fn Arena.piece_of<T: Owned + Copy>(self, selection: [Handle], graph: Graph) -> Piece<T> {
+  var values = Map<Handle, T>(), keys = Keys.new()
+  for handle, _ in graph {
+    values[handle] = @values[handle]
+    if @key_of(handle) is some(key) { _ = keys.assign(handle, key) }
+  }
+
+  Piece { selection: Set.of(selection).into_list(), values, keys, sockets: sockets_of(graph) }
+}
+
+fn sockets_of(graph: Graph) -> Map<Text, Socket> {
+  var sockets = Map<(Text, Handle), Socket>()
+  for _, links in graph {
+    for link in links {
+      if link.label() is some(label) and not graph.has(link.target) {
+        unused = Socket { label, origin: link.target, is_required: false }
+        edit socket = sockets.get_or_insert((label, link.target), unused)
+        if link.role is :external(_) { socket.is_required = true }
+      }
+    }
+  }
+
+  by_name(sockets.values())
+}
+
+fn by_name(sockets: [Socket]) -> Map<Text, Socket> {
+  labels = Set.of(sockets.map(socket => socket.label))
+  var named = Map<Text, Socket>(), last_suffixes = Map<Text, Int>()
+  for socket in sockets {
+    var name = copy socket.label
+    edit suffix = last_suffixes.get_or_insert(socket.label, 1)
+
+    // A label may itself look like "layer#2", and that name is then kept for it.
+    while named.has(name) or (name != socket.label and labels.has(name)) {
+      suffix += 1
+      name = "{socket.label}#{suffix}"
+    }
+
+    named[name] = socket
+  }
+
+  named
+}

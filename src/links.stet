@@ -1,0 +1,53 @@
+// How the user's visitor tells the package about the handles in a value.
+part of arenas
+
+// What a handle means to the value that holds it. The text is the label for a socket.
+pub type Role = owned | shared | external(Text) | optional(Text)
+
+// A handle that one value holds to another.
+pub data Reference { holder: Handle, role: Role, target: Handle }
+
+data Link { role: Role, target: Handle }
+
+// A visitor is given a value and one of these, and passes it each of the value's handles, once.
+pub type Links { found: List<Link> }
+
+// The target is a part of this value. It's lifted, cut and planted along with it.
+pub fn Links.owned(edit self, edit handle: Handle) { @note(:owned, handle) }
+
+// The target is lifted along with this value, but a cut leaves it behind. It's planted only if the
+// destination has no value with its key.
+pub fn Links.shared(edit self, edit handle: Handle) { @note(:shared, handle) }
+
+// The target isn't lifted for this value's sake. Unless it's in the piece anyway, the handle
+// becomes a socket that has to be connected.
+pub fn Links.external(edit self, edit handle: Handle, label: Str) {
+  @note(:external(label), handle)
+}
+
+// Like `external`, but the socket may be left unconnected, and the planted handle is then none.
+pub fn Links.optional(edit self, edit handle: Handle?, label: Str) {
+  if handle is some(target) { @note(:optional(label), target) }
+}
+
+fn Links.note(edit self, take role: Role, target: Handle) { @found.push(Link { role, target }) }
+
+// Returns the label of the socket that this link needs if its target is outside the piece. A link
+// that brings its target along has none.
+fn Link.label(self) -> Str? {
+  match @role {
+    :owned | :shared => none
+    :external(label) | :optional(label) => label
+  }
+}
+
+fn Link.held_by(self, holder: Handle) -> Reference {
+  Reference { holder, role: @role, target: @target }
+}
+
+// The visitor is given a copy, so that it can't change a value that's only being read.
+fn links_of<T: Owned + Copy>(value: T, visit: pure fn(edit T, edit Links)) -> List<Link> {
+  var scratch = copy value, links = Links { found: [] }
+  visit(edit scratch, edit links)
+  links.found
+}

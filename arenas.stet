@@ -3,7 +3,7 @@
 
 pub module
 
-part src/links, src/piece, src/lift
+part src/links, src/graph, src/piece, src/lift, src/plant
 
 import ./src/keys { Keys }
 

@@ -12,9 +12,6 @@ pub LiftError is Shown {
   }
 }
 
-// The links of each value in a piece.
-type Graph = Map<Handle, List<Link>>
-
 // Copies the selection into a piece, with all that it owns or shares, however indirectly.
 pub fn Arena.lift<T: Owned + Copy>(
   self,

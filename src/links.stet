@@ -9,28 +9,61 @@ pub data Reference { holder: Handle, role: Role, target: Handle }
 
 data Link { role: Role, target: Handle }
 
-// A visitor is given a value and one of these, and passes it each of the value's handles, once.
-pub type Links { found: List<Link> }
+// What a piece's old handles become. A socket is found by its label and its origin, and has none if
+// it was left unconnected.
+type Wiring { handles: Map<Handle, Handle>, sockets: Map<(Text, Handle), Handle?> }
+
+type Route = to(Handle) | unconnected | unknown
+
+// A visitor is given a value and one of these, and passes it each of the value's handles, once. The
+// same visitor serves to read handles and to replace them.
+pub type Links { job: Job }
+
+type Job = collect(List<Link>) | rewire(Frozen<Wiring>)
 
 // The target is a part of this value. It's lifted, cut and planted along with it.
-pub fn Links.owned(edit self, edit handle: Handle) { @note(:owned, handle) }
+pub fn Links.owned(edit self, edit handle: Handle) { @pass(:owned, edit handle) }
 
 // The target is lifted along with this value, but a cut leaves it behind. It's planted only if the
 // destination has no value with its key.
-pub fn Links.shared(edit self, edit handle: Handle) { @note(:shared, handle) }
+pub fn Links.shared(edit self, edit handle: Handle) { @pass(:shared, edit handle) }
 
 // The target isn't lifted for this value's sake. Unless it's in the piece anyway, the handle
 // becomes a socket that has to be connected.
 pub fn Links.external(edit self, edit handle: Handle, label: Str) {
-  @note(:external(label), handle)
+  @pass(:external(label), edit handle)
 }
 
 // Like `external`, but the socket may be left unconnected, and the planted handle is then none.
 pub fn Links.optional(edit self, edit handle: Handle?, label: Str) {
-  if handle is some(target) { @note(:optional(label), target) }
+  target = handle else return
+  match @meet(Link { role: :optional(label), target }) {
+    :to(new) => handle = new
+    :unconnected => handle = none
+    :unknown => {}
+  }
 }
 
-fn Links.note(edit self, take role: Role, target: Handle) { @found.push(Link { role, target }) }
+fn Links.pass(edit self, take role: Role, edit handle: Handle) {
+  if @meet(Link { role, target: handle }) is :to(new) { handle = new }
+}
+
+fn Links.meet(edit self, take link: Link) -> Route {
+  match edit @job {
+    :collect(found) => {
+      found.push(link)
+      :unknown
+    }
+    :rewire(wiring) => wiring.route(link)
+  }
+}
+
+fn Wiring.route(self, link: Link) -> Route {
+  if @handles.get(link.target) is some(target) { return :to(target) }
+  label = link.label() else return :unknown
+  connection = @sockets.get((label, link.target)) else return :unknown
+  if connection is some(target) { :to(target) } else { :unconnected }
+}
 
 // Returns the label of the socket that this link needs if its target is outside the piece. A link
 // that brings its target along has none.
@@ -47,7 +80,8 @@ fn Link.held_by(self, holder: Handle) -> Reference {
 
 // The visitor is given a copy, so that it can't change a value that's only being read.
 fn links_of<T: Owned + Copy>(value: T, visit: pure fn(edit T, edit Links)) -> List<Link> {
-  var scratch = copy value, links = Links { found: [] }
+  var scratch = copy value, links = Links { job: :collect([]) }
   visit(edit scratch, edit links)
-  links.found
+  :collect(found) = take links.job else panic("a Links keeps its job")
+  found
 }

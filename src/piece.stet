@@ -21,3 +21,9 @@ pub fn Piece.handles(self) -> List<Handle> { @values.keys() }
 
 // Returns a value by its old handle, as for a preview.
 pub fn Piece.get(self, handle: Handle) -> read T? { try @values.get(handle) }
+
+fn Piece.graph<T: Owned + Copy>(self, visit: pure fn(edit T, edit Links)) -> Graph {
+  var graph = Graph()
+  for handle, value in @values { graph[handle] = links_of(value, visit) }
+  graph
+}

@@ -1,0 +1,116 @@
+import arenas { Arena, Handle, Links, Reference }
+import ./nodes { Node, add, at, visit }
+
+test "sharing and loops are planted exactly" {
+  var source = Arena<Node>.new(), target = Arena<Node>.new()
+  axle = add(edit source, "axle")
+  wheel = source.insert(Node { name: "wheel", parts: [axle] })
+  car = source.insert(Node { name: "car", parts: [wheel, axle, wheel] })
+  at(edit source, axle) = Node { name: "axle", layer: car, pin: axle }
+
+  planted = target.plant(source.lift([car], visit), visit)
+  new = planted.handles
+  expect planted.added == [new[car], new[wheel], new[axle]] and target.handles() == planted.added
+  expect at(target, new[car]) == Node { name: "car", parts: [new[wheel], new[axle], new[wheel]] }
+  expect at(target, new[wheel]) == Node { name: "wheel", parts: [new[axle]] }
+  expect at(target, new[axle]) == Node { name: "axle", layer: new[car], pin: new[axle] }
+}
+
+// A sign on a layer, which is pinned to a post.
+data Street { arena: Arena<Node>, layer: Handle, post: Handle, sign: Handle }
+
+fn street() -> Street {
+  var arena = Arena<Node>.new()
+  layer = add(edit arena, "layer")
+  post = add(edit arena, "post")
+  sign = arena.insert(Node { name: "sign", layer, pin: post })
+  Street { arena, layer, post, sign }
+}
+
+test "sockets lead to their connections, and an optional one may have none" {
+  from = street()
+  var to = street()
+  piece = from.arena.lift([from.sign], visit)
+
+  pinned = to.arena.plant(piece, visit, Map.of_pairs([("layer", to.layer), ("pin", to.post)]))
+  expect at(to.arena, pinned.handles[from.sign]) == at(to.arena, to.sign)
+
+  loose = to.arena.plant(piece, visit, Map.of_pairs([("layer", to.layer)]))
+  expect at(to.arena, loose.handles[from.sign]) == Node { name: "sign", layer: to.layer }
+}
+
+test "a piece that's wrongly connected is refused whole" {
+  from = street()
+  var to = street()
+  _ = to.arena.remove(to.post)
+  before = to.arena
+  piece = from.arena.lift([from.post, from.sign], visit)
+
+  expect to.arena.plant(piece, visit) fails :unconnected(["layer"])
+  expect to.arena.plant(piece, visit, Map.of_pairs([
+    ("layer", each(from.layer, to.post)),
+  ])) fails :bad_connection("layer")
+  expect to.arena.plant(piece, visit, Map.of_pairs([
+    ("layer", to.layer),
+    ("pun", to.layer),
+  ])) fails :unknown_socket("pun")
+  expect to.arena.handles() == before.handles()
+}
+
+test "a piece can be pasted back beside its original, more than once" {
+  var home = street()
+  piece = home.arena.lift([home.sign], visit)
+  connections = home.arena.original_connections(piece)
+  first = home.arena.plant(piece, visit, connections).handles[home.sign]
+  second = home.arena.plant(piece, visit, connections).handles[home.sign]
+  expect home.arena.handles() == [home.layer, home.post, home.sign, first, second]
+  expect [first, second].all(sign => at(home.arena, sign) == at(home.arena, home.sign))
+
+  _ = home.arena.remove(home.post)
+  expect home.arena.original_connections(piece) == Map.of_pairs([("layer", home.layer)])
+  expect street().arena.original_connections(piece).is_empty()
+}
+
+type Mistake = passes_a_copy | another_label | requires_the_pin
+
+fn visit_wrongly(edit node: Node, edit links: Links, mistake: Mistake) {
+  match mistake {
+    :passes_a_copy => {
+      var pin = copy node.pin
+      links.optional(edit pin, "pin")
+    }
+    :another_label => links.optional(edit node.pin, "peg")
+    :requires_the_pin => if edit node.pin is some(pin) { links.external(edit pin, "pin") }
+  }
+}
+
+test "a visitor that can't translate a handle has the piece refused whole" {
+  from = street()
+  var to = each(copy from, street())
+  before = to.arena.handles()
+  piece = from.arena.lift([from.sign], visit)
+  mistake = each(Mistake.all)
+  connections: Map<Text, Handle> = Map.of_pairs([("layer", each(to.layer, to.post))])
+  expect to.arena.plant(
+    piece,
+    (edit node, edit links) => visit_wrongly(edit node, edit links, mistake),
+    connections,
+  ) fails :untranslated(Reference { holder: from.sign, .. })
+  expect to.arena.handles() == before
+}
+
+fn visit_twice(edit node: Node, edit links: Links) {
+  visit(edit node, edit links)
+  visit(edit node, edit links)
+}
+
+test "passing a handle twice is refused only if that would move it twice" {
+  var home = street()
+  poster = home.arena.insert(Node { name: "poster", layer: home.post })
+  piece = home.arena.lift([home.sign, poster], visit)
+  swapped: Map<Text, Handle> = Map.of_pairs([("layer", home.post), ("layer#2", home.layer)])
+  expect home.arena.plant(piece, visit_twice, swapped) fails :untranslated(_)
+
+  planted = home.arena.plant(piece, visit_twice, home.arena.original_connections(piece))
+  expect at(home.arena, planted.handles[home.sign]) == at(home.arena, home.sign)
+}

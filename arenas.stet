@@ -3,7 +3,7 @@
 
 pub module
 
-part src/links, src/graph, src/piece, src/lift, src/plant
+part src/links, src/graph, src/piece, src/lift, src/plant, src/cut
 
 import ./src/keys { Keys }
 

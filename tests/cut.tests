@@ -1,0 +1,70 @@
+import arenas { Arena, Reference }
+import ./nodes { Node, add, at, visit }
+
+test "a cut removes what the selection owns, and leaves what it shares" {
+  var arena = Arena<Node>.new()
+  gradient = add(edit arena, "gradient")
+  style = arena.insert(Node { name: "style", parts: [gradient] })
+  wheel = arena.insert_shared("wheel", Node { name: "wheel", styles: [style] })
+  car = arena.insert(Node { name: "car", parts: [wheel] })
+
+  cut = arena.cut([car], visit)
+  expect cut.removed == [car, wheel] and cut.broken.is_empty()
+  expect cut.piece.handles() == [car, wheel, style, gradient]
+  expect arena.handles() == [gradient, style] and arena.find("wheel") is none
+}
+
+test "every remaining reference is reported, whatever its role, and is left as it was" {
+  var arena = Arena<Node>.new()
+  wheel = add(edit arena, "wheel")
+  car = arena.insert(Node { name: "car", parts: [wheel] })
+  node = Node { name: "garage", parts: [car], styles: [wheel, wheel], layer: car, pin: wheel }
+  holder = arena.insert(node)
+
+  expect arena.cut([car], visit).broken == [
+    Reference { holder, role: :owned, target: car },
+    Reference { holder, role: :shared, target: wheel },
+    Reference { holder, role: :shared, target: wheel },
+    Reference { holder, role: :external("layer"), target: car },
+    Reference { holder, role: :optional("pin"), target: wheel },
+  ]
+  expect at(arena, holder) == node
+}
+
+test "a shared value that stays behind is reported, but an older break isn't" {
+  var arena = Arena<Node>.new()
+  gone = add(edit arena, "gone")
+  car = add(edit arena, "car")
+  style = arena.insert(Node { name: "style", layer: car, pin: gone })
+  at(edit arena, car).styles = [style]
+  _ = arena.remove(gone)
+  expect arena.cut([car], visit).broken
+    == [Reference { holder: style, role: :external("layer"), target: car }]
+}
+
+test "a cut that's refused removes nothing" {
+  var arena = Arena<Node>.new()
+  gone = add(edit arena, "gone")
+  bike = add(edit arena, "bike")
+  car = arena.insert(Node { name: "car", parts: [gone] })
+  _ = arena.remove(gone)
+  expect arena.cut([bike, gone], visit) fails :missing(gone)
+  expect arena.cut([bike, car], visit) fails :dangling(_)
+  expect arena.handles() == [bike, car]
+}
+
+test "a cut piece can be planted back, and the table mends what was broken" {
+  var arena = Arena<Node>.new()
+  layer = add(edit arena, "layer")
+  car = arena.insert(Node { name: "car", layer })
+  arrow = arena.insert(Node { name: "arrow", pin: car })
+
+  cut = arena.cut([car], visit)
+  planted = arena.plant(cut.piece, visit, arena.original_connections(cut.piece))
+  for broken in cut.broken {
+    at(edit arena, broken.holder).pin = planted.handles[broken.target]
+  }
+
+  expect at(arena, arrow).pin is some(pin) and at(arena, pin) == Node { name: "car", layer }
+  expect not arena.has(car)
+}

@@ -5,6 +5,8 @@ pub module
 
 part src/links, src/graph, src/piece, src/lift, src/plant, src/cut
 
+import bytes { Bytes }
+import json { Json }
 import ./src/keys { Keys }
 
 // Refers to one value in one arena. It finds nothing in any other arena, or once its value has been
@@ -13,8 +15,14 @@ pub type Handle { arena: u64, number: u64 }
 
 pub Handle is Equal
 
-pub Handle is Shown {
+// Formats write a handle as its text, since other programs may round a 64-bit number.
+pub Handle is Shown, FromText {
   fn text(self) -> Text { "{@arena.hex(16)}:{@number}" }
+
+  fn read(text: Str) -> Handle? {
+    (arena, number) = text.cut(':')
+    Handle { arena: try arena.bytes.parse_digits_u64(16), number: try (try number).to_u64() }
+  }
 }
 
 // A copy of an arena, such as a snapshot for undo, is a version of the same arena, and answers to

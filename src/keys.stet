@@ -5,6 +5,22 @@ pub type Keys { pub readonly by_handle: Map<Handle, Text>, by_key: Map<Text, Han
   claim every handle, key in @by_handle { @by_key.get(key) == handle }
   claim every key, handle in @by_key { @by_handle.get(handle) == key }
 
+pub Keys is StandIn {
+  rejection = "must not give a value two keys"
+
+  fn stand_in(self) -> Map<Text, Handle> { copy @by_key }
+
+  fn from_stand_in(take by_key: Map<Text, Handle>) -> Keys? {
+    var keys = Keys.new()
+    for key, handle in by_key {
+      if keys.key_of(handle) is not none { return none }
+      _ = keys.assign(handle, key)
+    }
+
+    keys
+  }
+}
+
 pub fn Keys.new() -> Keys { Keys { by_handle: Map(), by_key: Map() } }
 
 pub fn Keys.find(self, key: Str) -> Handle? { @by_key.get(key) }

@@ -9,7 +9,16 @@ pub type Piece<T: Owned> {
   keys: Keys,
   // By name. The first socket with a label is named by it, and later ones by "label#2" and so on.
   pub readonly sockets: Map<Text, Socket>,
-}
+} where are_distinct(sockets), "must not have two sockets with the same label and origin"
+  claim @selection.all(handle => @values.has(handle)), "must have every selected value"
+  claim @keys.by_handle.all((handle, _) => @values.has(handle)), "must have a value for every key"
+  claim @sockets.all((_, socket) => not @values.has(socket.origin)),
+    "must not have a socket for one of its own values"
+
+// A piece that's read is checked against the rules above. The handles in its values are checked
+// when it's planted, as that takes the visitor.
+pub Piece<T: Json + Owned> is Json
+pub Piece<T: Bytes<For> + Owned> is Bytes
 
 // Stands for all of a piece's references that have one label and lead to one outside value.
 pub data Socket { label: Text, origin: Handle, is_required: Bool }
@@ -26,4 +35,8 @@ fn Piece.graph<T: Owned + Copy>(self, visit: pure fn(edit T, edit Links)) -> Gra
   var graph = Graph()
   for handle, value in @values { graph[handle] = links_of(value, visit) }
   graph
+}
+
+fn are_distinct(sockets: Map<Text, Socket>) -> Bool {
+  Set.of(sockets.map((_, socket) => (copy socket.label, socket.origin))).size == sockets.size
 }

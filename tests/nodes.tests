@@ -1,7 +1,9 @@
 // A value with every kind of link, for the other tests.
 import arenas { Arena, Handle, Links }
+import bytes { Bytes }
+import json { Json }
 
-pub data Node {
+pub data Node is Json, Bytes {
   name: Text,
   parts: List<Handle> = [],
   styles: List<Handle> = [],

@@ -1,0 +1,78 @@
+import arenas { Arena, Handle, Piece }
+import bytes
+import json
+import ./nodes { Node, add, at, visit }
+
+// A clipboard may outlive the program that filled it, so this form mustn't change by accident.
+const door = concat([
+  `{"selection":["00000000000000ab:2"],"values":{`,
+  `"00000000000000ab:2":{"name":"door","parts":[],"styles":["00000000000000ab:1"],`,
+  `"layer":"00000000000000ab:0"},`,
+  `"00000000000000ab:1":{"name":"style","parts":[],"styles":[]}},`,
+  `"keys":{"oak":"00000000000000ab:1"},`,
+  `"sockets":{"layer":{"label":"layer","origin":"00000000000000ab:0","is_required":true}}}`,
+]).utf8_lossy()
+
+test "a piece is planted from JSON or bytes, with no source arena" {
+  from_json = json.decode<Piece<Node>>(door)
+  expect json.encode(from_json) == door
+  from_bytes = bytes.try_decode<Piece<Node>>(bytes.encode(from_json)) else panic("it reads back")
+  piece = each(from_json, from_bytes)
+
+  var arena = Arena<Node>.new()
+  layer = add(edit arena, "layer")
+  oak = arena.insert_shared("oak", Node { name: "oak" })
+  planted = arena.plant(piece, visit, Map.of_pairs([("layer", layer)]))
+  expect at(arena, planted.handles[piece.selection[0]])
+    == Node { name: "door", styles: [oak], layer }
+}
+
+test "a piece that contradicts itself can't be read" {
+  (good, bad, complaint) = each(
+    (`["00000000000000ab:2"]`, `["00000000000000ab:9"]`, "every selected value"),
+    (`["00000000000000ab:2"]`, `["ab"]`, "selection[0]"),
+    (`"oak":"00000000000000ab:1"`, `"oak":"00000000000000ab:9"`, "a value for every key"),
+    (`"oak":`, `"ash":"00000000000000ab:1","oak":`, "two keys"),
+    (`"origin":"00000000000000ab:0"`, `"origin":"00000000000000ab:1"`, "its own values"),
+    (
+      `"sockets":{`,
+      `"sockets":{"x":{"label":"layer","origin":"ab:0","is_required":false},`,
+      "two sockets",
+    ),
+  )
+
+  _ = json.decode<Piece<Node>>(door.replace(good, bad)) catch e {
+    expect "{e}".contains(complaint)
+    return
+  }
+
+  expect false
+}
+
+test "a piece can't smuggle in a handle, even to a value of the destination" {
+  var arena = Arena<Node>.new()
+  layer = add(edit arena, "layer")
+  smuggled = each("00000000000000ab:0", "00000000000000ab:9", "{layer}")
+  piece = json.decode<Piece<Node>>(
+    door.replace(`["00000000000000ab:1"]`, `["{}"]`.replace(`{}`, smuggled))
+  )
+  expect arena.plant(piece, visit, Map.of_pairs([("layer", layer)])) fails :untranslated(_)
+  expect arena.size() == 1 and arena.find("oak") is none
+}
+
+test "a whole arena can be saved as a piece, and loaded into a new one" {
+  var saved = Arena<Node>.new(), loaded = Arena<Node>.new()
+  layer = add(edit saved, "layer")
+  oak = saved.insert_shared("oak", Node { name: "oak" })
+  _ = saved.insert(Node { name: "door", styles: [oak], layer })
+
+  file = json.encode(saved.lift(saved.handles(), visit))
+  new = loaded.plant(json.decode<Piece<Node>>(file), visit).handles
+  expect loaded.handles() == saved.handles().map(handle => new[handle])
+  expect loaded.find("oak") == new[oak]
+}
+
+test "a handle reads back from its text" (arena: u64, number: u64) {
+  list = "[\"{arena.hex(16)}:{number}\"]"
+  expect json.encode(json.decode<List<Handle>>(list)) == list
+}

@@ -1,0 +1,197 @@
+// Compares the package with a slow model on random tangles of nodes. The model reads the nodes'
+// fields itself, and uses neither the visitor nor the package's searches.
+import arenas { Arena, Handle, Piece, Reference }
+import json
+import random
+import ./nodes { Node, add, at, visit }
+
+// Makes up to eight nodes with random links, which include loops, repeats and a few that dangle.
+fn tangle(edit rng: random.Rng) -> Arena<Node> {
+  var arena = Arena<Node>.new()
+  handles = List.filled_by(1 + rng.below(8), n => add(edit arena, "node {n}"))
+  for handle in handles {
+    edit node = at(edit arena, handle)
+    node.parts = some_of(edit rng, handles, rng.below(3) * rng.below(2))
+    node.styles = some_of(edit rng, handles, rng.below(3) * rng.below(2))
+    node.layer = some_of(edit rng, handles, rng.below(2)).first()
+    node.pin = some_of(edit rng, handles, rng.below(2)).first()
+    key = "key {rng.below(5)}"
+    if rng.below(2) == 0 and arena.find(key) is none { arena.set_key(handle, key) }
+  }
+
+  if handles.size > 1 and rng.below(5) == 0 { _ = arena.remove(handles[0]) }
+  arena
+}
+
+fn some_of(edit rng: random.Rng, handles: [Handle], count: Int) -> List<Handle> {
+  List.filled_by(count, _ => handles[rng.below(handles.size)])
+}
+
+fn references(arena: Arena<Node>, holders: [Handle]) -> List<Reference> {
+  var all = List<Reference>()
+  for holder in holders {
+    node = arena.get(holder) else continue
+    for target in node.parts { all.push(Reference { holder, role: :owned, target }) }
+    for target in node.styles { all.push(Reference { holder, role: :shared, target }) }
+    if node.layer is some(target) {
+      all.push(Reference { holder, role: :external("layer"), target })
+    }
+
+    if node.pin is some(target) {
+      all.push(Reference { holder, role: :optional("pin"), target })
+    }
+  }
+
+  all
+}
+
+fn closure(arena: Arena<Node>, start: [Handle], follows: fn(Reference) -> Bool) -> Set<Handle> {
+  var found = Set.of(start)
+  for _ in 0..arena.size() {
+    for link in references(arena, found.keys()) {
+      if follows(link) { found.add(link.target) }
+    }
+  }
+
+  found
+}
+
+fn carried(arena: Arena<Node>, selection: [Handle]) -> Set<Handle> {
+  closure(arena, selection, link => link.role is :owned | :shared)
+}
+
+fn contents(arena: Arena<Node>) -> Map<Handle, (Node, Text?)> {
+  Map.of(arena.handles(), handle => (handle, (at(arena, handle), arena.key_of(handle))))
+}
+
+fn check_piece(source: Arena<Node>, selection: [Handle], piece: Piece<Node>) {
+  inside = carried(source, selection)
+  expect Set.of(piece.handles()) == inside and Set.of(piece.selection) == Set.of(selection)
+  expect inside.all(handle => piece.get(handle) == source.get(handle))
+
+  var sockets = Set<(Text, Handle, Bool)>()
+  for link in references(source, inside.keys()) {
+    if inside.has(link.target) { continue }
+    if link.role is :external(label) { sockets.add((label, link.target, true)) }
+    if link.role is :optional(label) { sockets.add((label, link.target, false)) }
+  }
+
+  expect piece.sockets.size == sockets.size
+  expect piece.sockets.all(
+    (_, socket) => sockets.has((socket.label, socket.origin, socket.is_required))
+  )
+}
+
+type Outcome = not_lifted | refused | all_added | some_reused | nothing_broken | some_broken
+
+fn try_cut(edit rng: random.Rng) -> Outcome {
+  before = tangle(edit rng)
+  var arena = copy before
+  selection = some_of(edit rng, before.handles(), rng.below(4))
+  is_whole = carried(before, selection).all(handle => before.has(handle))
+  cut = arena.cut(selection, visit) catch _ {
+    expect not is_whole and contents(arena) == contents(before)
+    return :not_lifted
+  }
+
+  expect is_whole
+  check_piece(before, selection, cut.piece)
+  owned = closure(before, selection, link => link.role is :owned)
+  expect Set.of(cut.removed) == owned and cut.removed.size == owned.size
+  expect contents(arena) == contents(before).filter((handle, _) => not owned.has(handle))
+
+  broken = references(arena, arena.handles()).filter(link => owned.has(link.target))
+  expect cut.broken.size == broken.size
+  expect broken.all(link => cut.broken.count(x => x == link) == broken.count(x => x == link))
+  if broken.is_empty() { :nothing_broken } else { :some_broken }
+}
+
+fn try_plant(edit rng: random.Rng) -> Outcome {
+  source = tangle(edit rng)
+  selection = some_of(edit rng, source.handles(), rng.below(4))
+  lifted = source.lift(selection, visit) catch _ {
+    expect not carried(source, selection).all(handle => source.has(handle))
+    return :not_lifted
+  }
+
+  piece = json.decode<Piece<Node>>(json.encode(lifted))
+  check_piece(source, selection, piece)
+
+  before = if rng.below(3) == 0 { copy source } else { tangle(edit rng) }
+  var arena = copy before, connections = Map<Text, Handle>()
+  for name, _ in piece.sockets {
+    if rng.below(4) > 0 {
+      connections[name] = some_of(edit rng, before.handles(), 1)[0]
+    }
+  }
+
+  is_connected = piece.sockets.all((name, socket) => socket.label == "pin" or connections.has(name))
+  planted = arena.plant(piece, visit, connections) catch e {
+    expect e is :unconnected(_) and not is_connected and contents(arena) == contents(before)
+    return :refused
+  }
+
+  expect is_connected
+  inside = carried(source, selection)
+  matches =
+    Map.of_pairs(inside.filter_map(handle => (handle, try before.find(try source.key_of(handle)))))
+  fresh = closure(source, selection.filter(handle => not matches.has(handle)), link => {
+    inside.has(link.target) and (link.role is :owned or not matches.has(link.target))
+  })
+
+  new = planted.handles
+  expect Set.of(new.keys()) == fresh.union(Set.of(matches.keys()))
+  expect matches.all((handle, existing) => fresh.has(handle) or new[handle] == existing)
+  expect Set.of(planted.added) == Set.of(fresh.map(handle => new[handle]))
+  expect planted.added.size == fresh.size and arena.size() == before.size() + fresh.size
+
+  var expected = contents(before)
+  for handle in fresh {
+    node = at(source, handle)
+    translated = Node {
+      name: node.name,
+      parts: node.parts.map(part => new[part]),
+      styles: node.styles.map(style => new[style]),
+      layer: new_end(node.layer, "layer", piece, new, connections),
+      pin: new_end(node.pin, "pin", piece, new, connections),
+    }
+
+    expected[new[handle]] =
+      (translated, if matches.has(handle) { none } else { source.key_of(handle) })
+  }
+
+  expect contents(arena) == expected
+  expect references(arena, planted.added).all(link => arena.has(link.target))
+  if new.size > fresh.size { :some_reused } else { :all_added }
+}
+
+fn new_end(
+  end: Handle?,
+  label: Str,
+  piece: Piece<Node>,
+  new: Map<Handle, Handle>,
+  connections: Map<Text, Handle>,
+) -> Handle? {
+  target = try end
+  for name, socket in piece.sockets {
+    if socket.label == label and socket.origin == target { return connections.get(name) }
+  }
+
+  new[target]
+}
+
+test "cutting and planting agree with the model" (seed: u64) {
+  var rng = random.new(seed)
+  _ = try_cut(edit rng)
+  _ = try_plant(edit rng)
+}
+
+test "the random tangles often reach every outcome" {
+  var rng = random.new(1), counts = Map<Outcome, Int>()
+  for _ in 0..2_000 {
+    counts.increment(try_cut(edit rng))
+    counts.increment(try_plant(edit rng))
+  }
+
+  expect Outcome.all.all(outcome => counts[outcome] >= 100)
+}

@@ -3,7 +3,7 @@ part of arenas
 pub data Cut<T: Owned> {
   piece: Piece<T>,
   // The selection and all that it owned.
-  removed: List<Handle>,
+  removed: Set<Handle>,
   // Every handle to a removed value that's left in the arena, in no particular order. They're left
   // as they were, and find nothing.
   broken: List<Reference>,
@@ -16,12 +16,66 @@ pub fn Arena.cut<T: Owned + Copy>(
   selection: [Handle],
   visit: pure fn(edit T, edit Links),
 ) -> Cut<T> fails LiftError {
+  claim if fails { identical(self, old self) }
+
+  // What's removed is the least that has the selection and all that it owns.
+  claim if succeeds { (old self).covers(result.removed, selection, visit) }
+  claim if succeeds {
+    every other: Set<Handle> {
+      if (old self).covers(other, selection, visit) {
+        every handle in result.removed { other.has(handle) }
+      }
+    }
+  }
+
+  // No value is lost: it's either in the piece, or still here and unchanged.
+  claim if succeeds {
+    every handle in result.removed {
+      not @has(handle) and identical(result.piece.get(handle), (old self).get(handle))
+    }
+  }
+
+  claim if succeeds {
+    every handle: Handle {
+      result.removed.has(handle) or identical(@get(handle), (old self).get(handle))
+    }
+  }
+
+  // No link is left dangling without a report, and every report is true.
+  claim if succeeds {
+    every holder, value in @values {
+      every link in links_of(value, visit) {
+        if (old self).has(link.target) and not @has(link.target) {
+          result.broken.has(link.held_by(holder))
+        }
+      }
+    }
+  }
+
+  claim if succeeds {
+    every reference in result.broken {
+      result.removed.has(reference.target) and @holds(reference, visit)
+    }
+  }
+
   graph = @gather(selection, visit)
   piece = @piece_of(selection, graph)
   removed = reach(graph, selection, link => link.role is :owned)
-  for handle in removed { _ = @remove(handle) }
+  @remove_all(removed)
   broken = @references_to(removed, visit)
-  Cut { piece, removed: removed.into_list(), broken }
+  Cut { piece, removed, broken }
+}
+
+fn Arena.remove_all(edit self, handles: Set<Handle>) {
+  claim every handle: Handle {
+    if handles.has(handle) {
+      not @has(handle)
+    } else {
+      identical(@get(handle), (old self).get(handle))
+    }
+  }
+
+  for handle in handles { _ = @remove(handle) }
 }
 
 fn Arena.references_to<T: Owned + Copy>(
@@ -29,6 +83,14 @@ fn Arena.references_to<T: Owned + Copy>(
   targets: Set<Handle>,
   visit: pure fn(edit T, edit Links),
 ) -> List<Reference> {
+  claim every holder, value in @values {
+    every link in links_of(value, visit) {
+      if targets.has(link.target) { result.has(link.held_by(holder)) }
+    }
+  }
+
+  claim every reference in result { targets.has(reference.target) and @holds(reference, visit) }
+
   var references = List<Reference>()
   for holder, value in @values {
     for link in links_of(value, visit) {
@@ -37,4 +99,30 @@ fn Arena.references_to<T: Owned + Copy>(
   }
 
   references
+}
+
+// Whether these handles include the selection, and all that any of them owns.
+spec fn Arena.covers<T: Owned + Copy>(
+  self,
+  handles: Set<Handle>,
+  selection: [Handle],
+  visit: pure fn(edit T, edit Links),
+) -> Bool {
+  selection.all(handle => handles.has(handle)) and every holder in handles {
+    if @has(holder) {
+      every link in links_of(@values[holder], visit) {
+        if link.role is :owned { handles.has(link.target) }
+      }
+    }
+  }
+}
+
+spec fn Arena.holds<T: Owned + Copy>(
+  self,
+  reference: Reference,
+  visit: pure fn(edit T, edit Links),
+) -> Bool {
+  @has(reference.holder) and any link in links_of(@values[reference.holder], visit) {
+    link.held_by(reference.holder) == reference
+  }
 }

@@ -26,6 +26,22 @@ fn Arena.gather<T: Owned + Copy>(
   selection: [Handle],
   visit: pure fn(edit T, edit Links),
 ) -> Graph fails LiftError {
+  claim if succeeds {
+    every handle in selection { result.has(handle) }
+  }
+
+  claim if succeeds {
+    every handle, links in result { @has(handle) and links == links_of(@values[handle], visit) }
+  }
+
+  claim if succeeds {
+    every _, links in result {
+      every link in links {
+        if link.label() is none { result.has(link.target) }
+      }
+    }
+  }
+
   var graph = Graph()
   for handle in selection {
     value = @get(handle) else fail :missing(handle)
@@ -35,8 +51,26 @@ fn Arena.gather<T: Owned + Copy>(
   // A Map keeps its order, so it's also the queue of a breadth-first search.
   var done = 0
   while done < graph.size {
+    invariant 0 <= done <= graph.size
+    invariant every i in 0..done {
+      every link in graph.value_at(i) {
+        if link.label() is none { graph.has(link.target) }
+      }
+    }
+
     holder = graph.key_at(done)
-    for link in copy graph[holder] {
+    spec before = graph
+    links = copy graph[holder]
+    for at, link in links {
+      invariant graph.size >= before.size and every i in 0..before.size {
+        graph.key_at(i) == before.key_at(i) and graph.value_at(i) == before.value_at(i)
+      }
+
+      invariant every handle, _ in before { graph.has(handle) }
+      invariant every earlier in links[..at] {
+        if earlier.label() is none { graph.has(earlier.target) }
+      }
+
       if link.label() is none and not graph.has(link.target) {
         value = @get(link.target) else fail :dangling(link.held_by(holder))
         graph[link.target] = links_of(value, visit)
@@ -50,6 +84,11 @@ fn Arena.gather<T: Owned + Copy>(
 }
 
 fn Arena.piece_of<T: Owned + Copy>(self, selection: [Handle], graph: Graph) -> Piece<T> {
+  proved require every handle in selection { graph.has(handle) }
+  proved require every handle, _ in graph { @has(handle) }
+  claim every handle: Handle { result.values.has(handle) == graph.has(handle) }
+  claim every handle, value in result.values { identical(value, @values[handle]) }
+
   var values = Map<Handle, T>(), keys = Keys.new()
   for handle, _ in graph {
     values[handle] = @values[handle]
@@ -60,6 +99,8 @@ fn Arena.piece_of<T: Owned + Copy>(self, selection: [Handle], graph: Graph) -> P
 }
 
 fn sockets_of(graph: Graph) -> Map<Text, Socket> {
+  claim every _, socket in result { not graph.has(socket.origin) }
+
   var sockets = Map<(Text, Handle), Socket>()
   for _, links in graph {
     for link in links {
@@ -75,6 +116,8 @@ fn sockets_of(graph: Graph) -> Map<Text, Socket> {
 }
 
 fn by_name(sockets: [Socket]) -> Map<Text, Socket> {
+  claim every _, socket in result { sockets.has(socket) }
+
   labels = Set.of(sockets.map(socket => socket.label))
   var named = Map<Text, Socket>(), last_suffixes = Map<Text, Int>()
   for socket in sockets {

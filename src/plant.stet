@@ -91,6 +91,8 @@ fn Arena.matches_for(self, keys: Keys) -> Map<Handle, Handle> {
 // The search stops at a value that has a match, so that what it alone needs isn't left as litter.
 // But an owner never takes a part that's already there, since a cut would remove it from both.
 fn values_to_add(graph: Graph, selection: [Handle], matches: Map<Handle, Handle>) -> List<Handle> {
+  proved require every handle in selection { graph.has(handle) }
+
   start = selection.filter(handle => not matches.has(handle))
   reach(graph, start, link => link.role is :owned or not matches.has(link.target)).into_list()
 }

@@ -9,7 +9,7 @@ test "a cut removes what the selection owns, and leaves what it shares" {
   car = arena.insert(Node { name: "car", parts: [wheel] })
 
   cut = arena.cut([car], visit)
-  expect cut.removed == [car, wheel] and cut.broken.is_empty()
+  expect cut.removed == Set.of([car, wheel]) and cut.broken.is_empty()
   expect cut.piece.handles() == [car, wheel, style, gradient]
   expect arena.handles() == [gradient, style] and arena.find("wheel") is none
 }

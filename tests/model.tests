@@ -97,7 +97,7 @@ fn try_cut(edit rng: random.Rng) -> Outcome {
   expect is_whole
   check_piece(before, selection, cut.piece)
   owned = closure(before, selection, link => link.role is :owned)
-  expect Set.of(cut.removed) == owned and cut.removed.size == owned.size
+  expect cut.removed == owned
   expect contents(arena) == contents(before).filter((handle, _) => not owned.has(handle))
 
   broken = references(arena, arena.handles()).filter(link => owned.has(link.target))

@@ -16,7 +16,10 @@ pub fn Arena.cut<T: Owned + Copy>(
   selection: [Handle],
   visit: pure fn(edit T, edit Links),
 ) -> Cut<T> fails LiftError {
-  claim if fails { identical(self, old self) }
+  claim if succeeds { result.piece.is_lifted_from(old self, selection, visit) }
+  claim if fails LiftError(error) {
+    identical(self, old self) and @justifies(error, selection, visit)
+  }
 
   // What's removed is the least that has the selection and all that it owns.
   claim if succeeds { (old self).covers(result.removed, selection, visit) }

@@ -18,6 +18,9 @@ pub fn Arena.lift<T: Owned + Copy>(
   selection: [Handle],
   visit: pure fn(edit T, edit Links),
 ) -> Piece<T> fails LiftError {
+  claim if succeeds { result.is_lifted_from(self, selection, visit) }
+  claim if fails LiftError(error) { @justifies(error, selection, visit) }
+
   @piece_of(selection, @gather(selection, visit))
 }
 
@@ -41,6 +44,8 @@ fn Arena.gather<T: Owned + Copy>(
       }
     }
   }
+
+  claim if fails LiftError(error) { @justifies(error, selection, visit) }
 
   var graph = Graph()
   for handle in selection {
@@ -89,6 +94,15 @@ fn Arena.piece_of<T: Owned + Copy>(self, selection: [Handle], graph: Graph) -> P
   claim every handle: Handle { result.values.has(handle) == graph.has(handle) }
   claim every handle, value in result.values { identical(value, @values[handle]) }
 
+  claim every handle in selection { result.selection.has(handle) }
+  claim every _, links in graph {
+    every link in links {
+      if link.label() is not none and not graph.has(link.target) {
+        any _, socket in result.sockets { socket.serves(link) }
+      }
+    }
+  }
+
   var values = Map<Handle, T>(), keys = Keys.new()
   for handle, _ in graph {
     values[handle] = @values[handle]
@@ -100,23 +114,55 @@ fn Arena.piece_of<T: Owned + Copy>(self, selection: [Handle], graph: Graph) -> P
 
 fn sockets_of(graph: Graph) -> Map<Text, Socket> {
   claim every _, socket in result { not graph.has(socket.origin) }
+  claim every _, links in graph {
+    every link in links {
+      if link.label() is not none and not graph.has(link.target) {
+        any _, socket in result { socket.serves(link) }
+      }
+    }
+  }
 
   var sockets = Map<(Text, Handle), Socket>()
   for _, links in graph {
-    for link in links {
-      if link.label() is some(label) and not graph.has(link.target) {
-        unused = Socket { label, origin: link.target, is_required: false }
-        edit socket = sockets.get_or_insert((label, link.target), unused)
-        if link.role is :external(_) { socket.is_required = true }
+    invariant every key, socket in sockets {
+      key == (socket.label, socket.origin) and not graph.has(socket.origin)
+    }
+
+    invariant every earlier, its_links in graph {
+      _rest.has(earlier)
+        or every link in its_links { graph.has(link.target) or is_served(sockets, link) }
+    }
+
+    spec before = sockets
+    for at, link in links {
+      invariant every key, socket in sockets {
+        key == (socket.label, socket.origin) and not graph.has(socket.origin)
       }
+
+      invariant every other: Link {
+        if is_served(before, other) { is_served(sockets, other) }
+      }
+
+      invariant every earlier in links[..at] {
+        graph.has(earlier.target) or is_served(sockets, earlier)
+      }
+
+      if not graph.has(link.target) { add_socket(edit sockets, link) }
     }
   }
 
   by_name(sockets.values())
 }
 
+fn add_socket(edit sockets: Map<(Text, Handle), Socket>, link: Link) {
+  label = link.label() else return
+  unused = Socket { label, origin: link.target, is_required: false }
+  edit socket = sockets.get_or_insert((label, link.target), unused)
+  if link.role is :external(_) { socket.is_required = true }
+}
+
 fn by_name(sockets: [Socket]) -> Map<Text, Socket> {
-  claim every _, socket in result { sockets.has(socket) }
+  claim result.values() == sockets
 
   labels = Set.of(sockets.map(socket => socket.label))
   var named = Map<Text, Socket>(), last_suffixes = Map<Text, Int>()
@@ -134,4 +180,49 @@ fn by_name(sockets: [Socket]) -> Map<Text, Socket> {
   }
 
   named
+}
+
+// Whether the piece has the selection, each of its values is a copy of the source's, and each link
+// leads to another of them or to a socket.
+spec fn Piece.is_lifted_from<T: Owned + Copy>(
+  self,
+  source: Arena<T>,
+  selection: [Handle],
+  visit: pure fn(edit T, edit Links),
+) -> Bool {
+  (every handle in selection { @values.has(handle) })
+    and (every handle, _ in @values { identical(@values.get(handle), source.get(handle)) })
+    and every _, value in @values {
+      every link in links_of(value, visit) {
+        @values.has(link.target) or any _, socket in @sockets { socket.serves(link) }
+      }
+    }
+}
+
+spec fn Socket.serves(self, link: Link) -> Bool {
+  @origin == link.target and match link.role {
+    :owned | :shared => false
+    :external(label) => @label == label and @is_required
+    :optional(label) => @label == label
+  }
+}
+
+spec fn is_served(sockets: Map<(Text, Handle), Socket>, link: Link) -> Bool {
+  if link.label() is some(label) {
+    sockets.get((label, link.target)) is some(socket) and socket.serves(link)
+  }
+}
+
+// Whether what the error says is true.
+spec fn Arena.justifies<T: Owned + Copy>(
+  self,
+  error: LiftError,
+  selection: [Handle],
+  visit: pure fn(edit T, edit Links),
+) -> Bool {
+  match error {
+    :missing(handle) => selection.has(handle) and not @has(handle)
+    :dangling(reference) =>
+      reference.role is :owned | :shared and @holds(reference, visit) and not @has(reference.target)
+  }
 }

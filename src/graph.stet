@@ -12,6 +12,12 @@ fn reach(graph: Graph, start: [Handle], follows: pure fn(Link) -> Bool) -> Set<H
   claim is_closed(graph, result, follows)
 
   // It has no more than it must.
+  claim every handle in result {
+    start.has(handle) or any _, links in graph {
+      any link in links { link.target == handle and follows(link) }
+    }
+  }
+
   claim every other: Set<Handle> {
     if start.all(handle => other.has(handle)) and is_closed(graph, other, follows) {
       other.has_all(result)

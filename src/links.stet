@@ -59,6 +59,8 @@ fn Links.meet(edit self, take link: Link) -> Route {
 }
 
 fn Wiring.route(self, link: Link) -> Route {
+  claim if result is :to(target) { @leads_to(target) }
+
   if @handles.get(link.target) is some(target) { return :to(target) }
   label = link.label() else return :unknown
   connection = @sockets.get((label, link.target)) else return :unknown

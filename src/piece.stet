@@ -32,6 +32,9 @@ pub fn Piece.handles(self) -> List<Handle> { @values.keys() }
 pub fn Piece.get(self, handle: Handle) -> read T? { try @values.get(handle) }
 
 fn Piece.graph<T: Owned + Copy>(self, visit: pure fn(edit T, edit Links)) -> Graph {
+  claim every handle: Handle { result.has(handle) == @values.has(handle) }
+  claim every handle, links in result { links == links_of(@values[handle], visit) }
+
   var graph = Graph()
   for handle, value in @values { graph[handle] = links_of(value, visit) }
   graph

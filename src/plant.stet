@@ -33,26 +33,54 @@ pub fn Arena.plant<T: Owned + Copy>(
   visit: pure fn(edit T, edit Links),
   connections: Map<Text, Handle> = Map(),
 ) -> Planted fails PlantError {
+  claim if fails { identical(self, old self) }
+  claim if piece.sockets.any((name, socket) => socket.is_required and not connections.has(name)) {
+    fails
+  }
+
+  // What was here stays as it was.
+  claim every handle, _ in old @values {
+    identical(@get(handle), (old self).get(handle)) and @key_of(handle) == (old self).key_of(handle)
+  }
+
+  // The table has the selection, leads only to this arena's values, and never merges two values.
+  claim if succeeds {
+    every handle in piece.selection { result.handles.has(handle) }
+  }
+
+  claim if succeeds {
+    every _, new in result.handles { @has(new) }
+  }
+
+  claim if succeeds { is_one_to_one(result.handles) }
+
+  // No added value has a handle to another arena, or to nothing.
+  claim if succeeds {
+    every handle, value in @values {
+      (old self).has(handle) or every link in links_of(value, visit) { @has(link.target) }
+    }
+  }
+
+  // A value whose key is already here is reused, unless something in the piece owns it.
+  claim if succeeds {
+    every handle, key in piece.keys.by_handle {
+      if (old self).find(key) is some(existing) and not piece.owns(handle, visit) {
+        result.handles.get(handle) == existing
+      }
+    }
+  }
+
   @check_connections(piece.sockets, connections)
   matches = @matches_for(piece.keys)
   graph = piece.graph(visit)
   fresh = values_to_add(graph, piece.selection, matches)
   handles = @table_for(fresh, matches)
   wiring = Frozen.of(wiring_of(handles, piece.sockets, connections))
-  values =
-    fresh.map(holder => translate(piece.values[holder], holder, graph[holder], wiring, visit))
+  values = piece.translate_all(fresh, graph, wiring, visit)
 
   // Nothing can be refused from here on.
-  var added = List<Handle>()
-  for position, value in take values {
-    handle = @insert(value)
-    added.push(handle)
-
-    // If the key is taken, this is an owner's private copy, and goes without.
-    if piece.keys.key_of(fresh[position]) is some(key) { _ = @keys.assign(handle, key) }
-  }
-
-  Planted { handles, added }
+  @insert_all(values, fresh, piece.keys)
+  Planted { handles, added: fresh.map(handle => handles[handle]) }
 }
 
 // Returns the connections that paste a piece back in place: each socket leads where it led before,
@@ -68,6 +96,16 @@ pub fn Arena.original_connections(self, piece: Piece<T>) -> Map<Text, Handle> {
 
 fn Arena.check_connections(self, sockets: Map<Text, Socket>, connections: Map<Text, Handle>)
     fails PlantError {
+  claim if succeeds {
+    every _, handle in connections { @has(handle) }
+  }
+
+  claim if succeeds {
+    every name, socket in sockets {
+      if socket.is_required { connections.has(name) }
+    }
+  }
+
   for name, handle in connections {
     if not sockets.has(name) { fail :unknown_socket(name) }
     if not @has(handle) { fail :bad_connection(name) }
@@ -80,6 +118,10 @@ fn Arena.check_connections(self, sockets: Map<Text, Socket>, connections: Map<Te
 
 // Pairs each of a piece's keyed values with the value here that has the same key, if any.
 fn Arena.matches_for(self, keys: Keys) -> Map<Handle, Handle> {
+  claim every handle, key in keys.by_handle { result.get(handle) == @find(key) }
+  claim every handle, existing in result { keys.by_handle.has(handle) and @has(existing) }
+  claim is_one_to_one(result)
+
   var matches = Map<Handle, Handle>()
   for handle, key in keys.by_handle {
     if @find(key) is some(existing) { matches[handle] = existing }
@@ -92,6 +134,13 @@ fn Arena.matches_for(self, keys: Keys) -> Map<Handle, Handle> {
 // But an owner never takes a part that's already there, since a cut would remove it from both.
 fn values_to_add(graph: Graph, selection: [Handle], matches: Map<Handle, Handle>) -> List<Handle> {
   proved require every handle in selection { graph.has(handle) }
+  claim every handle in selection { matches.has(handle) or result.has(handle) }
+  claim every handle in result { graph.has(handle) }
+  claim every handle in result {
+    if matches.has(handle) {
+      any _, links in graph { links.has(Link { role: :owned, target: handle }) }
+    }
+  }
 
   start = selection.filter(handle => not matches.has(handle))
   reach(graph, start, link => link.role is :owned or not matches.has(link.target)).into_list()
@@ -103,6 +152,15 @@ fn Arena.table_for(
   fresh: [Handle],
   take matches: Map<Handle, Handle>,
 ) -> Map<Handle, Handle> {
+  proved require is_one_to_one(matches) and every _, existing in matches { @has(existing) }
+  claim is_one_to_one(result)
+  claim every handle in fresh { result.has(handle) }
+  claim every handle, existing in matches {
+    result.has(handle) and (fresh.has(handle) or result[handle] == existing)
+  }
+
+  claim every _, new in result { @has(new) or @is_among_next(new, fresh.size) }
+
   var handles = matches
   for position, handle in fresh {
     handles[handle] = Handle { arena: @id, number: @next_number + u64(position) }
@@ -116,12 +174,41 @@ fn wiring_of(
   sockets: Map<Text, Socket>,
   connections: Map<Text, Handle>,
 ) -> Wiring {
+  claim identical(result.handles, old handles)
+  claim every _, connection in result.sockets {
+    if connection is some(target) {
+      any _, handle in connections { handle == target }
+    }
+  }
+
   var wiring = Wiring { handles, sockets: Map() }
   for name, socket in sockets {
     wiring.sockets[(socket.label, socket.origin)] = connections.get(name)
   }
 
   wiring
+}
+
+fn Piece.translate_all<T: Owned + Copy>(
+  self,
+  holders: [Handle],
+  graph: Graph,
+  wiring: Frozen<Wiring>,
+  visit: pure fn(edit T, edit Links),
+) -> List<T> fails PlantError {
+  claim if succeeds { result.size == holders.size }
+  claim if succeeds {
+    every value in result {
+      every link in links_of(value, visit) { wiring.leads_to(link.target) }
+    }
+  }
+
+  var values = List<T>()
+  for holder in holders {
+    values.push(translate(@values[holder], holder, graph[holder], wiring, visit))
+  }
+
+  values
 }
 
 // Returns a copy of a value, which has these links, with its handles replaced.
@@ -132,8 +219,14 @@ fn translate<T: Owned + Copy>(
   wiring: Frozen<Wiring>,
   visit: pure fn(edit T, edit Links),
 ) -> T fails PlantError {
+  claim if succeeds {
+    every link in links_of(result, visit) { wiring.leads_to(link.target) }
+  }
+
   var expected = Set<Link>()
   for link in links {
+    invariant every other in expected { wiring.leads_to(other.target) }
+
     match wiring.route(link) {
       :to(target) => expected.add(Link { role: link.role, target })
       :unconnected if link.role is :optional(_) => {}
@@ -150,4 +243,62 @@ fn translate<T: Owned + Copy>(
   }
 
   translated
+}
+
+// Gives each value the key that its old handle had. If that key is taken, the value is an owner's
+// private copy, and goes without.
+fn Arena.insert_all(edit self, take values: List<T>, old_handles: [Handle], keys: Keys) {
+  claim every handle, _ in old @values {
+    identical(@get(handle), (old self).get(handle)) and @key_of(handle) == (old self).key_of(handle)
+  }
+
+  claim every handle: Handle {
+    @has(handle) == ((old self).has(handle) or (old self).is_among_next(handle, old values.size))
+  }
+
+  claim every handle, value in @values {
+    (old self).has(handle)
+      or identical(value, (old values)[Int(handle.number) - Int(old @next_number)])
+  }
+
+  for position, value in take values {
+    invariant @id == old @id and @next_number == old @next_number + position
+    invariant every handle: Handle {
+      @has(handle) == ((old self).has(handle) or (old self).is_among_next(handle, position))
+    }
+
+    invariant every handle, stored in @values {
+      (old self).has(handle)
+        or identical(stored, (old values)[Int(handle.number) - Int(old @next_number)])
+    }
+
+    handle = @insert(value)
+    if keys.key_of(old_handles[position]) is some(key) { _ = @keys.assign(handle, key) }
+  }
+}
+
+spec fn is_one_to_one(handles: Map<Handle, Handle>) -> Bool {
+  every a, new_a in handles {
+    every b, new_b in handles { a == b or new_a != new_b }
+  }
+}
+
+// Whether one of the next `count` inserts will return this handle.
+spec fn Arena.is_among_next(self, handle: Handle, count: Int) -> Bool {
+  handle.arena == @id and @next_number <= handle.number < @next_number + count
+}
+
+spec fn Wiring.leads_to(self, target: Handle) -> Bool {
+  (any _, new in @handles { new == target })
+    or any _, connection in @sockets { connection == target }
+}
+
+spec fn Piece.owns<T: Owned + Copy>(
+  self,
+  handle: Handle,
+  visit: pure fn(edit T, edit Links),
+) -> Bool {
+  any _, value in @values {
+    links_of(value, visit).has(Link { role: :owned, target: handle })
+  }
 }

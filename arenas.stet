@@ -31,6 +31,13 @@ pub type Arena<T: Owned> { id: u64, next_number: u64, values: Map<Handle, T>, ke
   claim every handle, _ in @values { handle.arena == @id and handle.number < @next_number }
   claim every handle, _ in @keys.by_handle { @values.has(handle) }
 
+  // A handle whose value has gone never finds another.
+  claim every pub method except [get] {
+    every handle: Handle {
+      if (old self).has_expired(handle) { @has_expired(handle) }
+    }
+  }
+
 pub type KeyError = missing(Handle) | taken(Text)
 
 pub KeyError is Shown {
@@ -74,6 +81,7 @@ pub fn Arena.insert(edit self, take value: T) -> Handle {
 
 // Removes one value and frees its key. Returns the value, or none if it isn't here.
 pub fn Arena.remove(edit self, handle: Handle) -> T? {
+  claim if result is not none { @has_expired(handle) }
   claim not @has(handle) and (result is not none) == (old self).has(handle)
   claim every other: Handle {
     other == handle or identical(@get(other), (old self).get(other))
@@ -120,4 +128,8 @@ pub fn Arena.clear_key(edit self, handle: Handle) {
 // Whether the handle came from this arena, even if its value has since been removed.
 pub spec fn Arena.has_issued(self, handle: Handle) -> Bool {
   handle.arena == @id and handle.number < @next_number
+}
+
+pub spec fn Arena.has_expired(self, handle: Handle) -> Bool {
+  @has_issued(handle) and not @has(handle)
 }

@@ -34,7 +34,7 @@ pub fn Arena.cut<T: Owned + Copy>(
   // No value is lost: it's either in the piece, or still here and unchanged.
   claim if succeeds {
     every handle in result.removed {
-      not @has(handle) and identical(result.piece.get(handle), (old self).get(handle))
+      @has_expired(handle) and identical(result.piece.get(handle), (old self).get(handle))
     }
   }
 
@@ -77,6 +77,8 @@ fn Arena.remove_all(edit self, handles: Set<Handle>) {
       identical(@get(handle), (old self).get(handle))
     }
   }
+
+  claim @id == old @id and @next_number == old @next_number
 
   for handle in handles { _ = @remove(handle) }
 }

@@ -261,6 +261,8 @@ fn Arena.insert_all(edit self, take values: List<T>, old_handles: [Handle], keys
       or identical(value, (old values)[Int(handle.number) - Int(old @next_number)])
   }
 
+  claim @id == old @id and @next_number >= old @next_number
+
   for position, value in take values {
     invariant @id == old @id and @next_number == old @next_number + position
     invariant every handle: Handle {

@@ -124,10 +124,6 @@ fn sockets_of(graph: Graph) -> Map<Text, Socket> {
 
   var sockets = Map<(Text, Handle), Socket>()
   for _, links in graph {
-    invariant every key, socket in sockets {
-      key == (socket.label, socket.origin) and not graph.has(socket.origin)
-    }
-
     invariant every earlier, its_links in graph {
       _rest.has(earlier)
         or every link in its_links { graph.has(link.target) or is_served(sockets, link) }

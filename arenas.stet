@@ -3,7 +3,7 @@
 
 pub module
 
-part src/links, src/graph, src/piece, src/lift, src/plant, src/cut
+part src/links, src/graph, src/piece, src/sockets, src/lift, src/wiring, src/plant, src/cut
 
 import bytes { Bytes }
 import json { Json }

@@ -9,12 +9,6 @@ pub data Reference { holder: Handle, role: Role, target: Handle }
 
 data Link { role: Role, target: Handle }
 
-// What a piece's old handles become. A socket is found by its label and its origin, and has none if
-// it was left unconnected.
-type Wiring { handles: Map<Handle, Handle>, sockets: Map<(Text, Handle), Handle?> }
-
-type Route = to(Handle) | unconnected | unknown
-
 // A visitor is given a value and one of these, and passes it each of the value's handles, once. The
 // same visitor serves to read handles and to replace them.
 pub type Links { job: Job }
@@ -58,15 +52,6 @@ fn Links.meet(edit self, take link: Link) -> Route {
   }
 }
 
-fn Wiring.route(self, link: Link) -> Route {
-  claim if result is :to(target) { @leads_to(target) }
-
-  if @handles.get(link.target) is some(target) { return :to(target) }
-  label = link.label() else return :unknown
-  connection = @sockets.get((label, link.target)) else return :unknown
-  if connection is some(target) { :to(target) } else { :unconnected }
-}
-
 // Returns the label of the socket that this link needs if its target is outside the piece. A link
 // that brings its target along has none.
 fn Link.label(self) -> Str? {
@@ -84,6 +69,6 @@ fn Link.held_by(self, holder: Handle) -> Reference {
 fn links_of<T: Owned + Copy>(value: T, visit: pure fn(edit T, edit Links)) -> List<Link> {
   var scratch = copy value, links = Links { job: :collect([]) }
   visit(edit scratch, edit links)
-  :collect(found) = take links.job else panic("a Links keeps its job")
+  :collect(found) = take links.job else panic("a visitor can't get another Links to swap in")
   found
 }

@@ -20,9 +20,6 @@ pub type Piece<T: Owned> {
 pub Piece<T: Json + Owned> is Json
 pub Piece<T: Bytes<For> + Owned> is Bytes
 
-// Stands for all of a piece's references that have one label and lead to one outside value.
-pub data Socket { label: Text, origin: Handle, is_required: Bool }
-
 pub fn Piece.size(self) -> Size { @values.size }
 
 // Returns the old handles of the piece's values.
@@ -38,8 +35,4 @@ fn Piece.graph<T: Owned + Copy>(self, visit: pure fn(edit T, edit Links)) -> Gra
   var graph = Graph()
   for handle, value in @values { graph[handle] = links_of(value, visit) }
   graph
-}
-
-fn are_distinct(sockets: Map<Text, Socket>) -> Bool {
-  Set.of(sockets.map((_, socket) => (copy socket.label, socket.origin))).size == sockets.size
 }

@@ -169,82 +169,6 @@ fn Arena.table_for(
   handles
 }
 
-fn wiring_of(
-  take handles: Map<Handle, Handle>,
-  sockets: Map<Text, Socket>,
-  connections: Map<Text, Handle>,
-) -> Wiring {
-  claim identical(result.handles, old handles)
-  claim every _, connection in result.sockets {
-    if connection is some(target) {
-      any _, handle in connections { handle == target }
-    }
-  }
-
-  var wiring = Wiring { handles, sockets: Map() }
-  for name, socket in sockets {
-    wiring.sockets[(socket.label, socket.origin)] = connections.get(name)
-  }
-
-  wiring
-}
-
-fn Piece.translate_all<T: Owned + Copy>(
-  self,
-  holders: [Handle],
-  graph: Graph,
-  wiring: Frozen<Wiring>,
-  visit: pure fn(edit T, edit Links),
-) -> List<T> fails PlantError {
-  claim if succeeds { result.size == holders.size }
-  claim if succeeds {
-    every value in result {
-      every link in links_of(value, visit) { wiring.leads_to(link.target) }
-    }
-  }
-
-  var values = List<T>()
-  for holder in holders {
-    values.push(translate(@values[holder], holder, graph[holder], wiring, visit))
-  }
-
-  values
-}
-
-// Returns a copy of a value, which has these links, with its handles replaced.
-fn translate<T: Owned + Copy>(
-  value: T,
-  holder: Handle,
-  links: [Link],
-  wiring: Frozen<Wiring>,
-  visit: pure fn(edit T, edit Links),
-) -> T fails PlantError {
-  claim if succeeds {
-    every link in links_of(result, visit) { wiring.leads_to(link.target) }
-  }
-
-  var expected = Set<Link>()
-  for link in links {
-    invariant every other in expected { wiring.leads_to(other.target) }
-
-    match wiring.route(link) {
-      :to(target) => expected.add(Link { role: link.role, target })
-      :unconnected if link.role is :optional(_) => {}
-      :unconnected | :unknown => fail :untranslated(link.held_by(holder))
-    }
-  }
-
-  var translated = copy value, rewirer = Links { job: :rewire(wiring) }
-  visit(edit translated, edit rewirer)
-
-  // The visitor isn't trusted: if it passes a copy of a handle, the old one stays in the value.
-  for link in links_of(translated, visit) {
-    if not expected.has(link) { fail :untranslated(link.held_by(holder)) }
-  }
-
-  translated
-}
-
 // Gives each value the key that its old handle had. If that key is taken, the value is an owner's
 // private copy, and goes without.
 fn Arena.insert_all(edit self, take values: List<T>, old_handles: [Handle], keys: Keys) {
@@ -288,11 +212,6 @@ spec fn is_one_to_one(handles: Map<Handle, Handle>) -> Bool {
 // Whether one of the next `count` inserts will return this handle.
 spec fn Arena.is_among_next(self, handle: Handle, count: Int) -> Bool {
   handle.arena == @id and @next_number <= handle.number < @next_number + count
-}
-
-spec fn Wiring.leads_to(self, target: Handle) -> Bool {
-  (any _, new in @handles { new == target })
-    or any _, connection in @sockets { connection == target }
 }
 
 spec fn Piece.owns<T: Owned + Copy>(

@@ -14,3 +14,15 @@ SPEC.md is a short brief. These are the readings that were chosen where it could
 5. Cutting removes my selection and what it owns, and nothing else.
 6. Cutting tells me of every reference that's left to what it removed.
 7. A handle never finds the wrong value: not after its own is removed, and not in another arena.
+
+## Other rules
+- A selected value whose key matches is reused like any other, so planting may add nothing.
+- If a planted value refers to a part of a reused value, it gets a new copy of that part.
+- A selection may be empty or repeat a handle.
+- An external or optional handle that already finds nothing still becomes a socket.
+- If one label leads to one outside value by both an external and an optional handle, there's one socket, and it's required.
+- A numbered socket name is skipped if another socket has it as its label.
+- A value with two owners is removed when either is cut, and the other's reference is reported.
+- A cut reports a reference once for each time it's held, and doesn't report those that were already broken.
+- `remove` takes out one value, and neither follows nor reports references.
+- A piece shows its source's handles, as the names of its values and the origins of its sockets.

@@ -1,10 +1,7 @@
 # Notes
 
 ## Open questions
-SPEC.md is a short brief. These are the readings that were chosen where it could mean two things.
-- **Where does a key come from?** The arena keeps it beside the value, and no two values in an arena have the same one. So a match is never ambiguous, and two values of a piece are never merged.
-- **Is a value reused if its key matches, but a planted value owns it?** No. The copy gets a value of its own, without the key, since otherwise cutting the copy would take a part of the original.
-- **Is a required socket still required if only a reused value refers to it?** Yes, as SPEC.md makes no exception. What a piece needs doesn't depend on where it's planted.
+None.
 
 ## Rules that always hold
 1. What I paste has the same sharing and loops as what I copied, apart from the shared values that were already there.
@@ -16,6 +13,9 @@ SPEC.md is a short brief. These are the readings that were chosen where it could
 7. A handle never finds the wrong value: not after its own is removed, and not in another arena.
 
 ## Other rules
+- The arena keeps a value's key beside it, and no two values in an arena have the same one. So a match is never ambiguous, and two values of a piece are never merged.
+- A planted owner gets a keyless copy of a part whose key is taken, since otherwise cutting the copy would take a part of the original.
+- A required socket stays required even if only a reused value has it. What a piece needs doesn't depend on where it's planted.
 - A selected value whose key matches is reused like any other, so planting may add nothing.
 - If a planted value refers to a part of a reused value, it gets a new copy of that part.
 - A selection may be empty or repeat a handle.

@@ -1,9 +1,10 @@
 import arenas { Arena, Handle, Piece }
 import bytes
+import codec
 import json
 import ./nodes { Node, add, at, visit }
 
-// A clipboard may outlive the program that filled it, so this form mustn't change by accident.
+// A clipboard may outlive the program that filled it, so these forms mustn't change by accident.
 const door = concat([
   `{"selection":["00000000000000ab:2"],"values":{`,
   `"00000000000000ab:2":{"name":"door","parts":[],"styles":["00000000000000ab:1"],`,
@@ -13,10 +14,20 @@ const door = concat([
   `"sockets":{"layer":{"label":"layer","origin":"00000000000000ab:0","is_required":true}}}`,
 ]).utf8_lossy()
 
+const door_in_hex = concat([
+  "84c21e7c7871a587f162456c61796572832a3f30436ae10152303030303030303030303030303061623a3045",
+  "6c617965726452303030303030303030303030303061623a3285df305047d569e8e818fc44646f6f72523030",
+  "30303030303030303030303061623a30e06152303030303030303030303030303061623a3160523030303030",
+  "30303030303030303061623a3185df305047d569e8e818fc457374796c65e0e0606061523030303030303030",
+  "30303030303061623a3262436f616b52303030303030303030303030303061623a31",
+]).utf8_lossy()
+
 test "a piece is planted from JSON or bytes, with no source arena" {
   from_json = json.decode<Piece<Node>>(door)
   expect json.encode(from_json) == door
-  from_bytes = bytes.try_decode<Piece<Node>>(bytes.encode(from_json)) else panic("it reads back")
+  door_bytes = codec.from_hex(door_in_hex) else panic("it's hex")
+  expect bytes.encode(from_json) == door_bytes
+  from_bytes = bytes.try_decode<Piece<Node>>(door_bytes) else panic("it reads back")
   piece = each(from_json, from_bytes)
 
   var arena = Arena<Node>.new()

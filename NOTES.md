@@ -10,7 +10,8 @@ None.
 4. Pasting never changes what was already in my document, and uses the shared values that it already has.
 5. Cutting removes my selection and what it owns, and nothing else.
 6. Cutting tells me of every reference that's left to what it removed.
-7. A handle never finds the wrong value: not after its own is removed, and not in another arena.
+7. A handle finds the value that it was given out for, or nothing, in every arena and every version of one. Once two versions have parted, however they were copied, a handle that one gives out finds nothing in the other.
+8. Going back to a snapshot gives me exactly the values, handles and keys that I had then.
 
 ## Other rules
 - The arena keeps a value's key beside it, and no two values in an arena have the same one. So a match is never ambiguous, and two values of a piece are never merged.
@@ -18,6 +19,8 @@ None.
 - A required socket stays required even if only a reused value has it. What a piece needs doesn't depend on where it's planted.
 - A selected value whose key matches is reused like any other, so planting may add nothing.
 - If a planted value refers to a part of a reused value, it gets a new copy of that part.
+- Values are listed oldest first, in every version.
+- Repeating an insert or a planting after an undo gives new handles. To get the old ones back, go to the later snapshot.
 - A selection may be empty or repeat a handle.
 - An external or optional handle that already finds nothing still becomes a socket.
 - If one label leads to one outside value by both an external and an optional handle, there's one socket, and it's required.

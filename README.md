@@ -2,7 +2,7 @@
 Stores of linked values, addressed by handles. You can lift a selection out of one as a self-contained piece, and plant it in another with all of its references translated. That's copy, cut and paste for diagrams, scenes and other documents whose parts point at each other.
 
 ## Getting started
-Add the package with `stet add PATH_TO_THIS_FOLDER local/arenas`, and put `may use Random` under its entry in your package.stet. It draws one random number for each new arena, so that no arena answers to another's handles.
+Add the package with `stet add PATH_TO_THIS_FOLDER local/arenas`, and put `may use Random` under its entry in your package.stet. Each insert or planting draws one random number, so that no arena or snapshot answers to another's handles. A function of yours that lists its ports has to list `Random` to make those calls.
 
 ```stet
 import json { Json }
@@ -43,6 +43,33 @@ fn main() {
 ```
 demo/main.stet is a longer program, which also cuts. Build it with `stet build demo/main.stet -o tmp/demo`.
 
+## Undo and redo
+A snapshot is a plain copy of the arena, and you go back to one by assigning it.
+
+```stet
+import local/arenas { Arena }
+
+fn main() {
+  var shapes = Arena<Text>.new()
+  square = shapes.insert("square")
+  before = copy shapes
+  star = shapes.insert("star")
+  after = copy shapes
+
+  // Undo, and draw something else.
+  shapes = copy before
+  circle = shapes.insert("circle")
+  Console.print("{shapes.has(square)} {shapes.has(star)} {shapes.has(circle)}")  // true false true
+
+  // Redo.
+  shapes = copy after
+  Console.print("{shapes.has(square)} {shapes.has(star)} {shapes.has(circle)}")  // true true false
+}
+```
+A copy has exactly the values, handles and keys that the arena had. From then on they're separate versions, and a handle that one gives out finds nothing in the other. That holds for any number of copies, and copies of copies, however they're made.
+
+**The chance of a clash.** A handle is a serial number and 64 random bits. Two handles from different arenas or versions can only be equal if their serial numbers are, and then the chance is 1 in 2^64. If you went back to one snapshot a million times, adding a value each time, the chance that any two of those handles were equal would be about 1 in 37 million. This relies on the system's random numbers, so it doesn't hold for a fake `Random` that repeats itself, or for clones of a virtual machine whose generators do.
+
 ## The visitor
 | It calls | `lift` | `cut` | `plant` |
 |-|-|-|-|
@@ -66,11 +93,11 @@ An external or optional handle whose target is in the piece anyway stays a link 
 - **Sockets.** `piece.sockets` is a Map by name, with a socket for each label and outside value. Each has its `label`, its `origin` in the source, and `is_required`. If shapes on two layers are lifted together, the names are `layer` and `layer#2`, so loop over the sockets if there may be several.
 - **Reuse.** A reused value keeps the destination's contents, and what only it needed isn't planted. A shared value with no key is copied each time.
 - **Pieces.** A piece can be planted any number of times, and written as JSON or bytes if your values can. `selection`, `size()`, `handles()` and `get(handle)` show what's in it. To save a whole arena, lift all of its `handles()`.
-- **Copies.** A copy of an arena, such as a snapshot for undo, counts as the same arena, and two copies go on to give out the same handles. To make a separate document, plant into a new arena.
-- **Cost.** `lift` and `plant` take time in proportion to the piece, and `cut` also visits every value in the arena. Nothing recurses. A piece of 300,000 values with 200,000 sockets takes about a third of a second to cut, and the same to plant.
+- **Separate documents.** A copy of an arena shares the handles of the values that it starts with. For a document that shares none, plant into a new arena.
+- **Cost.** An insert takes about half a microsecond, mostly to ask the system for its random number. A planting asks once for all of its values. `lift` and `plant` take time in proportion to the piece, and `cut` also visits every value in the arena. Nothing recurses. A piece of 300,000 values with 200,000 sockets takes about a third of a second to cut, and the same to plant.
 
 ## What's proved
-- An arena holds values only under its own handles, and a removed value's handle never finds another. No two values have the same key.
+- An arena holds values only under handles that it gave out or was copied with, and once it has removed a value, none of its calls makes that handle find another. No two values have the same key.
 - A lifted or cut piece has the selection, its values are exact copies, and each of their handles leads to another of them or to a socket with the right label. A socket for an external handle is required. A lift or a cut is refused only for a handle that really finds nothing.
 - A cut removes the selection and what it owns, and no other value is removed or changed. Every remaining reference to a removed value is reported, and every report is true.
 - A piece with an unconnected required socket is refused. A refused cut or planting changes nothing.
@@ -81,4 +108,4 @@ The proofs start from the list of a value's handles that's collected from the vi
 
 **Checked on every call:** planting reads each translated value back before it adds any, and refuses the piece if it finds a handle that it didn't expect. It's proved that, given this check, every planted handle finds a value in the destination. A piece is also checked when it's read from JSON or bytes.
 
-**Only tested,** mostly against a slow model on random graphs: that sharing and loops are planted exactly and each socket gets its own connection; that a well-connected piece is accepted; that a piece has no more than it needs, and planting adds no more than it must; that keys travel with their values; the sockets' names; and writing and reading pieces. Two arenas could draw the same id, with a chance of 1 in 2^64.
+**Only tested,** mostly against a slow model on random graphs: that sharing and loops are planted exactly and each socket gets its own connection; that a well-connected piece is accepted; that a piece has no more than it needs, and planting adds no more than it must; that keys travel with their values; the sockets' names; and writing and reading pieces. That a handle finds nothing in another arena or version rests on chance, as above, so it's only tested too, on random histories of copies and changes. So is the order of `handles()`.

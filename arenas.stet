@@ -9,26 +9,40 @@ import bytes { Bytes }
 import json { Json }
 import ./src/keys { Keys }
 
-// Refers to one value in one arena. It finds nothing in any other arena, or once its value has been
-// removed.
-pub type Handle { arena: u64, number: u64 }
+// Refers to one value, in the arena that gave it out and in later copies of that arena. It finds
+// nothing anywhere else, or once its value has been removed.
+//
+// The number orders an arena's values, but another arena or version may use it too. The stamp is
+// what tells their handles apart.
+pub type Handle { stamp: u64, number: u64 }
 
 pub Handle is Equal
 
 // Formats write a handle as its text, since other programs may round a 64-bit number.
 pub Handle is Shown, FromText {
-  fn text(self) -> Text { "{@arena.hex(16)}:{@number}" }
+  fn text(self) -> Text { "{@stamp.hex(16)}:{@number}" }
 
   fn read(text: Str) -> Handle? {
-    (arena, number) = text.cut(':')
-    Handle { arena: try arena.bytes.parse_digits_u64(16), number: try (try number).to_u64() }
+    (stamp, number) = text.cut(':')
+    Handle { stamp: try stamp.bytes.parse_digits_u64(16), number: try (try number).to_u64() }
   }
 }
 
-// A copy of an arena, such as a snapshot for undo, is a version of the same arena, and answers to
-// the same handles.
-pub type Arena<T: Owned> { id: u64, next_number: u64, values: Map<Handle, T>, keys: Keys }
-  claim every handle, _ in @values { handle.arena == @id and handle.number < @next_number }
+// An arena can't tell when it has been copied, and anything that it kept would be copied with it.
+// So each call that gives out handles draws a stamp of its own. `Random.below` would be faster, but
+// a forked process repeats its numbers.
+fn new_stamp() -> u64 uses Random { Random.bytes(8).load_le64(0) }
+
+// A copy of an arena, such as a snapshot for undo, is a version of it. It answers to the handles of
+// the values that it holds, but to none that another version gives out after they part.
+pub type Arena<T: Owned> {
+  next_number: u64,
+  values: Map<Handle, T>,
+  keys: Keys,
+  issued: ProofOnly<List<Handle>> = proof_only([]),
+}
+  claim every handle, _ in @values { @issued.has(handle) }
+  claim every handle in @issued { handle.number < @next_number }
   claim every handle, _ in @keys.by_handle { @values.has(handle) }
 
   // A handle whose value has gone never finds another.
@@ -49,11 +63,10 @@ pub KeyError is Shown {
   }
 }
 
-// The id is random, so that arenas can tell their handles apart even if other processes made them.
-pub fn Arena.new() -> Arena<T> uses Random {
+pub fn Arena.new() -> Arena<T> {
   claim result.size() == 0
 
-  Arena { id: Random.bytes(8).load_le64(0), next_number: 0, values: Map(), keys: Keys.new() }
+  Arena { next_number: 0, values: Map(), keys: Keys.new() }
 }
 
 pub fn Arena.size(self) -> Size { @values.size }
@@ -66,15 +79,20 @@ pub fn Arena.get(self, handle: Handle) -> edit T? { @values.get(handle) }
 // Returns the handles of all the values, oldest first.
 pub fn Arena.handles(self) -> List<Handle> { @values.keys().sorted_by(handle => handle.number) }
 
-// Stores a value under a handle that this arena has never returned before.
-pub fn Arena.insert(edit self, take value: T) -> Handle {
+// Stores a value under a handle that no arena or version has returned before.
+pub fn Arena.insert(edit self, take value: T) -> Handle uses Random {
   claim not (old self).has_issued(result) and identical(@get(result), some(old value))
   claim every other: Handle {
     other == result or identical(@get(other), (old self).get(other))
   }
 
-  handle = Handle { arena: @id, number: @next_number }
+  @insert_stamped(new_stamp(), value)
+}
+
+fn Arena.insert_stamped(edit self, stamp: u64, take value: T) -> Handle {
+  handle = Handle { stamp, number: @next_number }
   @next_number += 1
+  @issued = proof_only(@issued + [handle])
   @values[handle] = value
   handle
 }
@@ -92,7 +110,8 @@ pub fn Arena.remove(edit self, handle: Handle) -> T? {
 }
 
 // Stores a value under a key, by which a piece that shares it can find it here.
-pub fn Arena.insert_shared(edit self, key: Str, take value: T) -> Handle fails KeyError {
+pub fn Arena.insert_shared(edit self, key: Str, take value: T) -> Handle fails KeyError
+    uses Random {
   claim fails == ((old self).find(key) is not none)
   claim if succeeds { @find(key) == result } else { identical(self, old self) }
 
@@ -125,10 +144,9 @@ pub fn Arena.clear_key(edit self, handle: Handle) {
   @keys.release(handle)
 }
 
-// Whether the handle came from this arena, even if its value has since been removed.
-pub spec fn Arena.has_issued(self, handle: Handle) -> Bool {
-  handle.arena == @id and handle.number < @next_number
-}
+// Whether this arena gave out the handle, or was copied from one that already had, even if its
+// value has since been removed.
+pub spec fn Arena.has_issued(self, handle: Handle) -> Bool { @issued.has(handle) }
 
 pub spec fn Arena.has_expired(self, handle: Handle) -> Bool {
   @has_issued(handle) and not @has(handle)

@@ -78,7 +78,7 @@ fn Arena.remove_all(edit self, handles: Set<Handle>) {
     }
   }
 
-  claim @id == old @id and @next_number == old @next_number
+  claim @issued == old @issued
 
   for handle in handles { _ = @remove(handle) }
 }

@@ -32,7 +32,7 @@ pub fn Arena.plant<T: Owned + Copy>(
   piece: Piece<T>,
   visit: pure fn(edit T, edit Links),
   connections: Map<Text, Handle> = Map(),
-) -> Planted fails PlantError {
+) -> Planted fails PlantError uses Random {
   claim if fails { identical(self, old self) }
   claim if piece.sockets.any((name, socket) => socket.is_required and not connections.has(name)) {
     fails
@@ -74,12 +74,13 @@ pub fn Arena.plant<T: Owned + Copy>(
   matches = @matches_for(piece.keys)
   graph = piece.graph(visit)
   fresh = values_to_add(graph, piece.selection, matches)
-  handles = @table_for(fresh, matches)
+  stamp = new_stamp()
+  handles = @table_for(stamp, fresh, matches)
   wiring = Frozen.of(wiring_of(handles, piece.sockets, connections))
   values = piece.translate_all(fresh, graph, wiring, visit)
 
   // Nothing can be refused from here on.
-  @insert_all(values, fresh, piece.keys)
+  @insert_all(stamp, values, fresh, piece.keys)
   Planted { handles, added: fresh.map(handle => handles[handle]) }
 }
 
@@ -149,6 +150,7 @@ fn values_to_add(graph: Graph, selection: [Handle], matches: Map<Handle, Handle>
 // A value may refer to a later one, so the new handles are worked out before any value is inserted.
 fn Arena.table_for(
   self,
+  stamp: u64,
   fresh: [Handle],
   take matches: Map<Handle, Handle>,
 ) -> Map<Handle, Handle> {
@@ -159,11 +161,11 @@ fn Arena.table_for(
     result.has(handle) and (fresh.has(handle) or result[handle] == existing)
   }
 
-  claim every _, new in result { @has(new) or @is_among_next(new, fresh.size) }
+  claim every _, new in result { @has(new) or @is_among_next(new, stamp, fresh.size) }
 
   var handles = matches
   for position, handle in fresh {
-    handles[handle] = Handle { arena: @id, number: @next_number + u64(position) }
+    handles[handle] = Handle { stamp, number: @next_number + u64(position) }
   }
 
   handles
@@ -171,13 +173,20 @@ fn Arena.table_for(
 
 // Gives each value the key that its old handle had. If that key is taken, the value is an owner's
 // private copy, and goes without.
-fn Arena.insert_all(edit self, take values: List<T>, old_handles: [Handle], keys: Keys) {
+fn Arena.insert_all(
+  edit self,
+  stamp: u64,
+  take values: List<T>,
+  old_handles: [Handle],
+  keys: Keys,
+) {
   claim every handle, _ in old @values {
     identical(@get(handle), (old self).get(handle)) and @key_of(handle) == (old self).key_of(handle)
   }
 
   claim every handle: Handle {
-    @has(handle) == ((old self).has(handle) or (old self).is_among_next(handle, old values.size))
+    @has(handle)
+      == ((old self).has(handle) or (old self).is_among_next(handle, stamp, old values.size))
   }
 
   claim every handle, value in @values {
@@ -185,12 +194,12 @@ fn Arena.insert_all(edit self, take values: List<T>, old_handles: [Handle], keys
       or identical(value, (old values)[Int(handle.number) - Int(old @next_number)])
   }
 
-  claim @id == old @id and @next_number >= old @next_number
+  claim every handle in old @issued { @issued.has(handle) }
 
   for position, value in take values {
-    invariant @id == old @id and @next_number == old @next_number + position
+    invariant @next_number == old @next_number + position
     invariant every handle: Handle {
-      @has(handle) == ((old self).has(handle) or (old self).is_among_next(handle, position))
+      @has(handle) == ((old self).has(handle) or (old self).is_among_next(handle, stamp, position))
     }
 
     invariant every handle, stored in @values {
@@ -198,7 +207,7 @@ fn Arena.insert_all(edit self, take values: List<T>, old_handles: [Handle], keys
         or identical(stored, (old values)[Int(handle.number) - Int(old @next_number)])
     }
 
-    handle = @insert(value)
+    handle = @insert_stamped(stamp, value)
     if keys.key_of(old_handles[position]) is some(key) { _ = @keys.assign(handle, key) }
   }
 }
@@ -209,9 +218,9 @@ spec fn is_one_to_one(handles: Map<Handle, Handle>) -> Bool {
   }
 }
 
-// Whether one of the next `count` inserts will return this handle.
-spec fn Arena.is_among_next(self, handle: Handle, count: Int) -> Bool {
-  handle.arena == @id and @next_number <= handle.number < @next_number + count
+// Whether one of the next `count` inserts with this stamp will return this handle.
+spec fn Arena.is_among_next(self, handle: Handle, stamp: u64, count: Int) -> Bool {
+  handle.stamp == stamp and @next_number <= handle.number < @next_number + count
 }
 
 spec fn Piece.owns<T: Owned + Copy>(

@@ -83,7 +83,7 @@ test "a whole arena can be saved as a piece, and loaded into a new one" {
   expect loaded.find("oak") == new[oak]
 }
 
-test "a handle reads back from its text" (arena: u64, number: u64) {
-  list = "[\"{arena.hex(16)}:{number}\"]"
+test "a handle reads back from its text" (stamp: u64, number: u64) {
+  list = "[\"{stamp.hex(16)}:{number}\"]"
   expect json.encode(json.decode<List<Handle>>(list)) == list
 }

@@ -1,0 +1,19 @@
+#!/bin/sh
+# Uses the package from a separate project. Code in this one may do things that a user's can't, such
+# as print a type by its parts, so its own tests don't show what a user gets.
+set -eu
+
+package=$PWD
+project=$(mktemp -d)
+trap 'rm -rf "$project"' EXIT
+cd "$project"
+stet new . tool empty > /dev/null
+stet add "$package" local/arenas > /dev/null
+echo '  may use Random' >> package.stet
+
+# The demo prints the same lines there as here, with only its import changed.
+sed 's|^import arenas|import local/arenas|' "$package/demo/main.stet" > src/main.stet
+stet run > outside.txt
+(cd "$package" && stet run demo/main.stet) > inside.txt
+test -s inside.txt
+diff inside.txt outside.txt

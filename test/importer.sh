@@ -17,3 +17,16 @@ stet run > outside.txt
 (cd "$package" && stet run demo/main.stet) > inside.txt
 test -s inside.txt
 diff inside.txt outside.txt
+
+# Every public type can be printed, including any that's added later. Those left out hold the
+# user's own values, are only for a visitor to call, or are in a module that users can't import.
+types=$(sed -nE 's/^pub ([a-z]+ )?(type|data) ([A-Za-z]+).*/\3/p' \
+  "$package/arenas.stet" "$package"/src/*.stet | grep -vxE 'Arena|Piece|Cut|Links|Keys')
+{
+  echo 'import local/arenas'
+  for type in $types; do
+    echo "pub fn show_$(echo "$type" | tr A-Z a-z)(value: arenas.$type) -> Text { \"{value}\" }"
+  done
+  echo 'fn main() {}'
+} > src/main.stet
+stet check

@@ -93,6 +93,7 @@ An external or optional handle whose target is in the piece anyway stays a link 
 - **Sockets.** `piece.sockets` is a Map by name, with a socket for each label and outside value. Each has its `label`, its `origin` in the source, and `is_required`. If shapes on two layers are lifted together, the names are `layer` and `layer#2`, so loop over the sockets if there may be several.
 - **Reuse.** A reused value keeps the destination's contents, and what only it needed isn't planted. A shared value with no key is copied each time.
 - **Pieces.** A piece can be planted any number of times, and written as JSON or bytes if your values can. `selection`, `size()`, `handles()` and `get(handle)` show what's in it. To save a whole arena, lift all of its `handles()`.
+- **Printing.** You can put a handle, an error, a `Role`, a `Reference`, a `Socket` or a `Planted` into text. A role prints as `owned` or `external("layer")`, for example.
 - **Separate documents.** A copy of an arena shares the handles of the values that it starts with. For a document that shares none, plant into a new arena.
 - **Cost.** An insert takes about half a microsecond, mostly to ask the system for its random number. A planting asks once for all of its values. `lift` and `plant` take time in proportion to the piece, and `cut` also visits every value in the arena. Nothing recurses. A piece of 300,000 values with 200,000 sockets takes about a third of a second to cut, and the same to plant.
 

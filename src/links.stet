@@ -4,8 +4,28 @@ part of arenas
 // What a handle means to the value that holds it. The text is the label for a socket.
 pub type Role = owned | shared | external(Text) | optional(Text)
 
+// A type that's Shown needs this line too, for formats to write it by its parts.
+pub Role is Json, Bytes
+
+pub Role is Shown {
+  fn text(self) -> Text {
+    match self {
+      :owned => "owned"
+      :shared => "shared"
+      :external(label) => "external(\"{label}\")"
+      :optional(label) => "optional(\"{label}\")"
+    }
+  }
+}
+
 // A handle that one value holds to another.
 pub data Reference { holder: Handle, role: Role, target: Handle }
+
+pub Reference is Json, Bytes
+
+pub Reference is Shown {
+  fn text(self) -> Text { "{@role} reference from {@holder} to {@target}" }
+}
 
 data Link { role: Role, target: Handle }
 

@@ -8,6 +8,12 @@ pub data Planted {
   added: List<Handle>,
 }
 
+pub Planted is Json, Bytes
+
+pub Planted is Shown {
+  fn text(self) -> Text { "{@added.size} added, {@handles.size - @added.size} reused" }
+}
+
 pub type PlantError =
   | unconnected(List<Text>)  // The names of all the required sockets that have no connection.
   | unknown_socket(Text)

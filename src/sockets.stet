@@ -4,6 +4,15 @@ part of arenas
 // Stands for all of a piece's references that have one label and lead to one outside value.
 pub data Socket { label: Text, origin: Handle, is_required: Bool }
 
+pub Socket is Json, Bytes
+
+pub Socket is Shown {
+  fn text(self) -> Text {
+    need = if @is_required { "required" } else { "optional" }
+    "{need} socket \"{@label}\" for {@origin}"
+  }
+}
+
 fn sockets_of(graph: Graph) -> Map<Text, Socket> {
   claim every _, socket in result { not graph.has(socket.origin) }
   claim every _, links in graph {

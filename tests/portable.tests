@@ -1,7 +1,7 @@
-import arenas { Arena, Handle, Piece }
-import bytes
+import arenas { Arena, Handle, Piece, Planted, Reference, Socket }
+import bytes { Bytes }
 import codec
-import json
+import json { Json }
 import ./nodes { Node, add, at, visit }
 
 // A clipboard may outlive the program that filled it, so these forms mustn't change by accident.
@@ -81,6 +81,30 @@ test "a whole arena can be saved as a piece, and loaded into a new one" {
   new = loaded.plant(json.decode<Piece<Node>>(file), visit).handles
   expect loaded.handles() == saved.handles().map(handle => new[handle])
   expect loaded.find("oak") == new[oak]
+}
+
+// A user may save what the package reports, in a record of their own.
+data Report is Json, Bytes { broken: List<Reference>, socket: Socket, planted: Planted }
+
+const report = concat([
+  `{"broken":[{"holder":"00000000000000ab:0","role":"owned","target":"00000000000000ab:1"},`,
+  `{"holder":"00000000000000ab:0","role":{"external":"layer"},"target":"00000000000000ab:1"}],`,
+  `"socket":{"label":"layer","origin":"00000000000000ab:1","is_required":true},`,
+  `"planted":{"handles":{"00000000000000ab:0":"00000000000000ab:1"},`,
+  `"added":["00000000000000ab:1"]}}`,
+]).utf8_lossy()
+
+const report_in_hex = concat([
+  "83cda01ec67ee6a203e63d28bacec9c019d352303030303030303030303030303061623a3152303030303030",
+  "303030303030303061623a30c19747456c6179657252303030303030303030303030303061623a3152303030",
+  "303030303030303030303061623a3082c35dcd5f6152303030303030303030303030303061623a3162523030",
+  "30303030303030303030303061623a3052303030303030303030303030303061623a31832a3f30436ae10152",
+  "303030303030303030303030303061623a31456c61796572",
+]).utf8_lossy()
+
+test "references, sockets and plantings are written by their parts, and not as they print" {
+  decoded = json.decode<Report>(report)
+  expect json.encode(decoded) == report and codec.hex(bytes.encode(decoded)) == report_in_hex
 }
 
 test "a handle reads back from its text" (stamp: u64, number: u64) {

@@ -1,0 +1,26 @@
+// The wording. test/importer.sh checks that another package is allowed to print these.
+import arenas { Arena, Role }
+import ./nodes { Node, add, visit }
+
+test "a role prints as it's written" {
+  roles: List<Role> = [:owned, :shared, :external("layer"), :optional("pin")]
+  expect "{roles}" == `[owned, shared, external("layer"), optional("pin")]`
+}
+
+test "a socket, a planting and a broken reference say what they are" {
+  var arena = Arena<Node>.new()
+  layer = add(edit arena, "layer")
+  post = add(edit arena, "post")
+  oak = arena.insert_shared("oak", Node { name: "oak" })
+  bolt = add(edit arena, "bolt")
+  sign = arena.insert(Node { name: "sign", parts: [bolt], styles: [oak], layer, pin: post })
+  arrow = arena.insert(Node { name: "arrow", pin: sign })
+
+  cut = arena.cut([sign], visit)
+  expect "{cut.broken[0]}" == "optional(\"pin\") reference from {arrow} to {sign}"
+  expect "{cut.piece.sockets["layer"]}" == "required socket \"layer\" for {layer}"
+  expect "{cut.piece.sockets["pin"]}" == "optional socket \"pin\" for {post}"
+
+  planted = arena.plant(cut.piece, visit, arena.original_connections(cut.piece))
+  expect "{planted}" == "2 added, 1 reused"
+}

@@ -109,4 +109,4 @@ The proofs start from the list of a value's handles that's collected from the vi
 
 **Checked on every call:** planting reads each translated value back before it adds any, and refuses the piece if it finds a handle that it didn't expect. It's proved that, given this check, every planted handle finds a value in the destination. A piece is also checked when it's read from JSON or bytes.
 
-**Only tested,** mostly against a slow model on random graphs: that sharing and loops are planted exactly and each socket gets its own connection; that a well-connected piece is accepted; that a piece has no more than it needs, and planting adds no more than it must; that keys travel with their values; the sockets' names; and writing and reading pieces. That a handle finds nothing in another arena or version rests on chance, as above, so it's only tested too, on random histories of copies and changes. So is the order of `handles()`.
+**Only tested,** mostly against a slow model on random graphs: that sharing and loops are planted exactly and each socket gets its own connection; that a well-connected piece is accepted; that a piece has no more than it needs, and planting adds no more than it must; that keys travel with their values; the sockets' names; and writing and reading pieces. That a handle finds nothing in another arena or version rests on chance, as above, so it's only tested too, on random histories of copies and changes. So is the order of `handles()`. test/importer.sh runs the demo and this page's examples in a separate project.

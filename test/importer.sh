@@ -30,3 +30,12 @@ types=$(sed -nE 's/^pub ([a-z]+ )?(type|data) ([A-Za-z]+).*/\3/p' \
   echo 'fn main() {}'
 } > src/main.stet
 stet check
+
+# Each example in README.md prints what its comments say.
+awk '/^```stet$/ { file = "example" ++count; next } /^```$/ { file = "" } file { print > file }' \
+  "$package/README.md"
+for example in example*; do
+  cp "$example" src/main.stet
+  stet run > printed.txt
+  sed -n 's|.*Console.print.*  // ||p' "$example" | diff - printed.txt
+done

@@ -3,7 +3,15 @@
 
 pub module
 
-part src/links, src/graph, src/piece, src/sockets, src/lift, src/wiring, src/plant, src/cut
+part src/links
+part src/graph
+part src/piece
+part src/sockets
+part src/lift
+part src/wiring
+part src/read_back
+part src/plant
+part src/cut
 
 import bytes { Bytes }
 import json { Json }

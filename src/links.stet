@@ -33,7 +33,10 @@ data Link { role: Role, target: Handle }
 // same visitor serves to read handles and to replace them.
 pub type Links { job: Job }
 
-type Job = collect(List<Link>) | rewire(Frozen<Wiring>)
+type Job =
+  | collect(List<Link>)
+  | rewire(Frozen<Wiring>)
+  | mark(Handle)  // Replaces each handle with this one, and then with those numbered after it.
 
 // The target is a part of this value. It's lifted, cut and planted along with it.
 pub fn Links.owned(edit self, edit handle: Handle) { @pass(:owned, edit handle) }
@@ -69,6 +72,11 @@ fn Links.meet(edit self, take link: Link) -> Route {
       :unknown
     }
     :rewire(wiring) => wiring.route(link)
+    :mark(next) => {
+      mark = copy next
+      next.number += 1
+      :to(mark)
+    }
   }
 }
 
@@ -91,4 +99,11 @@ fn links_of<T: Owned + Copy>(value: T, visit: pure fn(edit T, edit Links)) -> Li
   visit(edit scratch, edit links)
   :collect(found) = take links.job else panic("a visitor can't get another Links to swap in")
   found
+}
+
+// Returns a copy of a value, with its handles replaced as the job says.
+fn visited<T: Owned + Copy>(value: T, take job: Job, visit: pure fn(edit T, edit Links)) -> T {
+  var changed = copy value, links = Links { job }
+  visit(edit changed, edit links)
+  changed
 }

@@ -36,6 +36,11 @@ fn Wiring.route(self, link: Link) -> Route {
   if connection is some(target) { :to(target) } else { :unconnected }
 }
 
+// Returns what a link becomes, or none if it leads nowhere.
+fn Wiring.moved(self, link: Link) -> Link? {
+  if @route(link) is :to(target) { Link { role: link.role, target } } else { none }
+}
+
 fn Piece.translate_all<T: Owned + Copy>(
   self,
   holders: [Handle],
@@ -70,23 +75,23 @@ fn translate<T: Owned + Copy>(
     every link in links_of(result, visit) { wiring.leads_to(link.target) }
   }
 
-  var expected = Set<Link>()
+  var expected = List<Link>()
   for link in links {
     invariant every other in expected { wiring.leads_to(other.target) }
 
     match wiring.route(link) {
-      :to(target) => expected.add(Link { role: link.role, target })
+      :to(target) => expected.push(Link { role: link.role, target })
       :unconnected if link.role is :optional(_) => {}
       :unconnected | :unknown => fail :untranslated(link.held_by(holder))
     }
   }
 
-  var translated = copy value, rewirer = Links { job: :rewire(wiring) }
-  visit(edit translated, edit rewirer)
-
   // The visitor isn't trusted: if it passes a copy of a handle, the old one stays in the value.
-  for link in links_of(translated, visit) {
-    if not expected.has(link) { fail :untranslated(link.held_by(holder)) }
+  translated = visited(value, :rewire(wiring), visit)
+  found = links_of(translated, visit)
+  if found != expected {
+    fault = stray_or_lost(links, wiring, found) else not_replaced_once(value, links, visit)
+    if fault is some(link) { fail :untranslated(link.held_by(holder)) }
   }
 
   translated

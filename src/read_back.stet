@@ -1,0 +1,44 @@
+// Judges a translated value whose links aren't exactly the list that was expected. That alone isn't
+// a mistake, since a visitor may keep its handles sorted, or in a Set that merges equal ones.
+part of arenas
+
+// Returns a link that was found but not expected, or else an old one whose translation is missing.
+fn stray_or_lost(links: [Link], wiring: Wiring, found: [Link]) -> Link? {
+  claim if result is none {
+    every new in found {
+      any link in links { wiring.moved(link) == new }
+    }
+  }
+
+  expected = Set.of(links.filter_map(link => wiring.moved(link)))
+  if found.first_where(link => not expected.has(link)) is some(stray) { return stray }
+  present = Set.of(found)
+  try links.first_where(link => wiring.moved(link) is some(new) and not present.has(new))
+}
+
+// Returns one of a value's links that the visitor doesn't replace exactly once. If two links trade
+// targets, the translated value can't show that: ends that were left alone look like ends that were
+// swapped and then sorted. So this tries the visitor on marks that can't be taken for old handles.
+fn not_replaced_once<T: Owned + Copy>(
+  value: T,
+  links: [Link],
+  visit: pure fn(edit T, edit Links),
+) -> Link? {
+  stamp = unused_stamp(links)
+  marked = links_of(visited(value, :mark(Handle { stamp, number: 0 }), visit), visit)
+  if marked.first_where(link => link.target.stamp != stamp) is some(left) { return left }
+  marks = Set.of(marked)
+  for position, link in links {
+    mark = Link { role: link.role, target: Handle { stamp, number: u64(position) } }
+    if not marks.has(mark) { return link }
+  }
+
+  none
+}
+
+fn unused_stamp(links: [Link]) -> u64 {
+  used = Set.of(links.map(link => link.target.stamp))
+  var stamp: u64 = 0
+  while used.has(stamp) { stamp += 1 }
+  stamp
+}

@@ -90,9 +90,7 @@ pub fn Arena.handles(self) -> List<Handle> { @values.keys().sorted_by(handle => 
 // Stores a value under a handle that no arena or version has returned before.
 pub fn Arena.insert(edit self, take value: T) -> Handle uses Random {
   claim not (old self).has_issued(result) and identical(@get(result), some(old value))
-  claim every other: Handle {
-    other == result or identical(@get(other), (old self).get(other))
-  }
+  claim @key_of(result) is none and @differs_only_at(result, old self)
 
   @insert_stamped(new_stamp(), value)
 }
@@ -109,9 +107,7 @@ fn Arena.insert_stamped(edit self, stamp: u64, take value: T) -> Handle {
 pub fn Arena.remove(edit self, handle: Handle) -> T? {
   claim if result is not none { @has_expired(handle) }
   claim not @has(handle) and (result is not none) == (old self).has(handle)
-  claim every other: Handle {
-    other == handle or identical(@get(other), (old self).get(other))
-  }
+  claim identical(result, (old self).get(handle)) and @differs_only_at(handle, old self)
 
   @keys.release(handle)
   @values.swap_remove(handle)
@@ -122,6 +118,11 @@ pub fn Arena.insert_shared(edit self, key: Str, take value: T) -> Handle fails K
     uses Random {
   claim fails == ((old self).find(key) is not none)
   claim if succeeds { @find(key) == result } else { identical(self, old self) }
+  claim if succeeds {
+    not (old self).has_issued(result) and identical(@get(result), some(old value))
+  }
+
+  claim if succeeds { @differs_only_at(result, old self) }
 
   if @find(key) is not none { fail :taken(key) }
   handle = @insert(value)
@@ -132,6 +133,9 @@ pub fn Arena.insert_shared(edit self, key: Str, take value: T) -> Handle fails K
 // Returns the handle of the value that has this key.
 pub fn Arena.find(self, key: Str) -> Handle? {
   claim if result is some(handle) { @has(handle) and @key_of(handle) == key }
+  claim every handle: Handle {
+    if @key_of(handle) == key { result == handle }
+  }
 
   @keys.find(key)
 }
@@ -140,7 +144,9 @@ pub fn Arena.key_of(self, handle: Handle) -> Str? { @keys.key_of(handle) }
 
 // Gives a value a key, in place of any that it had.
 pub fn Arena.set_key(edit self, handle: Handle, key: Str) fails KeyError {
+  claim succeeds == (@has(handle) and ((old self).find(key) else handle) == handle)
   claim if succeeds { @find(key) == handle } else { identical(self, old self) }
+  claim identical(@values, old @values) and @differs_only_at(handle, old self)
 
   if not @has(handle) { fail :missing(handle) }
   if not @keys.assign(handle, key) { fail :taken(key) }
@@ -148,6 +154,7 @@ pub fn Arena.set_key(edit self, handle: Handle, key: Str) fails KeyError {
 
 pub fn Arena.clear_key(edit self, handle: Handle) {
   claim @key_of(handle) is none
+  claim identical(@values, old @values) and @differs_only_at(handle, old self)
 
   @keys.release(handle)
 }
@@ -158,4 +165,13 @@ pub spec fn Arena.has_issued(self, handle: Handle) -> Bool { @issued.has(handle)
 
 pub spec fn Arena.has_expired(self, handle: Handle) -> Bool {
   @has_issued(handle) and not @has(handle)
+}
+
+// Whether a handle has the same value and key in both arenas, or is in neither.
+spec fn Arena.agrees_on(self, handle: Handle, other: Arena<T>) -> Bool {
+  identical(@get(handle), other.get(handle)) and @key_of(handle) == other.key_of(handle)
+}
+
+spec fn Arena.differs_only_at(self, handle: Handle, before: Arena<T>) -> Bool {
+  every other: Handle { other == handle or @agrees_on(other, before) }
 }

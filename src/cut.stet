@@ -31,7 +31,7 @@ pub fn Arena.cut<T: Owned + Copy>(
     }
   }
 
-  // No value is lost: it's either in the piece, or still here and unchanged.
+  // No value is lost: it's either in the piece, or still here with the same contents and key.
   claim if succeeds {
     every handle in result.removed {
       @has_expired(handle) and identical(result.piece.get(handle), (old self).get(handle))
@@ -39,8 +39,17 @@ pub fn Arena.cut<T: Owned + Copy>(
   }
 
   claim if succeeds {
-    every handle: Handle {
-      result.removed.has(handle) or identical(@get(handle), (old self).get(handle))
+    every handle: Handle { result.removed.has(handle) or @agrees_on(handle, old self) }
+  }
+
+  // A key is freed if its value was removed, and otherwise finds what it found before.
+  claim if succeeds {
+    every key: Text {
+      if (old self).find(key) is some(holder) and result.removed.has(holder) {
+        @find(key) is none
+      } else {
+        @find(key) == (old self).find(key)
+      }
     }
   }
 
@@ -71,11 +80,7 @@ pub fn Arena.cut<T: Owned + Copy>(
 
 fn Arena.remove_all(edit self, handles: Set<Handle>) {
   claim every handle: Handle {
-    if handles.has(handle) {
-      not @has(handle)
-    } else {
-      identical(@get(handle), (old self).get(handle))
-    }
+    if handles.has(handle) { not @has(handle) } else { @agrees_on(handle, old self) }
   }
 
   claim @issued == old @issued

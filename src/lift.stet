@@ -93,6 +93,7 @@ fn Arena.piece_of<T: Owned + Copy>(self, selection: [Handle], graph: Graph) -> P
   proved require every handle, _ in graph { @has(handle) }
   claim every handle: Handle { result.values.has(handle) == graph.has(handle) }
   claim every handle, value in result.values { identical(value, @values[handle]) }
+  claim every handle, _ in graph { result.keys.key_of(handle) == @key_of(handle) }
 
   claim every handle in selection { result.selection.has(handle) }
   claim every _, links in graph {
@@ -105,6 +106,9 @@ fn Arena.piece_of<T: Owned + Copy>(self, selection: [Handle], graph: Graph) -> P
 
   var values = Map<Handle, T>(), keys = Keys.new()
   for handle, _ in graph {
+    invariant every other, key in keys.by_handle { values.has(other) and @key_of(other) == key }
+    invariant every other, _ in values { keys.key_of(other) == @key_of(other) }
+
     values[handle] = @values[handle]
     if @key_of(handle) is some(key) { _ = keys.assign(handle, key) }
   }
@@ -112,8 +116,8 @@ fn Arena.piece_of<T: Owned + Copy>(self, selection: [Handle], graph: Graph) -> P
   Piece { selection: Set.of(selection).into_list(), values, keys, sockets: sockets_of(graph) }
 }
 
-// Whether the piece has the selection, each of its values is a copy of the source's, and each link
-// leads to another of them or to a socket.
+// Whether the piece has the selection, each of its values is a copy of the source's with the same
+// key, and each link leads to another of them or to a socket.
 spec fn Piece.is_lifted_from<T: Owned + Copy>(
   self,
   source: Arena<T>,
@@ -122,6 +126,7 @@ spec fn Piece.is_lifted_from<T: Owned + Copy>(
 ) -> Bool {
   (every handle in selection { @values.has(handle) })
     and (every handle, _ in @values { identical(@values.get(handle), source.get(handle)) })
+    and (every handle, _ in @values { @keys.key_of(handle) == source.key_of(handle) })
     and every _, value in @values {
       every link in links_of(value, visit) {
         @values.has(link.target) or any _, socket in @sockets { socket.serves(link) }

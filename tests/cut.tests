@@ -14,6 +14,16 @@ test "a cut removes what the selection owns, and leaves what it shares" {
   expect arena.handles() == [gradient, style] and arena.find("wheel") is none
 }
 
+test "what a cut leaves behind keeps its key, whether or not it's in the piece" {
+  var arena = Arena<Node>.new()
+  oak = arena.insert_shared("oak", Node { name: "oak" })
+  door = arena.insert_shared("door", Node { name: "door", styles: [oak] })
+  pine = arena.insert_shared("pine", Node { name: "pine" })
+
+  _ = arena.cut([door], visit)
+  expect arena.find("oak") == oak and arena.find("pine") == pine and arena.find("door") is none
+}
+
 test "every remaining reference is reported, whatever its role, and is left as it was" {
   var arena = Arena<Node>.new()
   wheel = add(edit arena, "wheel")

@@ -29,6 +29,11 @@ pub fn Keys.key_of(self, handle: Handle) -> Str? { try @by_handle.get(handle) }
 
 // Gives a handle this key in place of any that it had. Returns false if another handle has the key.
 pub fn Keys.assign(edit self, handle: Handle, key: Str) -> Bool {
+  claim result == (((old self).find(key) else handle) == handle)
+  claim every other: Handle {
+    @key_of(other) == if result and other == handle { some(key) } else { (old self).key_of(other) }
+  }
+
   if @find(key) is some(holder) { return holder == handle }
   @release(handle)
   @by_handle[handle] = key

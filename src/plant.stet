@@ -45,8 +45,37 @@ pub fn Arena.plant<T: Owned + Copy>(
   }
 
   // What was here stays as it was.
-  claim every handle, _ in old @values {
-    identical(@get(handle), (old self).get(handle)) and @key_of(handle) == (old self).key_of(handle)
+  claim every handle, _ in old @values { @agrees_on(handle, old self) }
+
+  // `added` lists exactly what the arena has gained, once each, under handles that are new.
+  claim if succeeds {
+    every handle: Handle {
+      @has(handle) == ((old self).has(handle) or result.added.has(handle))
+    }
+  }
+
+  claim if succeeds { result.added.all_distinct(handle => handle) }
+  claim if succeeds {
+    every new in result.added { not (old self).has_issued(new) }
+  }
+
+  claim if succeeds {
+    every new in result.added {
+      any _, listed in result.handles { listed == new }
+    }
+  }
+
+  // Each entry of the table is for a value of the piece. It was either added, with its key unless
+  // that was taken, or is the value that already had its key.
+  claim if succeeds {
+    every handle, new in result.handles {
+      piece.values.has(handle)
+        and if result.added.has(new) {
+          @key_of(new) == (old self).free_key(piece.keys.key_of(handle))
+        } else {
+          piece.keys.key_of(handle) is some(key) and (old self).find(key) == new
+        }
+    }
   }
 
   // The table has the selection, leads only to this arena's values, and never merges two values.
@@ -143,6 +172,7 @@ fn values_to_add(graph: Graph, selection: [Handle], matches: Map<Handle, Handle>
   proved require every handle in selection { graph.has(handle) }
   claim every handle in selection { matches.has(handle) or result.has(handle) }
   claim every handle in result { graph.has(handle) }
+  claim result.all_distinct(handle => handle)
   claim every handle in result {
     if matches.has(handle) {
       any _, links in graph { links.has(Link { role: :owned, target: handle }) }
@@ -161,10 +191,14 @@ fn Arena.table_for(
   take matches: Map<Handle, Handle>,
 ) -> Map<Handle, Handle> {
   proved require is_one_to_one(matches) and every _, existing in matches { @has(existing) }
+  proved require fresh.all_distinct(handle => handle)
   claim is_one_to_one(result)
-  claim every handle in fresh { result.has(handle) }
-  claim every handle, existing in matches {
-    result.has(handle) and (fresh.has(handle) or result[handle] == existing)
+  claim every handle: Handle {
+    fresh.has(handle) or result.get(handle) == (old matches).get(handle)
+  }
+
+  claim every position, handle in fresh {
+    result.get(handle) is some(new) and new.stamp == stamp and new.number == @next_number + position
   }
 
   claim every _, new in result { @has(new) or @is_among_next(new, stamp, fresh.size) }
@@ -186,9 +220,8 @@ fn Arena.insert_all(
   old_handles: [Handle],
   keys: Keys,
 ) {
-  claim every handle, _ in old @values {
-    identical(@get(handle), (old self).get(handle)) and @key_of(handle) == (old self).key_of(handle)
-  }
+  proved require values.size == old_handles.size and old_handles.all_distinct(handle => handle)
+  claim every handle, _ in old @values { @agrees_on(handle, old self) }
 
   claim every handle: Handle {
     @has(handle)
@@ -196,8 +229,13 @@ fn Arena.insert_all(
   }
 
   claim every handle, value in @values {
+    (old self).has(handle) or identical(value, (old values)[(old self).position_of(handle)])
+  }
+
+  claim every handle, _ in @values {
     (old self).has(handle)
-      or identical(value, (old values)[Int(handle.number) - Int(old @next_number)])
+      or @key_of(handle)
+        == (old self).free_key(keys.key_of(old_handles[(old self).position_of(handle)]))
   }
 
   claim every handle in old @issued { @issued.has(handle) }
@@ -209,10 +247,17 @@ fn Arena.insert_all(
     }
 
     invariant every handle, stored in @values {
-      (old self).has(handle)
-        or identical(stored, (old values)[Int(handle.number) - Int(old @next_number)])
+      (old self).has(handle) or identical(stored, (old values)[(old self).position_of(handle)])
     }
 
+    invariant every handle, _ in old @values { @agrees_on(handle, old self) }
+    invariant every handle, _ in @values {
+      (old self).has(handle)
+        or @key_of(handle)
+          == (old self).free_key(keys.key_of(old_handles[(old self).position_of(handle)]))
+    }
+
+    prove if keys.key_of(old_handles[position]) is some(key) { @find(key) == (old self).find(key) }
     handle = @insert_stamped(stamp, value)
     if keys.key_of(old_handles[position]) is some(key) { _ = @keys.assign(handle, key) }
   }
@@ -229,6 +274,9 @@ spec fn Arena.is_among_next(self, handle: Handle, stamp: u64, count: Int) -> Boo
   handle.stamp == stamp and @next_number <= handle.number < @next_number + count
 }
 
+// Returns how many more inserts come before the one that returns this handle.
+spec fn Arena.position_of(self, handle: Handle) -> Int { Int(handle.number) - Int(@next_number) }
+
 spec fn Piece.owns<T: Owned + Copy>(
   self,
   handle: Handle,
@@ -237,4 +285,9 @@ spec fn Piece.owns<T: Owned + Copy>(
   any _, value in @values {
     links_of(value, visit).has(Link { role: :owned, target: handle })
   }
+}
+
+// Returns the key, unless a value here has it.
+spec fn Arena.free_key(self, key: Str?) -> Str? {
+  if key is some(wanted) and @find(wanted) is none { key } else { none }
 }

@@ -11,7 +11,9 @@ part src/lift
 part src/wiring
 part src/read_back
 part src/plant
+part src/plant_rules
 part src/cut
+part proofs/wiring
 
 import bytes { Bytes }
 import json { Json }

@@ -89,6 +89,20 @@ pub fn Arena.plant<T: Owned + Copy>(
 
   claim if succeeds { is_one_to_one(result.handles) }
 
+  // Sharing and loops are planted exactly, and each socket gets its own connection.
+  claim if succeeds {
+    every handle, new in result.handles {
+      if result.added.has(new) {
+        piece.translates(
+          links_of(piece.values[handle], visit),
+          links_of(@values[new], visit),
+          result.handles,
+          connections,
+        )
+      }
+    }
+  }
+
   // No added value has a handle to another arena, or to nothing.
   claim if succeeds {
     every handle, value in @values {
@@ -113,6 +127,15 @@ pub fn Arena.plant<T: Owned + Copy>(
   handles = @table_for(stamp, fresh, matches)
   wiring = Frozen.of(wiring_of(handles, piece.sockets, connections))
   values = piece.translate_all(fresh, graph, wiring, visit)
+  prove every holder in fresh {
+    every link in graph[holder] { handles.has(link.target) == piece.values.has(link.target) }
+  }
+
+  prove every at, holder in fresh {
+    piece.translates(graph[holder], links_of(values[at], visit), handles, connections)
+  } by {
+    translations_agree(piece, wiring, connections, graph[holder], links_of(values[at], visit))
+  }
 
   // Nothing can be refused from here on.
   @insert_all(stamp, values, fresh, piece.keys)
@@ -173,6 +196,14 @@ fn values_to_add(graph: Graph, selection: [Handle], matches: Map<Handle, Handle>
   claim every handle in selection { matches.has(handle) or result.has(handle) }
   claim every handle in result { graph.has(handle) }
   claim result.all_distinct(handle => handle)
+  claim every handle in result {
+    every link in graph[handle] {
+      if graph.has(link.target) {
+        result.has(link.target) or (matches.has(link.target) and link.role is not :owned)
+      }
+    }
+  }
+
   claim every handle in result {
     if matches.has(handle) {
       any _, links in graph { links.has(Link { role: :owned, target: handle }) }

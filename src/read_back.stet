@@ -10,6 +10,12 @@ fn stray_or_lost(links: [Link], wiring: Wiring, found: [Link]) -> Link? {
     }
   }
 
+  claim if result is none {
+    every link in links {
+      if wiring.moved(link) is some(new) { found.has(new) }
+    }
+  }
+
   expected = Set.of(links.filter_map(link => wiring.moved(link)))
   if found.first_where(link => not expected.has(link)) is some(stray) { return stray }
   present = Set.of(found)

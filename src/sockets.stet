@@ -80,7 +80,24 @@ fn by_name(sockets: [Socket]) -> Map<Text, Socket> {
 }
 
 fn are_distinct(sockets: Map<Text, Socket>) -> Bool {
+  claim if result { have_distinct_origins(sockets) }
+
   Set.of(sockets.map((_, socket) => (copy socket.label, socket.origin))).size == sockets.size
+}
+
+spec fn have_distinct_origins(sockets: Map<Text, Socket>) -> Bool {
+  every name, socket in sockets {
+    every other_name, other in sockets {
+      name == other_name or socket.label != other.label or socket.origin != other.origin
+    }
+  }
+}
+
+spec fn Socket.stands_for(self, link: Link) -> Bool {
+  @origin == link.target and match link.role {
+    :owned | :shared => false
+    :external(label) | :optional(label) => @label == label
+  }
 }
 
 spec fn Socket.serves(self, link: Link) -> Bool {

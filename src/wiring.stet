@@ -12,7 +12,8 @@ fn wiring_of(
   sockets: Map<Text, Socket>,
   connections: Map<Text, Handle>,
 ) -> Wiring {
-  claim identical(result.handles, old handles)
+  proved require have_distinct_origins(sockets)
+  claim identical(result.handles, old handles) and result.connects(sockets, connections)
   claim every _, connection in result.sockets {
     if connection is some(target) {
       any _, handle in connections { handle == target }
@@ -55,6 +56,12 @@ fn Piece.translate_all<T: Owned + Copy>(
     }
   }
 
+  claim if succeeds {
+    every at, holder in holders {
+      wiring.translates(graph[holder], links_of(result[at], visit))
+    }
+  }
+
   var values = List<T>()
   for holder in holders {
     values.push(translate(@values[holder], holder, graph[holder], wiring, visit))
@@ -75,8 +82,11 @@ fn translate<T: Owned + Copy>(
     every link in links_of(result, visit) { wiring.leads_to(link.target) }
   }
 
+  claim if succeeds { wiring.translates(links, links_of(result, visit)) }
+
   var expected = List<Link>()
-  for link in links {
+  for at, link in links {
+    invariant wiring.translates(links[..at], expected)
     invariant every other in expected { wiring.leads_to(other.target) }
 
     match wiring.route(link) {
@@ -100,4 +110,27 @@ fn translate<T: Owned + Copy>(
 spec fn Wiring.leads_to(self, target: Handle) -> Bool {
   (any _, new in @handles { new == target })
     or any _, connection in @sockets { connection == target }
+}
+
+// Whether the wiring has just these sockets, each with its own connection.
+spec fn Wiring.connects(self, sockets: Map<Text, Socket>, connections: Map<Text, Handle>) -> Bool {
+  (every name, socket in sockets {
+    @sockets.get((socket.label, socket.origin)) == some(connections.get(name))
+  })
+    and every key, _ in @sockets {
+      any _, socket in sockets { key == (socket.label, socket.origin) }
+    }
+}
+
+spec fn Wiring.translates(self, before: [Link], after: [Link]) -> Bool {
+  (every link in before {
+    match @route(link) {
+      :to(target) => after.has(Link { role: link.role, target })
+      :unconnected => link.role is :optional(_)
+      :unknown => false
+    }
+  })
+    and every new in after {
+      any link in before { @moved(link) == new }
+    }
 }

@@ -1,0 +1,46 @@
+// Shows that a Wiring sends each link where the rules of planting say that it should go.
+part of arenas
+
+proof fn translations_agree<T: Owned>(
+  piece: Piece<T>,
+  wiring: Wiring,
+  connections: Map<Text, Handle>,
+  before: [Link],
+  after: [Link],
+) {
+  require wiring.connects(piece.sockets, connections) and wiring.translates(before, after)
+  require every link in before {
+    wiring.handles.has(link.target) == piece.values.has(link.target)
+  }
+
+  claim piece.translates(before, after, wiring.handles, connections)
+
+  prove every link in before { routes_rightly(piece, wiring, connections, link) } by {
+    route_is_right(piece, wiring, connections, link)
+  }
+}
+
+proof fn route_is_right<T: Owned>(
+  piece: Piece<T>,
+  wiring: Wiring,
+  connections: Map<Text, Handle>,
+  link: Link,
+) {
+  require wiring.connects(piece.sockets, connections)
+  require wiring.handles.has(link.target) == piece.values.has(link.target)
+  claim routes_rightly(piece, wiring, connections, link)
+}
+
+spec fn routes_rightly<T: Owned>(
+  piece: Piece<T>,
+  wiring: Wiring,
+  connections: Map<Text, Handle>,
+  link: Link,
+) -> Bool {
+  end = piece.new_end(link, wiring.handles, connections)
+  match wiring.route(link) {
+    :to(target) => end == target
+    :unconnected => end is none and piece.socket_for(link) is not none
+    :unknown => end is none and piece.socket_for(link) is none
+  }
+}

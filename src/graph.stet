@@ -13,8 +13,8 @@ fn reach(graph: Graph, start: [Handle], follows: pure fn(Link) -> Bool) -> Set<H
 
   // It has no more than it must.
   claim every handle in result {
-    start.has(handle) or any _, links in graph {
-      any link in links { link.target == handle and follows(link) }
+    start.has(handle) or any holder in result {
+      any link in graph[holder] { link.target == handle and follows(link) }
     }
   }
 

@@ -110,11 +110,34 @@ pub fn Arena.plant<T: Owned + Copy>(
     }
   }
 
-  // A value whose key is already here is reused, unless something in the piece owns it.
+  // A value whose key is already here is reused, unless an added value owns it. An added value's
+  // parts are added too, so cutting what was pasted can't take anything that was here before.
   claim if succeeds {
     every handle, key in piece.keys.by_handle {
-      if (old self).find(key) is some(existing) and not piece.owns(handle, visit) {
-        result.handles.get(handle) == existing
+      if (old self).find(key) is some(existing) {
+        result.handles.get(handle) == existing or any owner, new in result.handles {
+          result.added.has(new)
+            and links_of(piece.values[owner], visit).has(Link { role: :owned, target: handle })
+        }
+      }
+    }
+  }
+
+  claim if succeeds {
+    every new in result.added {
+      every link in links_of(@values[new], visit) {
+        if link.role is :owned { result.added.has(link.target) }
+      }
+    }
+  }
+
+  // It adds no more than it must.
+  claim if succeeds {
+    every enough: Set<Handle> {
+      if (old self).needs_only(enough, piece, visit) {
+        every handle, new in result.handles {
+          if result.added.has(new) { enough.has(handle) }
+        }
       }
     }
   }
@@ -123,8 +146,21 @@ pub fn Arena.plant<T: Owned + Copy>(
   matches = @matches_for(piece.keys)
   graph = piece.graph(visit)
   fresh = values_to_add(graph, piece.selection, matches)
+  prove every handle: Handle { matches.has(handle) == @has_match(piece, handle) }
+  prove every enough: Set<Handle> {
+    if @needs_only(enough, piece, visit) { is_enough(enough, graph, piece.selection, matches) }
+  }
+
   stamp = new_stamp()
   handles = @table_for(stamp, fresh, matches)
+  added = fresh.map(handle => handles[handle])
+  prove every handle, new in handles { added.has(new) == fresh.has(handle) }
+  prove every holder in fresh {
+    handles.has(holder)
+      and added.has(handles[holder])
+      and graph[holder] == links_of(piece.values[holder], visit)
+  }
+
   wiring = Frozen.of(wiring_of(handles, piece.sockets, connections))
   values = piece.translate_all(fresh, graph, wiring, visit)
   prove every holder in fresh {
@@ -137,9 +173,21 @@ pub fn Arena.plant<T: Owned + Copy>(
     translations_agree(piece, wiring, connections, graph[holder], links_of(values[at], visit))
   }
 
+  prove every at in 0..fresh.size {
+    every link in links_of(values[at], visit) {
+      if link.role is :owned { added.has(link.target) }
+    }
+  }
+
   // Nothing can be refused from here on.
+  spec translated = values
   @insert_all(stamp, values, fresh, piece.keys)
-  Planted { handles, added: fresh.map(handle => handles[handle]) }
+  prove every at, holder in fresh {
+    identical(@get(handles[holder]), some(translated[at]))
+      and @key_of(handles[holder]) == (old self).free_key(piece.keys.key_of(holder))
+  }
+
+  Planted { handles, added }
 }
 
 // Returns the connections that paste a piece back in place: each socket leads where it led before,
@@ -206,7 +254,13 @@ fn values_to_add(graph: Graph, selection: [Handle], matches: Map<Handle, Handle>
 
   claim every handle in result {
     if matches.has(handle) {
-      any _, links in graph { links.has(Link { role: :owned, target: handle }) }
+      any owner in result { graph[owner].has(Link { role: :owned, target: handle }) }
+    }
+  }
+
+  claim every enough: Set<Handle> {
+    if is_enough(enough, graph, selection, matches) {
+      every handle in result { enough.has(handle) }
     }
   }
 
@@ -294,6 +348,24 @@ fn Arena.insert_all(
   }
 }
 
+spec fn is_enough(
+  handles: Set<Handle>,
+  graph: Graph,
+  selection: [Handle],
+  matches: Map<Handle, Handle>,
+) -> Bool {
+  (every handle in selection { handles.has(handle) or matches.has(handle) })
+    and every holder, links in graph {
+      if handles.has(holder) {
+        every link in links {
+          if graph.has(link.target) {
+            handles.has(link.target) or (link.role is not :owned and matches.has(link.target))
+          }
+        }
+      }
+    }
+}
+
 spec fn is_one_to_one(handles: Map<Handle, Handle>) -> Bool {
   every a, new_a in handles {
     every b, new_b in handles { a == b or new_a != new_b }
@@ -307,18 +379,3 @@ spec fn Arena.is_among_next(self, handle: Handle, stamp: u64, count: Int) -> Boo
 
 // Returns how many more inserts come before the one that returns this handle.
 spec fn Arena.position_of(self, handle: Handle) -> Int { Int(handle.number) - Int(@next_number) }
-
-spec fn Piece.owns<T: Owned + Copy>(
-  self,
-  handle: Handle,
-  visit: pure fn(edit T, edit Links),
-) -> Bool {
-  any _, value in @values {
-    links_of(value, visit).has(Link { role: :owned, target: handle })
-  }
-}
-
-// Returns the key, unless a value here has it.
-spec fn Arena.free_key(self, key: Str?) -> Str? {
-  if key is some(wanted) and @find(wanted) is none { key } else { none }
-}

@@ -48,3 +48,32 @@ spec fn Piece.socket_for(self, link: Link) -> Text? {
 
   @sockets.entry_list().first_where(entry => entry.value.stands_for(link))?.key
 }
+
+// Whether planting these values of a piece would be enough here: they include each that's selected
+// or that one of them links to, unless it can be reused. A part can't be.
+spec fn Arena.needs_only<T: Owned + Copy>(
+  self,
+  handles: Set<Handle>,
+  piece: Piece<T>,
+  visit: pure fn(edit T, edit Links),
+) -> Bool {
+  (every handle in piece.selection { handles.has(handle) or @has_match(piece, handle) })
+    and every holder, value in piece.values {
+      if handles.has(holder) {
+        every link in links_of(value, visit) {
+          if piece.values.has(link.target) {
+            handles.has(link.target) or (link.role is not :owned and @has_match(piece, link.target))
+          }
+        }
+      }
+    }
+}
+
+spec fn Arena.has_match(self, piece: Piece<T>, handle: Handle) -> Bool {
+  piece.keys.key_of(handle) is some(key) and @find(key) is not none
+}
+
+// Returns the key, unless a value here has it.
+spec fn Arena.free_key(self, key: Str?) -> Str? {
+  if key is some(wanted) and @find(wanted) is none { key } else { none }
+}

@@ -127,11 +127,7 @@ spec fn Piece.is_lifted_from<T: Owned + Copy>(
   (every handle in selection { @values.has(handle) })
     and (every handle, _ in @values { identical(@values.get(handle), source.get(handle)) })
     and (every handle, _ in @values { @keys.key_of(handle) == source.key_of(handle) })
-    and every _, value in @values {
-      every link in links_of(value, visit) {
-        @values.has(link.target) or any _, socket in @sockets { socket.serves(link) }
-      }
-    }
+    and @is_whole(visit)
 }
 
 // Whether what the error says is true.

@@ -36,3 +36,12 @@ fn Piece.graph<T: Owned + Copy>(self, visit: pure fn(edit T, edit Links)) -> Gra
   for handle, value in @values { graph[handle] = links_of(value, visit) }
   graph
 }
+
+// Whether each link leads to another of the piece's values, or to a socket that serves it.
+spec fn Piece.is_whole<T: Owned + Copy>(self, visit: pure fn(edit T, edit Links)) -> Bool {
+  every _, value in @values {
+    every link in links_of(value, visit) {
+      @values.has(link.target) or any _, socket in @sockets { socket.serves(link) }
+    }
+  }
+}

@@ -44,6 +44,9 @@ pub fn Arena.plant<T: Owned + Copy>(
     fails
   }
 
+  // It's refused only for a true reason.
+  claim if fails PlantError(error) { @justifies_refusal(error, piece, visit, connections) }
+
   // What was here stays as it was.
   claim every handle, _ in old @values { @agrees_on(handle, old self) }
 
@@ -162,11 +165,17 @@ pub fn Arena.plant<T: Owned + Copy>(
   }
 
   wiring = Frozen.of(wiring_of(handles, piece.sockets, connections))
-  values = piece.translate_all(fresh, graph, wiring, visit)
   prove every holder in fresh {
     every link in graph[holder] { handles.has(link.target) == piece.values.has(link.target) }
   }
 
+  prove if piece.is_whole(visit) {
+    every holder in fresh {
+      every link in graph[holder] { wiring.can_route(link) }
+    }
+  }
+
+  values = piece.translate_all(fresh, graph, wiring, visit)
   prove every at, holder in fresh {
     piece.translates(graph[holder], links_of(values[at], visit), handles, connections)
   } by {
@@ -212,6 +221,8 @@ fn Arena.check_connections(self, sockets: Map<Text, Socket>, connections: Map<Te
       if socket.is_required { connections.has(name) }
     }
   }
+
+  claim if fails PlantError(error) { @is_misconnected(error, sockets, connections) }
 
   for name, handle in connections {
     if not sockets.has(name) { fail :unknown_socket(name) }

@@ -77,3 +77,37 @@ spec fn Arena.has_match(self, piece: Piece<T>, handle: Handle) -> Bool {
 spec fn Arena.free_key(self, key: Str?) -> Str? {
   if key is some(wanted) and @find(wanted) is none { key } else { none }
 }
+
+// Whether what the error says is true.
+spec fn Arena.justifies_refusal<T: Owned + Copy>(
+  self,
+  error: PlantError,
+  piece: Piece<T>,
+  visit: pure fn(edit T, edit Links),
+  connections: Map<Text, Handle>,
+) -> Bool {
+  if error is :untranslated(reference) {
+    piece.values.has(reference.holder)
+      and (not piece.is_whole(visit)
+        or any wiring: Frozen<Wiring> { disobeys(piece.values[reference.holder], wiring, visit) })
+  } else {
+    @is_misconnected(error, piece.sockets, connections)
+  }
+}
+
+spec fn Arena.is_misconnected(
+  self,
+  error: PlantError,
+  sockets: Map<Text, Socket>,
+  connections: Map<Text, Handle>,
+) -> Bool {
+  match error {
+    :unconnected(names) => not names.is_empty() and every name: Text {
+      names.has(name)
+        == (sockets.get(name) is some(socket) and socket.is_required and not connections.has(name))
+    }
+    :unknown_socket(name) => connections.has(name) and not sockets.has(name)
+    :bad_connection(name) => connections.get(name) is some(handle) and not @has(handle)
+    :untranslated(_) => false
+  }
+}

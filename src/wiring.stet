@@ -49,6 +49,17 @@ fn Piece.translate_all<T: Owned + Copy>(
   wiring: Frozen<Wiring>,
   visit: pure fn(edit T, edit Links),
 ) -> List<T> fails PlantError {
+  proved require every holder in holders {
+    @values.has(holder) and graph.has(holder) and graph[holder] == links_of(@values[holder], visit)
+  }
+
+  claim if fails PlantError(error) {
+    error is :untranslated(reference)
+      and holders.has(reference.holder)
+      and (graph[reference.holder].any(link => not wiring.can_route(link))
+        or disobeys(@values[reference.holder], wiring, visit))
+  }
+
   claim if succeeds { result.size == holders.size }
   claim if succeeds {
     every value in result {
@@ -78,15 +89,22 @@ fn translate<T: Owned + Copy>(
   wiring: Frozen<Wiring>,
   visit: pure fn(edit T, edit Links),
 ) -> T fails PlantError {
+  proved require links == links_of(value, visit)
   claim if succeeds {
     every link in links_of(result, visit) { wiring.leads_to(link.target) }
   }
 
   claim if succeeds { wiring.translates(links, links_of(result, visit)) }
+  claim if fails PlantError(error) {
+    error is :untranslated(reference)
+      and reference.holder == holder
+      and (links.any(link => not wiring.can_route(link)) or disobeys(value, wiring, visit))
+  }
 
   var expected = List<Link>()
   for at, link in links {
     invariant wiring.translates(links[..at], expected)
+    invariant expected == links[..at].filter_map(earlier => wiring.moved(earlier))
     invariant every other in expected { wiring.leads_to(other.target) }
 
     match wiring.route(link) {
@@ -97,7 +115,7 @@ fn translate<T: Owned + Copy>(
   }
 
   // The visitor isn't trusted: if it passes a copy of a handle, the old one stays in the value.
-  translated = visited(value, :rewire(wiring), visit)
+  translated = rewired(value, wiring, visit)
   found = links_of(translated, visit)
   if found != expected {
     fault = stray_or_lost(links, wiring, found) else not_replaced_once(value, links, visit)
@@ -105,6 +123,14 @@ fn translate<T: Owned + Copy>(
   }
 
   translated
+}
+
+fn rewired<T: Owned + Copy>(
+  value: T,
+  wiring: Frozen<Wiring>,
+  visit: pure fn(edit T, edit Links),
+) -> T {
+  visited(value, :rewire(wiring), visit)
 }
 
 spec fn Wiring.leads_to(self, target: Handle) -> Bool {
@@ -133,4 +159,26 @@ spec fn Wiring.translates(self, before: [Link], after: [Link]) -> Bool {
     and every new in after {
       any link in before { @moved(link) == new }
     }
+}
+
+// Whether the wiring has somewhere to send this link, or may drop it.
+spec fn Wiring.can_route(self, link: Link) -> Bool {
+  match @route(link) {
+    :to(_) => true
+    :unconnected => link.role is :optional(_)
+    :unknown => false
+  }
+}
+
+// Whether the visitor does anything to a value's links but replace each in its place, as it's told.
+spec fn disobeys<T: Owned + Copy>(
+  value: T,
+  wiring: Frozen<Wiring>,
+  visit: pure fn(edit T, edit Links),
+) -> Bool {
+  opaque
+  before = links_of(value, visit)
+  before.all(link => wiring.can_route(link))
+    and links_of(rewired(value, wiring, visit), visit)
+      != before.filter_map(link => wiring.moved(link))
 }

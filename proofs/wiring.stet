@@ -44,3 +44,14 @@ spec fn routes_rightly<T: Owned>(
     :unknown => end is none and piece.socket_for(link) is none
   }
 }
+
+proof fn parts_are_added(wiring: Wiring, before: [Link], after: [Link], added: [Handle]) {
+  require wiring.translates(before, after)
+  require every link in before {
+    if link.role is :owned and wiring.handles.get(link.target) is some(new) { added.has(new) }
+  }
+
+  claim every link in after {
+    if link.role is :owned { added.has(link.target) }
+  }
+}

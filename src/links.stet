@@ -27,13 +27,13 @@ pub Reference is Shown {
   fn text(self) -> Text { "{@role} reference from {@holder} to {@target}" }
 }
 
-data Link { role: Role, target: Handle }
+internal data Link { role: Role, target: Handle }
 
 // A visitor is given a value and one of these, and passes it each of the value's handles, once. The
 // same visitor serves to read handles and to replace them.
-pub type Links { job: Job }
+pub type Links { internal readonly job: Job }
 
-type Job =
+internal type Job =
   | collect(List<Link>)
   | rewire(Frozen<Wiring>)
   | mark(Handle)  // Replaces each handle with this one, and then with those numbered after it.
@@ -94,7 +94,7 @@ fn Link.held_by(self, holder: Handle) -> Reference {
 }
 
 // The visitor is given a copy, so that it can't change a value that's only being read.
-fn links_of<T: Owned + Copy>(value: T, visit: pure fn(edit T, edit Links)) -> List<Link> {
+internal fn links_of<T: Owned + Copy>(value: T, visit: pure fn(edit T, edit Links)) -> List<Link> {
   var scratch = copy value, links = Links { job: :collect([]) }
   visit(edit scratch, edit links)
   :collect(found) = take links.job else panic("a visitor can't get another Links to swap in")

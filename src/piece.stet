@@ -31,6 +31,7 @@ pub fn Piece.get(self, handle: Handle) -> read T? { try @values.get(handle) }
 fn Piece.graph<T: Owned + Copy>(self, visit: pure fn(edit T, edit Links)) -> Graph {
   claim every handle: Handle { result.has(handle) == @values.has(handle) }
   claim every handle, links in result { links == links_of(@values[handle], visit) }
+  claim every _, value in @values { links_of(value, visit) returns _ }
 
   var graph = Graph()
   for handle, value in @values { graph[handle] = links_of(value, visit) }
@@ -38,7 +39,7 @@ fn Piece.graph<T: Owned + Copy>(self, visit: pure fn(edit T, edit Links)) -> Gra
 }
 
 // Whether each link leads to another of the piece's values, or to a socket that serves it.
-spec fn Piece.is_whole<T: Owned + Copy>(self, visit: pure fn(edit T, edit Links)) -> Bool {
+internal spec fn Piece.is_whole<T: Owned + Copy>(self, visit: pure fn(edit T, edit Links)) -> Bool {
   every _, value in @values {
     every link in links_of(value, visit) {
       @values.has(link.target) or any _, socket in @sockets { socket.serves(link) }

@@ -44,6 +44,12 @@ pub fn Arena.plant<T: Owned + Copy>(
     fails
   }
 
+  claim if connections.any(
+    (name, handle) => not piece.sockets.has(name) or not (old self).has(handle)
+  ) {
+    fails
+  }
+
   // It's refused only for a true reason.
   claim if fails PlantError(error) { @justifies_refusal(error, piece, visit, connections) }
 
@@ -175,6 +181,12 @@ pub fn Arena.plant<T: Owned + Copy>(
     }
   }
 
+  prove every holder in fresh {
+    every link in graph[holder] {
+      if link.role is :owned and handles.get(link.target) is some(new) { added.has(new) }
+    }
+  }
+
   values = piece.translate_all(fresh, graph, wiring, visit)
   prove every at, holder in fresh {
     piece.translates(graph[holder], links_of(values[at], visit), handles, connections)
@@ -186,6 +198,12 @@ pub fn Arena.plant<T: Owned + Copy>(
     every link in links_of(values[at], visit) {
       if link.role is :owned { added.has(link.target) }
     }
+  } by {
+    parts_are_added(wiring, graph[fresh[at]], links_of(values[at], visit), added)
+  }
+
+  prove every target: Handle {
+    if wiring.leads_to(target) { @has(target) or added.has(target) }
   }
 
   // Nothing can be refused from here on.
@@ -213,7 +231,7 @@ pub fn Arena.original_connections(self, piece: Piece<T>) -> Map<Text, Handle> {
 fn Arena.check_connections(self, sockets: Map<Text, Socket>, connections: Map<Text, Handle>)
     fails PlantError {
   claim if succeeds {
-    every _, handle in connections { @has(handle) }
+    every name, handle in connections { sockets.has(name) and @has(handle) }
   }
 
   claim if succeeds {

@@ -3,9 +3,9 @@ part of arenas
 
 // What a piece's old handles become. A socket is found by its label and its origin, and has none if
 // it was left unconnected.
-type Wiring { handles: Map<Handle, Handle>, sockets: Map<(Text, Handle), Handle?> }
+internal type Wiring { handles: Map<Handle, Handle>, sockets: Map<(Text, Handle), Handle?> }
 
-type Route = to(Handle) | unconnected | unknown
+internal type Route = to(Handle) | unconnected | unknown
 
 fn wiring_of(
   take handles: Map<Handle, Handle>,
@@ -28,7 +28,7 @@ fn wiring_of(
   wiring
 }
 
-fn Wiring.route(self, link: Link) -> Route {
+internal fn Wiring.route(self, link: Link) -> Route {
   claim if result is :to(target) { @leads_to(target) }
 
   if @handles.get(link.target) is some(target) { return :to(target) }
@@ -38,7 +38,7 @@ fn Wiring.route(self, link: Link) -> Route {
 }
 
 // Returns what a link becomes, or none if it leads nowhere.
-fn Wiring.moved(self, link: Link) -> Link? {
+internal fn Wiring.moved(self, link: Link) -> Link? {
   if @route(link) is :to(target) { Link { role: link.role, target } } else { none }
 }
 
@@ -50,7 +50,10 @@ fn Piece.translate_all<T: Owned + Copy>(
   visit: pure fn(edit T, edit Links),
 ) -> List<T> fails PlantError {
   proved require every holder in holders {
-    @values.has(holder) and graph.has(holder) and graph[holder] == links_of(@values[holder], visit)
+    @values.has(holder)
+      and graph.has(holder)
+      and links_of(@values[holder], visit) returns _
+      and graph[holder] == links_of(@values[holder], visit)
   }
 
   claim if fails PlantError(error) {
@@ -89,7 +92,7 @@ fn translate<T: Owned + Copy>(
   wiring: Frozen<Wiring>,
   visit: pure fn(edit T, edit Links),
 ) -> T fails PlantError {
-  proved require links == links_of(value, visit)
+  proved require links_of(value, visit) returns _ and links == links_of(value, visit)
   claim if succeeds {
     every link in links_of(result, visit) { wiring.leads_to(link.target) }
   }
@@ -118,6 +121,7 @@ fn translate<T: Owned + Copy>(
   translated = rewired(value, wiring, visit)
   found = links_of(translated, visit)
   if found != expected {
+    prove disobeys(value, wiring, visit)
     fault = stray_or_lost(links, wiring, found) else not_replaced_once(value, links, visit)
     if fault is some(link) { fail :untranslated(link.held_by(holder)) }
   }
@@ -125,7 +129,7 @@ fn translate<T: Owned + Copy>(
   translated
 }
 
-fn rewired<T: Owned + Copy>(
+internal fn rewired<T: Owned + Copy>(
   value: T,
   wiring: Frozen<Wiring>,
   visit: pure fn(edit T, edit Links),
@@ -149,6 +153,7 @@ spec fn Wiring.connects(self, sockets: Map<Text, Socket>, connections: Map<Text,
 }
 
 spec fn Wiring.translates(self, before: [Link], after: [Link]) -> Bool {
+  opaque
   (every link in before {
     match @route(link) {
       :to(target) => after.has(Link { role: link.role, target })
@@ -162,7 +167,7 @@ spec fn Wiring.translates(self, before: [Link], after: [Link]) -> Bool {
 }
 
 // Whether the wiring has somewhere to send this link, or may drop it.
-spec fn Wiring.can_route(self, link: Link) -> Bool {
+internal spec fn Wiring.can_route(self, link: Link) -> Bool {
   match @route(link) {
     :to(_) => true
     :unconnected => link.role is :optional(_)
@@ -171,14 +176,16 @@ spec fn Wiring.can_route(self, link: Link) -> Bool {
 }
 
 // Whether the visitor does anything to a value's links but replace each in its place, as it's told.
-spec fn disobeys<T: Owned + Copy>(
+internal spec fn disobeys<T: Owned + Copy>(
   value: T,
   wiring: Frozen<Wiring>,
   visit: pure fn(edit T, edit Links),
 ) -> Bool {
   opaque
-  before = links_of(value, visit)
-  before.all(link => wiring.can_route(link))
+  links_of(value, visit) returns _
+    and rewired(value, wiring, visit) returns _
+    and links_of(rewired(value, wiring, visit), visit) returns _
+    and links_of(value, visit).all(link => wiring.can_route(link))
     and links_of(rewired(value, wiring, visit), visit)
-      != before.filter_map(link => wiring.moved(link))
+      != links_of(value, visit).filter_map(link => wiring.moved(link))
 }

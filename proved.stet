@@ -8,6 +8,7 @@ import ./arenas {
 }
 
 pub data Node {
+  name: Text,
   parts: List<Handle>,
   styles: List<Handle>,
   anchors: List<(Text, Handle)>,
@@ -39,13 +40,37 @@ fn plant_with(
   // A piece as `lift` or `cut` made it is accepted just when it's well connected.
   claim if piece.is_whole(visitor) { succeeds == is_well_connected(old arena, piece, connections) }
 
+  // Each handle is replaced in its own place, and nothing else about a value changes.
+  claim if succeeds {
+    every handle, new in result.handles {
+      if result.added.has(new) {
+        piece.get(handle) is some(original)
+          and arena.get(new) is some(node)
+          and is_planted_as(original, node, piece, result.handles, connections)
+      }
+    }
+  }
+
   prove every node: Node {
     every wiring: Frozen<Wiring> { not disobeys(node, wiring, visitor) }
   } by {
     visitor_obeys(node, wiring, visitor)
   }
 
-  arena.plant(piece, visitor, connections)
+  planted = arena.plant(piece, visitor, connections)
+  prove every handle, new in planted.handles {
+    if planted.added.has(new)
+        and piece.get(handle) is some(original)
+        and arena.get(new) is some(node) {
+      is_planted_as(original, node, piece, planted.handles, connections)
+    }
+  } by {
+    if piece.get(handle) is some(original) and arena.get(new) is some(node) {
+      rewired_is_planted(original, node, piece, planted.handles, connections, visitor)
+    }
+  }
+
+  planted
 }
 
 spec fn is_well_connected(
@@ -55,4 +80,44 @@ spec fn is_well_connected(
 ) -> Bool {
   (every name, socket in piece.sockets { connections.has(name) or not socket.is_required })
     and every name, handle in connections { piece.sockets.has(name) and arena.has(handle) }
+}
+
+spec fn is_planted_as(
+  original: Node,
+  planted: Node,
+  piece: Piece<Node>,
+  table: Map<Handle, Handle>,
+  connections: Map<Text, Handle>,
+) -> Bool {
+  planted.name == original.name
+    and planted.parts.size == original.parts.size
+    and planted.styles.size == original.styles.size
+    and planted.anchors.size == original.anchors.size
+    and planted.pins.size == original.pins.size
+    and (every i, part in original.parts { table.get(part) == planted.parts[i] })
+    and (every i, style in original.styles { table.get(style) == planted.styles[i] })
+    and (every i, anchor in original.anchors {
+      planted.anchors[i].0 == anchor.0
+        and is_new_end(anchor.0, anchor.1, planted.anchors[i].1, piece, table, connections)
+    })
+    and every i, pin in original.pins {
+      planted.pins[i].0 == pin.0
+        and is_new_end(pin.0, pin.1, planted.pins[i].1, piece, table, connections)
+    }
+}
+
+// Whether an external or optional handle with this label should go from `before` to `after`.
+spec fn is_new_end(
+  label: Str,
+  before: Handle?,
+  after: Handle?,
+  piece: Piece<Node>,
+  table: Map<Handle, Handle>,
+  connections: Map<Text, Handle>,
+) -> Bool {
+  target = before else return after is none
+  if piece.get(target) is not none { return after is not none and after == table.get(target) }
+  any name, socket in piece.sockets {
+    socket.label == label and socket.origin == target and after == connections.get(name)
+  }
 }

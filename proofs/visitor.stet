@@ -110,7 +110,8 @@ spec fn moved_pin(wiring: Wiring, pin: (Text, Handle?)) -> (Text, Handle?) {
 }
 
 spec fn Node.is_rewiring_of(self, before: Node, wiring: Wiring) -> Bool {
-  @parts == before.parts.map(part => end_of(wiring, :owned, part))
+  @name == before.name
+    and @parts == before.parts.map(part => end_of(wiring, :owned, part))
     and @styles == before.styles.map(style => end_of(wiring, :shared, style))
     and @anchors == before.anchors.map(anchor => moved_anchor(wiring, anchor))
     and @pins == before.pins.map(pin => moved_pin(wiring, pin))
@@ -129,6 +130,56 @@ proof fn visitor_obeys(
     spec new = rewired(node, wiring, visitor)
     finds_every_link(new, visitor)
     rewiring_moves_links(node, new, wiring)
+  }
+}
+
+proof fn rewired_is_planted(
+  original: Node,
+  planted: Node,
+  piece: Piece<Node>,
+  table: Map<Handle, Handle>,
+  connections: Map<Text, Handle>,
+  visitor: pure fn(edit Node, edit Links),
+) {
+  require piece.is_rewired(original, planted, table, connections, visitor)
+  claim is_planted_as(original, planted, piece, table, connections)
+
+  finds_every_link(original, visitor)
+  prove every wiring: Frozen<Wiring> {
+    if rewired(original, wiring, visitor) returns _
+        and identical(planted, rewired(original, wiring, visitor))
+        and piece.is_wired_by(wiring, original.links(), table, connections) {
+      is_planted_as(original, planted, piece, table, connections)
+    }
+  } by {
+    replaces_every_link(original, wiring, visitor)
+    rewiring_is_planting(original, planted, piece, wiring, table, connections)
+  }
+}
+
+proof fn rewiring_is_planting(
+  original: Node,
+  planted: Node,
+  piece: Piece<Node>,
+  wiring: Wiring,
+  table: Map<Handle, Handle>,
+  connections: Map<Text, Handle>,
+) {
+  require planted.is_rewiring_of(original, wiring)
+    and piece.is_wired_by(wiring, original.links(), table, connections)
+  claim is_planted_as(original, planted, piece, table, connections)
+
+  prove every part in original.parts { original.links().has(Link { role: :owned, target: part }) }
+  prove every style in original.styles {
+    original.links().has(Link { role: :shared, target: style })
+  }
+
+  prove every anchor in original.anchors {
+    original.links().has(Link { role: :external(anchor.0), target: anchor.1 })
+  }
+
+  prove every pin in original.pins {
+    if pin_link(pin) is some(link) { original.links().has(link) }
   }
 }
 

@@ -14,6 +14,7 @@ proof fn translations_agree<T: Owned>(
   }
 
   claim piece.translates(before, after, wiring.handles, connections)
+  claim piece.is_wired_by(wiring, before, wiring.handles, connections)
 
   prove every link in before { routes_rightly(piece, wiring, connections, link) } by {
     route_is_right(piece, wiring, connections, link)
@@ -29,20 +30,6 @@ proof fn route_is_right<T: Owned>(
   require wiring.connects(piece.sockets, connections)
   require wiring.handles.has(link.target) == piece.values.has(link.target)
   claim routes_rightly(piece, wiring, connections, link)
-}
-
-spec fn routes_rightly<T: Owned>(
-  piece: Piece<T>,
-  wiring: Wiring,
-  connections: Map<Text, Handle>,
-  link: Link,
-) -> Bool {
-  end = piece.new_end(link, wiring.handles, connections)
-  match wiring.route(link) {
-    :to(target) => end == target
-    :unconnected => end is none and piece.socket_for(link) is not none
-    :unknown => end is none and piece.socket_for(link) is none
-  }
 }
 
 proof fn parts_are_added(wiring: Wiring, before: [Link], after: [Link], added: [Handle]) {

@@ -112,6 +112,15 @@ pub fn Arena.plant<T: Owned + Copy>(
     }
   }
 
+  // The rest of an added value is a copy of its original.
+  claim if succeeds {
+    every handle, new in result.handles {
+      if result.added.has(new) {
+        piece.is_rewired(piece.values[handle], @values[new], result.handles, connections, visit)
+      }
+    }
+  }
+
   // No added value has a handle to another arena, or to nothing.
   claim if succeeds {
     every handle, value in @values {
@@ -190,6 +199,7 @@ pub fn Arena.plant<T: Owned + Copy>(
   values = piece.translate_all(fresh, graph, wiring, visit)
   prove every at, holder in fresh {
     piece.translates(graph[holder], links_of(values[at], visit), handles, connections)
+      and piece.is_rewired(piece.values[holder], values[at], handles, connections, visit)
   } by {
     translations_agree(piece, wiring, connections, graph[holder], links_of(values[at], visit))
   }

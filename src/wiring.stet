@@ -76,6 +76,13 @@ fn Piece.translate_all<T: Owned + Copy>(
     }
   }
 
+  claim if succeeds {
+    every at, holder in holders {
+      rewired(@values[holder], wiring, visit) returns _
+        and identical(result[at], rewired(@values[holder], wiring, visit))
+    }
+  }
+
   var values = List<T>()
   for holder in holders {
     values.push(translate(@values[holder], holder, graph[holder], wiring, visit))
@@ -98,6 +105,10 @@ fn translate<T: Owned + Copy>(
   }
 
   claim if succeeds { wiring.translates(links, links_of(result, visit)) }
+  claim if succeeds {
+    rewired(value, wiring, visit) returns _ and identical(result, rewired(value, wiring, visit))
+  }
+
   claim if fails PlantError(error) {
     error is :untranslated(reference)
       and reference.holder == holder
@@ -188,4 +199,49 @@ internal spec fn disobeys<T: Owned + Copy>(
     and links_of(value, visit).all(link => wiring.can_route(link))
     and links_of(rewired(value, wiring, visit), visit)
       != links_of(value, visit).filter_map(link => wiring.moved(link))
+}
+
+// Whether the wiring sends a link to its new end.
+spec fn routes_rightly<T: Owned>(
+  piece: Piece<T>,
+  wiring: Wiring,
+  connections: Map<Text, Handle>,
+  link: Link,
+) -> Bool {
+  end = piece.new_end(link, wiring.handles, connections)
+  match wiring.route(link) {
+    :to(target) => end == target
+    :unconnected => end is none and piece.socket_for(link) is not none
+    :unknown => end is none and piece.socket_for(link) is none
+  }
+}
+
+// Whether `planted` is what the visitor makes of a copy of `value`, when it's given each link's new
+// end.
+internal spec fn Piece.is_rewired<T: Owned + Copy>(
+  self,
+  value: T,
+  planted: T,
+  table: Map<Handle, Handle>,
+  connections: Map<Text, Handle>,
+  visit: pure fn(edit T, edit Links),
+) -> Bool {
+  opaque
+  links_of(value, visit) returns _ and any wiring: Frozen<Wiring> {
+    rewired(value, wiring, visit) returns _
+      and identical(planted, rewired(value, wiring, visit))
+      and @is_wired_by(wiring, links_of(value, visit), table, connections)
+  }
+}
+
+internal spec fn Piece.is_wired_by(
+  self,
+  wiring: Wiring,
+  links: [Link],
+  table: Map<Handle, Handle>,
+  connections: Map<Text, Handle>,
+) -> Bool {
+  identical(wiring.handles, table) and every link in links {
+    wiring.can_route(link) and routes_rightly(self, wiring, connections, link)
+  }
 }

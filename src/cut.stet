@@ -17,6 +17,7 @@ pub fn Arena.cut<T: Owned + Copy>(
   visit: pure fn(edit T, edit Links),
 ) -> Cut<T> fails LiftError {
   claim if succeeds { result.piece.is_lifted_from(old self, selection, visit) }
+  claim if succeeds { result.piece.has_nothing_spare(old self, selection, visit) }
   claim if fails LiftError(error) {
     identical(self, old self) and @justifies(error, selection, visit)
   }

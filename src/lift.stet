@@ -19,6 +19,7 @@ pub fn Arena.lift<T: Owned + Copy>(
   visit: pure fn(edit T, edit Links),
 ) -> Piece<T> fails LiftError {
   claim if succeeds { result.is_lifted_from(self, selection, visit) }
+  claim if succeeds { result.has_nothing_spare(self, selection, visit) }
   claim if fails LiftError(error) { @justifies(error, selection, visit) }
 
   @piece_of(selection, @gather(selection, visit))
@@ -45,6 +46,7 @@ fn Arena.gather<T: Owned + Copy>(
     }
   }
 
+  claim if succeeds { @needs_all_of(result, selection, visit) }
   claim if fails LiftError(error) { @justifies(error, selection, visit) }
 
   var graph = Graph()
@@ -57,6 +59,7 @@ fn Arena.gather<T: Owned + Copy>(
   var done = 0
   while done < graph.size {
     invariant 0 <= done <= graph.size
+    invariant @needs_all_of(graph, selection, visit)
     invariant every i in 0..done {
       every link in graph.value_at(i) {
         if link.label() is none { graph.has(link.target) }
@@ -71,6 +74,7 @@ fn Arena.gather<T: Owned + Copy>(
         graph.key_at(i) == before.key_at(i) and graph.value_at(i) == before.value_at(i)
       }
 
+      invariant @needs_all_of(graph, selection, visit)
       invariant every handle, _ in before { graph.has(handle) }
       invariant every earlier in links[..at] {
         if earlier.label() is none { graph.has(earlier.target) }
@@ -95,7 +99,8 @@ fn Arena.piece_of<T: Owned + Copy>(self, selection: [Handle], graph: Graph) -> P
   claim every handle, value in result.values { identical(value, @values[handle]) }
   claim every handle, _ in graph { result.keys.key_of(handle) == @key_of(handle) }
 
-  claim every handle in selection { result.selection.has(handle) }
+  claim every handle: Handle { result.selection.has(handle) == selection.has(handle) }
+  claim every _, socket in result.sockets { is_needed(socket, graph) }
   claim every _, links in graph {
     every link in links {
       if link.label() is not none and not graph.has(link.target) {
@@ -124,10 +129,62 @@ spec fn Piece.is_lifted_from<T: Owned + Copy>(
   selection: [Handle],
   visit: pure fn(edit T, edit Links),
 ) -> Bool {
-  (every handle in selection { @values.has(handle) })
+  (every handle: Handle { @selection.has(handle) == selection.has(handle) })
+    and (every handle in selection { @values.has(handle) })
     and (every handle, _ in @values { identical(@values.get(handle), source.get(handle)) })
     and (every handle, _ in @values { @keys.key_of(handle) == source.key_of(handle) })
     and @is_whole(visit)
+}
+
+// Whether the selection needs each of the piece's values, and one of those needs each socket. Only
+// an external handle makes a socket required.
+spec fn Piece.has_nothing_spare<T: Owned + Copy>(
+  self,
+  source: Arena<T>,
+  selection: [Handle],
+  visit: pure fn(edit T, edit Links),
+) -> Bool {
+  (every handle, _ in @values { source.needs(handle, selection, visit) })
+    and every _, socket in @sockets {
+      any _, value in @values { links_of(value, visit).has(socket.link()) }
+    }
+}
+
+// Whether a value is selected, or owned or shared by one that is, however indirectly.
+spec fn Arena.needs<T: Owned + Copy>(
+  self,
+  handle: Handle,
+  selection: [Handle],
+  visit: pure fn(edit T, edit Links),
+) -> Bool {
+  every handles: Set<Handle> {
+    if @carries(handles, selection, visit) { handles.has(handle) }
+  }
+}
+
+spec fn Arena.needs_all_of<T: Owned + Copy>(
+  self,
+  graph: Graph,
+  selection: [Handle],
+  visit: pure fn(edit T, edit Links),
+) -> Bool {
+  every handle, _ in graph { @needs(handle, selection, visit) }
+}
+
+// Whether these handles include the selection, and all that any of them owns or shares.
+spec fn Arena.carries<T: Owned + Copy>(
+  self,
+  handles: Set<Handle>,
+  selection: [Handle],
+  visit: pure fn(edit T, edit Links),
+) -> Bool {
+  selection.all(handle => handles.has(handle)) and every holder in handles {
+    if @has(holder) {
+      every link in links_of(@values[holder], visit) {
+        if link.role is :owned | :shared { handles.has(link.target) }
+      }
+    }
+  }
 }
 
 // Whether what the error says is true.
@@ -139,7 +196,9 @@ spec fn Arena.justifies<T: Owned + Copy>(
 ) -> Bool {
   match error {
     :missing(handle) => selection.has(handle) and not @has(handle)
-    :dangling(reference) =>
-      reference.role is :owned | :shared and @holds(reference, visit) and not @has(reference.target)
+    :dangling(reference) => reference.role is :owned | :shared
+      and @holds(reference, visit)
+      and not @has(reference.target)
+      and @needs(reference.holder, selection, visit)
   }
 }

@@ -14,7 +14,7 @@ pub Socket is Shown {
 }
 
 fn sockets_of(graph: Graph) -> Map<Text, Socket> {
-  claim every _, socket in result { not graph.has(socket.origin) }
+  claim every _, socket in result { not graph.has(socket.origin) and is_needed(socket, graph) }
   claim every _, links in graph {
     every link in links {
       if link.label() is not none and not graph.has(link.target) {
@@ -30,8 +30,11 @@ fn sockets_of(graph: Graph) -> Map<Text, Socket> {
         or every link in its_links { graph.has(link.target) or is_served(sockets, link) }
     }
 
+    invariant every _, socket in sockets { is_needed(socket, graph) }
+
     spec before = sockets
     for at, link in links {
+      invariant every _, socket in sockets { is_needed(socket, graph) }
       invariant every key, socket in sockets {
         key == (socket.label, socket.origin) and not graph.has(socket.origin)
       }
@@ -98,6 +101,15 @@ spec fn Socket.stands_for(self, link: Link) -> Bool {
     :owned | :shared => false
     :external(label) | :optional(label) => @label == label
   }
+}
+
+// The link that calls for exactly this socket.
+spec fn Socket.link(self) -> Link {
+  Link { role: if @is_required { :external(@label) } else { :optional(@label) }, target: @origin }
+}
+
+spec fn is_needed(socket: Socket, graph: Graph) -> Bool {
+  any _, links in graph { links.has(socket.link()) }
 }
 
 spec fn Socket.serves(self, link: Link) -> Bool {

@@ -87,7 +87,11 @@ pub fn Arena.has(self, handle: Handle) -> Bool { @values.has(handle) }
 pub fn Arena.get(self, handle: Handle) -> edit T? { @values.get(handle) }
 
 // Returns the handles of all the values, oldest first.
-pub fn Arena.handles(self) -> List<Handle> { @values.keys().sorted_by(handle => handle.number) }
+pub fn Arena.handles(self) -> List<Handle> {
+  claim result.size == @size() and every handle: Handle { result.has(handle) == @has(handle) }
+
+  @values.keys().sorted_by(handle => handle.number)
+}
 
 // Stores a value under a handle that no arena or version has returned before.
 pub fn Arena.insert(edit self, take value: T) -> Handle uses Random {

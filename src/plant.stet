@@ -230,6 +230,15 @@ pub fn Arena.plant<T: Owned + Copy>(
 // Returns the connections that paste a piece back in place: each socket leads where it led before,
 // if that value is in this arena.
 pub fn Arena.original_connections(self, piece: Piece<T>) -> Map<Text, Handle> {
+  claim every name: Text {
+    result.get(name)
+      == if piece.sockets.get(name) is some(socket) and @has(socket.origin) {
+        some(socket.origin)
+      } else {
+        none
+      }
+  }
+
   var connections = Map<Text, Handle>()
   for name, socket in piece.sockets {
     if @has(socket.origin) { connections[name] = socket.origin }

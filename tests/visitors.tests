@@ -10,21 +10,34 @@ type Habit =
   | merges
   | passes_copies
   | copies_all_but_the_first
+  | appends_copies
   | passes_twice
   | loses_the_last
+
+const mistakes: List<Habit> = [
+  :passes_copies,
+  :copies_all_but_the_first,
+  :appends_copies,
+  :passes_twice,
+  :loses_the_last,
+]
 
 fn visit(edit wire: Wire, edit links: Links, habit: Habit) {
   for at in 0..wire.ends.size {
     if habit is :passes_copies or (habit is :copies_all_but_the_first and at > 0) {
       var end = copy wire.ends[at]
       links.external(edit end, "end")
+    } else if habit is :appends_copies {
+      var end = wire.ends[at]
+      links.external(edit end, "end")
+      wire.ends.push(end)
     } else {
       links.external(edit wire.ends[at], "end")
     }
   }
 
   match habit {
-    :in_place | :passes_copies | :copies_all_but_the_first => {}
+    :in_place | :passes_copies | :copies_all_but_the_first | :appends_copies => {}
     :sorts => wire.ends.sort_by(end => "{end}")
     :reverses => wire.ends.reverse()
     :merges => wire.ends = Set.of(wire.ends).into_list()
@@ -61,7 +74,7 @@ fn Fence.number_of(self, post: Handle) -> Int { @posts.find(post) else panic("it
 test "ends that are left as they were are refused, even if each is expected in the other's place" {
   var home = fence([0, 1])
   before = home.arena.handles()
-  habit = each(Habit.passes_copies, :passes_twice)
+  habit = each(Habit.passes_copies, :appends_copies, :passes_twice)
   expect home.paste([1, 0], habit) fails :untranslated(Reference { holder: home.wire, .. })
   expect home.arena.handles() == before
   expect home.paste([1, 0], :in_place) == [1, 0]
@@ -98,7 +111,7 @@ test "however a wire is moved, a good visitor is accepted, and a bad one never p
     expect home.paste(moves, :reverses) == moved.reversed()
     expect home.paste(moves, :merges) == Set.of(moved).into_list()
 
-    for habit in [Habit.passes_copies, :copies_all_but_the_first, :passes_twice, :loses_the_last] {
+    for habit in mistakes {
       before = home.arena.handles()
       pasted = home.paste(moves, habit) catch e {
         expect e is :untranslated(_) and home.arena.handles() == before

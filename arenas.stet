@@ -13,6 +13,7 @@ part src/read_back
 part src/plant
 part src/plant_rules
 part src/cut
+part proofs/lift
 part proofs/wiring
 
 import bytes { Bytes }

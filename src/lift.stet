@@ -51,6 +51,9 @@ fn Arena.gather<T: Owned + Copy>(
 
   var graph = Graph()
   for handle in selection {
+    invariant @needs_all_of(graph, selection, visit) and @is_mapped_by(graph, visit)
+
+    prove @needs(handle, selection, visit)
     value = @get(handle) else fail :missing(handle)
     if not graph.has(handle) { graph[handle] = links_of(value, visit) }
   }
@@ -59,7 +62,7 @@ fn Arena.gather<T: Owned + Copy>(
   var done = 0
   while done < graph.size {
     invariant 0 <= done <= graph.size
-    invariant @needs_all_of(graph, selection, visit)
+    invariant @needs_all_of(graph, selection, visit) and @is_mapped_by(graph, visit)
     invariant every i in 0..done {
       every link in graph.value_at(i) {
         if link.label() is none { graph.has(link.target) }
@@ -69,12 +72,15 @@ fn Arena.gather<T: Owned + Copy>(
     holder = graph.key_at(done)
     spec before = graph
     links = copy graph[holder]
+
+    // What a needed value owns or shares is needed too.
+    proof needs_spread(self, holder, links, selection, visit)
     for at, link in links {
       invariant graph.size >= before.size and every i in 0..before.size {
         graph.key_at(i) == before.key_at(i) and graph.value_at(i) == before.value_at(i)
       }
 
-      invariant @needs_all_of(graph, selection, visit)
+      invariant @needs_all_of(graph, selection, visit) and @is_mapped_by(graph, visit)
       invariant every handle, _ in before { graph.has(handle) }
       invariant every earlier in links[..at] {
         if earlier.label() is none { graph.has(earlier.target) }
@@ -157,6 +163,7 @@ spec fn Arena.needs<T: Owned + Copy>(
   selection: [Handle],
   visit: pure fn(edit T, edit Links),
 ) -> Bool {
+  opaque
   every handles: Set<Handle> {
     if @carries(handles, selection, visit) { handles.has(handle) }
   }

@@ -10,8 +10,6 @@ fn visit(edit node: Node, edit links: Links) {
   claim if job is :rewire(wiring) { node.is_rewiring_of(old node, wiring) }
 
   for at, edit part in node.parts {
-    invariant node.parts.size == (old node).parts.size
-      and node.parts[at..] == (old node).parts[at..]
     invariant has_met(links, job, owned_links((old node).parts[..at]))
     invariant if job is :rewire(wiring) {
       every i in 0..at { node.parts[i] == end_of(wiring, :owned, (old node).parts[i]) }
@@ -22,8 +20,6 @@ fn visit(edit node: Node, edit links: Links) {
 
   spec after_parts = links.job
   for at, edit style in node.styles {
-    invariant node.styles.size == (old node).styles.size
-      and node.styles[at..] == (old node).styles[at..]
     invariant has_met(links, after_parts, shared_links((old node).styles[..at]))
     invariant if job is :rewire(wiring) {
       every i in 0..at {
@@ -36,8 +32,6 @@ fn visit(edit node: Node, edit links: Links) {
 
   spec after_styles = links.job
   for at, edit anchor in node.anchors {
-    invariant node.anchors.size == (old node).anchors.size
-      and node.anchors[at..] == (old node).anchors[at..]
     invariant has_met(links, after_styles, external_links((old node).anchors[..at]))
     invariant if job is :rewire(wiring) {
       every i in 0..at {
@@ -50,7 +44,6 @@ fn visit(edit node: Node, edit links: Links) {
 
   spec after_anchors = links.job
   for at, edit pin in node.pins {
-    invariant node.pins.size == (old node).pins.size and node.pins[at..] == (old node).pins[at..]
     invariant has_met(links, after_anchors, optional_links((old node).pins[..at]))
     invariant if job is :rewire(wiring) {
       every i in 0..at { node.pins[i] == moved_pin(wiring, (old node).pins[i]) }
@@ -117,6 +110,11 @@ spec fn Node.is_rewiring_of(self, before: Node, wiring: Wiring) -> Bool {
     and @pins == before.pins.map(pin => moved_pin(wiring, pin))
 }
 
+// The package's claims speak of the links that it collects. These are exactly a node's handles.
+proof fn finds_every_link(node: Node, visitor: pure fn(edit Node, edit Links)) {
+  claim if links_of(node, visitor) returns found { found == node.links() }
+}
+
 proof fn visitor_obeys(
   node: Node,
   wiring: Frozen<Wiring>,
@@ -125,10 +123,9 @@ proof fn visitor_obeys(
   claim not disobeys(node, wiring, visitor)
 
   if disobeys(node, wiring, visitor) {
+    // The links that are read back are compared with those in the node's fields.
     finds_every_link(node, visitor)
-    replaces_every_link(node, wiring, visitor)
     spec new = rewired(node, wiring, visitor)
-    finds_every_link(new, visitor)
     rewiring_moves_links(node, new, wiring)
   }
 }
@@ -144,7 +141,6 @@ proof fn rewired_is_planted(
   require piece.is_rewired(original, planted, table, connections, visitor)
   claim is_planted_as(original, planted, piece, table, connections)
 
-  finds_every_link(original, visitor)
   prove every wiring: Frozen<Wiring> {
     if rewired(original, wiring, visitor) returns _
         and identical(planted, rewired(original, wiring, visitor))
@@ -152,7 +148,6 @@ proof fn rewired_is_planted(
       is_planted_as(original, planted, piece, table, connections)
     }
   } by {
-    replaces_every_link(original, wiring, visitor)
     rewiring_is_planting(original, planted, piece, wiring, table, connections)
   }
 }
@@ -183,26 +178,9 @@ proof fn rewiring_is_planting(
   }
 }
 
-proof fn finds_every_link(node: Node, visitor: pure fn(edit Node, edit Links)) {
-  claim if links_of(node, visitor) returns found { found == node.links() }
-}
-
-proof fn replaces_every_link(
-  node: Node,
-  wiring: Frozen<Wiring>,
-  visitor: pure fn(edit Node, edit Links),
-) {
-  claim if rewired(node, wiring, visitor) returns new { new.is_rewiring_of(node, wiring) }
-}
-
 proof fn rewiring_moves_links(node: Node, new: Node, wiring: Wiring) {
   require new.is_rewiring_of(node, wiring) and every link in node.links() { wiring.can_route(link) }
   claim new.links() == moved_links(wiring, node.links())
-
-  prove every link in owned_links(node.parts) { wiring.can_route(link) }
-  prove every link in shared_links(node.styles) { wiring.can_route(link) }
-  prove every link in external_links(node.anchors) { wiring.can_route(link) }
-  prove every link in optional_links(node.pins) { wiring.can_route(link) }
 
   moved_are(wiring, owned_links(node.parts), owned_links(new.parts))
   moved_are(wiring, shared_links(node.styles), shared_links(new.styles))

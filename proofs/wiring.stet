@@ -16,20 +16,7 @@ proof fn translations_agree<T: Owned>(
   claim piece.translates(before, after, wiring.handles, connections)
   claim piece.is_wired_by(wiring, before, wiring.handles, connections)
 
-  prove every link in before { routes_rightly(piece, wiring, connections, link) } by {
-    route_is_right(piece, wiring, connections, link)
-  }
-}
-
-proof fn route_is_right<T: Owned>(
-  piece: Piece<T>,
-  wiring: Wiring,
-  connections: Map<Text, Handle>,
-  link: Link,
-) {
-  require wiring.connects(piece.sockets, connections)
-  require wiring.handles.has(link.target) == piece.values.has(link.target)
-  claim routes_rightly(piece, wiring, connections, link)
+  prove every link in before { routes_rightly(piece, wiring, connections, link) }
 }
 
 proof fn parts_are_added(wiring: Wiring, before: [Link], after: [Link], added: [Handle]) {

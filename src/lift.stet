@@ -51,9 +51,6 @@ fn Arena.gather<T: Owned + Copy>(
 
   var graph = Graph()
   for handle in selection {
-    invariant @needs_all_of(graph, selection, visit) and @is_mapped_by(graph, visit)
-
-    prove @needs(handle, selection, visit)
     value = @get(handle) else fail :missing(handle)
     if not graph.has(handle) { graph[handle] = links_of(value, visit) }
   }
@@ -61,7 +58,6 @@ fn Arena.gather<T: Owned + Copy>(
   // A Map keeps its order, so it's also the queue of a breadth-first search.
   var done = 0
   while done < graph.size {
-    invariant 0 <= done <= graph.size
     invariant @needs_all_of(graph, selection, visit) and @is_mapped_by(graph, visit)
     invariant every i in 0..done {
       every link in graph.value_at(i) {

@@ -190,12 +190,6 @@ pub fn Arena.plant<T: Owned + Copy>(
     }
   }
 
-  prove every holder in fresh {
-    every link in graph[holder] {
-      if link.role is :owned and handles.get(link.target) is some(new) { added.has(new) }
-    }
-  }
-
   values = piece.translate_all(fresh, graph, wiring, visit)
   prove every at, holder in fresh {
     piece.translates(graph[holder], links_of(values[at], visit), handles, connections)

@@ -1,5 +1,5 @@
-// The terms of `plant`'s claims. They speak only of what a caller passes in and gets back, and use
-// none of the code that does the planting, so that one slip can't change both.
+// The terms of `plant`'s claims. They work out where a link should lead from the piece, the table
+// and the connections alone. Keep them apart from `Wiring.route`, or one slip could change both.
 part of arenas
 
 // Whether a planted value has the links that it should, given those of its original: each keeps its

@@ -30,8 +30,6 @@ fn sockets_of(graph: Graph) -> Map<Text, Socket> {
         or every link in its_links { graph.has(link.target) or is_served(sockets, link) }
     }
 
-    invariant every _, socket in sockets { is_needed(socket, graph) }
-
     spec before = sockets
     for at, link in links {
       invariant every _, socket in sockets { is_needed(socket, graph) }

@@ -78,7 +78,7 @@ A copy has exactly the values, handles and keys that the arena had. From then on
 | `links.external(edit handle, label)` | makes a required socket | leaves the target | uses the socket's connection |
 | `links.optional(edit handle, label)`, for a `Handle?` | makes an optional socket | leaves the target | uses the connection, or sets the handle to none |
 
-An external or optional handle whose target is in the piece anyway stays a link inside the piece. The package can't see a handle that the visitor skips, so that one is neither translated nor reported. The visitor is run on copies of your values, so keep anything bulky in a `Frozen`.
+An external or optional handle whose target is in the piece anyway stays a link inside the piece. The package can't see a handle that the visitor skips, so that one is neither translated nor reported. It may reorder a value's handles as it goes, or merge those that become equal, but if it loses one or leaves one untranslated, the planting is refused. The visitor is run on copies of your values, so keep anything bulky in a `Frozen`.
 
 ## The calls
 | Call on an arena | What it does |
@@ -98,15 +98,26 @@ An external or optional handle whose target is in the piece anyway stays a link 
 - **Cost.** An insert takes about half a microsecond, mostly to ask the system for its random number. A planting asks once for all of its values. `lift` and `plant` take time in proportion to the piece, and `cut` also visits every value in the arena. Nothing recurses. A piece of 300,000 values with 200,000 sockets takes about a third of a second to cut, and the same to plant.
 
 ## What's proved
+**The store**
 - An arena holds values only under handles that it gave out or was copied with, and once it has removed a value, none of its calls makes that handle find another. No two values have the same key.
-- A lifted or cut piece has the selection, its values are exact copies, and each of their handles leads to another of them or to a socket with the right label. A socket for an external handle is required. A lift or a cut is refused only for a handle that really finds nothing.
-- A cut removes the selection and what it owns, and no other value is removed or changed. Every remaining reference to a removed value is reported, and every report is true.
-- A piece with an unconnected required socket is refused. A refused cut or planting changes nothing.
-- Planting leaves the existing values and their keys alone. Its table has the whole selection, leads only to the destination's values, and never merges two values.
-- If a value's key is already in the destination and nothing in the piece owns it, it's reused.
+- Inserting, removing, and setting or clearing a key leave every other value and its key alone.
 
-The proofs start from the list of a value's handles that's collected from the visitor. Collecting that list is only tested. They're checked for the value type and visitor in proved.stet, which can have any number of links of each kind, and they don't rule out a panic or an endless loop.
+**Lifting and cutting**
+- A piece has the selection and all that it owns or shares, and no other value. Its values are exact copies, with their keys.
+- Each handle in a piece leads to another of its values, or to a socket with the right label. There are no other sockets, and one is required just when an external handle leads to it.
+- A lift or a cut is refused only if a handle finds nothing, and it's either selected, or owned or shared by a value that the piece needs. A refused cut changes nothing.
+- A cut removes the selection and what it owns, and frees their keys. Every other value stays, with the same contents and key. Every remaining reference to a removed value is reported, and every report is true.
 
-**Checked on every call:** planting reads each translated value back before it adds any, and refuses the piece if it finds a handle that it didn't expect. It's proved that, given this check, every planted handle finds a value in the destination. A piece is also checked when it's read from JSON or bytes.
+**Planting**
+- Sharing and loops are planted exactly, and each socket gets its own connection. In an added value, a handle to a value of the piece becomes that value's entry in the table. Any other becomes its socket's connection, or none if it's optional and there isn't one. Each handle stays in its place, and the rest of the value is unchanged.
+- The table has the whole selection, leads only to the destination's values, and never merges two values. Every handle in an added value finds a value in the destination.
+- A piece as `lift` or `cut` made it is accepted just when each required socket is connected, and each connection names a socket and a value of the destination. An error about the connections is true, and `unconnected` names all of the required sockets that lack one. A refused planting changes nothing.
+- The existing values and their keys are left alone. `added` lists exactly the values that the arena has gained, once each, under handles that it never gave out before. Each is in the table, and has its original's key unless that was taken.
+- A value whose key is already in the destination is reused, unless an added value owns it. No other value is reused, and nothing is added that isn't needed. An added value owns only added values.
+- `original_connections` connects a socket just when its origin is in the arena, and connects it to that.
 
-**Only tested,** mostly against a slow model on random graphs: that sharing and loops are planted exactly and each socket gets its own connection; that a well-connected piece is accepted; that a piece has no more than it needs, and planting adds no more than it must; that keys travel with their values; the sockets' names; and writing and reading pieces. That a handle finds nothing in another arena or version rests on chance, as above, so it's only tested too, on random histories of copies and changes. So is the order of `handles()`. test/importer.sh runs the demo and this page's examples in a separate project.
+**Where the proofs stop.** They're checked for the value type in proved.stet, which can have any number of links of each kind, and for its visitor, which makes no mistakes. For that visitor, it's proved that the package collects exactly the value's handles. Your own type and visitor aren't covered, and nothing can notice a handle that your visitor skips. The proofs don't rule out a panic or an endless loop.
+
+**Checked on every call,** whatever your visitor: planting reads each translated value back before it adds any. It expects the original's links in the same order, each with its new target. If it finds any other link, or one is missing, it refuses the piece. If the same links are there in another order or number, it accepts them only if the visitor, tried again on marks, replaces each handle exactly once. So a visitor may sort its handles or keep them in a Set, but one that passes copies of two swapped handles is refused. A piece is also checked when it's read from JSON or bytes.
+
+**Only tested:** that the read-back refuses faulty visitors and accepts those that rearrange their handles, for every way to move a wire with three ends among three posts; that a cut reports a reference once for each time it's held, against a slow model on random graphs, which checks most of the rules above too; the sockets' names; and writing and reading pieces. That a handle finds nothing in another arena or version rests on chance, as above, so it's only tested too, on random histories of copies and changes. So is the order of `handles()`. test/importer.sh runs the demo and this page's examples in a separate project.

@@ -19,7 +19,6 @@ None.
 - A required socket stays required even if only a reused value has it. What a piece needs doesn't depend on where it's planted.
 - A selected value whose key matches is reused like any other, so planting may add nothing.
 - If a planted value refers to a part of a reused value, it gets a new copy of that part.
-- A visitor may reorder a value's handles as it replaces them, or merge those that become equal. If it leaves one as it was, moves one twice or loses one, and the pasted value would be wrong, the paste is refused.
 - Values are listed oldest first, in every version.
 - Repeating an insert or a planting after an undo gives new handles. To get the old ones back, go to the later snapshot.
 - A selection may be empty or repeat a handle.

@@ -13,6 +13,7 @@ type Habit =
   | appends_copies
   | passes_twice
   | loses_the_last
+  | repeats_the_last
 
 const mistakes: List<Habit> = [
   :passes_copies,
@@ -20,6 +21,7 @@ const mistakes: List<Habit> = [
   :appends_copies,
   :passes_twice,
   :loses_the_last,
+  :repeats_the_last,
 ]
 
 fn visit(edit wire: Wire, edit links: Links, habit: Habit) {
@@ -43,6 +45,7 @@ fn visit(edit wire: Wire, edit links: Links, habit: Habit) {
     :merges => wire.ends = Set.of(wire.ends).into_list()
     :passes_twice => for edit end in wire.ends { links.external(edit end, "end") }
     :loses_the_last => _ = wire.ends.pop()
+    :repeats_the_last => if wire.ends.last() is some(end) { wire.ends.push(end) }
   }
 }
 
@@ -98,6 +101,12 @@ test "a visitor that loses a handle has the piece refused" {
   var home = fence([0, 1])
   lost = Reference { holder: home.wire, role: :external("end"), target: home.posts[1] }
   expect home.paste([2, 0], :loses_the_last) fails :untranslated(lost)
+}
+
+test "a visitor that stores a handle twice has the piece refused" {
+  var home = fence([0, 1])
+  repeated = Reference { holder: home.wire, role: :external("end"), target: home.posts[1] }
+  expect home.paste([2, 0], :repeats_the_last) fails :untranslated(repeated)
 }
 
 test "however a wire is moved, a good visitor is accepted, and a bad one never plants it wrongly" {

@@ -59,15 +59,18 @@ fn fence(ends: [Int]) -> Fence {
   Fence { arena, posts, wire }
 }
 
-// Pastes the wire back, with each end at post n moved to post `moves[n]`. Returns the new ends.
 fn Fence.paste(edit self, moves: [Int], habit: Habit) -> List<Int> {
-  piece = @arena.lift([@wire], (edit wire, edit links) => visit(edit wire, edit links, habit))
+  @paste_by(moves, (edit wire, edit links) => visit(edit wire, edit links, habit))
+}
+
+// Pastes the wire back, with each end at post n moved to post `moves[n]`. Returns the new ends.
+fn Fence.paste_by(edit self, moves: [Int], visitor: pure fn(edit Wire, edit Links)) -> List<Int> {
+  piece = @arena.lift([@wire], visitor)
   connections = Map.of(piece.sockets.keys(), name => {
     (name, @posts[moves[@number_of(piece.sockets[name].origin)]])
   })
 
-  planted =
-    @arena.plant(piece, (edit wire, edit links) => visit(edit wire, edit links, habit), connections)
+  planted = @arena.plant(piece, visitor, connections)
   wire = @arena.get(planted.handles[@wire]) else panic("the wire was planted")
   wire.ends.map(end => @number_of(end))
 }
@@ -130,4 +133,55 @@ test "however a wire is moved, a good visitor is accepted, and a bad one never p
       expect pasted == moved
     }
   }
+}
+
+// A drawn visitor passes each end in turn, may slip as it stores one, and then tidies the list.
+data Style { slip: Slip?, slips_at: Place, tidying: Tidying }
+
+type Slip = stores_old | stores_both | stores_twice | stores_neither
+type Tidying = leaves_them | sorts | reverses | merges
+type Place = Int where 0 <= it < 4
+type Post = Int where 0 <= it < 3
+
+fn Style.visit(self, edit wire: Wire, edit links: Links) {
+  var stored = List<Handle>()
+  for at, end in wire.ends {
+    var new = copy end
+    links.external(edit new, "end")
+    match if at == @slips_at { @slip } else { none } {
+      none => stored.push(new)
+      some(:stores_old) => stored.push(end)
+      some(:stores_both) => stored.extend([end, new])
+      some(:stores_twice) => stored.extend([new, new])
+      some(:stores_neither) => {}
+    }
+  }
+
+  wire.ends = match @tidying {
+    :leaves_them => stored
+    :sorts => stored.sorted_by(end => "{end}")
+    :reverses => stored.reversed()
+    :merges => Set.of(stored).into_list()
+  }
+}
+
+test "whatever a visitor does, a wire is planted with just its moved ends, or is refused" (
+  ends: [Post; 4],
+  moves: [Post; 3],
+  style: Style,
+) {
+  var home = fence(ends.map(end => Int(end)))
+  before = home.arena.handles()
+  moved = ends.map(end => Int(moves[end]))
+  pasted = home.paste_by(
+    moves.map(post => Int(post)),
+    (edit wire, edit links) => style.visit(edit wire, edit links),
+  ) catch e {
+    expect style.slip is not none
+    expect e is :untranslated(_) and home.arena.handles() == before
+    return
+  }
+
+  expected = if style.tidying is :merges { Set.of(moved).into_list() } else { moved }
+  expect pasted.sorted() == expected.sorted()
 }

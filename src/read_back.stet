@@ -31,12 +31,17 @@ fn not_replaced_once<T: Owned + Copy>(
   visit: pure fn(edit T, edit Links),
 ) -> Link? {
   stamp = unused_stamp(links)
-  marked = links_of(visited(value, :mark(Handle { stamp, number: 0 }), visit), visit)
-  if marked.first_where(link => link.target.stamp != stamp) is some(left) { return left }
-  marks = Set.of(marked)
-  for position, link in links {
-    mark = Link { role: link.role, target: Handle { stamp, number: u64(position) } }
-    if not marks.has(mark) { return link }
+  var originals = Map<Handle, Link>()
+  for position, link in links { originals[Handle { stamp, number: u64(position) }] = link }
+
+  var seen = Set<Handle>()
+  for found in links_of(visited(value, :mark(Handle { stamp, number: 0 }), visit), visit) {
+    original = originals.get(found.target) else return found
+    if found.role != original.role or not seen.add(found.target) { return original }
+  }
+
+  for mark, original in originals {
+    if not seen.has(mark) { return original }
   }
 
   none

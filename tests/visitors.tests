@@ -52,6 +52,9 @@ fn visit(edit wire: Wire, edit links: Links, habit: Habit) {
 // Posts, and a wire whose ends are some of them.
 data Fence { arena: Arena<Wire>, posts: List<Handle>, wire: Handle }
 
+// Moving an end here leaves its socket unconnected.
+const nowhere = 3
+
 fn fence(ends: [Int]) -> Fence {
   var arena = Arena<Wire>.new()
   posts = List.filled_by(3, _ => arena.insert(Wire {}))
@@ -66,9 +69,11 @@ fn Fence.paste(edit self, moves: [Int], habit: Habit) -> List<Int> {
 // Pastes the wire back, with each end at post n moved to post `moves[n]`. Returns the new ends.
 fn Fence.paste_by(edit self, moves: [Int], visitor: pure fn(edit Wire, edit Links)) -> List<Int> {
   piece = @arena.lift([@wire], visitor)
-  connections = Map.of(piece.sockets.keys(), name => {
-    (name, @posts[moves[@number_of(piece.sockets[name].origin)]])
-  })
+  var connections = Map<Text, Handle>()
+  for name, socket in piece.sockets {
+    post = moves[@number_of(socket.origin)]
+    if post != nowhere { connections[name] = @posts[post] }
+  }
 
   planted = @arena.plant(piece, visitor, connections)
   wire = @arena.get(planted.handles[@wire]) else panic("the wire was planted")
@@ -110,6 +115,20 @@ test "a visitor that stores a handle twice has the piece refused" {
   var home = fence([0, 1])
   repeated = Reference { holder: home.wire, role: :external("end"), target: home.posts[1] }
   expect home.paste([2, 0], :repeats_the_last) fails :untranslated(repeated)
+}
+
+fn keep_loose_ends(edit wire: Wire, edit links: Links) {
+  for edit end in wire.ends {
+    var new = some(copy end)
+    links.optional(edit new, "end")
+    end = new else end
+  }
+}
+
+test "an unconnected end that's kept is refused, even if another end moves to its post" {
+  var home = fence([0, 1])
+  kept = Reference { holder: home.wire, role: :optional("end"), target: home.posts[0] }
+  expect home.paste_by([nowhere, each(2, 0)], keep_loose_ends) fails :untranslated(kept)
 }
 
 test "however a wire is moved, a good visitor is accepted, and a bad one never plants it wrongly" {

@@ -176,12 +176,61 @@ fn Style.visit(self, edit wire: Wire, edit links: Links) {
     }
   }
 
-  wire.ends = match @tidying {
-    :leaves_them => stored
-    :sorts => stored.sorted_by(end => "{end}")
-    :reverses => stored.reversed()
-    :merges => Set.of(stored).into_list()
+  wire.ends = @tidying.apply(stored)
+}
+
+fn Tidying.apply(self, ends: [Handle]) -> List<Handle> {
+  match self {
+    :leaves_them => copy ends
+    :sorts => ends.sorted_by(end => "{end}")
+    :reverses => ends.reversed()
+    :merges => Set.of(ends).into_list()
   }
+}
+
+// What a visitor of optional ends does with one that's unconnected. The first two are right.
+type LooseEnd = removes | swap_removes | keeps | removes_and_skips_one | removes_the_rest
+
+fn LooseEnd.visit(self, edit wire: Wire, edit links: Links, tidying: Tidying) {
+  var at = 0
+  while at < wire.ends.size {
+    var end = some(copy wire.ends[at])
+    links.optional(edit end, "end")
+    if end is some(new) {
+      wire.ends[at] = new
+    } else {
+      match self {
+        :removes | :removes_and_skips_one => _ = wire.ends.remove(at)
+        :swap_removes => _ = wire.ends.swap_remove(at)
+        :keeps => {}
+        :removes_the_rest => wire.ends.truncate(at)
+      }
+    }
+
+    if end is not none or self is :keeps | :removes_and_skips_one { at += 1 }
+  }
+
+  wire.ends = tidying.apply(wire.ends)
+}
+
+// Returns whether the wire was planted. If it was, it has to have just its moved ends.
+fn try_paste(
+  ends: [Int],
+  moves: [Int],
+  tidying: Tidying,
+  visitor: pure fn(edit Wire, edit Links),
+) -> Bool {
+  var home = fence(ends)
+  before = home.arena.handles()
+  pasted = home.paste_by(moves, visitor) catch e {
+    expect e is :untranslated(_) and home.arena.handles() == before
+    return false
+  }
+
+  moved = ends.map(end => moves[end]).filter(post => post != nowhere)
+  expected = if tidying is :merges { Set.of(moved).into_list() } else { moved }
+  expect pasted.sorted() == expected.sorted()
+  true
 }
 
 test "whatever a visitor does, a wire is planted with just its moved ends, or is refused" (
@@ -189,18 +238,26 @@ test "whatever a visitor does, a wire is planted with just its moved ends, or is
   moves: [Post; 3],
   style: Style,
 ) {
-  var home = fence(ends.map(end => Int(end)))
-  before = home.arena.handles()
-  moved = ends.map(end => Int(moves[end]))
-  pasted = home.paste_by(
+  is_planted = try_paste(
+    ends.map(end => Int(end)),
     moves.map(post => Int(post)),
+    style.tidying,
     (edit wire, edit links) => style.visit(edit wire, edit links),
-  ) catch e {
-    expect style.slip is not none
-    expect e is :untranslated(_) and home.arena.handles() == before
-    return
-  }
+  )
 
-  expected = if style.tidying is :merges { Set.of(moved).into_list() } else { moved }
-  expect pasted.sorted() == expected.sorted()
+  expect is_planted or style.slip is not none
+}
+
+test "the same holds whatever it does with an unconnected end, however the wire is moved" {
+  loose_end = each(LooseEnd.all)
+  tidying = each(Tidying.all)
+  for code in 0..27 * 64 {
+    ends = List.filled_by(3, n => code / 3.pow(n) % 3)
+    moves = List.filled_by(3, n => code / 27 / 4.pow(n) % 4)
+    is_planted = try_paste(ends, moves, tidying, (edit wire, edit links) => {
+      loose_end.visit(edit wire, edit links, tidying)
+    })
+
+    expect is_planted or loose_end is not :removes | :swap_removes
+  }
 }

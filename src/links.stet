@@ -33,10 +33,11 @@ internal data Link { role: Role, target: Handle }
 // same visitor serves to read handles and to replace them.
 pub type Links { internal readonly job: Job }
 
-internal type Job =
-  | collect(List<Link>)
-  | rewire(Frozen<Wiring>)
-  | mark(Handle)  // Replaces each handle with this one, and then with those numbered after it.
+internal type Job = collect(List<Link>) | rewire(Frozen<Wiring>) | mark(Marks)
+
+// The handles that each link is still to be replaced with, one for each time that it's held. An
+// unconnected link has none.
+internal type Marks = Map<Link, List<Handle>>
 
 // The target is a part of this value. It's lifted, cut and planted along with it.
 pub fn Links.owned(edit self, edit handle: Handle) { @pass(:owned, edit handle) }
@@ -72,10 +73,9 @@ fn Links.meet(edit self, take link: Link) -> Route {
       :unknown
     }
     :rewire(wiring) => wiring.route(link)
-    :mark(next) => {
-      mark = copy next
-      next.number += 1
-      :to(mark)
+    :mark(marks) => {
+      edit left = marks.get(link) else return :unknown
+      if left.pop() is some(mark) { :to(mark) } else { :unconnected }
     }
   }
 }

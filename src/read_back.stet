@@ -22,20 +22,28 @@ fn stray_or_lost(links: [Link], wiring: Wiring, found: [Link]) -> Link? {
   try links.first_where(link => wiring.moved(link) is some(new) and not present.has(new))
 }
 
-// Returns one of a value's links that the visitor doesn't replace exactly once. If two links trade
-// targets, the translated value can't show that: ends that were left alone look like ends that were
-// swapped and then sorted. So this tries the visitor on marks that can't be taken for old handles.
+// Returns one of a value's links that the visitor doesn't replace exactly once, or drop if it's
+// unconnected. If two links trade targets, the translated value can't show that: ends that were
+// left alone look like ends that were swapped and then sorted. So this tries the visitor on marks
+// that can't be taken for old handles.
 fn not_replaced_once<T: Owned + Copy>(
   value: T,
   links: [Link],
+  wiring: Wiring,
   visit: pure fn(edit T, edit Links),
 ) -> Link? {
   stamp = unused_stamp(links)
-  var originals = Map<Handle, Link>()
-  for position, link in links { originals[Handle { stamp, number: u64(position) }] = link }
+  var marks = Marks(), originals = Map<Handle, Link>()
+  for position, link in links {
+    edit its_marks = marks.get_or_insert(link, [])
+    if wiring.moved(link) is none { continue }
+    mark = Handle { stamp, number: u64(position) }
+    its_marks.push(mark)
+    originals[mark] = link
+  }
 
   var seen = Set<Handle>()
-  for found in links_of(visited(value, :mark(Handle { stamp, number: 0 }), visit), visit) {
+  for found in links_of(visited(value, :mark(marks), visit), visit) {
     original = originals.get(found.target) else return found
     if found.role != original.role or not seen.add(found.target) { return original }
   }

@@ -31,6 +31,25 @@ types=$(sed -nE 's/^pub ([a-z]+ )?(type|data) ([A-Za-z]+).*/\3/p' \
 } > src/main.stet
 stet check
 
+# A visitor can't copy its Links, since the package wouldn't hear of the handles passed to the copy.
+write_visitor() {
+  cat > src/main.stet <<END
+import local/arenas { Handle, Links }
+fn pass_on(edit part: Handle, $1 links: Links) { links.owned(edit part) }
+pub fn visit(edit part: Handle, edit links: Links) { pass_on(edit part, $2) }
+fn main() {}
+END
+}
+
+write_visitor edit 'edit links'
+stet check
+write_visitor take links
+if stet check > refusal.txt 2>&1; then
+  echo 'a visitor that copies its Links was accepted' >&2
+  exit 1
+fi
+grep -q "Links\` can't be copied" refusal.txt
+
 # Each example in README.md prints what its comments say.
 awk '/^```stet$/ { file = "example" ++count; next } /^```$/ { file = "" } file { print > file }' \
   "$package/README.md"

@@ -30,8 +30,9 @@ pub Reference is Shown {
 internal data Link { role: Role, target: Handle }
 
 // A visitor is given a value and one of these, and passes it each of the value's handles, once. The
-// same visitor serves to read handles and to replace them.
-pub type Links { internal readonly job: Job }
+// same visitor serves to read handles and to replace them. It's unique because the handles that
+// were passed to a copy would go unseen.
+pub unique type Links { internal readonly job: Job }
 
 internal type Job = collect(List<Link>) | rewire(Frozen<Wiring>) | mark(Marks)
 

@@ -60,6 +60,37 @@ test "a piece that contradicts itself can't be read" {
   expect false
 }
 
+test "bytes with one byte changed are refused, or plant a piece that's whole" {
+  door_bytes = codec.from_hex(door_in_hex) else panic("it's hex")
+  var read_count = 0, planted_count = 0
+  for position in 0..door_bytes.size {
+    for byte in 0..256 {
+      var damaged = copy door_bytes
+      damaged[position] = u8(byte)
+      piece = bytes.try_decode<Piece<Node>>(damaged) else continue
+      read_count += 1
+      expect piece.selection.all(handle => piece.get(handle) is not none)
+      expect piece.sockets.all((_, socket) => piece.get(socket.origin) is none)
+
+      var arena = Arena<Node>.new()
+      layer = add(edit arena, "layer")
+      connections = Map.of(piece.sockets.keys(), name => (name, layer))
+      planted = arena.plant(piece, visit, connections) catch e {
+        expect e is :untranslated(_) and arena.handles() == [layer]
+        continue
+      }
+
+      planted_count += 1
+      for node in planted.added.map(handle => at(arena, handle)) {
+        expect (node.parts + node.styles).all(handle => planted.added.has(handle))
+        expect [node.layer, node.pin].all(end => arena.has(end else layer))
+      }
+    }
+  }
+
+  expect read_count > planted_count > door_bytes.size
+}
+
 test "a piece can't smuggle in a handle, even to a value of the destination" {
   var arena = Arena<Node>.new()
   layer = add(edit arena, "layer")

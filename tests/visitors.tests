@@ -248,7 +248,7 @@ test "whatever a visitor does, a wire is planted with just its moved ends, or is
   expect is_planted or style.slip is not none
 }
 
-test "the same holds whatever it does with an unconnected end, however the wire is moved" {
+test "however a wire is moved, an unconnected end comes off it, or it's refused" {
   loose_end = each(LooseEnd.all)
   tidying = each(Tidying.all)
   for code in 0..27 * 64 {

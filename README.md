@@ -78,7 +78,9 @@ A copy has exactly the values, handles and keys that the arena had. From then on
 | `links.external(edit handle, label)` | makes a required socket | leaves the target | uses the socket's connection |
 | `links.optional(edit handle, label)`, for a `Handle?` | makes an optional socket | leaves the target | uses the connection, or sets the handle to none |
 
-An external or optional handle whose target is in the piece anyway stays a link inside the piece. The package can't see a handle that the visitor skips, so that one is neither translated nor reported. It may reorder a value's handles as it goes, or merge those that become equal, but if it loses one or leaves one untranslated, the planting is refused. The visitor is run on copies of your values, so keep anything bulky in a `Frozen`.
+An external or optional handle whose target is in the piece anyway stays a link inside the piece. The package can't see a handle that the visitor skips, so that one is neither translated nor reported.
+
+The visitor may reorder a value's handles as it goes, merge those that become equal, and drop an optional one that's unconnected. If the value ends up with any other links than that allows, the planting is refused. So a handle has to keep its role and label: don't make a label from the handle itself, or from a position that can change. A helper takes `edit links`, which can't be copied. The visitor is run on copies of your values, so keep anything bulky in a `Frozen`.
 
 ## The calls
 | Call on an arena | What it does |
@@ -91,8 +93,8 @@ An external or optional handle whose target is in the piece anyway stays a link 
 | `original_connections(piece)` | Returns the connections that paste a piece back where it came from. |
 
 - **Sockets.** `piece.sockets` is a Map by name, with a socket for each label and outside value. Each has its `label`, its `origin` in the source, and `is_required`. If shapes on two layers are lifted together, the names are `layer` and `layer#2`, so loop over the sockets if there may be several.
-- **Reuse.** A reused value keeps the destination's contents, and what only it needed isn't planted. A shared value with no key is copied each time.
-- **Pieces.** A piece can be planted any number of times, and written as JSON or bytes if your values can. `selection`, `size()`, `handles()` and `get(handle)` show what's in it. To save a whole arena, lift all of its `handles()`.
+- **Reuse.** A reused value keeps the destination's contents, and what only it needed isn't planted. A shared value with no key is copied each time. So is one that an added value owns, and the added values that share it then share the copy.
+- **Pieces.** A piece can be planted any number of times, and written as JSON or bytes if your values can. `selection`, `size()`, `handles()` and `get(handle)` show what's in it. To save a whole arena, lift all of its `handles()`. Mend any broken references first: an owned or shared one has the lift refused, and an external one becomes a socket that has to be connected when you load it.
 - **Printing.** You can put a handle, an error, a `Role`, a `Reference`, a `Socket` or a `Planted` into text. A role prints as `owned` or `external("layer")`, for example.
 - **Separate documents.** A copy of an arena shares the handles of the values that it starts with. For a document that shares none, plant into a new arena.
 - **Cost.** An insert takes about half a microsecond, mostly to ask the system for its random number. A planting asks once for all of its values. `lift` and `plant` take time in proportion to the piece, and `cut` also visits every value in the arena. Nothing recurses. A piece of 300,000 values with 200,000 sockets takes about a third of a second to cut, and the same to plant.
@@ -118,6 +120,6 @@ An external or optional handle whose target is in the piece anyway stays a link 
 
 **Where the proofs stop.** They're checked for the value type in proved.stet, which can have any number of links of each kind, and for its visitor, which makes no mistakes. For that visitor, it's proved that the package collects exactly the value's handles. Your own type and visitor aren't covered, and nothing can notice a handle that your visitor skips. The proofs don't rule out a panic or an endless loop.
 
-**Checked on every call,** whatever your visitor: planting reads each translated value back before it adds any. It expects the original's links in the same order, each with its new target. If it finds any other link, or one is missing, it refuses the piece. If the same links are there in another order or number, it accepts them only if the visitor, tried again on marks, replaces each handle exactly once. So a visitor may sort its handles or keep them in a Set, but one that passes copies of two swapped handles is refused. A piece is also checked when it's read from JSON or bytes.
+**Checked on every call,** whatever your visitor: planting reads each translated value back before it adds any. It expects the original's links in the same order, each with its new target. If it finds any other link, or one is missing, it refuses the piece. If the same links are there in another order or number, it accepts them only if the visitor, tried again on marks, replaces each handle exactly once and drops just the unconnected ones. So a visitor may sort its handles or keep them in a Set. The check sees only a value's links, so it can't tell if a visitor has put two with the same role and label in each other's places. A piece is also checked when it's read from JSON or bytes.
 
-**Only tested:** that the read-back refuses faulty visitors and accepts those that rearrange their handles, for every way to move a wire with three ends among three posts; that a cut reports a reference once for each time it's held, against a slow model on random graphs, which checks most of the rules above too; the sockets' names; and writing and reading pieces. That a handle finds nothing in another arena or version rests on chance, as above, so it's only tested too, on random histories of copies and changes. So is the order of `handles()`. test/importer.sh runs the demo and this page's examples in a separate project.
+**Only tested:** that the read-back refuses faulty visitors and accepts those that rearrange their handles, for every way to move or disconnect a wire with three ends among three posts, and for random slips with four; that a cut reports a reference once for each time it's held, against a slow model on random graphs, which checks most of the rules above too; the sockets' names; and writing and reading pieces. That a handle finds nothing in another arena or version rests on chance, as above, so it's only tested too, on random histories of copies and changes. So is the order of `handles()`. test/importer.sh runs the demo and this page's examples in a separate project.

@@ -1,8 +1,8 @@
 part of arenas
 
 pub data Planted {
-  // The table of old and new handles. It has the values that were added and those that were reused,
-  // but not the ones that only a reused value needed.
+  // The table of old and new handles. It has the values that were added, and all those whose keys
+  // were already here. It lacks any others that only a reused value needed.
   handles: Map<Handle, Handle>,
   // The values that the arena has gained. Removing them undoes the planting.
   added: List<Handle>,

@@ -1,7 +1,11 @@
 # Notes
 
 ## Open questions
-None.
+1. Is it enough that a visitor is trusted to pass every handle? One that it skips is pasted still pointing into the source, and a cut doesn't report it, with no warning. The alternative is a check for users' tests, which would look for handles in a value's JSON, and so only serve types that have JSON.
+2. Should a document with broken references be savable? After a cut that isn't mended, lifting everything is refused for a broken owned or shared handle. A broken external one saves, but the file loads only if that socket is connected to something. The alternative is a save and load of the arena itself, which would keep broken handles as they are.
+3. Should a visitor be allowed to drop or relabel other handles when a socket is unconnected? Dropping a whole attachment along with its style is refused, and so is closing the gap in a list labelled "input 0", "input 1" and so on. Allowing those would let a link that's lost by mistake through too.
+4. Should every planting try the visitor on marks? It's only done when the links that are read back aren't the expected list. So a visitor that replaces nothing and reverses its list is accepted when two ends trade places, and each end then has the other's data. Always trying would take two more visits for each value, and refuse a visitor that harmlessly passes a handle twice.
+5. What should a reference to a keyless part of a reused value become? A wire to a symbol's port is pasted on a new copy of the port, which nothing owns, and not on the port of the symbol that's already there. Giving the port a key avoids that. The alternative is to refuse the paste, or ask for a connection.
 
 ## Rules that always hold
 1. What I paste has the same sharing and loops as what I copied, apart from the shared values that were already there.
@@ -18,7 +22,7 @@ None.
 - A planted owner gets a keyless copy of a part whose key is taken, since otherwise cutting the copy would take a part of the original.
 - A required socket stays required even if only a reused value has it. What a piece needs doesn't depend on where it's planted.
 - A selected value whose key matches is reused like any other, so planting may add nothing.
-- If a planted value refers to a part of a reused value, it gets a new copy of that part.
+- If a planted value refers to a part of a reused value, it gets a new copy of that part, unless the part's own key matches.
 - Values are listed oldest first, in every version.
 - Repeating an insert or a planting after an undo gives new handles. To get the old ones back, go to the later snapshot.
 - A selection may be empty or repeat a handle.

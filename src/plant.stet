@@ -149,6 +149,16 @@ pub fn Arena.plant<T: Owned + Copy>(
     }
   }
 
+  // It adds no strays: the added values that were selected lead to all the others, by what they own
+  // and share.
+  claim if succeeds {
+    every reached: Set<Handle> {
+      if @holds_together(reached, piece.selection, result, visit) {
+        every new in result.added { reached.has(new) }
+      }
+    }
+  }
+
   // It adds no more than it must.
   claim if succeeds {
     every enough: Set<Handle> {

@@ -69,6 +69,29 @@ spec fn Arena.needs_only<T: Owned + Copy>(
     }
 }
 
+// Whether these handles include each added value that was selected, and each added value that one
+// of them owns or shares.
+spec fn Arena.holds_together<T: Owned + Copy>(
+  self,
+  handles: Set<Handle>,
+  selection: [Handle],
+  planted: Planted,
+  visit: pure fn(edit T, edit Links),
+) -> Bool {
+  (every handle in selection {
+    if planted.handles.get(handle) is some(new) and planted.added.has(new) { handles.has(new) }
+  })
+    and every holder in planted.added {
+      if handles.has(holder) and @has(holder) {
+        every link in links_of(@values[holder], visit) {
+          if link.role is :owned | :shared and planted.added.has(link.target) {
+            handles.has(link.target)
+          }
+        }
+      }
+    }
+}
+
 spec fn Arena.has_match(self, piece: Piece<T>, handle: Handle) -> Bool {
   piece.keys.key_of(handle) is some(key) and @find(key) is not none
 }

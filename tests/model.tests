@@ -1,6 +1,6 @@
 // Compares the package with a slow model on random tangles of nodes. The model reads the nodes'
 // fields itself, and uses neither the visitor nor the package's searches.
-import arenas { Arena, Handle, Piece, Reference }
+import arenas { Arena, Handle, Piece, Planted, Reference }
 import json
 import random
 import ./nodes { Node, add, at, visit }
@@ -82,6 +82,15 @@ fn check_piece(source: Arena<Node>, selection: [Handle], piece: Piece<Node>) {
   )
 }
 
+fn check_no_strays(arena: Arena<Node>, selection: [Handle], planted: Planted) {
+  selected = selection.map(handle => planted.handles[handle]).filter(new => planted.added.has(new))
+  reached = closure(arena, selected, link => {
+    link.role is :owned | :shared and planted.added.has(link.target)
+  })
+
+  expect reached == Set.of(planted.added)
+}
+
 type Outcome = not_lifted | refused | all_added | some_reused | nothing_broken | some_broken
 
 fn try_cut(edit rng: random.Rng) -> Outcome {
@@ -132,6 +141,7 @@ fn try_plant(edit rng: random.Rng) -> Outcome {
   }
 
   expect is_connected
+  check_no_strays(arena, selection, planted)
   inside = carried(source, selection)
   matches =
     Map.of_pairs(inside.filter_map(handle => (handle, try before.find(try source.key_of(handle)))))

@@ -5,7 +5,6 @@
 2. Should a document with broken references be savable? After a cut that isn't mended, lifting everything is refused for a broken owned or shared handle. A broken external one saves, but the file loads only if that socket is connected to something. The alternative is a save and load of the arena itself, which would keep broken handles as they are.
 3. Should a visitor be allowed to drop or relabel other handles when a socket is unconnected? Dropping a whole attachment along with its style is refused, and so is closing the gap in a list labelled "input 0", "input 1" and so on. Allowing those would let a link that's lost by mistake through too.
 4. Should every planting try the visitor on marks? It's only done when the links that are read back aren't the expected list. So a visitor that replaces nothing and reverses its list is accepted when two ends trade places, and each end then has the other's data. Always trying would take two more visits for each value, and refuse a visitor that harmlessly passes a handle twice.
-5. What should a reference to a keyless part of a reused value become? A wire to a symbol's port is pasted on a new copy of the port, which nothing owns, and not on the port of the symbol that's already there. Giving the port a key avoids that. The alternative is to refuse the paste, or ask for a connection.
 
 ## Rules that always hold
 1. What I paste has the same sharing and loops as what I copied, apart from the shared values that were already there.
@@ -16,13 +15,14 @@
 6. Cutting tells me of every reference that's left to what it removed.
 7. A handle finds the value that it was given out for, or nothing, in every arena and every version of one. Once two versions have parted, however they were copied, a handle that one gives out finds nothing in the other.
 8. Going back to a snapshot gives me exactly the values, handles and keys that I had then.
+9. Pasting adds no strays: every value that it adds is selected, or is reached from an added, selected value through the owned and shared references of added values.
+10. A pasted reference to something left behind leads where I connected it, or else to that very value, or else to none if it's optional. Otherwise the paste is refused and changes nothing.
 
 ## Other rules
 - The arena keeps a value's key beside it, and no two values in an arena have the same one. So a match is never ambiguous, and two values of a piece are never merged.
 - A planted owner gets a keyless copy of a part whose key is taken, since otherwise cutting the copy would take a part of the original.
 - A required socket stays required even if only a reused value has it. What a piece needs doesn't depend on where it's planted.
 - A selected value whose key matches is reused like any other, so planting may add nothing.
-- If a planted value refers to a part of a reused value, it gets a new copy of that part, unless the part's own key matches.
 - Values are listed oldest first, in every version.
 - Repeating an insert or a planting after an undo gives new handles. To get the old ones back, go to the later snapshot.
 - A selection may be empty or repeat a handle.

@@ -2,7 +2,7 @@ part of arenas
 
 pub data Planted {
   // The table of old and new handles. It has the values that were added, and all those whose keys
-  // were already here. It lacks any others that only a reused value needed.
+  // were already here. It lacks the rest, which were left behind.
   handles: Map<Handle, Handle>,
   // The values that the arena has gained. Removing them undoes the planting.
   added: List<Handle>,
@@ -170,14 +170,8 @@ pub fn Arena.plant<T: Owned + Copy>(
     }
   }
 
-  @check_connections(piece.sockets, connections)
-  matches = @matches_for(piece.keys)
-  graph = piece.graph(visit)
-  fresh = values_to_add(graph, piece.selection, matches)
-  prove every handle: Handle { matches.has(handle) == @has_match(piece, handle) }
-  prove every enough: Set<Handle> {
-    if @needs_only(enough, piece, visit) { is_enough(enough, graph, piece.selection, matches) }
-  }
+  Plan { graph, matches, fresh, left_behind } = @plan_for(piece, visit)
+  @check_connections(piece.sockets, left_behind, connections)
 
   stamp = new_stamp()
   handles = @table_for(stamp, fresh, matches)
@@ -189,7 +183,7 @@ pub fn Arena.plant<T: Owned + Copy>(
       and graph[holder] == links_of(piece.values[holder], visit)
   }
 
-  wiring = Frozen.of(wiring_of(handles, piece.sockets, connections))
+  wiring = Frozen.of(@wiring_for(handles, piece.sockets, left_behind, connections))
   prove every holder in fresh {
     every link in graph[holder] { handles.has(link.target) == piece.values.has(link.target) }
   }
@@ -251,8 +245,12 @@ pub fn Arena.original_connections(self, piece: Piece<T>) -> Map<Text, Handle> {
   connections
 }
 
-fn Arena.check_connections(self, sockets: Map<Text, Socket>, connections: Map<Text, Handle>)
-    fails PlantError {
+fn Arena.check_connections(
+  self,
+  sockets: Map<Text, Socket>,
+  left_behind: Map<Text, Socket>,
+  connections: Map<Text, Handle>,
+) fails PlantError {
   claim if succeeds {
     every name, handle in connections { sockets.has(name) and @has(handle) }
   }
@@ -270,8 +268,12 @@ fn Arena.check_connections(self, sockets: Map<Text, Socket>, connections: Map<Te
     if not @has(handle) { fail :bad_connection(name) }
   }
 
-  unconnected =
+  var unconnected =
     sockets.keys().filter(name => sockets[name].is_required and not connections.has(name))
+  for name, socket in left_behind {
+    if socket.is_required and not @has(socket.origin) { unconnected.push(name) }
+  }
+
   if not unconnected.is_empty() { fail :unconnected(unconnected) }
 }
 
@@ -287,37 +289,6 @@ fn Arena.matches_for(self, keys: Keys) -> Map<Handle, Handle> {
   }
 
   matches
-}
-
-// The search stops at a value that has a match, so that what it alone needs isn't left as litter.
-// But an owner never takes a part that's already there, since a cut would remove it from both.
-fn values_to_add(graph: Graph, selection: [Handle], matches: Map<Handle, Handle>) -> List<Handle> {
-  proved require every handle in selection { graph.has(handle) }
-  claim every handle in selection { matches.has(handle) or result.has(handle) }
-  claim every handle in result { graph.has(handle) }
-  claim result.all_distinct(handle => handle)
-  claim every handle in result {
-    every link in graph[handle] {
-      if graph.has(link.target) {
-        result.has(link.target) or (matches.has(link.target) and link.role is not :owned)
-      }
-    }
-  }
-
-  claim every handle in result {
-    if matches.has(handle) {
-      any owner in result { graph[owner].has(Link { role: :owned, target: handle }) }
-    }
-  }
-
-  claim every enough: Set<Handle> {
-    if is_enough(enough, graph, selection, matches) {
-      every handle in result { enough.has(handle) }
-    }
-  }
-
-  start = selection.filter(handle => not matches.has(handle))
-  reach(graph, start, link => link.role is :owned or not matches.has(link.target)).into_list()
 }
 
 // A value may refer to a later one, so the new handles are worked out before any value is inserted.
@@ -398,24 +369,6 @@ fn Arena.insert_all(
     handle = @insert_stamped(stamp, value)
     if keys.key_of(old_handles[position]) is some(key) { _ = @keys.assign(handle, key) }
   }
-}
-
-spec fn is_enough(
-  handles: Set<Handle>,
-  graph: Graph,
-  selection: [Handle],
-  matches: Map<Handle, Handle>,
-) -> Bool {
-  (every handle in selection { handles.has(handle) or matches.has(handle) })
-    and every holder, links in graph {
-      if handles.has(holder) {
-        every link in links {
-          if graph.has(link.target) {
-            handles.has(link.target) or (link.role is not :owned and matches.has(link.target))
-          }
-        }
-      }
-    }
 }
 
 spec fn is_one_to_one(handles: Map<Handle, Handle>) -> Bool {

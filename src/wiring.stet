@@ -7,9 +7,11 @@ internal type Wiring { handles: Map<Handle, Handle>, sockets: Map<(Text, Handle)
 
 internal type Route = to(Handle) | unconnected | unknown
 
-fn wiring_of(
+fn Arena.wiring_for(
+  self,
   take handles: Map<Handle, Handle>,
   sockets: Map<Text, Socket>,
+  left_behind: Map<Text, Socket>,
   connections: Map<Text, Handle>,
 ) -> Wiring {
   proved require have_distinct_origins(sockets)
@@ -23,6 +25,14 @@ fn wiring_of(
   var wiring = Wiring { handles, sockets: Map() }
   for name, socket in sockets {
     wiring.sockets[(socket.label, socket.origin)] = connections.get(name)
+  }
+
+  for _, socket in left_behind {
+    wiring.sockets[(socket.label, socket.origin)] = if @has(socket.origin) {
+      socket.origin
+    } else {
+      none
+    }
   }
 
   wiring

@@ -134,21 +134,38 @@ fn try_plant(edit rng: random.Rng) -> Outcome {
     }
   }
 
-  is_connected = piece.sockets.all((name, socket) => socket.label == "pin" or connections.has(name))
-  planted = arena.plant(piece, visit, connections) catch e {
-    expect e is :unconnected(_) and not is_connected and contents(arena) == contents(before)
-    return :refused
-  }
-
-  expect is_connected
-  check_no_strays(arena, selection, planted)
   inside = carried(source, selection)
   matches =
     Map.of_pairs(inside.filter_map(handle => (handle, try before.find(try source.key_of(handle)))))
   fresh = closure(source, selection.filter(handle => not matches.has(handle)), link => {
-    inside.has(link.target) and (link.role is :owned or not matches.has(link.target))
+    link.role is :owned or (link.role is :shared and not matches.has(link.target))
   })
 
+  left_behind = inside.filter(handle => not fresh.has(handle) and not matches.has(handle))
+  loose = references(source, fresh.keys()).filter(link => left_behind.has(link.target))
+
+  // Where each label and value that's outside the table should lead.
+  var ends = Map<(Text, Handle), Handle?>(), lacking = Set<Text>()
+  for name, socket in piece.sockets {
+    ends[(socket.label, socket.origin)] = connections.get(name)
+    if socket.label == "layer" and not connections.has(name) { lacking.add(name) }
+  }
+
+  for link in loose {
+    label = if link.role is :external(_) { "layer" } else { "pin" }
+    end = if before.has(link.target) { some(link.target) } else { none }
+    ends[(label, link.target)] = end
+    if label == "layer" and end is none { lacking.add("{label}@{link.target}") }
+  }
+
+  planted = arena.plant(piece, visit, connections) catch e {
+    expect e is :unconnected(names) and names.sorted() == lacking.keys().sorted()
+    expect not lacking.is_empty() and contents(arena) == contents(before)
+    return :refused
+  }
+
+  expect lacking.is_empty()
+  check_no_strays(arena, selection, planted)
   new = planted.handles
   expect Set.of(new.keys()) == fresh.union(Set.of(matches.keys()))
   expect matches.all((handle, existing) => fresh.has(handle) or new[handle] == existing)
@@ -162,8 +179,8 @@ fn try_plant(edit rng: random.Rng) -> Outcome {
       name: node.name,
       parts: node.parts.map(part => new[part]),
       styles: node.styles.map(style => new[style]),
-      layer: new_end(node.layer, "layer", piece, new, connections),
-      pin: new_end(node.pin, "pin", piece, new, connections),
+      layer: new_end(node.layer, "layer", new, ends),
+      pin: new_end(node.pin, "pin", new, ends),
     }
 
     expected[new[handle]] =
@@ -178,16 +195,11 @@ fn try_plant(edit rng: random.Rng) -> Outcome {
 fn new_end(
   end: Handle?,
   label: Str,
-  piece: Piece<Node>,
   new: Map<Handle, Handle>,
-  connections: Map<Text, Handle>,
+  ends: Map<(Text, Handle), Handle?>,
 ) -> Handle? {
   target = try end
-  for name, socket in piece.sockets {
-    if socket.label == label and socket.origin == target { return connections.get(name) }
-  }
-
-  new[target]
+  if new.has(target) { new[target] } else { ends[(label, target)] }
 }
 
 test "cutting and planting agree with the model" (seed: u64) {

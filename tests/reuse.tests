@@ -37,12 +37,12 @@ test "a reused value keeps its own contents, and its parts aren't planted" {
   expect target.size() == 2 and not planted.handles.has(from.gradient)
 }
 
-test "a reused value's part is planted if something else refers to it" {
+test "a reused value's part isn't planted just because something refers to it" {
   var from = house(), to = house()
   at(edit from.arena, from.front).pin = from.gradient
   new = to.arena.plant(from.arena.lift([from.front], visit), visit).handles
-  expect at(to.arena, new[from.front]).pin == new[from.gradient]
-  expect new[from.style] == to.style and new[from.gradient] != to.gradient
+  expect at(to.arena, new[from.front]).pin is none
+  expect new[from.style] == to.style and not new.has(from.gradient)
 }
 
 test "a selected value is reused too if its key matches" {

@@ -1,0 +1,67 @@
+// Works out which of a piece's values a planting adds, reuses and leaves behind.
+part of arenas
+
+type Plan {
+  graph: Graph,
+  matches: Map<Handle, Handle>,
+  // The values to add, in order.
+  fresh: List<Handle>,
+  // The sockets for their references to values that are neither added nor reused.
+  left_behind: Map<Text, Socket>,
+}
+
+fn Arena.plan_for<T: Owned + Copy>(
+  self,
+  piece: Piece<T>,
+  visit: pure fn(edit T, edit Links),
+) -> Plan {
+  matches = @matches_for(piece.keys)
+  graph = piece.graph(visit)
+
+  // The search stops at a value that has a match, so that what it alone needs isn't left as litter.
+  // But an owner never takes a part that's already there, since a cut would remove it from both.
+  start = piece.selection.filter(handle => not matches.has(handle))
+  needed = reach(graph, start, link => {
+    link.role is :owned or (link.role is :shared and not matches.has(link.target))
+  })
+
+  // If references lead to nothing more, the values are added in the order that any link first
+  // leads to them. Callers can see that order, in `added` and in the arena's `handles()`.
+  linked = reach(graph, start, link => link.role is :owned or not matches.has(link.target))
+  if linked.size == needed.size {
+    return Plan { graph, matches, fresh: linked.into_list(), left_behind: Map() }
+  }
+
+  left_behind = by_origin(sockets_left_behind(graph, needed, matches), piece.sockets)
+  Plan { graph, matches, fresh: needed.into_list(), left_behind }
+}
+
+fn sockets_left_behind(
+  graph: Graph,
+  fresh: Set<Handle>,
+  matches: Map<Handle, Handle>,
+) -> List<Socket> {
+  var sockets = Map<(Text, Handle), Socket>()
+  for holder in fresh {
+    for link in graph[holder] {
+      if graph.has(link.target) and not fresh.has(link.target) and not matches.has(link.target) {
+        add_socket(edit sockets, link)
+      }
+    }
+  }
+
+  sockets.values()
+}
+
+// Names each socket by its label and its origin. If they were numbered as a piece's own are, a name
+// could stand for one value when a program asks, and for another by the time that it plants.
+fn by_origin(sockets: [Socket], taken: Map<Text, Socket>) -> Map<Text, Socket> {
+  var named = Map<Text, Socket>()
+  for socket in sockets {
+    var name = "{socket.label}@{socket.origin}"
+    while taken.has(name) or named.has(name) { name.add("#") }
+    named[name] = socket
+  }
+
+  named
+}

@@ -73,7 +73,7 @@ pub fn Arena.cut<T: Owned + Copy>(
 
   graph = @gather(selection, visit)
   piece = @piece_of(selection, graph)
-  removed = reach(graph, selection, link => link.role is :owned)
+  removed = Set.of(reach(graph, selection, link => link.role is :owned))
   @remove_all(removed)
   broken = @references_to(removed, visit)
   Cut { piece, removed, broken }

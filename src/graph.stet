@@ -5,11 +5,11 @@ part of arenas
 type Graph = Map<Handle, List<Link>>
 
 // Returns the start and all that it leads to within the graph, by the links that pass a test.
-fn reach(graph: Graph, start: [Handle], follows: pure fn(Link) -> Bool) -> Set<Handle> {
+fn reach(graph: Graph, start: [Handle], follows: pure fn(Link) -> Bool) -> List<Handle> {
   proved require every handle in start { graph.has(handle) }
   claim every handle in start { result.has(handle) }
   claim every handle in result { graph.has(handle) }
-  claim is_closed(graph, result, follows)
+  claim is_closed(graph, Set.of(result), follows)
 
   // It has no more than it must.
   claim every handle in result {
@@ -20,45 +20,30 @@ fn reach(graph: Graph, start: [Handle], follows: pure fn(Link) -> Bool) -> Set<H
 
   claim every other: Set<Handle> {
     if start.all(handle => other.has(handle)) and is_closed(graph, other, follows) {
-      other.has_all(result)
+      every handle in result { other.has(handle) }
     }
   }
 
-  // A Set keeps its order, so it's also the queue of a breadth-first search.
-  var found = Set.of(start), done = 0
-  while done < found.size {
-    invariant 0 <= done <= found.size
-    invariant every handle in found { graph.has(handle) }
-    invariant every i in 0..done { leads_only_to(graph, found.key_at(i), found, follows) }
-    invariant every other: Set<Handle> {
-      if start.all(handle => other.has(handle)) and is_closed(graph, other, follows) {
-        other.has_all(found)
-      }
-    }
-
-    holder = found.key_at(done)
-    spec before = found
-    for at, link in graph[holder] {
-      invariant found.size >= before.size
-        and every i in 0..before.size { found.key_at(i) == before.key_at(i) }
-      invariant every handle in before { found.has(handle) }
-      invariant every handle in found { graph.has(handle) }
-      invariant every handle in found {
-        before.has(handle)
-          or any earlier in graph[holder] { earlier.target == handle and follows(earlier) }
-      }
-
-      invariant every earlier in graph[holder][..at] {
-        if graph.has(earlier.target) and follows(earlier) { found.has(earlier.target) }
-      }
-
-      if graph.has(link.target) and follows(link) { found.add(link.target) }
+  // The queue holds positions in the graph, so that a link takes just one lookup by its handle.
+  var queue = List<Int>(), is_found = List.filled(graph.size, false), done = 0
+  queue.reserve(graph.size)
+  for handle in start { enqueue(edit queue, edit is_found, graph, handle) }
+  while done < queue.size {
+    for link in graph.value_at(queue[done]) {
+      if follows(link) { enqueue(edit queue, edit is_found, graph, link.target) }
     }
 
     done += 1
   }
 
-  found
+  queue.map(position => graph.key_at(position))
+}
+
+fn enqueue(edit queue: List<Int>, edit is_found: List<Bool>, graph: Graph, handle: Handle) {
+  position = graph.position(handle) else return
+  if is_found[position] { return }
+  is_found[position] = true
+  queue.push(position)
 }
 
 spec fn is_closed(graph: Graph, handles: Set<Handle>, follows: pure fn(Link) -> Bool) -> Bool {

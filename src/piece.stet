@@ -34,6 +34,7 @@ fn Piece.graph<T: Owned + Copy>(self, visit: pure fn(edit T, edit Links)) -> Gra
   claim every _, value in @values { links_of(value, visit) returns _ }
 
   var graph = Graph()
+  graph.reserve(@values.size)
   for handle, value in @values { graph[handle] = links_of(value, visit) }
   graph
 }

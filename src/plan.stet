@@ -18,22 +18,29 @@ fn Arena.plan_for<T: Owned + Copy>(
   matches = @matches_for(piece.keys)
   graph = piece.graph(visit)
 
-  // The search stops at a value that has a match, so that what it alone needs isn't left as litter.
-  // But an owner never takes a part that's already there, since a cut would remove it from both.
+  // The searches stop at a value that has a match, since it's reused. But an owner never takes a
+  // part that's already there, since a cut would remove it from both.
   start = piece.selection.filter(handle => not matches.has(handle))
-  needed = reach(graph, start, link => {
-    link.role is :owned or (link.role is :shared and not matches.has(link.target))
-  })
-
-  // If references lead to nothing more, the values are added in the order that any link first
-  // leads to them. Callers can see that order, in `added` and in the arena's `handles()`.
   linked = reach(graph, start, link => link.role is :owned or not matches.has(link.target))
-  if linked.size == needed.size {
-    return Plan { graph, matches, fresh: linked.into_list(), left_behind: Map() }
+  if has_inner_reference(graph) {
+    needed = reach(graph, start, link => {
+      link.role is :owned or (link.role is :shared and not matches.has(link.target))
+    })
+
+    if needed.size < linked.size {
+      left_behind = by_origin(sockets_left_behind(graph, Set.of(needed), matches), piece.sockets)
+      return Plan { graph, matches, fresh: needed, left_behind }
+    }
   }
 
-  left_behind = by_origin(sockets_left_behind(graph, needed, matches), piece.sockets)
-  Plan { graph, matches, fresh: needed.into_list(), left_behind }
+  // All that's linked is needed. It's added in the order that any link first leads to it, which
+  // callers can see in `added` and in the arena's `handles()`.
+  Plan { graph, matches, fresh: linked, left_behind: Map() }
+}
+
+// Whether an external or optional link leads to one of the graph's own values.
+fn has_inner_reference(graph: Graph) -> Bool {
+  graph.any((_, links) => links.any(link => link.label() is not none and graph.has(link.target)))
 }
 
 fn sockets_left_behind(

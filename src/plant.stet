@@ -312,6 +312,7 @@ fn Arena.table_for(
   claim every _, new in result { @has(new) or @is_among_next(new, stamp, fresh.size) }
 
   var handles = matches
+  handles.reserve(fresh.size)
   for position, handle in fresh {
     handles[handle] = Handle { stamp, number: @next_number + u64(position) }
   }

@@ -23,6 +23,7 @@ fn Arena.wiring_for(
   }
 
   var wiring = Wiring { handles, sockets: Map() }
+  wiring.sockets.reserve(sockets.size)
   for name, socket in sockets {
     wiring.sockets[(socket.label, socket.origin)] = connections.get(name)
   }
@@ -94,6 +95,7 @@ fn Piece.translate_all<T: Owned + Copy>(
   }
 
   var values = List<T>()
+  values.reserve(holders.size)
   for holder in holders {
     values.push(translate(@values[holder], holder, graph[holder], wiring, visit))
   }
@@ -126,6 +128,7 @@ fn translate<T: Owned + Copy>(
   }
 
   var expected = List<Link>()
+  expected.reserve(links.size)
   for at, link in links {
     invariant wiring.translates(links[..at], expected)
     invariant expected == links[..at].filter_map(earlier => wiring.moved(earlier))

@@ -10,6 +10,17 @@ type Plan {
   left_behind: Map<Text, Socket>,
 }
 
+// Returns the sockets that planting this piece here would have besides the piece's own, by name.
+// There's one for each label and value that an added value refers to, if that value is in the piece
+// but is neither added nor reused. `plant` takes their connections along with the others.
+pub fn Arena.left_behind<T: Owned + Copy>(
+  self,
+  piece: Piece<T>,
+  visit: pure fn(edit T, edit Links),
+) -> Map<Text, Socket> {
+  @plan_for(piece, visit).left_behind
+}
+
 fn Arena.plan_for<T: Owned + Copy>(
   self,
   piece: Piece<T>,

@@ -32,7 +32,8 @@ pub PlantError is Shown {
 }
 
 // Adds a piece's values under new handles, or fails and changes nothing. `connections` gives a
-// value of this arena for each socket, by the socket's name.
+// value of this arena for each socket, by the socket's name. It may also connect those that
+// `left_behind` lists, which otherwise lead to their origins if those are here.
 pub fn Arena.plant<T: Owned + Copy>(
   edit self,
   piece: Piece<T>,
@@ -264,14 +265,16 @@ fn Arena.check_connections(
   claim if fails PlantError(error) { @is_misconnected(error, sockets, connections) }
 
   for name, handle in connections {
-    if not sockets.has(name) { fail :unknown_socket(name) }
+    if not sockets.has(name) and not left_behind.has(name) { fail :unknown_socket(name) }
     if not @has(handle) { fail :bad_connection(name) }
   }
 
   var unconnected =
     sockets.keys().filter(name => sockets[name].is_required and not connections.has(name))
   for name, socket in left_behind {
-    if socket.is_required and not @has(socket.origin) { unconnected.push(name) }
+    if socket.is_required and @end_for(socket, connections.get(name)) is none {
+      unconnected.push(name)
+    }
   }
 
   if not unconnected.is_empty() { fail :unconnected(unconnected) }

@@ -1,7 +1,8 @@
 // Turns a piece's outside references into named sockets.
 part of arenas
 
-// Stands for all of a piece's references that have one label and lead to one outside value.
+// Stands for all of a piece's references that have one label and lead to one outside value. A
+// planting also has them for the values that it leaves behind.
 pub data Socket { label: Text, origin: Handle, is_required: Bool }
 
 pub Socket is Json, Bytes

@@ -28,15 +28,16 @@ fn Arena.wiring_for(
     wiring.sockets[(socket.label, socket.origin)] = connections.get(name)
   }
 
-  for _, socket in left_behind {
-    wiring.sockets[(socket.label, socket.origin)] = if @has(socket.origin) {
-      socket.origin
-    } else {
-      none
-    }
+  for name, socket in left_behind {
+    wiring.sockets[(socket.label, socket.origin)] = @end_for(socket, connections.get(name))
   }
 
   wiring
+}
+
+// Returns where the socket for a value that's left behind leads.
+fn Arena.end_for(self, socket: Socket, connection: Handle?) -> Handle? {
+  if connection is none and @has(socket.origin) { socket.origin } else { connection }
 }
 
 internal fn Wiring.route(self, link: Link) -> Route {

@@ -1,5 +1,5 @@
 // References to the values of a piece that a planting neither adds nor reuses.
-import arenas { Arena, Handle, Links, Piece }
+import arenas { Arena, Handle, Links, Piece, Socket }
 
 data Item {
   name: Text,
@@ -107,4 +107,127 @@ test "if no reference is left behind, values are added in the order that any lin
   expect planted.added.map(new => at(arena, new).name)
     == ["wire", "instance", "Out", "symbol", "In"]
   expect arena.handles() == planted.added
+}
+
+fn required(label: Str, origin: Handle) -> (Text, Socket) {
+  (named(label, origin), Socket { label, origin, is_required: true })
+}
+
+fn connecting(name: Str, to: Handle) -> Map<Text, Handle> { Map.of_pairs([(name, to)]) }
+
+test "a port is left behind once its symbol is there, and can be connected" {
+  from = diagram()
+  piece = from.piece()
+  port = named("port", from.outlet)
+  var arena = Arena<Item>.new()
+  expect arena.left_behind(piece, visit).is_empty()
+
+  first = arena.plant(piece, visit).handles
+  outlet = first[from.outlet]
+  expect arena.size() == 5 and at(arena, first[from.symbol]).parts[1] == outlet
+  expect arena.left_behind(piece, visit) == Map.of_pairs([required("port", from.outlet)])
+  expect arena.plant(piece, visit) fails :unconnected([port])
+  expect arena.plant(piece, visit, connecting(port, from.outlet)) fails :bad_connection(port)
+  expect arena.size() == 5
+
+  second = arena.plant(piece, visit, connecting(port, outlet))
+  expect second.added.size == 2 and not second.handles.has(from.outlet)
+  expect [first, second.handles].all(new => at(arena, new[from.wire]).ends == [("port", outlet)])
+}
+
+test "a port that isn't left behind in this planting can't be connected" {
+  from = diagram()
+  port = named("port", from.outlet)
+  var arena = Arena<Item>.new()
+  post = arena.insert(Item { name: "post" })
+  expect arena.left_behind(from.piece(), visit).is_empty()
+  expect arena.plant(from.piece(), visit, connecting(port, post)) fails :unknown_socket(port)
+  expect arena.handles() == [post]
+}
+
+test "a connection comes before the very port, and may lead to any value" {
+  var home = diagram()
+  piece = home.piece()
+  expect home.arena.left_behind(piece, visit) == Map.of_pairs([required("port", home.outlet)])
+
+  end = each(home.inlet, home.wire)
+  new = home.arena.plant(piece, visit, connecting(named("port", home.outlet), end)).handles
+  expect at(home.arena, new[home.wire]).ends == [("port", end)]
+}
+
+test "a port with a key is reused where that key is, and left behind where it isn't" {
+  var from = diagram(), keyed = diagram(), keyless = diagram()
+  from.arena.set_key(from.outlet, "valve/out")
+  keyed.arena.set_key(keyed.outlet, "valve/out")
+  piece = from.piece()
+
+  expect keyed.arena.left_behind(piece, visit).is_empty()
+  new = keyed.arena.plant(piece, visit).handles
+  expect at(keyed.arena, new[from.wire]).ends == [("port", keyed.outlet)]
+
+  expect keyless.arena.left_behind(piece, visit) == Map.of_pairs([required("port", from.outlet)])
+  expect keyless.arena.plant(piece, visit) fails :unconnected([named("port", from.outlet)])
+}
+
+test "a port that's selected, or that the wire shares, is copied" {
+  var home = diagram(), selection: List<Handle> = [home.instance, home.wire]
+  is_shared = each(false, true)
+  if is_shared {
+    at(edit home.arena, home.wire) = Item { name: "wire", shares: [home.outlet] }
+  } else {
+    selection.push(home.outlet)
+  }
+
+  piece = home.arena.lift(selection, visit)
+  expect home.arena.left_behind(piece, visit).is_empty()
+  planted = home.arena.plant(piece, visit)
+  new = planted.handles
+  expect planted.added == [new[home.instance], new[home.wire], new[home.outlet]]
+  wire = at(home.arena, new[home.wire])
+  expect wire.shares + wire.ends.map(end => end.1) == [new[home.outlet]]
+}
+
+test "there's a socket for each label and value that's left behind, at any depth" {
+  var home = diagram(), other = diagram()
+  pin = home.arena.insert(Item { name: "Pin" })
+  at(edit home.arena, home.outlet).parts = [pin]
+  ends: List<(Text, Handle)> = [("port", home.outlet), ("port", pin), ("anchor", home.outlet)]
+  at(edit home.arena, home.wire).ends = ends
+  piece = home.piece()
+
+  expect other.arena.left_behind(piece, visit) == Map.of(ends, end => required(end.0, end.1))
+  expect other.arena.plant(
+    piece,
+    visit,
+    connecting(named("port", home.outlet), other.outlet),
+  ) fails :unconnected([named("port", pin), named("anchor", home.outlet)])
+
+  new = home.arena.plant(piece, visit).handles
+  expect at(home.arena, new[home.wire]).ends == ends
+}
+
+test "a socket is required only by an added value's external reference with its label" {
+  var home = diagram()
+  at(edit home.arena, home.symbol).ends = [("port", home.outlet)]
+  label = each("port", "anchor")
+  at(edit home.arena, home.wire).loose_end = home.outlet
+  at(edit home.arena, home.wire).ends = [(label, home.outlet)]
+  sockets = home.arena.left_behind(home.piece(), visit)
+  expect sockets[named("port", home.outlet)].is_required == (label == "port")
+  expect sockets.size == if label == "port" { 1 } else { 2 }
+}
+
+test "a piece's own socket keeps its name, and one refusal names both kinds" {
+  var from = diagram(), to = diagram()
+  port = named("port", from.outlet)
+  post = from.arena.insert(Item { name: "post" })
+  at(edit from.arena, from.instance).ends = [("port", post), (port, post)]
+  piece = from.piece()
+  expect to.arena.plant(piece, visit) fails :unconnected(["port", port, port + "#"])
+
+  connections: Map<Text, Handle> =
+    Map.of_pairs([("port", to.symbol), (port, to.inlet), (port + "#", to.outlet)])
+  new = to.arena.plant(piece, visit, connections).handles
+  expect at(to.arena, new[from.instance]).ends == [("port", to.symbol), (port, to.inlet)]
+  expect at(to.arena, new[from.wire]).ends == [("port", to.outlet)]
 }

@@ -1,6 +1,6 @@
 // Compares the package with a slow model on random tangles of nodes. The model reads the nodes'
 // fields itself, and uses neither the visitor nor the package's searches.
-import arenas { Arena, Handle, Piece, Planted, Reference }
+import arenas { Arena, Handle, Piece, Planted, Reference, Socket }
 import json
 import random
 import ./nodes { Node, add, at, visit }
@@ -21,6 +21,18 @@ fn tangle(edit rng: random.Rng) -> Arena<Node> {
 
   if handles.size > 1 and rng.below(5) == 0 { _ = arena.remove(handles[0]) }
   arena
+}
+
+// Adds a node that shares a keyed one, and refers to what that owns and shares. Tangles seldom have
+// one by chance, and it's what leaves a value behind.
+fn add_wire(edit rng: random.Rng, edit arena: Arena<Node>) -> Handle {
+  key = "key {rng.below(5)}"
+  symbol = arena.find(key) else arena.insert_shared(key, Node { name: "symbol" })
+  ports = some_of(edit rng, arena.handles(), 2)
+  at(edit arena, symbol).parts.push(ports[0])
+  at(edit arena, symbol).styles.push(ports[1])
+  ends = some_of(edit rng, ports, 2)
+  arena.insert(Node { name: "wire", styles: [symbol], layer: ends[0], pin: ends[1] })
 }
 
 fn some_of(edit rng: random.Rng, handles: [Handle], count: Int) -> List<Handle> {
@@ -91,7 +103,15 @@ fn check_no_strays(arena: Arena<Node>, selection: [Handle], planted: Planted) {
   expect reached == Set.of(planted.added)
 }
 
-type Outcome = not_lifted | refused | all_added | some_reused | nothing_broken | some_broken
+type Outcome =
+  | not_lifted
+  | refused
+  | refused_for_left_behind
+  | all_added
+  | some_reused
+  | some_left_behind
+  | nothing_broken
+  | some_broken
 
 fn try_cut(edit rng: random.Rng) -> Outcome {
   before = tangle(edit rng)
@@ -116,8 +136,9 @@ fn try_cut(edit rng: random.Rng) -> Outcome {
 }
 
 fn try_plant(edit rng: random.Rng) -> Outcome {
-  source = tangle(edit rng)
-  selection = some_of(edit rng, source.handles(), rng.below(4))
+  var source = tangle(edit rng)
+  var selection = some_of(edit rng, source.handles(), rng.below(4))
+  if rng.below(2) == 0 { selection.push(add_wire(edit rng, edit source)) }
   lifted = source.lift(selection, visit) catch _ {
     expect not carried(source, selection).all(handle => source.has(handle))
     return :not_lifted
@@ -151,17 +172,32 @@ fn try_plant(edit rng: random.Rng) -> Outcome {
     if socket.label == "layer" and not connections.has(name) { lacking.add(name) }
   }
 
+  var sockets = Map<Text, Socket>()
   for link in loose {
     label = if link.role is :external(_) { "layer" } else { "pin" }
-    end = if before.has(link.target) { some(link.target) } else { none }
-    ends[(label, link.target)] = end
-    if label == "layer" and end is none { lacking.add("{label}@{link.target}") }
+    sockets["{label}@{link.target}"] = Socket {
+      label,
+      origin: link.target,
+      is_required: label == "layer",
+    }
+  }
+
+  expect arena.left_behind(piece, visit) == sockets
+  for name, socket in sockets {
+    var end = if before.has(socket.origin) { some(socket.origin) } else { none }
+    if rng.below(3) == 0 {
+      connections[name] = some_of(edit rng, before.handles(), 1)[0]
+      end = connections[name]
+    }
+
+    ends[(socket.label, socket.origin)] = end
+    if socket.is_required and end is none { lacking.add(name) }
   }
 
   planted = arena.plant(piece, visit, connections) catch e {
     expect e is :unconnected(names) and names.sorted() == lacking.keys().sorted()
     expect not lacking.is_empty() and contents(arena) == contents(before)
-    return :refused
+    return if lacking.any(name => sockets.has(name)) { :refused_for_left_behind } else { :refused }
   }
 
   expect lacking.is_empty()
@@ -189,6 +225,7 @@ fn try_plant(edit rng: random.Rng) -> Outcome {
 
   expect contents(arena) == expected
   expect references(arena, planted.added).all(link => arena.has(link.target))
+  if not sockets.is_empty() { return :some_left_behind }
   if new.size > fresh.size { :some_reused } else { :all_added }
 }
 
@@ -210,7 +247,7 @@ test "cutting and planting agree with the model" (seed: u64) {
 
 test "the random tangles often reach every outcome" {
   var rng = random.new(1), counts = Map<Outcome, Int>()
-  for _ in 0..2_000 {
+  for _ in 0..8_000 {
     counts.increment(try_cut(edit rng))
     counts.increment(try_plant(edit rng))
   }

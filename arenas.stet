@@ -15,6 +15,7 @@ part src/plant
 part src/plant_rules
 part src/cut
 part proofs/lift
+part proofs/plan
 part proofs/wiring
 
 import bytes { Bytes }

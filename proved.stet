@@ -4,7 +4,8 @@
 part proofs/visitor
 
 import ./arenas {
-  Arena, Cut, Handle, Job, Link, Links, Piece, Planted, Role, Wiring, disobeys, links_of, rewired,
+  Arena, Cut, Handle, Job, Link, Links, Piece, Planted, Planting, Role, Wiring, disobeys, links_of,
+  rewired,
 }
 
 pub data Node {
@@ -37,16 +38,21 @@ fn plant_with(
   visitor: pure fn(edit Node, edit Links),
   connections: Map<Text, Handle>,
 ) -> Planted {
+  spec left_behind = (old arena).left_behind(piece, visitor)
+
   // A piece as `lift` or `cut` made it is accepted just when it's well connected.
-  claim if piece.is_whole(visitor) { succeeds == is_well_connected(old arena, piece, connections) }
+  claim if piece.is_whole(visitor) {
+    succeeds == (old arena).is_well_connected(piece.sockets, left_behind, connections)
+  }
 
   // Each handle is replaced in its own place, and nothing else about a value changes.
   claim if succeeds {
+    planting = Planting.of(old arena, piece, left_behind, connections, result)
     every handle, new in result.handles {
       if result.added.has(new) {
         piece.get(handle) is some(original)
           and arena.get(new) is some(node)
-          and is_planted_as(original, node, piece, result.handles, connections)
+          and is_planted_as(original, node, planting)
       }
     }
   }
@@ -57,38 +63,26 @@ fn plant_with(
     visitor_obeys(node, wiring, visitor)
   }
 
+  listed = arena.left_behind(piece, visitor)
   planted = arena.plant(piece, visitor, connections)
+  spec done = Planting.of(old arena, piece, listed, connections, planted)
   prove every handle, new in planted.handles {
     if planted.added.has(new)
         and piece.get(handle) is some(original)
         and arena.get(new) is some(node) {
-      is_planted_as(original, node, piece, planted.handles, connections)
+      is_planted_as(original, node, done)
     }
   } by {
     if piece.get(handle) is some(original) and arena.get(new) is some(node) {
-      rewired_is_planted(original, node, piece, planted.handles, connections, visitor)
+      rewired_is_planted(original, node, done, visitor)
     }
   }
 
   planted
 }
 
-spec fn is_well_connected(
-  arena: Arena<Node>,
-  piece: Piece<Node>,
-  connections: Map<Text, Handle>,
-) -> Bool {
-  (every name, socket in piece.sockets { connections.has(name) or not socket.is_required })
-    and every name, handle in connections { piece.sockets.has(name) and arena.has(handle) }
-}
-
-spec fn is_planted_as(
-  original: Node,
-  planted: Node,
-  piece: Piece<Node>,
-  table: Map<Handle, Handle>,
-  connections: Map<Text, Handle>,
-) -> Bool {
+spec fn is_planted_as(original: Node, planted: Node, planting: Planting<Node>) -> Bool {
+  table = planting.table
   planted.name == original.name
     and planted.parts.size == original.parts.size
     and planted.styles.size == original.styles.size
@@ -98,26 +92,27 @@ spec fn is_planted_as(
     and (every i, style in original.styles { table.get(style) == planted.styles[i] })
     and (every i, anchor in original.anchors {
       planted.anchors[i].0 == anchor.0
-        and is_new_end(anchor.0, anchor.1, planted.anchors[i].1, piece, table, connections)
+        and is_new_end(anchor.0, anchor.1, planted.anchors[i].1, planting)
     })
     and every i, pin in original.pins {
-      planted.pins[i].0 == pin.0
-        and is_new_end(pin.0, pin.1, planted.pins[i].1, piece, table, connections)
+      planted.pins[i].0 == pin.0 and is_new_end(pin.0, pin.1, planted.pins[i].1, planting)
     }
 }
 
 // Whether an external or optional handle with this label should go from `before` to `after`.
-spec fn is_new_end(
-  label: Str,
-  before: Handle?,
-  after: Handle?,
-  piece: Piece<Node>,
-  table: Map<Handle, Handle>,
-  connections: Map<Text, Handle>,
-) -> Bool {
+spec fn is_new_end(label: Str, before: Handle?, after: Handle?, planting: Planting<Node>) -> Bool {
   target = before else return after is none
-  if piece.get(target) is not none { return after is not none and after == table.get(target) }
-  any name, socket in piece.sockets {
-    socket.label == label and socket.origin == target and after == connections.get(name)
+  if planting.piece.get(target) is none {
+    return any name, socket in planting.piece.sockets {
+      socket.label == label and socket.origin == target and after == planting.connections.get(name)
+    }
+  }
+
+  if planting.table.has(target) { return after == planting.table.get(target) }
+  very_value = if planting.destination.has(target) { some(target) } else { none }
+  any name, socket in planting.left_behind {
+    socket.label == label
+      and socket.origin == target
+      and after == (planting.connections.get(name) else very_value)
   }
 }

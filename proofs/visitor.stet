@@ -133,36 +133,32 @@ proof fn visitor_obeys(
 proof fn rewired_is_planted(
   original: Node,
   planted: Node,
-  piece: Piece<Node>,
-  table: Map<Handle, Handle>,
-  connections: Map<Text, Handle>,
+  planting: Planting<Node>,
   visitor: pure fn(edit Node, edit Links),
 ) {
-  require piece.is_rewired(original, planted, table, connections, visitor)
-  claim is_planted_as(original, planted, piece, table, connections)
+  require planting.is_rewired(original, planted, visitor)
+  claim is_planted_as(original, planted, planting)
 
   prove every wiring: Frozen<Wiring> {
     if rewired(original, wiring, visitor) returns _
         and identical(planted, rewired(original, wiring, visitor))
-        and piece.is_wired_by(wiring, original.links(), table, connections) {
-      is_planted_as(original, planted, piece, table, connections)
+        and planting.is_wired_by(wiring, original.links()) {
+      is_planted_as(original, planted, planting)
     }
   } by {
-    rewiring_is_planting(original, planted, piece, wiring, table, connections)
+    rewiring_is_planting(original, planted, planting, wiring)
   }
 }
 
 proof fn rewiring_is_planting(
   original: Node,
   planted: Node,
-  piece: Piece<Node>,
+  planting: Planting<Node>,
   wiring: Wiring,
-  table: Map<Handle, Handle>,
-  connections: Map<Text, Handle>,
 ) {
   require planted.is_rewiring_of(original, wiring)
-    and piece.is_wired_by(wiring, original.links(), table, connections)
-  claim is_planted_as(original, planted, piece, table, connections)
+    and planting.is_wired_by(wiring, original.links())
+  claim is_planted_as(original, planted, planting)
 
   prove every part in original.parts { original.links().has(Link { role: :owned, target: part }) }
   prove every style in original.styles {

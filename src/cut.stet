@@ -74,6 +74,20 @@ pub fn Arena.cut<T: Owned + Copy>(
   graph = @gather(selection, visit)
   piece = @piece_of(selection, graph)
   removed = Set.of(reach(graph, selection, link => link.role is :owned))
+  prove every other: Set<Handle> {
+    if @covers(other, selection, visit) {
+      every handle in removed { other.has(handle) }
+    }
+  } by {
+    spec same = SpecSet.of(other.keys())
+    prove every handle: Handle { same.has(handle) == other.has(handle) }
+    prove every holder, links in graph {
+      every link in links {
+        if same.has(holder) and link.role is :owned { same.has(link.target) }
+      }
+    }
+  }
+
   @remove_all(removed)
   broken = @references_to(removed, visit)
   Cut { piece, removed, broken }

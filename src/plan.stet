@@ -1,9 +1,7 @@
-// Works out which of a piece's values a planting adds, reuses and leaves behind.
+// Works out which of a piece's values a planting adds, and which it leaves behind.
 part of arenas
 
 type Plan {
-  graph: Graph,
-  matches: Map<Handle, Handle>,
   // The values to add, in order.
   fresh: List<Handle>,
   // The sockets for their references to values that are neither added nor reused.
@@ -18,35 +16,94 @@ pub fn Arena.left_behind<T: Owned + Copy>(
   piece: Piece<T>,
   visit: pure fn(edit T, edit Links),
 ) -> Map<Text, Socket> {
-  @plan_for(piece, visit).left_behind
-}
+  claim have_distinct_origins(result) and every name, _ in result { not piece.sockets.has(name) }
 
-fn Arena.plan_for<T: Owned + Copy>(
-  self,
-  piece: Piece<T>,
-  visit: pure fn(edit T, edit Links),
-) -> Plan {
+  // An added value calls for each socket, and only an external reference makes one required.
+  claim every _, socket in result {
+    @would_leave(socket.origin, piece, visit) and any holder, value in piece.values {
+      @would_add(holder, piece, visit) and links_of(value, visit).has(socket.link())
+    }
+  }
+
+  claim every holder, value in piece.values {
+    if @would_add(holder, piece, visit) {
+      every link in links_of(value, visit) {
+        if @would_leave(link.target, piece, visit) {
+          any _, socket in result { socket.serves(link) }
+        }
+      }
+    }
+  }
+
   matches = @matches_for(piece.keys)
   graph = piece.graph(visit)
+  Plan { fresh, left_behind } = plan(graph, piece.selection, matches, piece.sockets)
+  proof adds_just(self, piece, visit, graph, matches, fresh)
+  left_behind
+}
+
+fn plan(
+  graph: Graph,
+  selection: [Handle],
+  matches: Map<Handle, Handle>,
+  own_sockets: Map<Text, Socket>,
+) -> Plan {
+  proved require every handle in selection { graph.has(handle) }
+  claim is_least_enough(result.fresh, graph, selection, matches)
+  claim result.fresh.all_distinct(handle => handle)
+  claim every handle in selection { matches.has(handle) or result.fresh.has(handle) }
+  claim every handle in result.fresh { graph.has(handle) }
+  claim every holder in result.fresh {
+    every link in graph[holder] {
+      if graph.has(link.target) and link.role is :owned { result.fresh.has(link.target) }
+    }
+  }
+
+  claim every handle in result.fresh {
+    if matches.has(handle) {
+      any owner in result.fresh { graph[owner].has(Link { role: :owned, target: handle }) }
+    }
+  }
+
+  claim have_distinct_origins(result.left_behind)
+  claim every name, _ in result.left_behind { not own_sockets.has(name) }
+  claim every _, socket in result.left_behind {
+    is_left(socket.origin, graph, result.fresh, matches)
+      and any holder in result.fresh { graph[holder].has(socket.link()) }
+  }
+
+  claim every holder in result.fresh {
+    every link in graph[holder] {
+      if is_left(link.target, graph, result.fresh, matches) {
+        any _, socket in result.left_behind { socket.serves(link) }
+      }
+    }
+  }
 
   // The searches stop at a value that has a match, since it's reused. But an owner never takes a
   // part that's already there, since a cut would remove it from both.
-  start = piece.selection.filter(handle => not matches.has(handle))
+  start = selection.filter(handle => not matches.has(handle))
   linked = reach(graph, start, link => link.role is :owned or not matches.has(link.target))
   if has_inner_reference(graph) {
     needed = reach(graph, start, link => {
       link.role is :owned or (link.role is :shared and not matches.has(link.target))
     })
 
+    prove is_least_enough(needed, graph, selection, matches)
     if needed.size < linked.size {
-      left_behind = by_origin(sockets_left_behind(graph, Set.of(needed), matches), piece.sockets)
-      return Plan { graph, matches, fresh: needed, left_behind }
+      sockets = sockets_left_behind(graph, needed, matches)
+      return Plan { fresh: needed, left_behind: by_origin(sockets, own_sockets) }
     }
+
+    prove is_enough(SpecSet.of(linked), graph, selection, matches)
+    prove every handle in needed { linked.has(handle) }
+    proof pigeonhole(needed, handle => handle, linked)
+    prove every handle: Handle { linked.has(handle) == needed.has(handle) }
   }
 
   // All that's linked is needed. It's added in the order that any link first leads to it, which
   // callers can see in `added` and in the arena's `handles()`.
-  Plan { graph, matches, fresh: linked, left_behind: Map() }
+  Plan { fresh: linked, left_behind: Map() }
 }
 
 // Whether an external or optional link leads to one of the graph's own values.
@@ -56,13 +113,52 @@ fn has_inner_reference(graph: Graph) -> Bool {
 
 fn sockets_left_behind(
   graph: Graph,
-  fresh: Set<Handle>,
+  fresh: [Handle],
   matches: Map<Handle, Handle>,
 ) -> List<Socket> {
+  proved require every holder in fresh { graph.has(holder) }
+  claim result.all_distinct(socket => (socket.label, socket.origin))
+  claim every socket in result {
+    is_left(socket.origin, graph, fresh, matches)
+      and any holder in fresh { graph[holder].has(socket.link()) }
+  }
+
+  claim every holder in fresh {
+    every link in graph[holder] {
+      if link.label() is not none and is_left(link.target, graph, fresh, matches) {
+        any socket in result { socket.serves(link) }
+      }
+    }
+  }
+
+  added = Set.of(fresh)
   var sockets = Map<(Text, Handle), Socket>()
-  for holder in fresh {
-    for link in graph[holder] {
-      if graph.has(link.target) and not fresh.has(link.target) and not matches.has(link.target) {
+  for done, holder in fresh {
+    invariant every earlier in fresh[..done] {
+      every link in graph[earlier] {
+        if is_left(link.target, graph, fresh, matches) { is_served(sockets, link) }
+      }
+    }
+
+    spec before = sockets
+    for at, link in graph[holder] {
+      invariant every _, socket in sockets {
+        any other in fresh { graph[other].has(socket.link()) }
+      }
+
+      invariant every key, socket in sockets {
+        key == (socket.label, socket.origin) and is_left(socket.origin, graph, fresh, matches)
+      }
+
+      invariant every other: Link {
+        if is_served(before, other) { is_served(sockets, other) }
+      }
+
+      invariant every earlier in graph[holder][..at] {
+        if is_left(earlier.target, graph, fresh, matches) { is_served(sockets, earlier) }
+      }
+
+      if graph.has(link.target) and not added.has(link.target) and not matches.has(link.target) {
         add_socket(edit sockets, link)
       }
     }
@@ -74,6 +170,8 @@ fn sockets_left_behind(
 // Names each socket by its label and its origin. If they were numbered as a piece's own are, a name
 // could stand for one value when a program asks, and for another by the time that it plants.
 fn by_origin(sockets: [Socket], taken: Map<Text, Socket>) -> Map<Text, Socket> {
+  claim result.values() == sockets and every name, _ in result { not taken.has(name) }
+
   var named = Map<Text, Socket>()
   for socket in sockets {
     var name = "{socket.label}@{socket.origin}"
@@ -82,4 +180,47 @@ fn by_origin(sockets: [Socket], taken: Map<Text, Socket>) -> Map<Text, Socket> {
   }
 
   named
+}
+
+spec fn is_left(
+  handle: Handle,
+  graph: Graph,
+  fresh: [Handle],
+  matches: Map<Handle, Handle>,
+) -> Bool {
+  graph.has(handle) and not fresh.has(handle) and not matches.has(handle)
+}
+
+spec fn is_enough(
+  handles: SpecSet<Handle>,
+  graph: Graph,
+  selection: [Handle],
+  matches: Map<Handle, Handle>,
+) -> Bool {
+  (every handle in selection { handles.has(handle) or matches.has(handle) })
+    and every holder, links in graph {
+      if handles.has(holder) {
+        every link in links {
+          if graph.has(link.target) and link.role is :owned | :shared {
+            handles.has(link.target) or (link.role is :shared and matches.has(link.target))
+          }
+        }
+      }
+    }
+}
+
+spec fn is_least_enough(
+  fresh: [Handle],
+  graph: Graph,
+  selection: [Handle],
+  matches: Map<Handle, Handle>,
+) -> Bool {
+  opaque
+  (every handle in fresh { graph.has(handle) })
+    and is_enough(SpecSet.of(fresh), graph, selection, matches)
+    and every enough: SpecSet<Handle> {
+      if is_enough(enough, graph, selection, matches) {
+        every handle in fresh { enough.has(handle) }
+      }
+    }
 }

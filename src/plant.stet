@@ -40,19 +40,15 @@ pub fn Arena.plant<T: Owned + Copy>(
   visit: pure fn(edit T, edit Links),
   connections: Map<Text, Handle> = Map(),
 ) -> Planted fails PlantError uses Random {
-  claim if fails { identical(self, old self) }
-  claim if piece.sockets.any((name, socket) => socket.is_required and not connections.has(name)) {
-    fails
-  }
+  spec listed = (old self).left_behind(piece, visit)
 
-  claim if connections.any(
-    (name, handle) => not piece.sockets.has(name) or not (old self).has(handle)
-  ) {
-    fails
+  claim if fails { identical(self, old self) }
+  claim if succeeds {
+    (old self).is_well_connected(piece.sockets, listed, connections)
   }
 
   // It's refused only for a true reason.
-  claim if fails PlantError(error) { @justifies_refusal(error, piece, visit, connections) }
+  claim if fails PlantError(error) { @justifies_refusal(error, piece, visit, listed, connections) }
 
   // What was here stays as it was.
   claim every handle, _ in old @values { @agrees_on(handle, old self) }
@@ -71,7 +67,7 @@ pub fn Arena.plant<T: Owned + Copy>(
 
   claim if succeeds {
     every new in result.added {
-      any _, listed in result.handles { listed == new }
+      any _, entry in result.handles { entry == new }
     }
   }
 
@@ -101,23 +97,20 @@ pub fn Arena.plant<T: Owned + Copy>(
 
   // Sharing and loops are planted exactly, and each socket gets its own connection.
   claim if succeeds {
+    planting = Planting.of(old self, piece, listed, connections, result)
     every handle, new in result.handles {
       if result.added.has(new) {
-        piece.translates(
-          links_of(piece.values[handle], visit),
-          links_of(@values[new], visit),
-          result.handles,
-          connections,
-        )
+        planting.translates(links_of(piece.values[handle], visit), links_of(@values[new], visit))
       }
     }
   }
 
   // The rest of an added value is a copy of its original.
   claim if succeeds {
+    planting = Planting.of(old self, piece, listed, connections, result)
     every handle, new in result.handles {
       if result.added.has(new) {
-        piece.is_rewired(piece.values[handle], @values[new], result.handles, connections, visit)
+        planting.is_rewired(piece.values[handle], @values[new], visit)
       }
     }
   }
@@ -153,27 +146,30 @@ pub fn Arena.plant<T: Owned + Copy>(
   // It adds no strays: the added values that were selected lead to all the others, by what they own
   // and share.
   claim if succeeds {
-    every reached: Set<Handle> {
+    every reached: SpecSet<Handle> {
       if @holds_together(reached, piece.selection, result, visit) {
         every new in result.added { reached.has(new) }
       }
     }
   }
 
-  // It adds no more than it must.
+  // It adds just what it must.
   claim if succeeds {
-    every enough: Set<Handle> {
-      if (old self).needs_only(enough, piece, visit) {
-        every handle, new in result.handles {
-          if result.added.has(new) { enough.has(handle) }
-        }
-      }
+    every handle: Handle {
+      (result.handles.get(handle) is some(new) and result.added.has(new))
+        == (old self).would_add(handle, piece, visit)
     }
   }
 
-  Plan { graph, matches, fresh, left_behind } = @plan_for(piece, visit)
+  matches = @matches_for(piece.keys)
+  graph = piece.graph(visit)
+  Plan { fresh, left_behind } = plan(graph, piece.selection, matches, piece.sockets)
+  prove identical(left_behind, listed)
   @check_connections(piece.sockets, left_behind, connections)
+  prove every handle: Handle { matches.has(handle) == @has_match(piece, handle) }
+  proof adds_just(self, piece, visit, graph, matches, fresh)
 
+  spec matched = matches
   stamp = new_stamp()
   handles = @table_for(stamp, fresh, matches)
   added = fresh.map(handle => handles[handle])
@@ -185,22 +181,27 @@ pub fn Arena.plant<T: Owned + Copy>(
   }
 
   wiring = Frozen.of(@wiring_for(handles, piece.sockets, left_behind, connections))
-  prove every holder in fresh {
-    every link in graph[holder] { handles.has(link.target) == piece.values.has(link.target) }
+  spec planting = Planting { destination: self, piece, left_behind, connections, table: handles }
+  prove every handle, _ in handles { piece.values.has(handle) }
+  prove every _, socket in left_behind {
+    piece.values.has(socket.origin) and not handles.has(socket.origin)
   }
 
-  prove if piece.is_whole(visit) {
-    every holder in fresh {
-      every link in graph[holder] { wiring.can_route(link) }
+  prove every holder in fresh {
+    every link in graph[holder] {
+      if piece.is_whole(visit) { wiring.can_route(link) }
     }
+  } by {
+    served_link_is_routed(planting, wiring, link)
   }
 
   values = piece.translate_all(fresh, graph, wiring, visit)
   prove every at, holder in fresh {
-    piece.translates(graph[holder], links_of(values[at], visit), handles, connections)
-      and piece.is_rewired(piece.values[holder], values[at], handles, connections, visit)
+    planting.translates(graph[holder], links_of(values[at], visit))
+      and planting.is_rewired(piece.values[holder], values[at], visit)
+      and keeps_inner_links(graph[holder], links_of(values[at], visit), handles)
   } by {
-    translations_agree(piece, wiring, connections, graph[holder], links_of(values[at], visit))
+    translations_agree(planting, wiring, graph[holder], links_of(values[at], visit))
   }
 
   prove every at in 0..fresh.size {
@@ -211,6 +212,8 @@ pub fn Arena.plant<T: Owned + Copy>(
     parts_are_added(wiring, graph[fresh[at]], links_of(values[at], visit), added)
   }
 
+  prove every _, new in handles { @has(new) or added.has(new) }
+  prove every _, handle in connections { @has(handle) }
   prove every target: Handle {
     if wiring.leads_to(target) { @has(target) or added.has(target) }
   }
@@ -219,10 +222,32 @@ pub fn Arena.plant<T: Owned + Copy>(
   spec translated = values
   @insert_all(stamp, values, fresh, piece.keys)
   prove every at, holder in fresh {
+    @has(handles[holder])
+      and not (old self).has(handles[holder])
+      and (old self).position_of(handles[holder]) == at
+  }
+
+  prove every at, holder in fresh {
     identical(@get(handles[holder]), some(translated[at]))
       and @key_of(handles[holder]) == (old self).free_key(piece.keys.key_of(holder))
   }
 
+  prove every at, holder in fresh {
+    @values.has(handles[holder]) and identical(@values[handles[holder]], translated[at])
+  }
+
+  prove every holder in fresh {
+    links_of(@values[handles[holder]], visit) returns _
+      and keeps_inner_links(graph[holder], links_of(@values[handles[holder]], visit), handles)
+  }
+
+  prove every holder in fresh {
+    planting.translates(graph[holder], links_of(@values[handles[holder]], visit))
+      and planting.is_rewired(piece.values[holder], @values[handles[holder]], visit)
+  }
+
+  spec planted = Planted { handles, added }
+  proof has_no_strays(self, piece.selection, planted, visit, graph, matched, fresh)
   Planted { handles, added }
 }
 
@@ -252,17 +277,8 @@ fn Arena.check_connections(
   left_behind: Map<Text, Socket>,
   connections: Map<Text, Handle>,
 ) fails PlantError {
-  claim if succeeds {
-    every name, handle in connections { sockets.has(name) and @has(handle) }
-  }
-
-  claim if succeeds {
-    every name, socket in sockets {
-      if socket.is_required { connections.has(name) }
-    }
-  }
-
-  claim if fails PlantError(error) { @is_misconnected(error, sockets, connections) }
+  claim if succeeds { @is_well_connected(sockets, left_behind, connections) }
+  claim if fails PlantError(error) { @is_misconnected(error, sockets, left_behind, connections) }
 
   for name, handle in connections {
     if not sockets.has(name) and not left_behind.has(name) { fail :unknown_socket(name) }

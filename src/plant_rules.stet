@@ -1,59 +1,102 @@
-// The terms of `plant`'s claims. They work out where a link should lead from the piece, the table
-// and the connections alone. Keep them apart from `Wiring.route`, or one slip could change both.
+// The terms of `plant`'s claims. They work out where a link should lead from what a planting was
+// given and its table alone. Keep them apart from `Wiring.route`, or one slip could change both.
 part of arenas
+
+internal spec data Planting<T: Owned> {
+  // The arena as it was before.
+  destination: Arena<T>,
+  piece: Piece<T>,
+  left_behind: Map<Text, Socket>,
+  connections: Map<Text, Handle>,
+  table: Map<Handle, Handle>,
+}
+
+internal spec fn Planting.of(
+  destination: Arena<T>,
+  piece: Piece<T>,
+  left_behind: Map<Text, Socket>,
+  connections: Map<Text, Handle>,
+  planted: Planted,
+) -> Planting<T> {
+  Planting { destination, piece, left_behind, connections, table: planted.handles }
+}
 
 // Whether a planted value has the links that it should, given those of its original: each keeps its
 // role and leads to its new end, only an optional socket's may be dropped, and there are no others.
-spec fn Piece.translates(
-  self,
-  before: [Link],
-  after: [Link],
-  table: Map<Handle, Handle>,
-  connections: Map<Text, Handle>,
-) -> Bool {
+spec fn Planting.translates(self, before: [Link], after: [Link]) -> Bool {
   opaque
   (every link in before {
-    if @new_end(link, table, connections) is some(target) {
+    if @new_end(link) is some(target) {
       after.has(Link { role: link.role, target })
     } else {
-      link.role is :optional(_) and @socket_for(link) is not none
+      link.role is :optional(_) and @has_socket_for(link)
     }
   })
     and every new in after {
-      any link in before {
-        link.role == new.role and @new_end(link, table, connections) == new.target
-      }
+      any link in before { link.role == new.role and @new_end(link) == new.target }
     }
 }
 
-// Where a link should lead once it's planted: to the table's entry for a value of the piece, and
-// otherwise to the connection of the link's own socket.
-spec fn Piece.new_end(
-  self,
-  link: Link,
-  table: Map<Handle, Handle>,
-  connections: Map<Text, Handle>,
-) -> Handle? {
-  if @values.has(link.target) {
-    table.get(link.target)
-  } else {
-    connections.get(try @socket_for(link))
+// Where a link should lead once it's planted: to the table's entry if there is one, and otherwise
+// to the connection of the link's own socket. Failing that, a link to a value that's left behind
+// stays as it is if the destination has that value.
+spec fn Planting.new_end(self, link: Link) -> Handle? {
+  if not @piece.values.has(link.target) {
+    return @connections.get(try socket_for(link, @piece.sockets))
   }
+
+  if @table.get(link.target) is some(new) { return new }
+  if @connections.get(try socket_for(link, @left_behind)) is some(connection) { return connection }
+  if @destination.has(link.target) { link.target } else { none }
+}
+
+spec fn Planting.has_socket_for(self, link: Link) -> Bool {
+  sockets = if @piece.values.has(link.target) { @left_behind } else { @piece.sockets }
+  socket_for(link, sockets) is not none
 }
 
 // Returns the name of the one socket that has this link's label and target.
-spec fn Piece.socket_for(self, link: Link) -> Text? {
-  claim every name, socket in @sockets { (result == name) == socket.stands_for(link) }
-  claim if result is some(name) { @sockets.has(name) }
+spec fn socket_for(link: Link, sockets: Map<Text, Socket>) -> Text? {
+  claim if have_distinct_origins(sockets) {
+    every name, socket in sockets { (result == name) == socket.stands_for(link) }
+  }
 
-  @sockets.entry_list().first_where(entry => entry.value.stands_for(link))?.key
+  claim if result is some(name) {
+    sockets.get(name) is some(socket) and socket.stands_for(link)
+  }
+
+  sockets.entry_list().first_where(entry => entry.value.stands_for(link))?.key
+}
+
+// Whether any planting here needs this value of the piece.
+spec fn Arena.would_add<T: Owned + Copy>(
+  self,
+  handle: Handle,
+  piece: Piece<T>,
+  visit: pure fn(edit T, edit Links),
+) -> Bool {
+  opaque
+  every handles: SpecSet<Handle> {
+    if @needs_only(handles, piece, visit) { handles.has(handle) }
+  }
+}
+
+spec fn Arena.would_leave<T: Owned + Copy>(
+  self,
+  handle: Handle,
+  piece: Piece<T>,
+  visit: pure fn(edit T, edit Links),
+) -> Bool {
+  piece.values.has(handle)
+    and not @would_add(handle, piece, visit)
+    and not @has_match(piece, handle)
 }
 
 // Whether planting these values of a piece would be enough here: they include each that's selected
-// or that one of them links to, unless it can be reused. A part can't be.
+// or that one of them owns or shares, unless it can be reused. A part can't be.
 spec fn Arena.needs_only<T: Owned + Copy>(
   self,
-  handles: Set<Handle>,
+  handles: SpecSet<Handle>,
   piece: Piece<T>,
   visit: pure fn(edit T, edit Links),
 ) -> Bool {
@@ -61,8 +104,8 @@ spec fn Arena.needs_only<T: Owned + Copy>(
     and every holder, value in piece.values {
       if handles.has(holder) {
         every link in links_of(value, visit) {
-          if piece.values.has(link.target) {
-            handles.has(link.target) or (link.role is not :owned and @has_match(piece, link.target))
+          if piece.values.has(link.target) and link.role is :owned | :shared {
+            handles.has(link.target) or (link.role is :shared and @has_match(piece, link.target))
           }
         }
       }
@@ -73,7 +116,7 @@ spec fn Arena.needs_only<T: Owned + Copy>(
 // of them owns or shares.
 spec fn Arena.holds_together<T: Owned + Copy>(
   self,
-  handles: Set<Handle>,
+  handles: SpecSet<Handle>,
   selection: [Handle],
   planted: Planted,
   visit: pure fn(edit T, edit Links),
@@ -82,8 +125,10 @@ spec fn Arena.holds_together<T: Owned + Copy>(
     if planted.handles.get(handle) is some(new) and planted.added.has(new) { handles.has(new) }
   })
     and every holder in planted.added {
-      if handles.has(holder) and @has(holder) {
-        every link in links_of(@values[holder], visit) {
+      if handles.has(holder)
+          and @values.get(holder) is some(value)
+          and links_of(value, visit) returns links {
+        every link in links {
           if link.role is :owned | :shared and planted.added.has(link.target) {
             handles.has(link.target)
           }
@@ -107,6 +152,7 @@ spec fn Arena.justifies_refusal<T: Owned + Copy>(
   error: PlantError,
   piece: Piece<T>,
   visit: pure fn(edit T, edit Links),
+  left_behind: Map<Text, Socket>,
   connections: Map<Text, Handle>,
 ) -> Bool {
   if error is :untranslated(reference) {
@@ -114,7 +160,7 @@ spec fn Arena.justifies_refusal<T: Owned + Copy>(
       and (not piece.is_whole(visit)
         or any wiring: Frozen<Wiring> { disobeys(piece.values[reference.holder], wiring, visit) })
   } else {
-    @is_misconnected(error, piece.sockets, connections)
+    @is_misconnected(error, piece.sockets, left_behind, connections)
   }
 }
 
@@ -122,15 +168,44 @@ spec fn Arena.is_misconnected(
   self,
   error: PlantError,
   sockets: Map<Text, Socket>,
+  left_behind: Map<Text, Socket>,
   connections: Map<Text, Handle>,
 ) -> Bool {
   match error {
     :unconnected(names) => not names.is_empty() and every name: Text {
       names.has(name)
-        == (sockets.get(name) is some(socket) and socket.is_required and not connections.has(name))
+        == (@needs_connection(name, sockets, left_behind) and not connections.has(name))
     }
-    :unknown_socket(name) => connections.has(name) and not sockets.has(name)
+    :unknown_socket(name) =>
+      connections.has(name) and not sockets.has(name) and not left_behind.has(name)
     :bad_connection(name) => connections.get(name) is some(handle) and not @has(handle)
     :untranslated(_) => false
   }
+}
+
+spec fn Arena.needs_connection(
+  self,
+  name: Text,
+  sockets: Map<Text, Socket>,
+  left_behind: Map<Text, Socket>,
+) -> Bool {
+  (sockets.get(name) is some(own) and own.is_required)
+    or (left_behind.get(name) is some(socket) and socket.is_required and not @has(socket.origin))
+}
+
+// Whether each socket that needs a connection has one, and each connection is for a socket and
+// leads to a value here.
+internal spec fn Arena.is_well_connected(
+  self,
+  sockets: Map<Text, Socket>,
+  left_behind: Map<Text, Socket>,
+  connections: Map<Text, Handle>,
+) -> Bool {
+  (every name, socket in sockets { connections.has(name) or not socket.is_required })
+    and (every name, socket in left_behind {
+      connections.has(name) or not socket.is_required or @has(socket.origin)
+    })
+    and every name, handle in connections {
+      (sockets.has(name) or left_behind.has(name)) and @has(handle)
+    }
 }

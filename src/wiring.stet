@@ -14,11 +14,16 @@ fn Arena.wiring_for(
   left_behind: Map<Text, Socket>,
   connections: Map<Text, Handle>,
 ) -> Wiring {
-  proved require have_distinct_origins(sockets)
-  claim identical(result.handles, old handles) and result.connects(sockets, connections)
+  proved require have_distinct_origins(sockets) and have_distinct_origins(left_behind)
+  proved require every _, own in sockets {
+    every _, socket in left_behind { own.origin != socket.origin }
+  }
+
+  claim identical(result.handles, old handles)
+  claim result.connects(self, sockets, left_behind, connections)
   claim every _, connection in result.sockets {
     if connection is some(target) {
-      any _, handle in connections { handle == target }
+      @has(target) or any _, handle in connections { handle == target }
     }
   }
 
@@ -84,7 +89,8 @@ fn Piece.translate_all<T: Owned + Copy>(
 
   claim if succeeds {
     every at, holder in holders {
-      wiring.translates(graph[holder], links_of(result[at], visit))
+      links_of(result[at], visit) returns _
+        and wiring.translates(graph[holder], links_of(result[at], visit))
     }
   }
 
@@ -117,7 +123,10 @@ fn translate<T: Owned + Copy>(
     every link in links_of(result, visit) { wiring.leads_to(link.target) }
   }
 
-  claim if succeeds { wiring.translates(links, links_of(result, visit)) }
+  claim if succeeds {
+    links_of(result, visit) returns _ and wiring.translates(links, links_of(result, visit))
+  }
+
   claim if succeeds {
     rewired(value, wiring, visit) returns _ and identical(result, rewired(value, wiring, visit))
   }
@@ -168,12 +177,23 @@ spec fn Wiring.leads_to(self, target: Handle) -> Bool {
 }
 
 // Whether the wiring has just these sockets, each with its own connection.
-spec fn Wiring.connects(self, sockets: Map<Text, Socket>, connections: Map<Text, Handle>) -> Bool {
+spec fn Wiring.connects<T: Owned>(
+  self,
+  destination: Arena<T>,
+  sockets: Map<Text, Socket>,
+  left_behind: Map<Text, Socket>,
+  connections: Map<Text, Handle>,
+) -> Bool {
   (every name, socket in sockets {
     @sockets.get((socket.label, socket.origin)) == some(connections.get(name))
   })
+    and (every name, socket in left_behind {
+      @sockets.get((socket.label, socket.origin))
+        == some(destination.end_for(socket, connections.get(name)))
+    })
     and every key, _ in @sockets {
-      any _, socket in sockets { key == (socket.label, socket.origin) }
+      (any _, socket in sockets { key == (socket.label, socket.origin) })
+        or any _, socket in left_behind { key == (socket.label, socket.origin) }
     }
 }
 
@@ -216,46 +236,32 @@ internal spec fn disobeys<T: Owned + Copy>(
 }
 
 // Whether the wiring sends a link to its new end.
-spec fn routes_rightly<T: Owned>(
-  piece: Piece<T>,
-  wiring: Wiring,
-  connections: Map<Text, Handle>,
-  link: Link,
-) -> Bool {
-  end = piece.new_end(link, wiring.handles, connections)
+spec fn Planting.is_routed_by(self, wiring: Wiring, link: Link) -> Bool {
+  end = @new_end(link)
   match wiring.route(link) {
     :to(target) => end == target
-    :unconnected => end is none and piece.socket_for(link) is not none
-    :unknown => end is none and piece.socket_for(link) is none
+    :unconnected => end is none and @has_socket_for(link)
+    :unknown => end is none and not @has_socket_for(link)
   }
 }
 
 // Whether `planted` is what the visitor makes of a copy of `value`, when it's given each link's new
 // end.
-internal spec fn Piece.is_rewired<T: Owned + Copy>(
+internal spec fn Planting.is_rewired<T: Owned + Copy>(
   self,
   value: T,
   planted: T,
-  table: Map<Handle, Handle>,
-  connections: Map<Text, Handle>,
   visit: pure fn(edit T, edit Links),
 ) -> Bool {
   opaque
   links_of(value, visit) returns _ and any wiring: Frozen<Wiring> {
     rewired(value, wiring, visit) returns _
       and identical(planted, rewired(value, wiring, visit))
-      and @is_wired_by(wiring, links_of(value, visit), table, connections)
+      and @is_wired_by(wiring, links_of(value, visit))
   }
 }
 
-internal spec fn Piece.is_wired_by(
-  self,
-  wiring: Wiring,
-  links: [Link],
-  table: Map<Handle, Handle>,
-  connections: Map<Text, Handle>,
-) -> Bool {
-  identical(wiring.handles, table) and every link in links {
-    wiring.can_route(link) and routes_rightly(self, wiring, connections, link)
-  }
+internal spec fn Planting.is_wired_by(self, wiring: Wiring, links: [Link]) -> Bool {
+  identical(wiring.handles, @table)
+    and every link in links { wiring.can_route(link) and @is_routed_by(wiring, link) }
 }

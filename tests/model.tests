@@ -208,6 +208,13 @@ fn try_plant(edit rng: random.Rng) -> Outcome {
   expect Set.of(planted.added) == Set.of(fresh.map(handle => new[handle]))
   expect planted.added.size == fresh.size and arena.size() == before.size() + fresh.size
 
+  // With no reference left behind, values are added in the order that any link leads to them.
+  linked = closure(source, selection.filter(handle => not matches.has(handle)), link => {
+    inside.has(link.target) and (link.role is :owned or not matches.has(link.target))
+  })
+
+  expect not loose.is_empty() or planted.added == linked.map(handle => new[handle])
+
   var expected = contents(before)
   for handle in fresh {
     node = at(source, handle)

@@ -43,6 +43,49 @@ fn main() {
 ```
 demo/main.stet is a longer program, which also cuts. Build it with `stet build demo/main.stet -o tmp/demo`.
 
+## References to what's left behind
+A planting adds a value only if it's selected, or an added value owns or shares it. So if a symbol is reused, its ports aren't added, even when a pasted wire ends on one. A value of the piece that's neither added nor reused is *left behind*, and the references to it become sockets of that one planting. `left_behind` lists them, and you connect them like any others.
+
+```stet
+import local/arenas { Arena, Handle, Links }
+
+data Item { name: Text, ports: List<Handle> = [], symbol: Handle? = none, end: Handle? = none }
+
+fn visit(edit item: Item, edit links: Links) {
+  for edit port in item.ports { links.owned(edit port) }
+  if edit item.symbol is some(symbol) { links.shared(edit symbol) }
+  if edit item.end is some(end) { links.external(edit end, "port") }
+}
+
+fn main() {
+  var plan = Arena<Item>.new()
+  out = plan.insert(Item { name: "Out" })
+  valve = plan.insert_shared("valve", Item { name: "valve", ports: [out] })
+  instance = plan.insert(Item { name: "instance", symbol: valve })
+  wire = plan.insert(Item { name: "wire", end: out })
+  piece = plan.lift([instance, wire], visit)
+
+  // In place, the new wire ends on the very same port.
+  pasted = plan.plant(piece, visit)
+  Console.print("{plan.get(pasted.handles[wire])?.end == out}")  // true
+
+  // Another document has a valve of its own, so you say which of its ports is meant.
+  var poster = Arena<Item>.new()
+  outlet = poster.insert(Item { name: "Outlet" })
+  _ = poster.insert_shared("valve", Item { name: "valve", ports: [outlet] })
+  var connections = Map<Text, Handle>()
+  for name, socket in poster.left_behind(piece, visit) {
+    if piece.get(socket.origin)?.name == "Out" { connections[name] = outlet }
+  }
+
+  planted = poster.plant(piece, visit, connections)
+  Console.print("{poster.get(planted.handles[wire])?.end == outlet}")  // true
+}
+```
+**Giving ports keys spares you that.** If both documents' ports have a key such as `valve/out`, the port is reused too, and there's nothing to connect.
+
+There's one such socket for each label and value, and it's required if an added value has an external handle with that label to that value. If you don't connect it, it leads to its `origin`, provided that the destination holds that very value. Otherwise an optional handle becomes none, and a required one has the piece refused. The package never guesses a port from its position or contents.
+
 ## Undo and redo
 A snapshot is a plain copy of the arena, and you go back to one by assigning it.
 
@@ -78,9 +121,9 @@ A copy has exactly the values, handles and keys that the arena had. From then on
 | `links.external(edit handle, label)` | makes a required socket | leaves the target | uses the socket's connection |
 | `links.optional(edit handle, label)`, for a `Handle?` | makes an optional socket | leaves the target | uses the connection, or sets the handle to none |
 
-An external or optional handle whose target is in the piece anyway stays a link inside the piece. The package can't see a handle that the visitor skips, so that one is neither translated nor reported.
+An external or optional handle whose target is in the piece anyway stays a link inside the piece, but never has that target added. The package can't see a handle that the visitor skips, so that one is neither translated nor reported.
 
-The visitor may reorder a value's handles as it goes, merge those that become equal, and drop an optional one that's unconnected. If the value ends up with any other links than that allows, the planting is refused. So a handle has to keep its role and label: don't make a label from the handle itself, or from a position that can change. A helper takes `edit links`, which can't be copied. The visitor is run on copies of your values, so keep anything bulky in a `Frozen`.
+The visitor may reorder a value's handles as it goes, merge those that become equal, and drop an optional one that's unconnected. If the value ends up with any other links than that allows, the planting is refused. So it may not drop or relabel other handles when a socket is unconnected, and a handle has to keep its role and label: don't make a label from the handle itself, or from a position that can change. A helper takes `edit links`, which can't be copied. The visitor is run on copies of your values, so keep anything bulky in a `Frozen`.
 
 ## The calls
 | Call on an arena | What it does |
@@ -89,15 +132,16 @@ The visitor may reorder a value's handles as it goes, merge those that become eq
 | `insert_shared(key, value)`, `find(key)`, `key_of(handle)`, `set_key(handle, key)`, `clear_key(handle)` | Keys. A value has at most one, and no two values in an arena have the same. |
 | `lift(selection, visit)` | Returns a `Piece`. It fails if a selected, owned or shared handle finds nothing. |
 | `cut(selection, visit)` | Lifts, and removes the selection and what it owns. Returns the `piece`, the `removed` handles and the `broken` references, each with its `holder`, `role` and `target`. Mending those is up to you. |
-| `plant(piece, visit, connections)` | Returns `handles`, the table from old handles to new ones, and the list of those that were `added`. It fails if a required socket is unconnected, a connection names no socket or leads outside this arena, or a handle can't be translated. |
+| `plant(piece, visit, connections)` | Returns `handles`, the table from old handles to new ones, and the list of those that were `added`. A value that's left behind isn't in the table. It fails if a required socket lacks a value, a connection names no socket of this planting or leads outside this arena, or a handle can't be translated. |
+| `left_behind(piece, visit)` | Returns the sockets that planting the piece here would have besides its own, by name, and changes nothing. It lists even those whose origins are here. |
 | `original_connections(piece)` | Returns the connections that paste a piece back where it came from. |
 
-- **Sockets.** `piece.sockets` is a Map by name, with a socket for each label and outside value. Each has its `label`, its `origin` in the source, and `is_required`. If shapes on two layers are lifted together, the names are `layer` and `layer#2`, so loop over the sockets if there may be several.
+- **Sockets.** `piece.sockets` is a Map by name, with a socket for each label and outside value. Each has its `label`, its `origin` in the source, and `is_required`. If shapes on two layers are lifted together, the names are `layer` and `layer#2`, so loop over the sockets if there may be several. One for a value that's left behind is named by its label and origin, as in `port@00000000000000ab:1`, so its name means the same in every arena.
 - **Reuse.** A reused value keeps the destination's contents, and what only it needed isn't planted. A shared value with no key is copied each time. So is one that an added value owns, and the added values that share it then share the copy.
 - **Pieces.** A piece can be planted any number of times, and written as JSON or bytes if your values can. `selection`, `size()`, `handles()` and `get(handle)` show what's in it. To save a whole arena, lift all of its `handles()`. Mend any broken references first: an owned or shared one has the lift refused, and an external one becomes a socket that has to be connected when you load it.
 - **Printing.** You can put a handle, an error, a `Role`, a `Reference`, a `Socket` or a `Planted` into text. A role prints as `owned` or `external("layer")`, for example.
 - **Separate documents.** A copy of an arena shares the handles of the values that it starts with. For a document that shares none, plant into a new arena.
-- **Cost.** An insert takes about half a microsecond, mostly to ask the system for its random number. A planting asks once for all of its values. `lift` and `plant` take time in proportion to the piece, and `cut` also visits every value in the arena. Nothing recurses. A piece of 300,000 values with 200,000 sockets takes about a third of a second to cut, and the same to plant.
+- **Cost.** An insert takes about half a microsecond, mostly to ask the system for its random number. A planting asks once for all of its values. `lift`, `left_behind` and `plant` take time in proportion to the piece, and `cut` also visits every value in the arena. Nothing recurses. A piece of 300,000 values with 200,000 sockets takes about a third of a second to cut, and the same to plant.
 
 ## What's proved
 **The store**
@@ -111,15 +155,17 @@ The visitor may reorder a value's handles as it goes, merge those that become eq
 - A cut removes the selection and what it owns, and frees their keys. Every other value stays, with the same contents and key. Every remaining reference to a removed value is reported, and every report is true.
 
 **Planting**
-- Sharing and loops are planted exactly, and each socket gets its own connection. In an added value, a handle to a value of the piece becomes that value's entry in the table. Any other becomes its socket's connection, or none if it's optional and there isn't one. Each handle stays in its place, and the rest of the value is unchanged.
+- Sharing and loops are planted exactly, and each socket gets its own connection. In an added value, a handle to a value that's added or reused becomes that value's entry in the table. Any other becomes its socket's connection. With no connection, a handle to a value that's left behind stays as it is if the destination has that value, and otherwise an optional handle becomes none. Each handle stays in its place, and the rest of the value is unchanged.
 - The table has the whole selection, leads only to the destination's values, and never merges two values. Every handle in an added value finds a value in the destination.
-- A piece as `lift` or `cut` made it is accepted just when each required socket is connected, and each connection names a socket and a value of the destination. An error about the connections is true, and `unconnected` names all of the required sockets that lack one. A refused planting changes nothing.
+- A piece as `lift` or `cut` made it is accepted just when each required socket has a value, and each connection names a socket and a value of the destination. That takes in the sockets for what's left behind, which have a value if they're connected or their origin is in the destination. An error about the connections is true, and `unconnected` names all of the required sockets that lack a value. A refused planting changes nothing.
 - The existing values and their keys are left alone. `added` lists exactly the values that the arena has gained, once each, under handles that it never gave out before. Each is in the table, and has its original's key unless that was taken.
-- A value whose key is already in the destination is reused, unless an added value owns it. No other value is reused, and nothing is added that isn't needed. An added value owns only added values.
+- A value whose key is already in the destination is reused, unless an added value owns it. No other value is reused. An added value owns only added values.
+- There are no strays: every added value is selected, or is reached from an added, selected one by the owned and shared handles of added values. The table has only what's added or reused.
+- `left_behind` has one socket for each label and value left behind that an added value refers to, and no others. One is required just when an added value's external handle leads to it, and none has the name of a piece's own socket.
 - `original_connections` connects a socket just when its origin is in the arena, and connects it to that.
 
 **Where the proofs stop.** They're checked for the value type in proved.stet, which can have any number of links of each kind, and for its visitor, which makes no mistakes. For that visitor, it's proved that the package collects exactly the value's handles. Your own type and visitor aren't covered, and nothing can notice a handle that your visitor skips. The proofs don't rule out a panic or an endless loop.
 
-**Checked on every call,** whatever your visitor: planting reads each translated value back before it adds any. It expects the original's links in the same order, each with its new target. If it finds any other link, or one is missing, it refuses the piece. If the same links are there in another order or number, it accepts them only if the visitor, tried again on marks, replaces each handle exactly once and drops just the unconnected ones. So a visitor may sort its handles or keep them in a Set. The check sees only a value's links, so it can't tell if a visitor has put two with the same role and label in each other's places. A piece is also checked when it's read from JSON or bytes.
+**Checked on every call,** whatever your visitor: planting reads each translated value back before it adds any. It expects the original's links in the same order, each with its new target. If it finds any other link, or one is missing, it refuses the piece. If the same links are there in another order or number, it accepts them only if the visitor, tried again on marks, replaces each handle exactly once and drops just the unconnected ones. So a visitor may sort its handles or keep them in a Set. The marks aren't tried if the links are just as expected, and the check sees only a value's links, so it can't tell if a visitor has put two with the same role and label in each other's places. A piece is also checked when it's read from JSON or bytes.
 
-**Only tested:** that the read-back refuses faulty visitors and accepts those that rearrange their handles, for every way to move or disconnect a wire with three ends among three posts, and for random slips with four; that a cut reports a reference once for each time it's held, against a slow model on random graphs, which checks most of the rules above too; the sockets' names; and writing and reading pieces. That a handle finds nothing in another arena or version rests on chance, as above, so it's only tested too, on random histories of copies and changes. So is the order of `handles()`. test/importer.sh runs the demo and this page's examples in a separate project.
+**Only tested:** that the read-back refuses faulty visitors and accepts those that rearrange their handles, for every way to move or disconnect a wire with three ends among three posts, and for random slips with four; that a cut reports a reference once for each time it's held, against a slow model on random graphs, which checks most of the rules above too; the sockets' names; the order in which values are added; and writing and reading pieces. That a handle finds nothing in another arena or version rests on chance, as above, so it's only tested too, on random histories of copies and changes. So is the order of `handles()`. test/importer.sh runs the demo and this page's examples in a separate project.

@@ -63,6 +63,7 @@ fn plant_with(
     visitor_obeys(node, wiring, visitor)
   }
 
+  // The claims of `plant` speak of this call, so making it shows that it returns.
   listed = arena.left_behind(piece, visitor)
   planted = arena.plant(piece, visitor, connections)
   spec done = Planting.of(old arena, piece, listed, connections, planted)

@@ -15,7 +15,7 @@ pub Planted is Shown {
 }
 
 pub type PlantError =
-  | unconnected(List<Text>)  // The names of all the required sockets that have no connection.
+  | unconnected(List<Text>)  // The names of all the required sockets that lack a value.
   | unknown_socket(Text)
   | bad_connection(Text)     // This socket's connection isn't a value in the destination.
   | untranslated(Reference)  // The piece is damaged, or the visitor doesn't fit it.

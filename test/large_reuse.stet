@@ -41,4 +41,7 @@ fn main() {
     if other.get(elsewhere.handles[wire])?.end != first[ports[at]] { panic("an end is wrong") }
     if source.get(in_place.handles[wire])?.end != ports[at] { panic("an end has moved") }
   }
+
+  // Each wire, old or new, refers to the symbol and to one of its ports.
+  if source.cut([symbol], visit).broken.size != 4 * port_count { panic("a wire isn't reported") }
 }

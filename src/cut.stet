@@ -73,6 +73,9 @@ pub fn Arena.cut<T: Owned + Copy>(
 
   graph = @gather(selection, visit)
   piece = @piece_of(selection, graph)
+
+  // Left until the end, this is only proved for some value types.
+  prove piece.is_lifted_from(self, selection, visit)
   removed = Set.of(reach(graph, selection, link => link.role is :owned))
   prove every other: Set<Handle> {
     if @covers(other, selection, visit) {

@@ -14,6 +14,9 @@ None.
 8. Going back to a snapshot gives me exactly the values, handles and keys that I had then.
 9. Pasting adds no strays: every value that it adds is selected, or is reached from an added, selected value through the owned and shared references of added values.
 10. A pasted reference to something left behind leads where I connected it, or else to that very value, or else to none if it's optional. Otherwise the paste is refused and changes nothing.
+11. After a mend, no reference in the arena is broken. A refused mend changes nothing.
+12. A mend changes only references that were broken or that lead to what it removes. Everything else that remains keeps its handle, key and contents.
+13. A mend removes nothing unless I allow it. Then it removes only the holders of stuck references, what a removed value owns after redirection, and the holders of references to a removed value that aren't droppable.
 
 ## Other rules
 - The arena keeps a value's key beside it, and no two values in an arena have the same one. So a match is never ambiguous, and two values of a piece are never merged.
@@ -33,3 +36,8 @@ None.
 - A cut reports a reference once for each time it's held, and doesn't report those that were already broken.
 - `remove` takes out one value, and neither follows nor reports references.
 - A piece shows its source's handles, as the names of its values and the origins of its sockets.
+- If several broken owned references lead by the table to one value that had no owner, all are redirected, so it may gain two owners. One may also be redirected to its own holder.
+- An owner that a mend goes on to remove still counts as an owner before the call.
+- A table entry that a broken reference needs, and that isn't in the arena, has the mend refused even if that reference's holder would be removed. The refusal names the first in the listing's order, and comes before any about stuck references.
+- If a value holds the same handle both as droppable and not, only the second can be stuck.
+- A mend only rewrites the values whose references it changes, so it doesn't notice a visitor's slip in any other.

@@ -14,6 +14,7 @@ part src/plan
 part src/plant
 part src/plant_rules
 part src/cut
+part src/broken
 part proofs/lift
 part proofs/plan
 part proofs/wiring

@@ -54,17 +54,61 @@ pub fn Links.external(edit self, edit handle: Handle, label: Str) {
 }
 
 // Like `external`, but the socket may be left unconnected, and the planted handle is then none.
+// It's always droppable.
 pub fn Links.optional(edit self, edit handle: Handle?, label: Str) {
   target = handle else return
-  match @meet(Link { role: :optional(label), target }) {
-    :to(new) => handle = new
-    :unconnected => handle = none
-    :unknown => {}
-  }
+  handle = @pass_droppable(:optional(label), target)
+}
+
+// Like `owned`, but the value can do without the target, so a mend may set the handle to none.
+pub fn Links.droppable_owned(edit self, edit handle: Handle?) {
+  target = handle else return
+  handle = @pass_droppable(:owned, target)
+}
+
+// Like `shared`, but a mend may set the handle to none.
+pub fn Links.droppable_shared(edit self, edit handle: Handle?) {
+  target = handle else return
+  handle = @pass_droppable(:shared, target)
+}
+
+// Like `owned` for each entry, but a mend may take entries out of the list.
+pub fn Links.droppable_owned_list(edit self, edit handles: List<Handle>) {
+  @pass_list(:owned, edit handles)
+}
+
+// Like `shared` for each entry, but a mend may take entries out of the list.
+pub fn Links.droppable_shared_list(edit self, edit handles: List<Handle>) {
+  @pass_list(:shared, edit handles)
+}
+
+// Like `external` for each entry, but a mend may take entries out of the list. Their sockets still
+// have to be connected.
+pub fn Links.droppable_external_list(edit self, edit handles: List<Handle>, label: Str) {
+  @pass_list(:external(label), edit handles)
 }
 
 fn Links.pass(edit self, take role: Role, edit handle: Handle) {
   if @meet(Link { role, target: handle }) is :to(new) { handle = new }
+}
+
+// Returns what the handle becomes, or none if it's dropped.
+fn Links.pass_droppable(edit self, take role: Role, target: Handle) -> Handle? {
+  match @meet(Link { role, target }) {
+    :to(new) => new
+    :unconnected => none
+    :unknown => target
+  }
+}
+
+fn Links.pass_list(edit self, role: Role, edit handles: List<Handle>) {
+  var kept = 0
+  for at in 0..handles.size {
+    handles[kept] = @pass_droppable(role, handles[at]) else continue
+    kept += 1
+  }
+
+  handles.truncate(kept)
 }
 
 fn Links.meet(edit self, take link: Link) -> Route {

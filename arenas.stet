@@ -15,6 +15,8 @@ part src/plant
 part src/plant_rules
 part src/cut
 part src/broken
+part src/repairs
+part src/mend
 part proofs/lift
 part proofs/plan
 part proofs/wiring

@@ -58,7 +58,7 @@ spec fn has_met(links: Links, job: Job, met: [Link]) -> Bool {
   match job {
     :collect(before) => links.job is :collect(after) and after == before + met
     :rewire(_) => identical(links.job, job)
-    :mark(_) => true
+    :collect_undroppable(_) | :repair(_) | :mark(_) => true
   }
 }
 

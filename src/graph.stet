@@ -1,7 +1,7 @@
-// Searches of the links in a piece, which need nothing else of its values.
+// Searches of the links in a piece or an arena, which need nothing else of its values.
 part of arenas
 
-// The links of each value in a piece.
+// The links of each value in a piece or an arena.
 type Graph = Map<Handle, List<Link>>
 
 // Returns the start and all that it leads to within the graph, by the links that pass a test.

@@ -34,7 +34,12 @@ internal data Link { role: Role, target: Handle }
 // were passed to a copy would go unseen.
 pub unique type Links { internal readonly job: Job }
 
-internal type Job = collect(List<Link>) | rewire(Frozen<Wiring>) | mark(Marks)
+internal type Job =
+  | collect(List<Link>)
+  | collect_undroppable(List<Link>)
+  | rewire(Frozen<Wiring>)
+  | repair(Frozen<Repairs>)
+  | mark(Marks)
 
 // The handles that each link is still to be replaced with, one for each time that it's held. An
 // unconnected link has none.
@@ -89,12 +94,12 @@ pub fn Links.droppable_external_list(edit self, edit handles: List<Handle>, labe
 }
 
 fn Links.pass(edit self, take role: Role, edit handle: Handle) {
-  if @meet(Link { role, target: handle }) is :to(new) { handle = new }
+  if @meet(Link { role, target: handle }, is_droppable: false) is :to(new) { handle = new }
 }
 
 // Returns what the handle becomes, or none if it's dropped.
 fn Links.pass_droppable(edit self, take role: Role, target: Handle) -> Handle? {
-  match @meet(Link { role, target }) {
+  match @meet(Link { role, target }, is_droppable: true) {
     :to(new) => new
     :unconnected => none
     :unknown => target
@@ -111,13 +116,18 @@ fn Links.pass_list(edit self, role: Role, edit handles: List<Handle>) {
   handles.truncate(kept)
 }
 
-fn Links.meet(edit self, take link: Link) -> Route {
+fn Links.meet(edit self, take link: Link, is_droppable: Bool) -> Route {
   match edit @job {
     :collect(found) => {
       found.push(link)
       :unknown
     }
+    :collect_undroppable(found) => {
+      if not is_droppable { found.push(link) }
+      :unknown
+    }
     :rewire(wiring) => wiring.route(link)
+    :repair(repairs) => if repairs.new_end(link) is some(end) { :to(end) } else { :unconnected }
     :mark(marks) => {
       edit left = marks.get(link) else return :unknown
       if left.pop() is some(mark) { :to(mark) } else { :unconnected }
@@ -143,6 +153,17 @@ internal fn links_of<T: Owned + Copy>(value: T, visit: pure fn(edit T, edit Link
   var scratch = copy value, links = Links { job: :collect([]) }
   visit(edit scratch, edit links)
   :collect(found) = take links.job else panic("a visitor can't get another Links to swap in")
+  found
+}
+
+// Returns the links that a value can't do without.
+internal fn undroppable_links_of<T: Owned + Copy>(
+  value: T,
+  visit: pure fn(edit T, edit Links),
+) -> List<Link> {
+  var scratch = copy value, links = Links { job: :collect_undroppable([]) }
+  visit(edit scratch, edit links)
+  :collect_undroppable(found) = take links.job else panic("a visitor can't swap in another Links")
   found
 }
 

@@ -12,12 +12,14 @@ pub Mended is Shown {
 pub type MendError =
   | bad_entry(Handle, Handle)  // A broken target, and its entry, which isn't in this arena.
   | stuck(List<Reference>)     // All the references that can't be redirected or dropped.
+  | mishandled(Reference)      // The visitor didn't replace or drop this one as it was told to.
 
 pub MendError is Shown {
   fn text(self) -> Text {
     match self {
       :bad_entry(target, entry) => "the table leads {target} to {entry}, which isn't in this arena"
       :stuck(references) => "these can't be redirected or dropped: {references}"
+      :mishandled(reference) => "the visitor mishandled the {reference}"
     }
   }
 }
@@ -36,13 +38,10 @@ pub fn Arena.mend<T: Owned + Copy>(
   stuck = references_where(undroppable, (_, link) => repairs.new_end(link) is none)
   if not stuck.is_empty() { fail :stuck(stuck) }
 
-  // A visitor may tidy a value as it goes, so one that needs no repair is left alone.
-  for holder, links in graph {
-    if links.any(link => repairs.new_end(link) != link.target) {
-      @values[holder] = visited(@values[holder], :repair(repairs), visit)
-    }
-  }
+  repaired = @repair_all(graph, repairs, visit)
 
+  // Nothing can be refused from here on.
+  for holder, value in take repaired { @values[holder] = value }
   Mended {
     redirected: references_where(graph, (_, link) => {
       repairs.new_end(link) is some(end) and end != link.target

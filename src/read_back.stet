@@ -1,25 +1,26 @@
-// Judges a translated value whose links aren't exactly the list that was expected. That alone isn't
-// a mistake, since a visitor may keep its handles sorted, or in a Set that merges equal ones.
+// Judges a planted or mended value whose links aren't exactly the list that was expected. That
+// alone isn't a mistake, since a visitor may keep its handles sorted, or in a Set that merges equal
+// ones. `moved` returns what a link should become, or none if it should be dropped.
 part of arenas
 
 // Returns a link that was found but not expected, or else an old one whose translation is missing.
-fn stray_or_lost(links: [Link], wiring: Wiring, found: [Link]) -> Link? {
+fn stray_or_lost(links: [Link], moved: pure fn(Link) -> Link?, found: [Link]) -> Link? {
   claim if result is none {
     every new in found {
-      any link in links { wiring.moved(link) == new }
+      any link in links { moved(link) == new }
     }
   }
 
   claim if result is none {
     every link in links {
-      if wiring.moved(link) is some(new) { found.has(new) }
+      if moved(link) is some(new) { found.has(new) }
     }
   }
 
-  expected = Set.of(links.filter_map(link => wiring.moved(link)))
+  expected = Set.of(links.filter_map(link => moved(link)))
   if found.first_where(link => not expected.has(link)) is some(stray) { return stray }
   present = Set.of(found)
-  try links.first_where(link => wiring.moved(link) is some(new) and not present.has(new))
+  try links.first_where(link => moved(link) is some(new) and not present.has(new))
 }
 
 // Returns one of a value's links that the visitor doesn't replace exactly once, or drop if it's
@@ -29,14 +30,14 @@ fn stray_or_lost(links: [Link], wiring: Wiring, found: [Link]) -> Link? {
 fn not_replaced_once<T: Owned + Copy>(
   value: T,
   links: [Link],
-  wiring: Wiring,
+  moved: pure fn(Link) -> Link?,
   visit: pure fn(edit T, edit Links),
 ) -> Link? {
   stamp = unused_stamp(links)
   var marks = Marks(), originals = Map<Handle, Link>()
   for position, link in links {
     edit its_marks = marks.get_or_insert(link, [])
-    if wiring.moved(link) is none { continue }
+    if moved(link) is none { continue }
     mark = Handle { stamp, number: u64(position) }
     its_marks.push(mark)
     originals[mark] = link

@@ -1,4 +1,4 @@
-// Works out where a mend sends each link.
+// Works out where a mend sends each link, and has the visitor put it there.
 part of arenas
 
 internal type Repairs {
@@ -29,4 +29,47 @@ fn repairs_for(graph: Graph, table: Map<Handle, Handle>) -> Repairs fails MendEr
 internal fn Repairs.new_end(self, link: Link) -> Handle? {
   entry = try (@entries.get(link.target) else return link.target)
   if link.role is :owned and @owned.has(entry) { none } else { entry }
+}
+
+// Returns what a link becomes, or none if it's dropped.
+internal fn Repairs.moved(self, link: Link) -> Link? {
+  Link { role: link.role, target: try @new_end(link) }
+}
+
+// Returns the repaired copies of the values that need them. A visitor may tidy a value as it goes,
+// so the others are left alone.
+fn Arena.repair_all<T: Owned + Copy>(
+  self,
+  graph: Graph,
+  repairs: Frozen<Repairs>,
+  visit: pure fn(edit T, edit Links),
+) -> Map<Handle, T> fails MendError {
+  var values = Map<Handle, T>()
+  for holder, links in graph {
+    if links.any(link => repairs.new_end(link) != link.target) {
+      values[holder] = repair(@values[holder], holder, links, repairs, visit)
+    }
+  }
+
+  values
+}
+
+// Returns a copy of a value, which has these links, with its handles redirected or dropped. As in
+// a planting, the visitor isn't trusted to have done that.
+fn repair<T: Owned + Copy>(
+  value: T,
+  holder: Handle,
+  links: [Link],
+  repairs: Frozen<Repairs>,
+  visit: pure fn(edit T, edit Links),
+) -> T fails MendError {
+  repaired = visited(value, :repair(repairs), visit)
+  found = links_of(repaired, visit)
+  if found != links.filter_map(link => repairs.moved(link)) {
+    fault = stray_or_lost(links, link => repairs.moved(link), found)
+      else not_replaced_once(value, links, link => repairs.moved(link), visit)
+    if fault is some(link) { fail :mishandled(link.held_by(holder)) }
+  }
+
+  repaired
 }

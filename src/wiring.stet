@@ -156,7 +156,8 @@ fn translate<T: Owned + Copy>(
   found = links_of(translated, visit)
   if found != expected {
     prove disobeys(value, wiring, visit)
-    fault = stray_or_lost(links, wiring, found) else not_replaced_once(value, links, wiring, visit)
+    fault = stray_or_lost(links, link => wiring.moved(link), found)
+      else not_replaced_once(value, links, link => wiring.moved(link), visit)
     if fault is some(link) { fail :untranslated(link.held_by(holder)) }
   }
 

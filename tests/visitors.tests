@@ -1,4 +1,5 @@
-// Planting with visitors that make mistakes, and with those that rightly rearrange their handles.
+// Planting and mending with visitors that make mistakes, and with those that rightly rearrange
+// their handles.
 import arenas { Arena, Handle, Links, Reference }
 
 data Wire { ends: List<Handle> = [] }
@@ -259,5 +260,112 @@ test "however a wire is moved, an unconnected end comes off it, or it's refused"
     })
 
     expect is_planted or loose_end is not :removes | :swap_removes
+  }
+}
+
+// Replaces each post n whose ends have to move, and mends with a table that leads the old post to
+// post `moves[n]`. Returns whether the mend was accepted. If it was, the wire has to have just its
+// moved ends.
+fn try_mend(
+  ends: [Int],
+  moves: [Int],
+  tidying: Tidying,
+  visitor: pure fn(edit Wire, edit Links),
+) -> Bool {
+  var home = fence(ends), table = Map<Handle, Handle>()
+  old_posts = copy home.posts
+  for n, post in old_posts {
+    if moves[n] != n {
+      _ = home.arena.remove(post)
+      home.posts[n] = home.arena.insert(Wire {})
+    }
+  }
+
+  for n, post in old_posts {
+    if moves[n] != nowhere { table[post] = home.posts[moves[n]] }
+  }
+
+  _ = home.arena.mend(visitor, table) catch e {
+    expect e is :mishandled(reference) and reference.holder == home.wire
+    expect home.arena.get(home.wire) == Wire { ends: ends.map(end => old_posts[end]) }
+    return false
+  }
+
+  wire = home.arena.get(home.wire) else panic("a mend removes nothing")
+  moved = ends.map(end => moves[end]).filter(post => post != nowhere)
+  is_merged = tidying is :merges and moved != ends
+  expected = if is_merged { Set.of(moved).into_list() } else { moved }
+  expect wire.ends.map(end => home.number_of(end)).sorted() == expected.sorted()
+  true
+}
+
+test "a visitor that mishandles a handle has the mend refused" {
+  habit = mistakes[each(0..mistakes.size)]
+  is_mended = try_mend([0, 1], [2, 2, 2], :leaves_them, (edit wire, edit links) => {
+    visit(edit wire, edit links, habit)
+  })
+
+  // A new handle is sound, so it does no harm to pass it again.
+  expect is_mended == (habit is :passes_twice)
+}
+
+fn Fence.mend(edit self, table: Map<Handle, Handle>, habit: Habit) {
+  _ = @arena.mend((edit wire, edit links) => visit(edit wire, edit links, habit), table)
+}
+
+test "a mend that's refused for one value changes no other" {
+  var home = fence([0])
+  second = home.arena.insert(Wire { ends: [home.posts[1], home.posts[0]] })
+  _ = home.arena.remove(home.posts[0])
+  table = Map.of_pairs([(home.posts[0], home.posts[2])])
+  kept = Reference { holder: second, role: :external("end"), target: home.posts[0] }
+  expect home.mend(table, :copies_all_but_the_first) fails :mishandled(kept)
+  expect home.arena.get(home.wire) == Wire { ends: [home.posts[0]] }
+}
+
+test "a mend leaves a value with sound references as it is, even if the visitor would tidy it" {
+  var home = fence([0, 1])
+  home.mend(Map(), :reverses)
+  expect home.arena.get(home.wire) == Wire { ends: [home.posts[0], home.posts[1]] }
+}
+
+test "whatever a visitor does, a wire is mended with just its moved ends, or is refused" (
+  ends: [Post; 4],
+  moves: [Post; 3],
+  style: Style,
+) {
+  is_mended = try_mend(
+    ends.map(end => Int(end)),
+    moves.map(post => Int(post)),
+    style.tidying,
+    (edit wire, edit links) => style.visit(edit wire, edit links),
+  )
+
+  expect is_mended or style.slip is not none
+}
+
+test "however a wire is mended, a dropped end comes off it, or it's refused" {
+  loose_end = each(LooseEnd.all)
+  tidying = each(Tidying.all)
+  for code in 0..27 * 64 {
+    ends = List.filled_by(3, n => code / 3.pow(n) % 3)
+    moves = List.filled_by(3, n => code / 27 / 4.pow(n) % 4)
+    is_mended = try_mend(ends, moves, tidying, (edit wire, edit links) => {
+      loose_end.visit(edit wire, edit links, tidying)
+    })
+
+    expect is_mended or loose_end is not :removes | :swap_removes
+  }
+}
+
+test "a visitor may sort a droppable list, or keep it in a Set" {
+  tidying = each(Tidying.all)
+  for code in 0..27 * 64 {
+    ends = List.filled_by(3, n => code / 3.pow(n) % 3)
+    moves = List.filled_by(3, n => code / 27 / 4.pow(n) % 4)
+    expect try_mend(ends, moves, tidying, (edit wire, edit links) => {
+      links.droppable_external_list(edit wire.ends, "end")
+      wire.ends = tidying.apply(wire.ends)
+    })
   }
 }

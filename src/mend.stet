@@ -1,12 +1,15 @@
 part of arenas
 
-// The references are as they were before the mend, in the order that `broken_references` uses.
-pub data Mended { redirected: List<Reference>, dropped: List<Reference> }
+// The references are as they were before the mend, in the order that `broken_references` uses, and
+// are only those whose holders remain. One that was redirected to a removed value is just dropped.
+pub data Mended { removed: Set<Handle>, redirected: List<Reference>, dropped: List<Reference> }
 
 pub Mended is Json, Bytes
 
 pub Mended is Shown {
-  fn text(self) -> Text { "{@redirected.size} redirected, {@dropped.size} dropped" }
+  fn text(self) -> Text {
+    "{@removed.size} removed, {@redirected.size} redirected, {@dropped.size} dropped"
+  }
 }
 
 pub type MendError =
@@ -27,25 +30,38 @@ pub MendError is Shown {
 // Leaves no reference in the arena broken, or fails and changes nothing. A broken reference is
 // redirected to its target's entry in `table`, such as a planting's `handles`, unless that would
 // make it a second owner of what had one already. Otherwise it's dropped, if it's droppable.
+//
+// Any other is stuck, and has the mend refused unless `may_remove` is true. Then its holder is
+// removed with all that it owns, and the references that this breaks are dropped or stuck in turn.
 pub fn Arena.mend<T: Owned + Copy>(
   edit self,
   visit: pure fn(edit T, edit Links),
   table: Map<Handle, Handle> = Map(),
+  may_remove: Bool = false,
 ) -> Mended fails MendError {
   graph = @graph(value => links_of(value, visit))
   undroppable = @graph(value => undroppable_links_of(value, visit))
-  repairs = Frozen.of(repairs_for(graph, table))
-  stuck = references_where(undroppable, (_, link) => repairs.new_end(link) is none)
-  if not stuck.is_empty() { fail :stuck(stuck) }
+  var planned = repairs_for(graph, table)
+  stuck = references_where(undroppable, (_, link) => planned.redirected_end(link) is none)
+  if not stuck.is_empty() {
+    if not may_remove { fail :stuck(stuck) }
+    planned.removed = planned.removals(stuck, graph, undroppable)
+  }
 
+  repairs = Frozen.of(planned)
   repaired = @repair_all(graph, repairs, visit)
 
   // Nothing can be refused from here on.
   for holder, value in take repaired { @values[holder] = value }
+  @remove_all(repairs.removed)
   Mended {
-    redirected: references_where(graph, (_, link) => {
-      repairs.new_end(link) is some(end) and end != link.target
+    removed: repairs.removed,
+    redirected: references_where(graph, (holder, link) => {
+      repairs.new_end(link) is some(end) and end != link.target and @has(holder)
     }),
-    dropped: references_where(graph, (_, link) => repairs.new_end(link) is none),
+    dropped: references_where(
+      graph,
+      (holder, link) => repairs.new_end(link) is none and @has(holder),
+    ),
   }
 }

@@ -1,4 +1,4 @@
-import arenas { Arena, Handle, Planted, Reference }
+import arenas { Arena, Handle, Links, Mended, Planted, Reference }
 import ./items { Item, at, contents, visit, visit_one_by_one }
 
 data Diagram {
@@ -50,8 +50,8 @@ test "a sound arena has nothing to mend" {
   var plan = diagram()
   before = contents(plan.arena)
   expect plan.arena.broken_references(visit).is_empty()
-  mended = plan.arena.mend(visit)
-  expect mended.redirected.is_empty() and mended.dropped.is_empty()
+  mended = plan.arena.mend(visit, may_remove: each(false, true))
+  expect mended == Mended { removed: Set(), redirected: [], dropped: [] }
   expect contents(plan.arena) == before
 }
 
@@ -60,7 +60,8 @@ test "a wire does without its text, and what a later cut breaks is listed" {
   _ = plan.arena.remove(plan.text)
   mended = plan.arena.mend(visit)
   expect mended.dropped == [Reference { holder: plan.wire, role: :owned, target: plan.text }]
-  expect at(plan.arena, plan.wire).text is none and plan.arena.size() == 8
+  expect at(plan.arena, plan.wire).text is none
+  expect mended.removed.is_empty() and plan.arena.size() == 8
 
   _ = plan.arena.cut([plan.pump], visit)
   expect plan.arena.broken_references(visit)
@@ -80,7 +81,7 @@ test "references follow a pump that's pasted in place, whether or not they're dr
   }
 
   expect mended.redirected == [plan.wire_to_pump(), plan.note_to_pump(), plan.a_to(plan.pump)]
-  expect mended.dropped.is_empty() and plan.arena.size() == 10
+  expect mended.dropped.is_empty() and mended.removed.is_empty() and plan.arena.size() == 10
   expect at(plan.arena, plan.a).children == [pump, plan.wire, plan.valve]
   expect at(plan.arena, plan.wire).ends == [pump, plan.valve]
   expect at(plan.arena, plan.valve).symbols == [plan.style]
@@ -114,7 +115,10 @@ test "a table that leads to another arena is refused, and one that leads to the 
   table = other.plant(cut.piece, visit).handles
   elsewhere = table[plan.pump]
   before = contents(plan.arena)
-  expect plan.arena.mend(visit, table) fails :bad_entry(plan.pump, elsewhere)
+  pump = plan.pump
+  expect plan.arena.mend(visit, table, may_remove: each(false, true)) fails :bad_entry(
+    pump, elsewhere,
+  )
   expect contents(plan.arena) == before
 
   _ = plan.arena.mend(visit, Map.of_pairs([(plan.pump, plan.valve)]))
@@ -145,4 +149,75 @@ test "every owner follows a value that had no owner before the mend" {
   _ = plan.arena.mend(visit, table)
   expect at(plan.arena, plan.a).children[0] == table[plan.pump]
   expect at(plan.arena, plan.b).children == [table[plan.pump]]
+}
+
+test "deleting the pump takes the wire, its text and its tag, if removal is allowed" {
+  var plan = diagram()
+  plan.arena.set_key(plan.tag, "t")
+  _ = plan.arena.cut([plan.pump], visit)
+  expect plan.arena.mend(visit, may_remove: true) == Mended {
+    removed: Set.of([plan.wire, plan.text, plan.tag]),
+    redirected: [],
+    dropped: [plan.note_to_pump(), plan.a_to(plan.pump), plan.a_to(plan.wire)],
+  }
+
+  expect plan.arena.find("t") is none and plan.arena.size() == 5
+  expect plan.arena.lift(plan.arena.handles(), visit).sockets.is_empty()
+}
+
+test "a reference that's redirected to what's then removed counts only as dropped" {
+  var plan = diagram()
+  _ = plan.arena.remove(plan.pump)
+  _ = plan.arena.remove(plan.valve)
+  expect plan.arena.mend(visit, Map.of_pairs([(plan.pump, plan.tag)]), may_remove: true) == Mended {
+    removed: Set.of([plan.wire, plan.text, plan.tag]),
+    redirected: [],
+    dropped: [
+      plan.note_to_pump(),
+      plan.a_to(plan.pump),
+      plan.a_to(plan.wire),
+      plan.a_to(plan.valve),
+    ],
+  }
+
+  expect plan.arena.handles() == [plan.style, plan.note, plan.a, plan.b]
+  expect at(plan.arena, plan.a).children.is_empty() and at(plan.arena, plan.note).about is none
+}
+
+test "a removed holder takes the part that it's redirected to, but not one that had an owner" {
+  var plan = diagram()
+  _ = plan.arena.remove(plan.pump)
+  _ = plan.arena.remove(plan.text)
+  unowned = plan.arena.mend(visit, Map.of_pairs([(plan.text, plan.note)]), may_remove: true)
+  expect unowned.removed == Set.of([plan.wire, plan.tag, plan.note])
+
+  plan = diagram()
+  _ = plan.arena.remove(plan.pump)
+  _ = plan.arena.remove(plan.text)
+  owned = plan.arena.mend(visit, Map.of_pairs([(plan.text, plan.valve)]), may_remove: true)
+  expect owned.removed == Set.of([plan.wire, plan.tag])
+}
+
+test "the references that a removal breaks don't follow the table" {
+  var plan = diagram()
+  _ = plan.arena.remove(plan.pump)
+  mended = plan.arena.mend(visit, Map.of_pairs([(plan.wire, plan.b)]), may_remove: true)
+  expect mended.removed.has(plan.tag) and mended.redirected.is_empty()
+  expect at(plan.arena, plan.a).children == [plan.valve]
+}
+
+// Forgets to take a dropped child out of its list.
+fn keep_children(edit item: Item, edit links: Links) {
+  children = item.children
+  visit(edit item, edit links)
+  item.children = children
+}
+
+test "a mend that's refused for its visitor removes nothing" {
+  var plan = diagram()
+  _ = plan.arena.remove(plan.pump)
+  before = contents(plan.arena)
+  child = plan.a_to(plan.pump)
+  expect plan.arena.mend(keep_children, may_remove: true) fails :mishandled(child)
+  expect contents(plan.arena) == before
 }

@@ -221,3 +221,15 @@ test "a mend that's refused for its visitor removes nothing" {
   expect plan.arena.mend(keep_children, may_remove: true) fails :mishandled(child)
   expect contents(plan.arena) == before
 }
+
+test "a chain of removals leaves the rest of the diagram as it was, whichever way it runs" {
+  var plan = diagram()
+  before = contents(plan.arena)
+  var chain = List.filled_by(200_000, _ => plan.arena.insert(Item { name: "bead" }))
+  if each(false, true) { chain.reverse() }
+  for n in 1..chain.size { at(edit plan.arena, chain[n - 1]).ends = [chain[n]] }
+  _ = plan.arena.remove(chain[chain.size - 1])
+  expect plan.arena.broken_references(visit).size == 1
+  expect plan.arena.mend(visit, may_remove: true).removed.size == chain.size - 1
+  expect contents(plan.arena) == before
+}

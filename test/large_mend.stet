@@ -1,0 +1,55 @@
+// Mends a chain of removals that runs either way, and a group that loses most of its many children.
+// A recursive search would crash here, and a quadratic step wouldn't finish.
+import arenas { Arena, Handle, Links }
+
+const length = 200_000
+
+data Item { children: List<Handle> = [], end: Handle? = none }
+
+fn visit(edit item: Item, edit links: Links) {
+  links.droppable_owned_list(edit item.children)
+  if edit item.end is some(end) { links.external(edit end, "end") }
+}
+
+fn remove_chain(is_reversed: Bool) {
+  var arena = Arena<Item>.new()
+  bystander = arena.insert(Item {})
+  var chain = List.filled_by(length, _ => arena.insert(Item {}))
+  if is_reversed { chain.reverse() }
+  for n in 1..length {
+    if edit arena.get(chain[n - 1]) is some(item) { item.end = chain[n] }
+  }
+
+  _ = arena.remove(chain[length - 1])
+  start = Clock.monotonic()
+  broken = arena.broken_references(visit)
+  was_listed = Clock.monotonic()
+  mended = arena.mend(visit, may_remove: true)
+  Console.print("chain: list {was_listed - start}, mend {Clock.monotonic() - was_listed}")
+
+  if broken.size != 1 { panic("the listing is wrong") }
+  if mended.removed.size != length - 1 or arena.handles() != [bystander] { panic("a link is left") }
+}
+
+fn thin_out_group() {
+  var arena = Arena<Item>.new(), table = Map<Handle, Handle>()
+  children = List.filled_by(length, _ => arena.insert(Item {}))
+  group = arena.insert(Item { children })
+  for n, child in children {
+    _ = arena.remove(child)
+    if n % 4 == 0 { table[child] = arena.insert(Item {}) }
+  }
+
+  start = Clock.monotonic()
+  mended = arena.mend(visit, table)
+  Console.print("group: mend {Clock.monotonic() - start}")
+
+  if mended.dropped.size != length - table.size { panic("a child isn't reported") }
+  if arena.get(group) != Item { children: table.values() } { panic("the children are wrong") }
+}
+
+fn main() {
+  remove_chain(is_reversed: false)
+  remove_chain(is_reversed: true)
+  thin_out_group()
+}

@@ -86,6 +86,62 @@ fn main() {
 
 There's one such socket for each label and value, and it's required if an added value has an external handle with that label to that value. If you don't connect it, it leads to its `origin`, provided that the destination holds that very value. Otherwise an optional handle becomes none, and a required one has the piece refused. The package never guesses a port from its position or contents.
 
+## Mending broken references
+A reference is *broken* if its target finds nothing in the holder's arena. Cutting and removing leave such references as they are, and planting doesn't touch them. `broken_references` lists them, and `mend` repairs them all in one call. Your visitor says which ones a value can do without, by passing them as *droppable*.
+
+```stet
+import local/arenas { Arena, Handle, Links }
+
+data Item { name: Text, children: List<Handle> = [], ends: List<Handle> = [] }
+
+// A group can do without a child, but a wire can't do without an end.
+fn visit(edit item: Item, edit links: Links) {
+  links.droppable_owned_list(edit item.children)
+  for edit end in item.ends { links.external(edit end, "end") }
+}
+
+// Whether the whole document lifts into a piece that needs nothing else.
+fn can_be_saved(plan: Arena<Item>) -> Bool {
+  piece = plan.lift(plan.handles(), visit) catch _ { return false }
+  piece.sockets.is_empty()
+}
+
+fn main() {
+  var plan = Arena<Item>.new()
+  pump = plan.insert(Item { name: "pump" })
+  valve = plan.insert(Item { name: "valve" })
+  wire = plan.insert(Item { name: "wire", ends: [pump, valve] })
+  cellar = plan.insert(Item { name: "cellar", children: [pump, wire, valve] })
+  attic = plan.insert(Item { name: "attic" })
+
+  // Move the pump to the attic. It gets its new owner before the mend, or it would go back to the
+  // cellar. The wire follows it.
+  cut = plan.cut([pump], visit)
+  planted = plan.plant(cut.piece, visit, plan.original_connections(cut.piece))
+  new_pump = planted.handles[pump]
+  if edit plan.get(attic) is some(group) { group.children.push(new_pump) }
+  Console.print("{plan.broken_references(visit).size} {can_be_saved(plan)}")  // 2 false
+  moved = plan.mend(visit, planted.handles)
+  Console.print("{moved}")  // 0 removed, 1 redirected, 1 dropped
+  Console.print("{can_be_saved(plan)}")  // true
+
+  // Delete the valve. The wire goes with it, and both leave the cellar.
+  _ = plan.cut([valve], visit)
+  deleted = plan.mend(visit, may_remove: true)
+  Console.print("{deleted}")  // 1 removed, 0 redirected, 2 dropped
+  Console.print("{plan.has(wire)} {plan.has(cellar)}")  // false true
+  Console.print("{can_be_saved(plan)}")  // true
+}
+```
+A mend takes these steps, or is refused and changes nothing.
+1. A broken reference whose target is in the table is **redirected** to that entry, and keeps its role and place. If the entry isn't a value of this arena, the mend fails with `bad_entry`. Sound references never follow the table, and entries that no broken one needs are ignored.
+2. But an owned reference isn't redirected to a value that had an owner before the call. It stays broken.
+3. A droppable reference that's still broken is **dropped**. It becomes none, or leaves its list.
+4. Any other is **stuck**, and the mend fails with `stuck`, which lists them all.
+5. With `may_remove: true`, their holders are **removed** instead, with all that they own after redirection, and their keys are freed. The references that this breaks are dropped, or have their holders removed in turn. They don't follow the table.
+
+So if you allow removal, pass a group's children as droppable. Otherwise losing one child removes the group and all of the others.
+
 ## Undo and redo
 A snapshot is a plain copy of the arena, and you go back to one by assigning it.
 
@@ -121,9 +177,17 @@ A copy has exactly the values, handles and keys that the arena had. From then on
 | `links.external(edit handle, label)` | makes a required socket | leaves the target | uses the socket's connection |
 | `links.optional(edit handle, label)`, for a `Handle?` | makes an optional socket | leaves the target | uses the connection, or sets the handle to none |
 
-An external or optional handle whose target is in the piece anyway stays a link inside the piece, but never has that target added. The package can't see a handle that the visitor skips, so that one is neither translated nor reported.
+An optional handle is always droppable, and so are those that you pass by these calls. `lift`, `cut` and `plant` treat them like any others with the same role.
 
-The visitor may reorder a value's handles as it goes, merge those that become equal, and drop an optional one that's unconnected. If the value ends up with any other links than that allows, the planting is refused. So it may not drop or relabel other handles when a socket is unconnected, and a handle has to keep its role and label: don't make a label from the handle itself, or from a position that can change. A helper takes `edit links`, which can't be copied. The visitor is run on copies of your values, so keep anything bulky in a `Frozen`.
+| Role | For a `List<Handle>` | For a `Handle?` |
+|-|-|-|
+| owned | `links.droppable_owned_list(edit handles)` | `links.droppable_owned(edit handle)` |
+| shared | `links.droppable_shared_list(edit handles)` | `links.droppable_shared(edit handle)` |
+| external | `links.droppable_external_list(edit handles, label)` | |
+
+An external or optional handle whose target is in the piece anyway stays a link inside the piece, but never has that target added. The package can't see a handle that the visitor skips, so that one is never translated, reported or mended.
+
+The visitor may reorder a value's handles as it goes, merge those that become equal, and drop an optional one that's unconnected. If the value ends up with any other links than that allows, the planting is refused. So it may not drop or relabel other handles when a socket is unconnected, and a handle has to keep its role and label: don't make a label from the handle itself, or from a position that can change. The same goes for each value that a mend changes, and there a slip fails with `mishandled`. A helper takes `edit links`, which can't be copied. The visitor is run on copies of your values, so keep anything bulky in a `Frozen`.
 
 ## The calls
 | Call on an arena | What it does |
@@ -131,17 +195,19 @@ The visitor may reorder a value's handles as it goes, merge those that become eq
 | `insert(value)`, `get(handle)`, `has(handle)`, `remove(handle)`, `size()`, `handles()` | The store itself. You can edit what `get` returns in place. |
 | `insert_shared(key, value)`, `find(key)`, `key_of(handle)`, `set_key(handle, key)`, `clear_key(handle)` | Keys. A value has at most one, and no two values in an arena have the same. |
 | `lift(selection, visit)` | Returns a `Piece`. It fails if a selected, owned or shared handle finds nothing. |
-| `cut(selection, visit)` | Lifts, and removes the selection and what it owns. Returns the `piece`, the `removed` handles and the `broken` references, each with its `holder`, `role` and `target`. Mending those is up to you. |
+| `cut(selection, visit)` | Lifts, and removes the selection and what it owns. Returns the `piece`, the `removed` handles and the `broken` references, each with its `holder`, `role` and `target`. It doesn't mend them. |
 | `plant(piece, visit, connections)` | Returns `handles`, the table from old handles to new ones, and the list of those that were `added`. A value that's left behind isn't in the table. It fails if a required socket lacks a value, a connection names no socket of this planting or leads outside this arena, or a handle can't be translated. |
 | `left_behind(piece, visit)` | Returns the sockets that planting the piece here would have besides its own, by name, and changes nothing. It lists even those whose origins are here. |
 | `original_connections(piece)` | Returns the connections that paste a piece back where it came from. |
+| `broken_references(visit)` | Returns each broken reference, once for each time it's held, and changes nothing. The oldest holder comes first, and one holder's are in the visitor's order. |
+| `mend(visit, table, may_remove)` | Leaves no reference broken. By default the table is empty and nothing may be removed. Returns the `removed` handles, and the `redirected` and `dropped` references of the holders that remain. Those are as they were before the call, in the listing's order. One that's redirected and then dropped counts only as dropped. |
 
 - **Sockets.** `piece.sockets` is a Map by name, with a socket for each label and outside value. Each has its `label`, its `origin` in the source, and `is_required`. If shapes on two layers are lifted together, the names are `layer` and `layer#2`, so loop over the sockets if there may be several. One for a value that's left behind is named by its label and origin, as in `port@00000000000000ab:1`, so its name means the same in every arena.
 - **Reuse.** A reused value keeps the destination's contents, and what only it needed isn't planted. A shared value with no key is copied each time. So is one that an added value owns, and the added values that share it then share the copy.
-- **Pieces.** A piece can be planted any number of times, and written as JSON or bytes if your values can. `selection`, `size()`, `handles()` and `get(handle)` show what's in it. To save a whole arena, lift all of its `handles()`. Mend any broken references first: an owned or shared one has the lift refused, and an external one becomes a socket that has to be connected when you load it.
-- **Printing.** You can put a handle, an error, a `Role`, a `Reference`, a `Socket` or a `Planted` into text. A role prints as `owned` or `external("layer")`, for example.
+- **Pieces.** A piece can be planted any number of times, and written as JSON or bytes if your values can. `selection`, `size()`, `handles()` and `get(handle)` show what's in it. To save a whole arena, lift all of its `handles()`. Call `mend` first if any reference is broken: an owned or shared one has the lift refused, and an external one becomes a socket that has to be connected when you load it.
+- **Printing.** You can put a handle, an error, a `Role`, a `Reference`, a `Socket`, a `Planted` or a `Mended` into text. A role prints as `owned` or `external("layer")`, for example.
 - **Separate documents.** A copy of an arena shares the handles of the values that it starts with. For a document that shares none, plant into a new arena.
-- **Cost.** An insert takes about half a microsecond, mostly to ask the system for its random number. A planting asks once for all of its values. `lift`, `left_behind` and `plant` take time in proportion to the piece, and `cut` also visits every value in the arena. Nothing recurses. A piece of 300,000 values with 200,000 sockets takes about a third of a second to cut, and the same to plant.
+- **Cost.** An insert takes about half a microsecond, mostly to ask the system for its random number. A planting asks once for all of its values. `lift`, `left_behind` and `plant` take time in proportion to the piece, and `cut` also visits every value in the arena. `broken_references` and `mend` take time in proportion to the arena's values and references. Nothing recurses. A piece of 300,000 values with 200,000 sockets takes about a third of a second to cut, and the same to plant. A mend that removes a chain of 200,000 values takes about a tenth of a second.
 
 ## What's proved
 **The store**

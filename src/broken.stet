@@ -7,11 +7,22 @@ pub fn Arena.broken_references<T: Owned + Copy>(
   self,
   visit: pure fn(edit T, edit Links),
 ) -> List<Reference> {
-  references_where(@graph(value => links_of(value, visit)), (_, link) => not @has(link.target))
+  references_where(@graph(visit), (_, link) => not @has(link.target))
+}
+
+internal fn Arena.graph<T: Owned + Copy>(self, visit: pure fn(edit T, edit Links)) -> Graph {
+  @graph_by(value => links_of(value, visit))
+}
+
+internal fn Arena.undroppable_graph<T: Owned + Copy>(
+  self,
+  visit: pure fn(edit T, edit Links),
+) -> Graph {
+  @graph_by(value => undroppable_links_of(value, visit))
 }
 
 // Returns the links that a function finds in each value, oldest first.
-fn Arena.graph(self, find_links: pure fn(T) -> List<Link>) -> Graph {
+fn Arena.graph_by(self, find_links: pure fn(T) -> List<Link>) -> Graph {
   // Unlike the sort in `handles`, this one takes linear time in whatever order removals left them.
   var holders = @values.keys(), graph = Graph()
   holders.sort_by_int(holder => Int(holder.number))

@@ -39,29 +39,34 @@ pub fn Arena.mend<T: Owned + Copy>(
   table: Map<Handle, Handle> = Map(),
   may_remove: Bool = false,
 ) -> Mended fails MendError {
-  graph = @graph(value => links_of(value, visit))
-  undroppable = @graph(value => undroppable_links_of(value, visit))
-  var planned = repairs_for(graph, table)
-  stuck = references_where(undroppable, (_, link) => planned.redirected_end(link) is none)
-  if not stuck.is_empty() {
-    if not may_remove { fail :stuck(stuck) }
-    planned.removed = planned.removals(stuck, graph, undroppable)
-  }
+  graph = @graph(visit)
+  undroppable = @undroppable_graph(visit)
+  redirection = redirection_for(graph, table)
+  stuck = references_where(undroppable, (_, link) => redirection.end_of(link) is none)
+  if not stuck.is_empty() and not may_remove { fail :stuck(stuck) }
 
-  repairs = Frozen.of(planned)
+  removed = redirection.removals(stuck, graph, undroppable)
+  repairs = Frozen.of(Repairs { redirection, removed })
   repaired = @repair_all(graph, repairs, visit)
 
   // Nothing can be refused from here on.
-  for holder, value in take repaired { @values[holder] = value }
+  @replace_all(repaired)
   @remove_all(repairs.removed)
-  Mended {
-    removed: repairs.removed,
-    redirected: references_where(graph, (holder, link) => {
-      repairs.new_end(link) is some(end) and end != link.target and @has(holder)
-    }),
-    dropped: references_where(
-      graph,
-      (holder, link) => repairs.new_end(link) is none and @has(holder),
-    ),
-  }
+  repairs.report(graph)
+}
+
+fn Arena.replace_all(edit self, take values: Map<Handle, T>) {
+  for handle, value in take values { @values[handle] = value }
+}
+
+fn Repairs.report(self, graph: Graph) -> Mended {
+  redirected = references_where(graph, (holder, link) => {
+    @new_end(link) is some(end) and end != link.target and not @removed.has(holder)
+  })
+
+  dropped = references_where(graph, (holder, link) => {
+    @new_end(link) is none and not @removed.has(holder)
+  })
+
+  Mended { removed: @removed, redirected, dropped }
 }

@@ -1,15 +1,16 @@
 // Works out where a mend sends each link, and has the visitor put it there.
 part of arenas
 
-internal type Repairs {
+type Redirection {
   // The target of each broken link, with its entry in the table if it has one.
   entries: Map<Handle, Handle?>,
   // The values that had an owner before the mend.
   owned: Set<Handle>,
-  removed: Set<Handle> = Set(),
 }
 
-fn repairs_for(graph: Graph, table: Map<Handle, Handle>) -> Repairs fails MendError {
+internal type Repairs { redirection: Redirection, removed: Set<Handle> }
+
+fn redirection_for(graph: Graph, table: Map<Handle, Handle>) -> Redirection fails MendError {
   var entries = Map<Handle, Handle?>(), owned = Set<Handle>()
   for _, links in graph {
     for link in links {
@@ -23,38 +24,50 @@ fn repairs_for(graph: Graph, table: Map<Handle, Handle>) -> Repairs fails MendEr
     }
   }
 
-  Repairs { entries, owned }
+  Redirection { entries, owned }
 }
 
 // Returns where a link leads after redirection, or none if it's still broken.
-fn Repairs.redirected_end(self, link: Link) -> Handle? {
+fn Redirection.end_of(self, link: Link) -> Handle? {
   entry = try (@entries.get(link.target) else return link.target)
   if link.role is :owned and @owned.has(entry) { none } else { entry }
 }
 
 // Returns the holders of the stuck references, and all that has to be removed with them.
-fn Repairs.removals(self, stuck: [Reference], graph: Graph, undroppable: Graph) -> Set<Handle> {
-  // In this graph, a value leads to what goes when it does: its parts, and those that can't do
-  // without it. So one search finds a whole chain of removals.
-  var takes = Graph()
-  takes.reserve(graph.size)
+fn Redirection.removals(self, stuck: [Reference], graph: Graph, undroppable: Graph) -> Set<Handle> {
+  if stuck.is_empty() { return Set() }
+  Set.of(
+    reach(@casualties(graph, undroppable), stuck.map(reference => reference.holder), _ => true)
+  )
+}
+
+// Returns a graph in which each value leads to what goes when it does: its parts, and the values
+// that can't do without it. So one search finds a whole chain of removals.
+fn Redirection.casualties(self, graph: Graph, undroppable: Graph) -> Graph {
+  var casualties = Graph()
+  casualties.reserve(graph.size)
   for holder, links in graph {
-    takes[holder] = links.filter_map(link => if link.role is :owned { @moved(link) } else { none })
+    casualties[holder] = links.filter_map(link => @part_of(link))
   }
 
   for holder, links in undroppable {
     for link in links {
-      end = @redirected_end(link) else continue
-      takes[end].push(Link { role: :owned, target: holder })
+      end = @end_of(link) else continue
+      casualties[end].push(Link { role: :owned, target: holder })
     }
   }
 
-  Set.of(reach(takes, stuck.map(reference => reference.holder), _ => true))
+  casualties
+}
+
+// Returns what an owned link becomes after redirection, or none for any other.
+fn Redirection.part_of(self, link: Link) -> Link? {
+  if link.role is :owned { Link { role: :owned, target: try @end_of(link) } } else { none }
 }
 
 // Returns where a link leads after the mend, or none if it's left with nowhere to lead.
 internal fn Repairs.new_end(self, link: Link) -> Handle? {
-  end = try @redirected_end(link)
+  end = try @redirection.end_of(link)
   if @removed.has(end) { none } else { end }
 }
 

@@ -17,7 +17,9 @@ part src/cut
 part src/broken
 part src/repairs
 part src/mend
+part src/mend_rules
 part proofs/lift
+part proofs/mend
 part proofs/plan
 part proofs/wiring
 

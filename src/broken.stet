@@ -7,32 +7,62 @@ pub fn Arena.broken_references<T: Owned + Copy>(
   self,
   visit: pure fn(edit T, edit Links),
 ) -> List<Reference> {
+  claim every holder, value in @values {
+    every link in links_of(value, visit) { @has(link.target) or result.has(link.held_by(holder)) }
+  }
+
+  claim every reference in result { @holds(reference, visit) and not @has(reference.target) }
+
   references_where(@graph(visit), (_, link) => not @has(link.target))
 }
 
+// Returns the links of every value, oldest first.
 internal fn Arena.graph<T: Owned + Copy>(self, visit: pure fn(edit T, edit Links)) -> Graph {
-  @graph_by(value => links_of(value, visit))
+  claim @is_mapped_by(result, visit) and every handle: Handle { result.has(handle) == @has(handle) }
+
+  var graph = Graph()
+  graph.reserve(@size())
+  for holder in @oldest_first() { graph[holder] = links_of(@values[holder], visit) }
+  graph
 }
 
 internal fn Arena.undroppable_graph<T: Owned + Copy>(
   self,
   visit: pure fn(edit T, edit Links),
 ) -> Graph {
-  @graph_by(value => undroppable_links_of(value, visit))
+  claim every handle: Handle { result.has(handle) == @has(handle) }
+  claim every handle, links in result {
+    undroppable_links_of(@values[handle], visit) returns _
+      and links == undroppable_links_of(@values[handle], visit)
+  }
+
+  var graph = Graph()
+  graph.reserve(@size())
+  for holder in @oldest_first() { graph[holder] = undroppable_links_of(@values[holder], visit) }
+  graph
 }
 
-// Returns the links that a function finds in each value, oldest first.
-fn Arena.graph_by(self, find_links: pure fn(T) -> List<Link>) -> Graph {
-  // Unlike the sort in `handles`, this one takes linear time in whatever order removals left them.
-  var holders = @values.keys(), graph = Graph()
-  holders.sort_by_int(holder => Int(holder.number))
-  graph.reserve(holders.size)
-  for holder in holders { graph[holder] = find_links(@values[holder]) }
-  graph
+// Like `handles`, but its radix sort takes linear time however removals have shuffled the values.
+fn Arena.oldest_first(self) -> List<Handle> {
+  claim every handle: Handle { result.has(handle) == @has(handle) }
+
+  var handles = @values.keys()
+  handles.sort_by_int(handle => Int(handle.number))
+  handles
 }
 
 // Returns the references whose holder and link pass a test, in the graph's order.
 fn references_where(graph: Graph, passes: pure fn(Handle, Link) -> Bool) -> List<Reference> {
+  claim every holder, links in graph {
+    every link in links {
+      if passes(holder, link) { result.has(link.held_by(holder)) }
+    }
+  }
+
+  claim every reference in result {
+    has_reference(graph, reference) and passes(reference.holder, reference.link())
+  }
+
   var references = List<Reference>()
   for holder, links in graph {
     for link in links {
@@ -42,3 +72,9 @@ fn references_where(graph: Graph, passes: pure fn(Handle, Link) -> Bool) -> List
 
   references
 }
+
+spec fn has_reference(graph: Graph, reference: Reference) -> Bool {
+  graph.has(reference.holder) and graph[reference.holder].has(reference.link())
+}
+
+spec fn Reference.link(self) -> Link { Link { role: @role, target: @target } }

@@ -39,27 +39,125 @@ pub fn Arena.mend<T: Owned + Copy>(
   table: Map<Handle, Handle> = Map(),
   may_remove: Bool = false,
 ) -> Mended fails MendError {
+  spec mending = Mending {
+    graph: (old self).graph(visit),
+    undroppable: (old self).undroppable_graph(visit),
+    table,
+  }
+
+  // No reference is left broken, and a refusal changes nothing.
+  claim if succeeds {
+    every _, value in @values {
+      every link in links_of(value, visit) { @has(link.target) }
+    }
+  }
+
+  claim if fails { identical(self, old self) }
+
+  // `removed` is exactly what the arena has lost, and every other value keeps its handle and key.
+  claim if succeeds {
+    every handle: Handle {
+      if result.removed.has(handle) {
+        (old self).has(handle) and @has_expired(handle)
+      } else {
+        @has(handle) == (old self).has(handle) and @key_of(handle) == (old self).key_of(handle)
+      }
+    }
+  }
+
+  // A value is left alone if all that it referred to is still here.
+  claim if succeeds {
+    every holder, value in old @values {
+      if @has(holder) and links_of(value, visit).all(link => @has(link.target)) {
+        @agrees_on(holder, old self)
+      }
+    }
+  }
+
+  // Nothing is removed unless that's allowed, and then only what the rules call for.
+  claim if succeeds { may_remove or result.removed.is_empty() }
+  claim if succeeds and mending.is_consistent() { mending.calls_for(result.removed) }
+
+  // Each link keeps its role and leads where the rules say, and the report tells which changed.
+  claim if succeeds {
+    every holder, value in @values {
+      mending.translates(mending.graph[holder], links_of(value, visit), result.removed)
+    }
+  }
+
+  claim if succeeds {
+    mending.has_good_entries() and mending.is_reported_by(result)
+  }
+
+  // It's refused only for a true reason.
+  claim if fails MendError(error) {
+    match error {
+      :bad_entry(target, entry) => mending.is_bad_entry(target, entry)
+      :stuck(references) => not may_remove
+        and not references.is_empty()
+        and if mending.is_consistent() { mending.has_just_stuck(references) }
+      :mishandled(reference) => @has(reference.holder)
+        and any repairs: Frozen<Repairs> { misrepairs(@values[reference.holder], repairs, visit) }
+    }
+  }
+
   graph = @graph(visit)
   undroppable = @undroppable_graph(visit)
   redirection = redirection_for(graph, table)
   stuck = references_where(undroppable, (_, link) => redirection.end_of(link) is none)
+  proof stuck_ones_agree(mending, redirection, stuck)
   if not stuck.is_empty() and not may_remove { fail :stuck(stuck) }
 
   removed = redirection.removals(stuck, graph, undroppable)
+  prove if mending.is_consistent() { mending.calls_for(removed) } by {
+    removals_agree(mending, redirection, stuck, removed)
+  }
+
   repairs = Frozen.of(Repairs { redirection, removed })
-  repaired = @repair_all(graph, repairs, visit)
+  values = @repair_all(graph, repairs, visit)
 
   // Nothing can be refused from here on.
-  @replace_all(repaired)
+  spec new = values
+  @replace_all(values)
   @remove_all(repairs.removed)
-  repairs.report(graph)
+  prove every holder, value in @values {
+    graph.has(holder)
+      and not repairs.removed.has(holder)
+      and identical(value, if new.has(holder) { new[holder] } else { (old @values)[holder] })
+  }
+
+  prove every holder, value in @values {
+    mending.translates(graph[holder], links_of(value, visit), repairs.removed)
+      and every link in links_of(value, visit) { @has(link.target) }
+  } by {
+    links_agree(mending, repairs, holder, links_of(value, visit))
+  }
+
+  prove every holder, links in graph {
+    if links.all(link => @has(link.target)) { not repairs.changes(holder, links) }
+  }
+
+  mended = repairs.report(graph)
+  proof reports_agree(mending, repairs, mended)
+  mended
 }
 
 fn Arena.replace_all(edit self, take values: Map<Handle, T>) {
+  proved require every handle, _ in values { @has(handle) }
+  claim identical(@keys, old @keys) and @issued == old @issued
+  claim every handle: Handle {
+    identical(
+      @get(handle),
+      if (old values).has(handle) { (old values).get(handle) } else { (old self).get(handle) },
+    )
+  }
+
   for handle, value in take values { @values[handle] = value }
 }
 
 fn Repairs.report(self, graph: Graph) -> Mended {
+  claim identical(result.removed, @removed) and @is_reported_by(result, graph)
+
   redirected = references_where(graph, (holder, link) => {
     @new_end(link) is some(end) and end != link.target and not @removed.has(holder)
   })

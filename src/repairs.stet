@@ -11,9 +11,36 @@ type Redirection {
 internal type Repairs { redirection: Redirection, removed: Set<Handle> }
 
 fn redirection_for(graph: Graph, table: Map<Handle, Handle>) -> Redirection fails MendError {
+  spec mending = Mending { graph, undroppable: Graph(), table }
+
+  claim succeeds == mending.has_good_entries()
+  claim if succeeds { mending.is_followed_by(result) }
+  claim if fails MendError(error) {
+    error is :bad_entry(target, entry) and mending.is_bad_entry(target, entry)
+  }
+
   var entries = Map<Handle, Handle?>(), owned = Set<Handle>()
   for _, links in graph {
-    for link in links {
+    invariant every target, entry in entries {
+      not graph.has(target) and entry == table.get(target)
+    }
+
+    invariant every handle in owned { mending.has_owner(handle) }
+    invariant every holder, earlier in graph {
+      _rest.has(holder) or every link in earlier { is_noted(link, graph, entries, owned) }
+    }
+
+    spec before = Redirection { entries, owned }
+    for at, link in links {
+      invariant every target, entry in entries {
+        not graph.has(target) and entry == table.get(target)
+      }
+
+      invariant every handle in owned { mending.has_owner(handle) }
+      invariant every target, _ in before.entries { entries.has(target) }
+      invariant every handle in before.owned { owned.has(handle) }
+      invariant every earlier in links[..at] { is_noted(earlier, graph, entries, owned) }
+
       if not graph.has(link.target) {
         entry = table.get(link.target)
         if entry is some(new) and not graph.has(new) { fail :bad_entry(link.target, new) }
@@ -35,6 +62,11 @@ fn Redirection.end_of(self, link: Link) -> Handle? {
 
 // Returns the holders of the stuck references, and all that has to be removed with them.
 fn Redirection.removals(self, stuck: [Reference], graph: Graph, undroppable: Graph) -> Set<Handle> {
+  proved require every reference in stuck { graph.has(reference.holder) }
+  claim if stuck.is_empty() { result.is_empty() }
+  claim every handle in result { graph.has(handle) }
+  claim @removes_just(result, stuck, graph, undroppable)
+
   if stuck.is_empty() { return Set() }
   Set.of(
     reach(@casualties(graph, undroppable), stuck.map(reference => reference.holder), _ => true)
@@ -44,14 +76,47 @@ fn Redirection.removals(self, stuck: [Reference], graph: Graph, undroppable: Gra
 // Returns a graph in which each value leads to what goes when it does: its parts, and the values
 // that can't do without it. So one search finds a whole chain of removals.
 fn Redirection.casualties(self, graph: Graph, undroppable: Graph) -> Graph {
+  claim every handle: Handle { result.has(handle) == graph.has(handle) }
+  claim @lists_only_casualties(result, graph, undroppable)
+  claim every holder, links in graph {
+    every link in links {
+      if @part_of(link) is some(part) { result[holder].has(part) }
+    }
+  }
+
+  claim every holder, links in undroppable {
+    every link in links { @is_listed(holder, link, result) }
+  }
+
   var casualties = Graph()
   casualties.reserve(graph.size)
   for holder, links in graph {
     casualties[holder] = links.filter_map(link => @part_of(link))
   }
 
+  prove every holder, links in graph {
+    casualties.has(holder) and casualties[holder] == links.filter_map(link => @part_of(link))
+  }
+
+  prove every holder, links in graph {
+    every link in links {
+      if @part_of(link) is some(part) { casualties[holder].has(part) }
+    }
+  }
+
+  spec parts = casualties
   for holder, links in undroppable {
-    for link in links {
+    invariant extends(casualties, parts) and @lists_only_casualties(casualties, graph, undroppable)
+    invariant every other, earlier in undroppable {
+      _rest.has(other) or every link in earlier { @is_listed(other, link, casualties) }
+    }
+
+    spec before = casualties
+    for at, link in links {
+      invariant extends(casualties, before)
+        and @lists_only_casualties(casualties, graph, undroppable)
+      invariant every earlier in links[..at] { @is_listed(holder, earlier, casualties) }
+
       end = @end_of(link) else continue
       casualties[end].push(Link { role: :owned, target: holder })
     }
@@ -84,6 +149,32 @@ fn Arena.repair_all<T: Owned + Copy>(
   repairs: Frozen<Repairs>,
   visit: pure fn(edit T, edit Links),
 ) -> Map<Handle, T> fails MendError {
+  proved require @is_mapped_by(graph, visit)
+  claim if succeeds {
+    every holder: Handle {
+      result.has(holder) == (graph.has(holder) and repairs.changes(holder, graph[holder]))
+    }
+  }
+
+  claim if succeeds {
+    every holder, value in result {
+      links_of(value, visit) returns _ and repairs.translates(graph[holder], links_of(value, visit))
+    }
+  }
+
+  claim if succeeds {
+    every holder, value in result {
+      repaired(@values[holder], repairs, visit) returns _
+        and identical(value, repaired(@values[holder], repairs, visit))
+    }
+  }
+
+  claim if fails MendError(error) {
+    error is :mishandled(reference)
+      and @has(reference.holder)
+      and misrepairs(@values[reference.holder], repairs, visit)
+  }
+
   var values = Map<Handle, T>()
   for holder, links in graph {
     if repairs.removed.has(holder) { continue }
@@ -104,13 +195,162 @@ fn repair<T: Owned + Copy>(
   repairs: Frozen<Repairs>,
   visit: pure fn(edit T, edit Links),
 ) -> T fails MendError {
-  repaired = visited(value, :repair(repairs), visit)
-  found = links_of(repaired, visit)
+  proved require links_of(value, visit) returns _ and links == links_of(value, visit)
+  claim if succeeds {
+    links_of(result, visit) returns _ and repairs.translates(links, links_of(result, visit))
+  }
+
+  claim if succeeds {
+    repaired(value, repairs, visit) returns _ and identical(result, repaired(value, repairs, visit))
+  }
+
+  claim if fails MendError(error) {
+    error is :mishandled(reference)
+      and reference.holder == holder
+      and misrepairs(value, repairs, visit)
+  }
+
+  new = repaired(value, repairs, visit)
+  found = links_of(new, visit)
   if found != links.filter_map(link => repairs.moved(link)) {
     fault = stray_or_lost(links, link => repairs.moved(link), found)
       else not_replaced_once(value, links, link => repairs.moved(link), visit)
     if fault is some(link) { fail :mishandled(link.held_by(holder)) }
   }
 
-  repaired
+  new
+}
+
+internal fn repaired<T: Owned + Copy>(
+  value: T,
+  repairs: Frozen<Repairs>,
+  visit: pure fn(edit T, edit Links),
+) -> T {
+  visited(value, :repair(repairs), visit)
+}
+
+spec fn is_noted(
+  link: Link,
+  graph: Graph,
+  entries: Map<Handle, Handle?>,
+  owned: Set<Handle>,
+) -> Bool {
+  if graph.has(link.target) {
+    link.role is not :owned or owned.has(link.target)
+  } else {
+    entries.has(link.target) and if entries[link.target] is some(entry) { graph.has(entry) }
+  }
+}
+
+spec fn Redirection.is_listed(self, holder: Handle, link: Link, casualties: Graph) -> Bool {
+  if @end_of(link) is some(end) {
+    casualties.has(end) and casualties[end].has(Link { role: :owned, target: holder })
+  }
+}
+
+spec fn Redirection.lists_only_casualties(
+  self,
+  casualties: Graph,
+  graph: Graph,
+  undroppable: Graph,
+) -> Bool {
+  every handle, links in casualties {
+    every link in links { @takes(handle, link.target, graph, undroppable) }
+  }
+}
+
+spec fn extends(graph: Graph, before: Graph) -> Bool {
+  every handle, links in before {
+    graph.has(handle) and every link in links { graph[handle].has(link) }
+  }
+}
+
+// Whether removing one value removes another.
+spec fn Redirection.takes(
+  self,
+  handle: Handle,
+  other: Handle,
+  graph: Graph,
+  undroppable: Graph,
+) -> Bool {
+  (graph.has(handle)
+      and any link in graph[handle] { link.role is :owned and @end_of(link) == other })
+    or (undroppable.has(other) and any link in undroppable[other] { @end_of(link) == handle })
+}
+
+// Whether these include the holders of the stuck references, and all that any of them takes.
+spec fn Redirection.is_closed(
+  self,
+  handles: SpecSet<Handle>,
+  stuck: [Reference],
+  graph: Graph,
+  undroppable: Graph,
+) -> Bool {
+  stuck.all(reference => handles.has(reference.holder)) and every handle, _ in graph {
+    every other, _ in graph {
+      if handles.has(handle) and @takes(handle, other, graph, undroppable) { handles.has(other) }
+    }
+  }
+}
+
+spec fn Redirection.removes_just(
+  self,
+  removed: Set<Handle>,
+  stuck: [Reference],
+  graph: Graph,
+  undroppable: Graph,
+) -> Bool {
+  opaque
+  @is_closed(SpecSet.of(removed.keys()), stuck, graph, undroppable)
+    and every other: SpecSet<Handle> {
+      if @is_closed(other, stuck, graph, undroppable) {
+        every handle in removed { other.has(handle) }
+      }
+    }
+}
+
+spec fn lists_stuck(stuck: [Reference], redirection: Redirection, undroppable: Graph) -> Bool {
+  every reference: Reference {
+    stuck.has(reference)
+      == (has_reference(undroppable, reference) and redirection.end_of(reference.link()) is none)
+  }
+}
+
+spec fn Repairs.is_reported_by(self, mended: Mended, graph: Graph) -> Bool {
+  opaque
+  identical(mended.removed, @removed) and every reference: Reference {
+    remains = has_reference(graph, reference) and not @removed.has(reference.holder)
+    end = @new_end(reference.link())
+    mended.dropped.has(reference) == (remains and end is none)
+      and mended.redirected.has(reference)
+        == (remains and end is not none and end != reference.target)
+  }
+}
+
+spec fn Repairs.changes(self, holder: Handle, links: [Link]) -> Bool {
+  not @removed.has(holder) and any link in links { @new_end(link) != link.target }
+}
+
+spec fn Repairs.translates(self, before: [Link], after: [Link]) -> Bool {
+  opaque
+  (every link in before {
+    if @moved(link) is some(new) { after.has(new) }
+  })
+    and every new in after {
+      any link in before { @moved(link) == new }
+    }
+}
+
+// Whether the visitor does anything to a value's links but replace or drop each in its place.
+internal spec fn misrepairs<T: Owned + Copy>(
+  value: T,
+  repairs: Frozen<Repairs>,
+  visit: pure fn(edit T, edit Links),
+) -> Bool {
+  opaque
+  links_of(value, visit) returns _
+    and repaired(value, repairs, visit) returns _
+    and links_of(repaired(value, repairs, visit), visit) returns _
+    and links_of(repaired(value, repairs, visit), visit)
+      != links_of(value, visit).filter_map(link => repairs.moved(link))
 }

@@ -1,0 +1,76 @@
+// Shows that a mend's Repairs do what the rules of mending say.
+part of arenas
+
+proof fn stuck_ones_agree(mending: Mending, redirection: Redirection, stuck: [Reference]) {
+  require mending.is_followed_by(redirection)
+    and lists_stuck(stuck, redirection, mending.undroppable)
+  claim if mending.is_consistent() { mending.has_just_stuck(stuck) }
+}
+
+proof fn removals_agree(
+  mending: Mending,
+  redirection: Redirection,
+  stuck: [Reference],
+  removed: Set<Handle>,
+) {
+  require mending.is_followed_by(redirection) and mending.has_good_entries()
+  require mending.is_consistent() and mending.has_just_stuck(stuck)
+  require redirection.removes_just(removed, stuck, mending.graph, mending.undroppable)
+  claim mending.calls_for(removed)
+
+  closed_is_settled(mending, redirection, stuck, SpecSet.of(removed.keys()))
+  prove every other: SpecSet<Handle> {
+    if mending.is_settled_by(other) {
+      every handle in removed { other.has(handle) }
+    }
+  } by {
+    closed_is_settled(mending, redirection, stuck, other)
+  }
+}
+
+proof fn closed_is_settled(
+  mending: Mending,
+  redirection: Redirection,
+  stuck: [Reference],
+  handles: SpecSet<Handle>,
+) {
+  require mending.is_followed_by(redirection) and mending.has_good_entries()
+  require mending.is_consistent() and mending.has_just_stuck(stuck)
+  claim mending.is_settled_by(handles)
+    == redirection.is_closed(handles, stuck, mending.graph, mending.undroppable)
+
+  prove every holder, links in mending.undroppable {
+    every link in links {
+      redirection.end_of(link) == mending.redirected_end(link)
+        and stuck.has(link.held_by(holder)) == (redirection.end_of(link) is none)
+    }
+  }
+}
+
+// A value that stays is either repaired, or has only links that stay as they are.
+proof fn links_agree(mending: Mending, repairs: Repairs, holder: Handle, after: [Link]) {
+  spec before = mending.graph[holder]
+
+  require mending.is_followed_by(repairs.redirection) and mending.has_good_entries()
+  require mending.graph.has(holder) and not repairs.removed.has(holder)
+  require if repairs.changes(holder, before) {
+    repairs.translates(before, after)
+  } else {
+    after == before
+  }
+
+  claim mending.translates(before, after, repairs.removed)
+  claim every link in after {
+    mending.graph.has(link.target) and not repairs.removed.has(link.target)
+  }
+
+  prove every link in before {
+    repairs.new_end(link) == mending.new_end(link, repairs.removed)
+  }
+}
+
+proof fn reports_agree(mending: Mending, repairs: Repairs, mended: Mended) {
+  require mending.is_followed_by(repairs.redirection)
+    and repairs.is_reported_by(mended, mending.graph)
+  claim mending.is_reported_by(mended)
+}

@@ -1,0 +1,120 @@
+// The terms of `mend`'s claims. They work out what should happen from the arena's links and the
+// table alone. Keep them apart from `Redirection` and `Repairs`, or one slip could change both.
+part of arenas
+
+internal spec data Mending {
+  // Each value's links before the mend, and those of them that aren't droppable.
+  graph: Graph,
+  undroppable: Graph,
+  table: Map<Handle, Handle>,
+}
+
+internal spec fn Mending.has_owner(self, handle: Handle) -> Bool {
+  any _, links in @graph { links.has(Link { role: :owned, target: handle }) }
+}
+
+// Where a link should lead after redirection, or none if it should still be broken.
+internal spec fn Mending.redirected_end(self, link: Link) -> Handle? {
+  if @graph.has(link.target) { return link.target }
+  entry = try @table.get(link.target)
+  if link.role is :owned and @has_owner(entry) { none } else { entry }
+}
+
+// Where a link should lead in the end, or none if it should be dropped.
+internal spec fn Mending.new_end(self, link: Link, removed: Set<Handle>) -> Handle? {
+  if @redirected_end(link) is some(end) and not removed.has(end) { end } else { none }
+}
+
+// Whether the table's entry for each broken link, if it has one, is in the arena.
+internal spec fn Mending.has_good_entries(self) -> Bool {
+  every _, links in @graph {
+    every link in links {
+      if not @graph.has(link.target) and @table.get(link.target) is some(entry) {
+        @graph.has(entry)
+      }
+    }
+  }
+}
+
+spec fn Mending.is_bad_entry(self, target: Handle, entry: Handle) -> Bool {
+  @table.get(target) == entry
+    and not @graph.has(entry)
+    and not @graph.has(target)
+    and any _, links in @graph { links.any(link => link.target == target) }
+}
+
+// Whether the visitor passed the same handles both times that it was asked. It can't tell those
+// apart, but the prover only knows that of a visitor that it has looked into.
+internal spec fn Mending.is_consistent(self) -> Bool {
+  opaque
+  every holder, links in @undroppable {
+    @graph.has(holder) and every link in links { @graph[holder].has(link) }
+  }
+}
+
+// Whether these are just the references that can be neither redirected nor dropped.
+internal spec fn Mending.has_just_stuck(self, references: [Reference]) -> Bool {
+  every reference: Reference {
+    references.has(reference)
+      == (has_reference(@undroppable, reference) and @redirected_end(reference.link()) is none)
+  }
+}
+
+// Whether removing these values leaves no part of a removed value, and no holder of a link that's
+// neither droppable nor sound.
+internal spec fn Mending.is_settled_by(self, removed: SpecSet<Handle>) -> Bool {
+  (every holder, links in @undroppable {
+    every link in links {
+      removed.has(holder) or (@redirected_end(link) is some(end) and not removed.has(end))
+    }
+  })
+    and every holder, links in @graph {
+      every link in links {
+        if removed.has(holder) and link.role is :owned and @redirected_end(link) is some(part) {
+          removed.has(part)
+        }
+      }
+    }
+}
+
+// Whether these are just the values that the rules call for removing.
+internal spec fn Mending.calls_for(self, removed: Set<Handle>) -> Bool {
+  opaque
+  @is_settled_by(SpecSet.of(removed.keys())) and every other: SpecSet<Handle> {
+    if @is_settled_by(other) {
+      every handle in removed { other.has(handle) }
+    }
+  }
+}
+
+// Whether a report has just the references of remaining holders that were redirected or dropped.
+spec fn Mending.is_reported_by(self, mended: Mended) -> Bool {
+  opaque
+  every reference: Reference {
+    remains = has_reference(@graph, reference) and not mended.removed.has(reference.holder)
+    end = @new_end(reference.link(), mended.removed)
+    mended.dropped.has(reference) == (remains and end is none)
+      and mended.redirected.has(reference)
+        == (remains and end is not none and end != reference.target)
+  }
+}
+
+// Whether a mended value has the links that it should, given those that it had.
+spec fn Mending.translates(self, before: [Link], after: [Link], removed: Set<Handle>) -> Bool {
+  opaque
+  (every link in before {
+    if @new_end(link, removed) is some(target) { after.has(Link { role: link.role, target }) }
+  })
+    and every new in after {
+      any link in before {
+        link.role == new.role and @new_end(link, removed) == new.target
+      }
+    }
+}
+
+// Whether a redirection follows the rules, for each link of the arena.
+spec fn Mending.is_followed_by(self, redirection: Redirection) -> Bool {
+  every _, links in @graph {
+    every link in links { redirection.end_of(link) == @redirected_end(link) }
+  }
+}

@@ -5,7 +5,7 @@ part proofs/visitor
 
 import ./arenas {
   Arena, Cut, Handle, Job, Link, Links, Piece, Planted, Planting, Role, Wiring, disobeys, links_of,
-  rewired,
+  links_with, rewired, undroppable_links_of,
 }
 
 pub data Node {
@@ -14,6 +14,13 @@ pub data Node {
   styles: List<Handle>,
   anchors: List<(Text, Handle)>,
   pins: List<(Text, Handle?)>,
+  // These are passed as droppable.
+  children: List<Handle>,
+  fonts: List<Handle>,
+  guides: List<Handle>,
+  guide_label: Text,
+  caption: Handle?,
+  theme: Handle?,
 }
 
 pub fn lift(arena: Arena<Node>, selection: [Handle]) -> Piece<Node> { arena.lift(selection, visit) }
@@ -95,9 +102,31 @@ spec fn is_planted_as(original: Node, planted: Node, planting: Planting<Node>) -
       planted.anchors[i].0 == anchor.0
         and is_new_end(anchor.0, anchor.1, planted.anchors[i].1, planting)
     })
-    and every i, pin in original.pins {
+    and (every i, pin in original.pins {
       planted.pins[i].0 == pin.0 and is_new_end(pin.0, pin.1, planted.pins[i].1, planting)
-    }
+    })
+    and are_droppables_planted_as(original, planted, planting)
+}
+
+// A droppable handle is planted like any other with its role, so none is dropped.
+spec fn are_droppables_planted_as(original: Node, planted: Node, planting: Planting<Node>) -> Bool {
+  table = planting.table
+  planted.children.size == original.children.size
+    and planted.fonts.size == original.fonts.size
+    and planted.guides.size == original.guides.size
+    and planted.guide_label == original.guide_label
+    and (every i, child in original.children { table.get(child) == planted.children[i] })
+    and (every i, font in original.fonts { table.get(font) == planted.fonts[i] })
+    and (every i, guide in original.guides {
+      is_new_end(original.guide_label, guide, planted.guides[i], planting)
+    })
+    and is_entry_of(original.caption, planted.caption, table)
+    and is_entry_of(original.theme, planted.theme, table)
+}
+
+spec fn is_entry_of(before: Handle?, after: Handle?, table: Map<Handle, Handle>) -> Bool {
+  target = before else return after is none
+  table.has(target) and after == table.get(target)
 }
 
 // Whether an external or optional handle with this label should go from `before` to `after`.

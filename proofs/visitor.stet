@@ -7,67 +7,99 @@ fn visit(edit node: Node, edit links: Links) {
     links.job is :collect(after) and after == before + (old node).links()
   }
 
-  claim if job is :rewire(wiring) { node.is_rewiring_of(old node, wiring) }
+  claim if job is :collect_undroppable(before) {
+    links.job is :collect_undroppable(after) and after == before + (old node).undroppable_links()
+  }
 
-  for at, edit part in node.parts {
-    invariant has_met(links, job, owned_links((old node).parts[..at]))
-    invariant if job is :rewire(wiring) {
-      every i in 0..at { node.parts[i] == end_of(wiring, :owned, (old node).parts[i]) }
+  claim if job is :rewire(_) | :repair(_) { node.is_result_of(job, old node) }
+
+  pass_parts(edit node.parts, edit links)
+  pass_styles(edit node.styles, edit links)
+  pass_anchors(edit node.anchors, edit links)
+  pass_pins(edit node.pins, edit links)
+  links.droppable_owned_list(edit node.children)
+  links.droppable_shared_list(edit node.fonts)
+  links.droppable_external_list(edit node.guides, node.guide_label)
+  pass_caption_and_theme(edit node.caption, edit node.theme, edit links)
+}
+
+fn pass_parts(edit parts: List<Handle>, edit links: Links) {
+  spec job = (old links).job
+  claim links.has_met(job, links_with(:owned, old parts), is_droppable: false)
+  claim if job is not :mark(_) { parts == (old parts).map(part => end_of(job, :owned, part)) }
+
+  for at, edit part in parts {
+    invariant links.has_met(job, links_with(:owned, (old parts)[..at]), is_droppable: false)
+    invariant if job is not :mark(_) {
+      every i in 0..at { parts[i] == end_of(job, :owned, (old parts)[i]) }
     }
 
     links.owned(edit part)
   }
+}
 
-  spec after_parts = links.job
-  for at, edit style in node.styles {
-    invariant has_met(links, after_parts, shared_links((old node).styles[..at]))
-    invariant if job is :rewire(wiring) {
-      every i in 0..at {
-        node.styles[i] == end_of(wiring, :shared, (old node).styles[i])
-      }
+fn pass_styles(edit styles: List<Handle>, edit links: Links) {
+  spec job = (old links).job
+  claim links.has_met(job, links_with(:shared, old styles), is_droppable: false)
+  claim if job is not :mark(_) {
+    styles == (old styles).map(style => end_of(job, :shared, style))
+  }
+
+  for at, edit style in styles {
+    invariant links.has_met(job, links_with(:shared, (old styles)[..at]), is_droppable: false)
+    invariant if job is not :mark(_) {
+      every i in 0..at { styles[i] == end_of(job, :shared, (old styles)[i]) }
     }
 
     links.shared(edit style)
   }
+}
 
-  spec after_styles = links.job
-  for at, edit anchor in node.anchors {
-    invariant has_met(links, after_styles, external_links((old node).anchors[..at]))
-    invariant if job is :rewire(wiring) {
-      every i in 0..at {
-        node.anchors[i] == moved_anchor(wiring, (old node).anchors[i])
-      }
+fn pass_anchors(edit anchors: List<(Text, Handle)>, edit links: Links) {
+  spec job = (old links).job
+  claim links.has_met(job, external_links(old anchors), is_droppable: false)
+  claim if job is not :mark(_) {
+    anchors == (old anchors).map(anchor => moved_anchor(job, anchor))
+  }
+
+  for at, edit anchor in anchors {
+    invariant links.has_met(job, external_links((old anchors)[..at]), is_droppable: false)
+    invariant if job is not :mark(_) {
+      every i in 0..at { anchors[i] == moved_anchor(job, (old anchors)[i]) }
     }
 
     links.external(edit anchor.1, anchor.0)
   }
+}
 
-  spec after_anchors = links.job
-  for at, edit pin in node.pins {
-    invariant has_met(links, after_anchors, optional_links((old node).pins[..at]))
-    invariant if job is :rewire(wiring) {
-      every i in 0..at { node.pins[i] == moved_pin(wiring, (old node).pins[i]) }
+fn pass_pins(edit pins: List<(Text, Handle?)>, edit links: Links) {
+  spec job = (old links).job
+  claim links.has_met(job, optional_links(old pins), is_droppable: true)
+  claim if job is not :mark(_) { pins == (old pins).map(pin => moved_pin(job, pin)) }
+
+  for at, edit pin in pins {
+    invariant links.has_met(job, optional_links((old pins)[..at]), is_droppable: true)
+    invariant if job is not :mark(_) {
+      every i in 0..at { pins[i] == moved_pin(job, (old pins)[i]) }
     }
 
     links.optional(edit pin.1, pin.0)
   }
 }
 
-// Whether `links` had this job, and has since been passed these links.
-spec fn has_met(links: Links, job: Job, met: [Link]) -> Bool {
-  match job {
-    :collect(before) => links.job is :collect(after) and after == before + met
-    :rewire(_) => identical(links.job, job)
-    :collect_undroppable(_) | :repair(_) | :mark(_) => true
+fn pass_caption_and_theme(edit caption: Handle?, edit theme: Handle?, edit links: Links) {
+  spec job = (old links).job
+  claim links.has_met(
+    job,
+    link_if_any(:owned, old caption) + link_if_any(:shared, old theme),
+    is_droppable: true,
+  )
+  claim if job is not :mark(_) {
+    caption == end_if_any(job, :owned, old caption) and theme == end_if_any(job, :shared, old theme)
   }
-}
 
-spec fn owned_links(parts: [Handle]) -> [Link] {
-  parts.map(target => Link { role: :owned, target })
-}
-
-spec fn shared_links(styles: [Handle]) -> [Link] {
-  styles.map(target => Link { role: :shared, target })
+  links.droppable_owned(edit caption)
+  links.droppable_shared(edit theme)
 }
 
 spec fn external_links(anchors: [(Text, Handle)]) -> [Link] {
@@ -80,39 +112,63 @@ spec fn pin_link(pin: (Text, Handle?)) -> Link? {
   Link { role: :optional(pin.0), target: try pin.1 }
 }
 
+spec fn link_if_any(role: Role, handle: Handle?) -> [Link] {
+  if handle is some(target) { [Link { role, target }] } else { [] }
+}
+
+spec fn Node.undroppable_links(self) -> [Link] {
+  links_with(:owned, @parts) + links_with(:shared, @styles) + external_links(@anchors)
+}
+
 spec fn Node.links(self) -> [Link] {
-  owned_links(@parts) + shared_links(@styles) + external_links(@anchors) + optional_links(@pins)
+  @undroppable_links()
+    + optional_links(@pins)
+    + links_with(:owned, @children)
+    + links_with(:shared, @fonts)
+    + links_with(:external(@guide_label), @guides)
+    + link_if_any(:owned, @caption)
+    + link_if_any(:shared, @theme)
 }
 
-// What the wiring makes of a handle that isn't optional.
-spec fn end_of(wiring: Wiring, role: Role, target: Handle) -> Handle {
-  if wiring.route(Link { role, target }) is :to(new) { new } else { target }
+// What a job makes of a handle that isn't droppable.
+spec fn end_of(job: Job, role: Role, target: Handle) -> Handle {
+  job.end_for(Link { role, target }) else target
 }
 
-spec fn moved_anchor(wiring: Wiring, anchor: (Text, Handle)) -> (Text, Handle) {
-  (anchor.0, end_of(wiring, :external(anchor.0), anchor.1))
+spec fn end_if_any(job: Job, role: Role, handle: Handle?) -> Handle? {
+  job.end_for(Link { role, target: try handle })
 }
 
-spec fn moved_pin(wiring: Wiring, pin: (Text, Handle?)) -> (Text, Handle?) {
-  link = pin_link(pin) else return pin
-  match wiring.route(link) {
-    :to(new) => (pin.0, some(new))
-    :unconnected => (pin.0, none)
-    :unknown => pin
-  }
+spec fn ends_of(job: Job, role: Role, handles: [Handle]) -> [Handle] {
+  handles.filter_map(target => job.end_for(Link { role, target }))
 }
 
-spec fn Node.is_rewiring_of(self, before: Node, wiring: Wiring) -> Bool {
+spec fn moved_anchor(job: Job, anchor: (Text, Handle)) -> (Text, Handle) {
+  (anchor.0, end_of(job, :external(anchor.0), anchor.1))
+}
+
+spec fn moved_pin(job: Job, pin: (Text, Handle?)) -> (Text, Handle?) {
+  (pin.0, end_if_any(job, :optional(pin.0), pin.1))
+}
+
+spec fn Node.is_result_of(self, job: Job, before: Node) -> Bool {
   @name == before.name
-    and @parts == before.parts.map(part => end_of(wiring, :owned, part))
-    and @styles == before.styles.map(style => end_of(wiring, :shared, style))
-    and @anchors == before.anchors.map(anchor => moved_anchor(wiring, anchor))
-    and @pins == before.pins.map(pin => moved_pin(wiring, pin))
+    and @parts == before.parts.map(part => end_of(job, :owned, part))
+    and @styles == before.styles.map(style => end_of(job, :shared, style))
+    and @anchors == before.anchors.map(anchor => moved_anchor(job, anchor))
+    and @pins == before.pins.map(pin => moved_pin(job, pin))
+    and @children == ends_of(job, :owned, before.children)
+    and @fonts == ends_of(job, :shared, before.fonts)
+    and @guides == ends_of(job, :external(before.guide_label), before.guides)
+    and @guide_label == before.guide_label
+    and @caption == end_if_any(job, :owned, before.caption)
+    and @theme == end_if_any(job, :shared, before.theme)
 }
 
 // The package's claims speak of the links that it collects. These are exactly a node's handles.
 proof fn finds_every_link(node: Node, visitor: pure fn(edit Node, edit Links)) {
   claim if links_of(node, visitor) returns found { found == node.links() }
+  claim if undroppable_links_of(node, visitor) returns found { found == node.undroppable_links() }
 }
 
 proof fn visitor_obeys(
@@ -126,7 +182,8 @@ proof fn visitor_obeys(
     // The links that are read back are compared with those in the node's fields.
     finds_every_link(node, visitor)
     spec new = rewired(node, wiring, visitor)
-    rewiring_moves_links(node, new, wiring)
+    job_moves_links(:rewire(wiring), node, new)
+    wiring_moves_alike(wiring, node.links())
   }
 }
 
@@ -154,57 +211,131 @@ proof fn rewiring_is_planting(
   original: Node,
   planted: Node,
   planting: Planting<Node>,
-  wiring: Wiring,
+  wiring: Frozen<Wiring>,
 ) {
-  require planted.is_rewiring_of(original, wiring)
+  require planted.is_result_of(:rewire(wiring), original)
     and planting.is_wired_by(wiring, original.links())
   claim is_planted_as(original, planted, planting)
 
-  prove every part in original.parts { original.links().has(Link { role: :owned, target: part }) }
-  prove every style in original.styles {
-    original.links().has(Link { role: :shared, target: style })
-  }
-
+  spec job = Job.rewire(wiring)
+  links_are_listed(original)
+  none_is_dropped(job, :owned, original.children)
+  none_is_dropped(job, :shared, original.fonts)
+  none_is_dropped(job, :external(original.guide_label), original.guides)
   prove every anchor in original.anchors {
-    original.links().has(Link { role: :external(anchor.0), target: anchor.1 })
+    is_new_end(anchor.0, anchor.1, moved_anchor(job, anchor).1, planting)
+  } by {
+    wired_end_is_new(planting, wiring, :external(anchor.0), anchor.0, anchor.1, original.links())
   }
 
   prove every pin in original.pins {
-    if pin_link(pin) is some(link) { original.links().has(link) }
+    is_new_end(pin.0, pin.1, moved_pin(job, pin).1, planting)
+  } by {
+    if pin.1 is some(target) {
+      wired_end_is_new(planting, wiring, :optional(pin.0), pin.0, target, original.links())
+    }
   }
 }
 
-proof fn rewiring_moves_links(node: Node, new: Node, wiring: Wiring) {
-  require new.is_rewiring_of(node, wiring) and every link in node.links() { wiring.can_route(link) }
-  claim new.links() == moved_links(wiring, node.links())
-
-  moved_are(wiring, owned_links(node.parts), owned_links(new.parts))
-  moved_are(wiring, shared_links(node.styles), shared_links(new.styles))
-  moved_are(wiring, external_links(node.anchors), external_links(new.anchors))
-  pins_move(wiring, node.pins, new.pins)
+proof fn wired_end_is_new(
+  planting: Planting<Node>,
+  wiring: Frozen<Wiring>,
+  role: Role,
+  label: Text,
+  target: Handle,
+  links: [Link],
+) {
+  require role == :external(label) or role == :optional(label)
+  require planting.is_wired_by(wiring, links) and links.has(Link { role, target })
+  claim is_new_end(label, target, Job.rewire(wiring).end_for(Link { role, target }), planting)
 }
 
-proof fn moved_are(wiring: Wiring, before: [Link], after: [Link]) {
+proof fn links_are_listed(node: Node) {
+  claim every target in node.parts { node.undroppable_links().has(Link { role: :owned, target }) }
+  claim every target in node.styles { node.undroppable_links().has(Link { role: :shared, target }) }
+  claim every anchor in node.anchors {
+    node.undroppable_links().has(Link { role: :external(anchor.0), target: anchor.1 })
+  }
+
+  claim every link in node.undroppable_links() { node.links().has(link) }
+  claim every pin in node.pins {
+    if pin_link(pin) is some(link) { node.links().has(link) }
+  }
+
+  claim every target in node.children { node.links().has(Link { role: :owned, target }) }
+  claim every target in node.fonts { node.links().has(Link { role: :shared, target }) }
+  claim every target in node.guides {
+    node.links().has(Link { role: :external(node.guide_label), target })
+  }
+
+  claim if node.caption is some(target) { node.links().has(Link { role: :owned, target }) }
+  claim if node.theme is some(target) { node.links().has(Link { role: :shared, target }) }
+}
+
+proof fn none_is_dropped(job: Job, role: Role, handles: [Handle]) {
+  require every target in handles { job.end_for(Link { role, target }) is not none }
+  claim ends_of(job, role, handles).size == handles.size
+  claim every i, target in handles {
+    job.end_for(Link { role, target }) == ends_of(job, role, handles)[i]
+  }
+
+  if handles.size > 0 { none_is_dropped(job, role, handles[..handles.size - 1]) }
+}
+
+proof fn wiring_moves_alike(wiring: Frozen<Wiring>, links: [Link]) {
+  require every link in links { wiring.can_route(link) }
+  claim moved_links(:rewire(wiring), links) == links.filter_map(link => wiring.moved(link))
+
+  if links.size > 0 { wiring_moves_alike(wiring, links[..links.size - 1]) }
+}
+
+proof fn job_moves_links(job: Job, node: Node, new: Node) {
+  require new.is_result_of(job, node)
+  require every link in node.undroppable_links() { job.end_for(link) is not none }
+  claim new.links() == moved_links(job, node.links())
+
+  links_are_listed(node)
+  moved_are(job, links_with(:owned, node.parts), links_with(:owned, new.parts))
+  moved_are(job, links_with(:shared, node.styles), links_with(:shared, new.styles))
+  moved_are(job, external_links(node.anchors), external_links(new.anchors))
+  pins_move(job, node.pins, new.pins)
+  list_moves(job, :owned, node.children)
+  list_moves(job, :shared, node.fonts)
+  list_moves(job, :external(node.guide_label), node.guides)
+  prove moved_links(job, link_if_any(:owned, node.caption)) == link_if_any(:owned, new.caption)
+  prove moved_links(job, link_if_any(:shared, node.theme)) == link_if_any(:shared, new.theme)
+}
+
+proof fn moved_are(job: Job, before: [Link], after: [Link]) {
   require before.size == after.size
-    and every i in 0..before.size { wiring.moved(before[i]) == after[i] }
-  claim moved_links(wiring, before) == after
+    and every i in 0..before.size { moved(job, before[i]) == after[i] }
+  claim moved_links(job, before) == after
 
   if before.size > 0 {
-    moved_are(wiring, before[..before.size - 1], after[..after.size - 1])
+    moved_are(job, before[..before.size - 1], after[..after.size - 1])
   }
 }
 
-proof fn pins_move(wiring: Wiring, before: [(Text, Handle?)], after: [(Text, Handle?)]) {
+proof fn pins_move(job: Job, before: [(Text, Handle?)], after: [(Text, Handle?)]) {
   require before.size == after.size
-    and every i in 0..before.size { moved_pin(wiring, before[i]) == after[i] }
-  require every link in optional_links(before) { wiring.can_route(link) }
-  claim moved_links(wiring, optional_links(before)) == optional_links(after)
+    and every i in 0..before.size { moved_pin(job, before[i]) == after[i] }
+  claim moved_links(job, optional_links(before)) == optional_links(after)
 
   if before.size > 0 {
-    pins_move(wiring, before[..before.size - 1], after[..after.size - 1])
+    pins_move(job, before[..before.size - 1], after[..after.size - 1])
   }
 }
 
-spec fn moved_links(wiring: Wiring, links: [Link]) -> [Link] {
-  links.filter_map(link => wiring.moved(link))
+proof fn list_moves(job: Job, role: Role, handles: [Handle]) {
+  claim moved_links(job, links_with(role, handles)) == links_with(role, ends_of(job, role, handles))
+
+  if handles.size > 0 { list_moves(job, role, handles[..handles.size - 1]) }
+}
+
+spec fn moved(job: Job, link: Link) -> Link? {
+  Link { role: link.role, target: try job.end_for(link) }
+}
+
+spec fn moved_links(job: Job, links: [Link]) -> [Link] {
+  links.filter_map(link => moved(job, link))
 }

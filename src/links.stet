@@ -107,8 +107,22 @@ fn Links.pass_droppable(edit self, take role: Role, target: Handle) -> Handle? {
 }
 
 fn Links.pass_list(edit self, role: Role, edit handles: List<Handle>) {
+  claim @has_met(old @job, links_with(role, old handles), is_droppable: true)
+  claim if old @job is not :mark(_) {
+    handles == (old handles).filter_map(target => (old @job).end_for(Link { role, target }))
+  }
+
   var kept = 0
   for at in 0..handles.size {
+    invariant 0 <= kept <= at
+      and handles.size == old handles.size
+      and handles[at..] == (old handles)[at..]
+    invariant @has_met(old @job, links_with(role, (old handles)[..at]), is_droppable: true)
+    invariant if old @job is not :mark(_) {
+      handles[..kept]
+        == (old handles)[..at].filter_map(target => (old @job).end_for(Link { role, target }))
+    }
+
     handles[kept] = @pass_droppable(role, handles[at]) else continue
     kept += 1
   }
@@ -172,4 +186,32 @@ fn visited<T: Owned + Copy>(value: T, take job: Job, visit: pure fn(edit T, edit
   var changed = copy value, links = Links { job }
   visit(edit changed, edit links)
   changed
+}
+
+// Whether these Links had this job, and have since been passed these links.
+internal spec fn Links.has_met(self, job: Job, met: [Link], is_droppable: Bool) -> Bool {
+  match job {
+    :collect(before) => @job is :collect(after) and after == before + met
+    :collect_undroppable(before) => @job is :collect_undroppable(after)
+      and after == if is_droppable { before[..] } else { before + met }
+    :rewire(_) | :repair(_) => identical(@job, job)
+    :mark(_) => @job is :mark(_)
+  }
+}
+
+// What a job makes of a droppable handle. Marks depend on what came before, so they're left out.
+internal spec fn Job.end_for(self, link: Link) -> Handle? {
+  match self {
+    :rewire(wiring) => match wiring.route(link) {
+      :to(new) => new
+      :unconnected => none
+      :unknown => link.target
+    }
+    :repair(repairs) => repairs.new_end(link)
+    :collect(_) | :collect_undroppable(_) | :mark(_) => link.target
+  }
+}
+
+internal spec fn links_with(role: Role, targets: [Handle]) -> [Link] {
+  targets.map(target => Link { role, target })
 }

@@ -230,8 +230,16 @@ The visitor may reorder a value's handles as it goes, merge those that become eq
 - `left_behind` has one socket for each label and value left behind that an added value refers to, and no others. One is required just when an added value's external handle leads to it, and none has the name of a piece's own socket.
 - `original_connections` connects a socket just when its origin is in the arena, and connects it to that.
 
-**Where the proofs stop.** They're checked for the value type in proved.stet, which can have any number of links of each kind, and for its visitor, which makes no mistakes. For that visitor, it's proved that the package collects exactly the value's handles. Your own type and visitor aren't covered, and nothing can notice a handle that your visitor skips. The proofs don't rule out a panic or an endless loop.
+**Listing and mending**
+- Every broken reference is listed, and each one that's listed is really held and broken.
+- After a mend, no reference is broken. A refused mend changes nothing.
+- A value that remains keeps its handle and its key. Each of its handles is redirected in its own place, dropped or left alone, just as the five steps say. Its lists keep their order, and the rest of it is unchanged.
+- A mend removes nothing unless you allow it, and then exactly what step 5 calls for. `removed` is just what the arena has lost, and those values' keys are freed.
+- `redirected` and `dropped` have just the references of remaining holders that ended up so.
+- A mend is refused just when a broken reference's entry is outside the arena, or a reference is stuck and removal isn't allowed. `bad_entry` names such an entry, and `stuck` has all of the stuck references and no others.
 
-**Checked on every call,** whatever your visitor: planting reads each translated value back before it adds any. It expects the original's links in the same order, each with its new target. If it finds any other link, or one is missing, it refuses the piece. If the same links are there in another order or number, it accepts them only if the visitor, tried again on marks, replaces each handle exactly once and drops just the unconnected ones. So a visitor may sort its handles or keep them in a Set. The marks aren't tried if the links are just as expected, and the check sees only a value's links, so it can't tell if a visitor has put two with the same role and label in each other's places. A piece is also checked when it's read from JSON or bytes.
+**Where the proofs stop.** They're checked for the value type in proved.stet, which can have any number of links of each role, with a field for each way to pass droppable ones, and for its visitor, which makes no mistakes. For that visitor, it's proved that the package collects exactly the value's handles, and knows which are droppable. Your own type and visitor aren't covered, and nothing can notice a handle that your visitor skips. The proofs don't rule out a panic or an endless loop.
 
-**Only tested:** that the read-back refuses faulty visitors and accepts those that rearrange their handles, for every way to move or disconnect a wire with three ends among three posts, and for random slips with four; that a cut reports a reference once for each time it's held, against a slow model on random graphs, which checks most of the rules above too; the sockets' names; the order in which values are added; and writing and reading pieces. That a handle finds nothing in another arena or version rests on chance, as above, so it's only tested too, on random histories of copies and changes. So is the order of `handles()`. test/importer.sh runs the demo and this page's examples in a separate project.
+**Checked on every call,** whatever your visitor: planting reads each translated value back before it adds any. It expects the original's links in the same order, each with its new target. If it finds any other link, or one is missing, it refuses the piece. If the same links are there in another order or number, it accepts them only if the visitor, tried again on marks, replaces each handle exactly once and drops just the unconnected ones. So a visitor may sort its handles or keep them in a Set. The marks aren't tried if the links are just as expected, and the check sees only a value's links, so it can't tell if a visitor has put two with the same role and label in each other's places. A mend reads back each value that it changes in the same way, before it stores any. A piece is also checked when it's read from JSON or bytes.
+
+**Only tested:** that the read-back refuses faulty visitors and accepts those that rearrange their handles, for every way to move or disconnect a wire with three ends among three posts, and for random slips with four, in both planting and mending; that a cut reports a reference once for each time it's held, against a slow model on random graphs, which checks most of the rules above too; the sockets' names; the order in which values are added; the order of the references that a listing or a mend gives, that each is given once for each time it's held, and which bad entry is named, against another slow model; how long the calls take; and writing and reading pieces. That a handle finds nothing in another arena or version rests on chance, as above, so it's only tested too, on random histories of copies and changes. So is the order of `handles()`. test/importer.sh runs the demo and this page's examples in a separate project.

@@ -2,10 +2,12 @@
 // that the package gives it, so these functions give it a value that may have any links at all.
 // They also prove what's only true of a visitor that makes no mistakes.
 part proofs/visitor
+part proofs/mended_node
 
 import ./arenas {
-  Arena, Cut, Handle, Job, Link, Links, Piece, Planted, Planting, Role, Wiring, disobeys, links_of,
-  links_with, rewired, undroppable_links_of,
+  Arena, Cut, Handle, Job, Link, Links, Mended, Mending, Piece, PlantError, Planted, Planting,
+  Repairs, Role, Wiring, disobeys, links_of, links_with, misrepairs, repaired, rewired,
+  undroppable_links_of,
 }
 
 pub data Node {
@@ -72,6 +74,17 @@ fn plant_with(
 
   // The claims of `plant` speak of this call, so making it shows that it returns.
   listed = arena.left_behind(piece, visitor)
+
+  // A refusal can only be about the connections. Without this, the search for that is too long.
+  prove every error: PlantError {
+    if piece.is_whole(visitor)
+        and arena.justifies_refusal(error, piece, visitor, listed, connections) {
+      not arena.is_well_connected(piece.sockets, listed, connections)
+    }
+  } by {
+    cases error
+  }
+
   planted = arena.plant(piece, visitor, connections)
   spec done = Planting.of(old arena, piece, listed, connections, planted)
   prove every handle, new in planted.handles {
@@ -145,4 +158,119 @@ spec fn is_new_end(label: Str, before: Handle?, after: Handle?, planting: Planti
       and socket.origin == target
       and after == (planting.connections.get(name) else very_value)
   }
+}
+
+pub fn mend(edit arena: Arena<Node>, table: Map<Handle, Handle>, may_remove: Bool) -> Mended {
+  mend_with(edit arena, visit, table, may_remove)
+}
+
+fn mend_with(
+  edit arena: Arena<Node>,
+  visitor: pure fn(edit Node, edit Links),
+  table: Map<Handle, Handle>,
+  may_remove: Bool,
+) -> Mended {
+  spec mending = Mending {
+    graph: (old arena).graph(visitor),
+    undroppable: (old arena).undroppable_graph(visitor),
+    table,
+  }
+
+  // So what `mend` claims of removals and stuck references always applies.
+  claim mending.is_consistent()
+
+  // It's refused just when a needed entry is outside the arena, or a reference is stuck and removal
+  // isn't allowed.
+  claim succeeds == (mending.has_good_entries() and (may_remove or mending.has_just_stuck([])))
+
+  // Each handle is redirected in its own place or dropped, and nothing else about a value changes.
+  claim if succeeds {
+    every handle: Handle {
+      if arena.get(handle) is some(node) {
+        (old arena).get(handle) is some(original)
+          and is_mended_as(original, node, mending, result.removed)
+      }
+    }
+  }
+
+  // The claims speak of these calls, so making them shows that they return.
+  graph = arena.graph(visitor)
+  undroppable = arena.undroppable_graph(visitor)
+  prove every handle, links in graph {
+    arena.get(handle) is some(node)
+      and links == node.links()
+      and undroppable[handle] == node.undroppable_links()
+  } by {
+    if arena.get(handle) is some(node) { finds_every_link(node, visitor) }
+  }
+
+  proof undroppables_are_links(arena, mending)
+  prove every node: Node {
+    every repairs: Frozen<Repairs> {
+      if node.undroppable_links().all(link => repairs.new_end(link) is not none) {
+        not misrepairs(node, repairs, visitor)
+      }
+    }
+  } by {
+    visitor_repairs(node, repairs, visitor)
+  }
+
+  mended = arena.mend(visitor, table, may_remove)
+  prove every handle: Handle {
+    if arena.get(handle) is some(node) and (old arena).get(handle) is some(original) {
+      is_mended_as(original, node, mending, mended.removed)
+    }
+  } by {
+    if arena.get(handle) is some(node) and (old arena).get(handle) is some(original) {
+      prove mending.is_repaired(original, node, mended.removed, visitor)
+      prove not mended.removed.has(handle) and mending.undroppable.has(handle)
+      prove mending.undroppable[handle] == original.undroppable_links()
+      undroppables_have_ends(mending, mended.removed, handle)
+      repaired_is_mended(original, node, mending, mended.removed, visitor)
+    }
+  }
+
+  mended
+}
+
+spec fn is_mended_as(original: Node, node: Node, mending: Mending, removed: Set<Handle>) -> Bool {
+  opaque
+  node.name == original.name
+    and node.parts.size == original.parts.size
+    and node.styles.size == original.styles.size
+    and node.anchors.size == original.anchors.size
+    and node.pins.size == original.pins.size
+    and (every i, part in original.parts {
+      mended_end(part, :owned, mending, removed) == node.parts[i]
+    })
+    and (every i, style in original.styles {
+      mended_end(style, :shared, mending, removed) == node.styles[i]
+    })
+    and (every i, anchor in original.anchors {
+      node.anchors[i].0 == anchor.0
+        and mended_end(anchor.1, :external(anchor.0), mending, removed) == node.anchors[i].1
+    })
+    and (every i, pin in original.pins {
+      node.pins[i] == (pin.0, mended_end(pin.1, :optional(pin.0), mending, removed))
+    })
+    and node.children == mended_list(original.children, :owned, mending, removed)
+    and node.fonts == mended_list(original.fonts, :shared, mending, removed)
+    and node.guides
+      == mended_list(original.guides, :external(original.guide_label), mending, removed)
+    and node.guide_label == original.guide_label
+    and node.caption == mended_end(original.caption, :owned, mending, removed)
+    and node.theme == mended_end(original.theme, :shared, mending, removed)
+}
+
+spec fn mended_end(handle: Handle?, role: Role, mending: Mending, removed: Set<Handle>) -> Handle? {
+  mending.new_end(Link { role, target: try handle }, removed)
+}
+
+spec fn mended_list(
+  handles: [Handle],
+  role: Role,
+  mending: Mending,
+  removed: Set<Handle>,
+) -> [Handle] {
+  handles.filter_map(target => mending.new_end(Link { role, target }, removed))
 }

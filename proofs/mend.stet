@@ -74,3 +74,34 @@ proof fn reports_agree(mending: Mending, repairs: Repairs, mended: Mended) {
     and repairs.is_reported_by(mended, mending.graph)
   claim mending.is_reported_by(mended)
 }
+
+proof fn only_droppables_go(mending: Mending, repairs: Repairs, holder: Handle) {
+  require mending.is_followed_by(repairs.redirection) and mending.is_consistent()
+  require mending.calls_for(repairs.removed)
+  require mending.undroppable.has(holder) and not repairs.removed.has(holder)
+  claim mending.can_be_followed(repairs, holder)
+}
+
+proof fn value_is_repaired<T: Owned + Copy>(
+  mending: Mending,
+  repairs: Frozen<Repairs>,
+  holder: Handle,
+  value: T,
+  new: T,
+  visit: pure fn(edit T, edit Links),
+) {
+  require mending.is_followed_by(repairs.redirection)
+  require mending.graph.has(holder) and not repairs.removed.has(holder)
+  require links_of(value, visit) returns _ and mending.graph[holder] == links_of(value, visit)
+  require if repairs.changes(holder, mending.graph[holder]) {
+    repaired(value, repairs, visit) returns _ and identical(new, repaired(value, repairs, visit))
+  } else {
+    identical(new, value)
+  }
+
+  claim mending.is_repaired(value, new, repairs.removed, visit)
+
+  prove every link in mending.graph[holder] {
+    repairs.new_end(link) == mending.new_end(link, repairs.removed)
+  }
+}

@@ -28,8 +28,8 @@ pub MendError is Shown {
 }
 
 // Leaves no reference in the arena broken, or fails and changes nothing. A broken reference is
-// redirected to its target's entry in `table`, such as a planting's `handles`, unless that would
-// make it a second owner of what had one already. Otherwise it's dropped, if it's droppable.
+// redirected to its target's entry in `table`, such as a planting's `handles`, unless it's owned
+// and that value already had an owner. Otherwise it's dropped, if it's droppable.
 //
 // Any other is stuck, and has the mend refused unless `may_remove` is true. Then its holder is
 // removed with all that it owns, and the references that this breaks are dropped or stuck in turn.
@@ -86,6 +86,12 @@ pub fn Arena.mend<T: Owned + Copy>(
   }
 
   claim if succeeds {
+    every holder, value in @values {
+      mending.is_repaired((old @values)[holder], value, result.removed, visit)
+    }
+  }
+
+  claim if succeeds {
     mending.has_good_entries() and mending.is_reported_by(result)
   }
 
@@ -96,8 +102,10 @@ pub fn Arena.mend<T: Owned + Copy>(
       :stuck(references) => not may_remove
         and not references.is_empty()
         and if mending.is_consistent() { mending.has_just_stuck(references) }
-      :mishandled(reference) => @has(reference.holder)
-        and any repairs: Frozen<Repairs> { misrepairs(@values[reference.holder], repairs, visit) }
+      :mishandled(reference) => @has(reference.holder) and any repairs: Frozen<Repairs> {
+        misrepairs(@values[reference.holder], repairs, visit)
+          and if mending.is_consistent() { mending.can_be_followed(repairs, reference.holder) }
+      }
     }
   }
 
@@ -114,6 +122,14 @@ pub fn Arena.mend<T: Owned + Copy>(
   }
 
   repairs = Frozen.of(Repairs { redirection, removed })
+  prove every holder, _ in graph {
+    if mending.is_consistent() and not repairs.removed.has(holder) {
+      mending.can_be_followed(repairs, holder)
+    }
+  } by {
+    only_droppables_go(mending, repairs, holder)
+  }
+
   values = @repair_all(graph, repairs, visit)
 
   // Nothing can be refused from here on.
@@ -131,6 +147,12 @@ pub fn Arena.mend<T: Owned + Copy>(
       and every link in links_of(value, visit) { @has(link.target) }
   } by {
     links_agree(mending, repairs, holder, links_of(value, visit))
+  }
+
+  prove every holder, value in @values {
+    mending.is_repaired((old @values)[holder], value, repairs.removed, visit)
+  } by {
+    value_is_repaired(mending, repairs, holder, (old @values)[holder], value, visit)
   }
 
   prove every holder, links in graph {

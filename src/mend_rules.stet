@@ -112,6 +112,32 @@ spec fn Mending.translates(self, before: [Link], after: [Link], removed: Set<Han
     }
 }
 
+// Whether `new` is what the visitor makes of a copy of `value` when it's given each link's new end,
+// or is the value as it was, and no link has to change.
+internal spec fn Mending.is_repaired<T: Owned + Copy>(
+  self,
+  value: T,
+  new: T,
+  removed: Set<Handle>,
+  visit: pure fn(edit T, edit Links),
+) -> Bool {
+  opaque
+  links_of(value, visit) returns _
+    and ((identical(new, value)
+        and links_of(value, visit).all(link => @new_end(link, removed) == link.target))
+      or any repairs: Frozen<Repairs> {
+        repaired(value, repairs, visit) returns _
+          and identical(new, repaired(value, repairs, visit))
+          and links_of(value, visit).all(link => repairs.new_end(link) == @new_end(link, removed))
+      })
+}
+
+// Whether these repairs ask a holder to drop only what it can do without.
+internal spec fn Mending.can_be_followed(self, repairs: Repairs, holder: Handle) -> Bool {
+  @undroppable.has(holder)
+    and every link in @undroppable[holder] { repairs.new_end(link) is not none }
+}
+
 // Whether a redirection follows the rules, for each link of the arena.
 spec fn Mending.is_followed_by(self, redirection: Redirection) -> Bool {
   every _, links in @graph {

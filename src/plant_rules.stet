@@ -147,7 +147,7 @@ spec fn Arena.free_key(self, key: Str?) -> Str? {
 }
 
 // Whether what the error says is true.
-spec fn Arena.justifies_refusal<T: Owned + Copy>(
+internal spec fn Arena.justifies_refusal<T: Owned + Copy>(
   self,
   error: PlantError,
   piece: Piece<T>,

@@ -171,7 +171,8 @@ fn Arena.repair_all<T: Owned + Copy>(
 
   claim if fails MendError(error) {
     error is :mishandled(reference)
-      and @has(reference.holder)
+      and graph.has(reference.holder)
+      and not repairs.removed.has(reference.holder)
       and misrepairs(@values[reference.holder], repairs, visit)
   }
 

@@ -81,8 +81,6 @@ fn plant_with(
         and arena.justifies_refusal(error, piece, visitor, listed, connections) {
       not arena.is_well_connected(piece.sockets, listed, connections)
     }
-  } by {
-    cases error
   }
 
   planted = arena.plant(piece, visitor, connections)
@@ -222,9 +220,6 @@ fn mend_with(
     }
   } by {
     if arena.get(handle) is some(node) and (old arena).get(handle) is some(original) {
-      prove mending.is_repaired(original, node, mended.removed, visitor)
-      prove not mended.removed.has(handle) and mending.undroppable.has(handle)
-      prove mending.undroppable[handle] == original.undroppable_links()
       undroppables_have_ends(mending, mended.removed, handle)
       repaired_is_mended(original, node, mending, mended.removed, visitor)
     }

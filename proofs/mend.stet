@@ -19,13 +19,6 @@ proof fn removals_agree(
   claim mending.calls_for(removed)
 
   closed_is_settled(mending, redirection, stuck, SpecSet.of(removed.keys()))
-  prove every other: SpecSet<Handle> {
-    if mending.is_settled_by(other) {
-      every handle in removed { other.has(handle) }
-    }
-  } by {
-    closed_is_settled(mending, redirection, stuck, other)
-  }
 }
 
 proof fn closed_is_settled(
@@ -63,10 +56,6 @@ proof fn links_agree(mending: Mending, repairs: Repairs, holder: Handle, after: 
   claim every link in after {
     mending.graph.has(link.target) and not repairs.removed.has(link.target)
   }
-
-  prove every link in before {
-    repairs.new_end(link) == mending.new_end(link, repairs.removed)
-  }
 }
 
 proof fn reports_agree(mending: Mending, repairs: Repairs, mended: Mended) {
@@ -100,8 +89,4 @@ proof fn value_is_repaired<T: Owned + Copy>(
   }
 
   claim mending.is_repaired(value, new, repairs.removed, visit)
-
-  prove every link in mending.graph[holder] {
-    repairs.new_end(link) == mending.new_end(link, repairs.removed)
-  }
 }

@@ -44,7 +44,6 @@ proof fn repaired_is_mended(
   require every link in original.undroppable_links() { mending.new_end(link, removed) is not none }
   claim is_mended_as(original, node, mending, removed)
 
-  finds_every_link(original, visitor)
   prove every repairs: Frozen<Repairs> {
     if repaired(original, repairs, visitor) returns _
         and identical(node, repaired(original, repairs, visitor))

@@ -294,7 +294,6 @@ proof fn job_moves_links(job: Job, node: Node, new: Node) {
   require every link in node.undroppable_links() { job.end_for(link) is not none }
   claim new.links() == moved_links(job, node.links())
 
-  links_are_listed(node)
   moved_are(job, links_with(:owned, node.parts), links_with(:owned, new.parts))
   moved_are(job, links_with(:shared, node.styles), links_with(:shared, new.styles))
   moved_are(job, external_links(node.anchors), external_links(new.anchors))

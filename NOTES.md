@@ -40,4 +40,4 @@ None.
 - An owner that a mend goes on to remove still counts as an owner before the call.
 - A table entry that a broken reference needs, and that isn't in the arena, has the mend refused even if that reference's holder would be removed. The refusal names the first in the listing's order, and comes before any about stuck references.
 - If a value holds the same handle both as droppable and not, only the second can be stuck.
-- A mend only rewrites the values whose references it changes, so it doesn't notice a visitor's slip in any other.
+- A mend only rewrites the values whose references it changes, so it doesn't notice a visitor's slip in any other. Nor does it notice that a handle was passed as a copy, if that handle is to stay as it is.

@@ -1,7 +1,7 @@
 # Notes
 
 ## Open questions
-None.
+- Should keeping sharing ever merge two values of a piece? Say a pump shares a fill with the key "accent" and a keyless border, and after the lift that key moves to the border. The fill then matches the border by key, and the border is that very value. For now the answer is no, since sharing inside a piece is to be preserved exactly: the key comes first, and the border is copied.
 
 ## Rules that always hold
 1. What I paste has the same sharing and loops as what I copied, apart from the shared values that were already there and what they leave behind.
@@ -17,15 +17,21 @@ None.
 11. After a mend, no reference in the arena is broken. A refused mend changes nothing.
 12. A mend changes only references that were broken or that lead to what it removes. Everything else that remains keeps its handle, key and contents.
 13. A mend removes nothing unless I allow it. Then it removes only the holders of stuck references, what a removed value owns after redirection, and the holders of references to a removed value that aren't droppable.
+14. Unless I ask to keep sharing, a paste reuses a value only for its key, and spends no time on looking for others.
+15. A value is reused only for its key or for being that very value, and never because another looks like it.
+16. Two values of a piece never become one.
 
 ## Other rules
-- The arena keeps a value's key beside it, and no two values in an arena have the same one. So a match is never ambiguous, and two values of a piece are never merged.
+- The arena keeps a value's key beside it, and no two values in an arena have the same one. So a match is never ambiguous.
 - A planted owner gets a keyless copy of a part whose key is taken, since otherwise cutting the copy would take a part of the original.
 - A piece's own required socket stays required even if only a value that's reused or left behind has it.
 - If a piece's own socket has the name that one for a value left behind would get, the second gets a `#` on the end.
 - A refusal names the piece's own sockets first, and then those for what's left behind.
 - A planting adds values breadth first from the selection. It follows every kind of handle for that order, or just the owned and shared ones if a reference is left behind.
 - A selected value whose key matches is reused like any other, so planting may add nothing.
+- Keeping sharing never reuses a value that's selected or that an added value owns. The added values that share it then share its copy.
+- Keeping sharing doesn't reuse a value that only reused ones share. That's left behind, unless its key matches.
+- Keeping sharing copies a value if another value of the piece is reused as it, by key. Whether that other is reused is judged before any such copy is made, so it counts even if one of those copies then owns it.
 - Values are listed oldest first, in every version.
 - Repeating an insert or a planting after an undo gives new handles. To get the old ones back, go to the later snapshot.
 - A selection may be empty or repeat a handle.

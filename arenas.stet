@@ -10,6 +10,7 @@ part src/sockets
 part src/lift
 part src/wiring
 part src/read_back
+part src/sharing
 part src/plan
 part src/plant
 part src/plant_rules

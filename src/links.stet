@@ -49,7 +49,7 @@ internal type Marks = Map<Link, List<Handle>>
 pub fn Links.owned(edit self, edit handle: Handle) { @pass(:owned, edit handle) }
 
 // The target is lifted along with this value, but a cut leaves it behind. It's planted only if the
-// destination has no value with its key.
+// destination has no value with its key. A planting that keeps sharing also reuses the very target.
 pub fn Links.shared(edit self, edit handle: Handle) { @pass(:shared, edit handle) }
 
 // The target isn't lifted for this value's sake. Unless it's in the piece anyway, the handle

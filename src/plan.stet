@@ -10,11 +10,13 @@ type Plan {
 
 // Returns the sockets that planting this piece here would have besides the piece's own, by name.
 // There's one for each label and value that an added value refers to, if that value is in the piece
-// but is neither added nor reused. `plant` takes their connections along with the others.
+// but is neither added nor reused. `plant` takes their connections along with the others, if it's
+// given the same `keep_sharing`.
 pub fn Arena.left_behind<T: Owned + Copy>(
   self,
   piece: Piece<T>,
   visit: pure fn(edit T, edit Links),
+  keep_sharing: Bool = false,
 ) -> Map<Text, Socket> {
   claim have_distinct_origins(result) and every name, _ in result { not piece.sockets.has(name) }
 
@@ -35,8 +37,9 @@ pub fn Arena.left_behind<T: Owned + Copy>(
     }
   }
 
-  matches = @matches_for(piece.keys)
+  var matches = @matches_for(piece.keys)
   graph = piece.graph(visit)
+  if keep_sharing { @match_very_values(edit matches, graph, piece.selection) }
   Plan { fresh, left_behind } = plan(graph, piece.selection, matches, piece.sockets)
   proof adds_just(self, piece, visit, graph, matches, fresh)
   left_behind

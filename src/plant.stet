@@ -1,8 +1,8 @@
 part of arenas
 
 pub data Planted {
-  // The table of old and new handles. It has the values that were added, and all those whose keys
-  // were already here. It lacks the rest, which were left behind.
+  // The table of old and new handles. It has the values that were added, all those whose keys were
+  // already here, and any that `keep_sharing` reused. It lacks the rest, which were left behind.
   handles: Map<Handle, Handle>,
   // The values that the arena has gained. Removing them undoes the planting.
   added: List<Handle>,
@@ -34,13 +34,17 @@ pub PlantError is Shown {
 // Adds a piece's values under new handles, or fails and changes nothing. `connections` gives a
 // value of this arena for each socket, by the socket's name. It may also connect those that
 // `left_behind` lists, which otherwise lead to their origins if those are here.
+//
+// With `keep_sharing`, a value that an added one shares needs no matching key to be reused, if this
+// arena holds that very value and it isn't selected.
 pub fn Arena.plant<T: Owned + Copy>(
   edit self,
   piece: Piece<T>,
   visit: pure fn(edit T, edit Links),
   connections: Map<Text, Handle> = Map(),
+  keep_sharing: Bool = false,
 ) -> Planted fails PlantError uses Random {
-  spec listed = (old self).left_behind(piece, visit)
+  spec listed = (old self).left_behind(piece, visit, keep_sharing)
 
   claim if fails { identical(self, old self) }
   claim if succeeds {
@@ -161,8 +165,9 @@ pub fn Arena.plant<T: Owned + Copy>(
     }
   }
 
-  matches = @matches_for(piece.keys)
+  var matches = @matches_for(piece.keys)
   graph = piece.graph(visit)
+  if keep_sharing { @match_very_values(edit matches, graph, piece.selection) }
   Plan { fresh, left_behind } = plan(graph, piece.selection, matches, piece.sockets)
   prove identical(left_behind, listed)
   @check_connections(piece.sockets, left_behind, connections)

@@ -163,3 +163,45 @@ test "a kept symbol's lost port has to be connected" {
   planted = plan.arena.plant(piece, visit, connections, keep_sharing: true)
   expect plan.copy_of(lead, planted).ends == [plan.valve]
 }
+
+// Has the pump share a fill as well as its style, lifts it with these others, and then moves the
+// fill's key to the style. Both now match the style, one by key and one as that very value.
+fn Diagram.lift_and_move_key(edit self, fill: Handle, others: [Handle]) -> Piece<Item> {
+  @arena.set_key(fill, "accent")
+  at(edit @arena, @pump).symbols = [fill]
+  piece = @lift([@pump] + others)
+  @arena.clear_key(fill)
+  @arena.set_key(@style, "accent")
+  piece
+}
+
+test "a style is copied if another value is reused as it by key, so that they don't merge" {
+  var plan = diagram()
+  fill = plan.arena.insert(Item { name: "fill" })
+  font = plan.arena.insert(Item { name: "font" })
+  at(edit plan.arena, plan.style).fonts = [font]
+  planted = plan.paste(plan.lift_and_move_key(fill, []))
+  expect planted.added.size == 2
+  expect plan.copy_of(plan.pump, planted)
+    == Item { name: "pump", symbols: [plan.style], style: planted.handles[plan.style] }
+  expect plan.copy_of(plan.style, planted) == Item { name: "blue", fonts: [font] }
+}
+
+test "a style is kept if the value with its key is copied for an owner, since nothing merges" {
+  var plan = diagram()
+  fill = plan.arena.insert(Item { name: "fill" })
+  theme = plan.arena.insert(Item { name: "theme", parts: [fill] })
+  planted = plan.paste(plan.lift_and_move_key(fill, [theme]))
+  expect planted.added.size == 3 and plan.copy_of(fill, planted) == Item { name: "fill" }
+  expect plan.copy_of(plan.pump, planted)
+    == Item { name: "pump", symbols: [planted.handles[fill]], style: plan.style }
+}
+
+test "a style that has taken its own part's key is copied along with that part" {
+  var plan = diagram()
+  fill = plan.arena.insert(Item { name: "fill" })
+  at(edit plan.arena, plan.style).parts = [fill]
+  planted = plan.paste(plan.lift_and_move_key(fill, []))
+  expect planted.added.size == 3 and planted.handles.size == 3
+  expect plan.copy_of(plan.style, planted).parts == plan.copy_of(plan.pump, planted).symbols
+}

@@ -35,6 +35,28 @@ fn add_wire(edit rng: random.Rng, edit arena: Arena<Node>) -> Handle {
   arena.insert(Node { name: "wire", styles: [symbol], layer: ends[0], pin: ends[1] })
 }
 
+// Returns a later version of an arena. Keys have moved to shared values, and a value may have gone.
+fn drifted(edit rng: random.Rng, source: Arena<Node>) -> Arena<Node> {
+  var arena = copy source
+  shared = source.handles()
+    .flat_map(holder => at(source, holder).styles)
+    .filter(target => source.has(target))
+  for holder in source.handles() {
+    key = source.key_of(holder) else continue
+    if rng.below(3) == 0 or shared.is_empty() { continue }
+    heir = some_of(edit rng, shared, 1)[0]
+    arena.clear_key(holder)
+    arena.set_key(heir, key)
+    at(edit arena, heir).name = "renamed"
+  }
+
+  if arena.size() > 1 and rng.below(3) == 0 {
+    _ = arena.remove(some_of(edit rng, arena.handles(), 1)[0])
+  }
+
+  arena
+}
+
 fn some_of(edit rng: random.Rng, handles: [Handle], count: Int) -> List<Handle> {
   List.filled_by(count, _ => handles[rng.below(handles.size)])
 }
@@ -103,12 +125,28 @@ fn check_no_strays(arena: Arena<Node>, selection: [Handle], planted: Planted) {
   expect reached == Set.of(planted.added)
 }
 
+// Returns the values that are added, if these can be reused for their keys, and those as
+// themselves.
+fn to_add(
+  source: Arena<Node>,
+  selection: [Handle],
+  by_key: Map<Handle, Handle>,
+  very: Set<Handle>,
+) -> Set<Handle> {
+  closure(source, selection.filter(handle => not by_key.has(handle)), link => {
+    link.role is :owned
+      or (link.role is :shared and not by_key.has(link.target) and not very.has(link.target))
+  })
+}
+
 type Outcome =
   | not_lifted
   | refused
   | refused_for_left_behind
   | all_added
   | some_reused
+  | some_kept
+  | copied_to_stay_apart
   | some_left_behind
   | nothing_broken
   | some_broken
@@ -135,7 +173,7 @@ fn try_cut(edit rng: random.Rng) -> Outcome {
   if broken.is_empty() { :nothing_broken } else { :some_broken }
 }
 
-fn try_plant(edit rng: random.Rng) -> Outcome {
+fn try_plant(edit rng: random.Rng, keep_sharing: Bool) -> Outcome {
   var source = tangle(edit rng)
   var selection = some_of(edit rng, source.handles(), rng.below(4))
   if rng.below(2) == 0 { selection.push(add_wire(edit rng, edit source)) }
@@ -147,7 +185,12 @@ fn try_plant(edit rng: random.Rng) -> Outcome {
   piece = json.decode<Piece<Node>>(json.encode(lifted))
   check_piece(source, selection, piece)
 
-  before = if rng.below(3) == 0 { copy source } else { tangle(edit rng) }
+  before = match rng.below(5) {
+    0 => copy source
+    1 | 2 => drifted(edit rng, source)
+    else => tangle(edit rng)
+  }
+
   var arena = copy before, connections = Map<Text, Handle>()
   for name, _ in piece.sockets {
     if rng.below(4) > 0 {
@@ -156,11 +199,20 @@ fn try_plant(edit rng: random.Rng) -> Outcome {
   }
 
   inside = carried(source, selection)
-  matches =
+  by_key =
     Map.of_pairs(inside.filter_map(handle => (handle, try before.find(try source.key_of(handle)))))
-  fresh = closure(source, selection.filter(handle => not matches.has(handle)), link => {
-    link.role is :owned or (link.role is :shared and not matches.has(link.target))
+  here = inside.filter(handle => {
+    keep_sharing and before.has(handle) and not selection.has(handle) and not by_key.has(handle)
   })
+
+  // None is kept if another value is reused as it.
+  fewest = to_add(source, selection, by_key, here)
+  very = here.filter(handle => by_key.all((other, found) => found != handle or fewest.has(other)))
+  fresh = to_add(source, selection, by_key, very)
+  var matches = copy by_key
+  for link in references(source, fresh.keys()) {
+    if link.role is :shared and very.has(link.target) { matches[link.target] = link.target }
+  }
 
   left_behind = inside.filter(handle => not fresh.has(handle) and not matches.has(handle))
   loose = references(source, fresh.keys()).filter(link => left_behind.has(link.target))
@@ -182,7 +234,7 @@ fn try_plant(edit rng: random.Rng) -> Outcome {
     }
   }
 
-  expect arena.left_behind(piece, visit) == sockets
+  expect arena.left_behind(piece, visit, keep_sharing) == sockets
   for name, socket in sockets {
     var end = if before.has(socket.origin) { some(socket.origin) } else { none }
     if rng.below(3) == 0 {
@@ -194,7 +246,7 @@ fn try_plant(edit rng: random.Rng) -> Outcome {
     if socket.is_required and end is none { lacking.add(name) }
   }
 
-  planted = arena.plant(piece, visit, connections) catch e {
+  planted = arena.plant(piece, visit, connections, keep_sharing) catch e {
     expect e is :unconnected(names) and names.sorted() == lacking.keys().sorted()
     expect not lacking.is_empty() and contents(arena) == contents(before)
     return if lacking.any(name => sockets.has(name)) { :refused_for_left_behind } else { :refused }
@@ -207,6 +259,10 @@ fn try_plant(edit rng: random.Rng) -> Outcome {
   expect matches.all((handle, existing) => fresh.has(handle) or new[handle] == existing)
   expect Set.of(planted.added) == Set.of(fresh.map(handle => new[handle]))
   expect planted.added.size == fresh.size and arena.size() == before.size() + fresh.size
+
+  // Nothing merges, and keeping sharing never adds a value that wouldn't be added anyway.
+  expect Set.of(new.values()).size == new.size
+  expect to_add(source, selection, by_key, Set()).has_all(fresh)
 
   // With no reference left behind, values are added in the order that any link leads to them.
   linked = closure(source, selection.filter(handle => not matches.has(handle)), link => {
@@ -227,12 +283,14 @@ fn try_plant(edit rng: random.Rng) -> Outcome {
     }
 
     expected[new[handle]] =
-      (translated, if matches.has(handle) { none } else { source.key_of(handle) })
+      (translated, if by_key.has(handle) { none } else { source.key_of(handle) })
   }
 
   expect contents(arena) == expected
   expect references(arena, planted.added).all(link => arena.has(link.target))
+  if fresh != fewest { return :copied_to_stay_apart }
   if not sockets.is_empty() { return :some_left_behind }
+  if very.any(handle => new.get(handle) == handle) { return :some_kept }
   if new.size > fresh.size { :some_reused } else { :all_added }
 }
 
@@ -249,14 +307,16 @@ fn new_end(
 test "cutting and planting agree with the model" (seed: u64) {
   var rng = random.new(seed)
   _ = try_cut(edit rng)
-  _ = try_plant(edit rng)
+  _ = try_plant(edit rng, keep_sharing: false)
+  _ = try_plant(edit rng, keep_sharing: true)
 }
 
 test "the random tangles often reach every outcome" {
   var rng = random.new(1), counts = Map<Outcome, Int>()
   for _ in 0..8_000 {
     counts.increment(try_cut(edit rng))
-    counts.increment(try_plant(edit rng))
+    counts.increment(try_plant(edit rng, keep_sharing: false))
+    counts.increment(try_plant(edit rng, keep_sharing: true))
   }
 
   expect Outcome.all.all(outcome => counts[outcome] >= 100)

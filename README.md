@@ -86,18 +86,32 @@ fn main() {
 
 There's one such socket for each label and value, and it's required if an added value has an external handle with that label to that value. If you don't connect it, it leads to its `origin`, provided that the destination holds that very value. Otherwise an optional handle becomes none, and a required one has the piece refused. The package never guesses a port from its position or contents.
 
+## Keeping sharing
+A shared value with no key is normally copied each time. To duplicate or move something within a document, pass `keep_sharing: true` to `plant`, as the move below does. A value that an added one shares is then also reused if the destination holds that very value, under the same handle. It keeps the contents and key that it has there, and the table leads its handle to itself. The choice isn't part of the piece, so any piece can be planted either way.
+
+- A matching key comes first, and a value that only looks the same is never reused.
+- What you selected is planted as usual, and so is what an added value owns. If that makes a copy, the added values that share it share the copy.
+- What only a reused value needed is left behind, so give `left_behind` the same choice as `plant`.
+- Two values of a piece never become one. If a key has moved from one to the other since the lift, and the first is reused as the second for that key, the second is copied.
+
 ## Mending broken references
 A reference is *broken* if its target finds nothing in the holder's arena. Cutting and removing leave such references as they are, and planting doesn't touch them. `broken_references` lists them, and `mend` repairs them all in one call. Your visitor says which ones a value can do without, by passing them as *droppable*.
 
 ```stet
 import local/arenas { Arena, Handle, Links }
 
-data Item { name: Text, children: List<Handle> = [], ends: List<Handle> = [] }
+data Item {
+  name: Text,
+  children: List<Handle> = [],
+  ends: List<Handle> = [],
+  style: Handle? = none,
+}
 
 // A group can do without a child, but a wire can't do without an end.
 fn visit(edit item: Item, edit links: Links) {
   links.droppable_owned_list(edit item.children)
   for edit end in item.ends { links.external(edit end, "end") }
+  links.droppable_shared(edit item.style)
 }
 
 // Whether the whole document lifts into a piece that needs nothing else.
@@ -108,17 +122,20 @@ fn can_be_saved(plan: Arena<Item>) -> Bool {
 
 fn main() {
   var plan = Arena<Item>.new()
-  pump = plan.insert(Item { name: "pump" })
-  valve = plan.insert(Item { name: "valve" })
+  blue = plan.insert(Item { name: "blue" })
+  pump = plan.insert(Item { name: "pump", style: blue })
+  valve = plan.insert(Item { name: "valve", style: blue })
   wire = plan.insert(Item { name: "wire", ends: [pump, valve] })
   cellar = plan.insert(Item { name: "cellar", children: [pump, wire, valve] })
   attic = plan.insert(Item { name: "attic" })
 
   // Move the pump to the attic. It gets its new owner before the mend, or it would go back to the
-  // cellar. The wire follows it.
+  // cellar. The wire follows it, and it keeps its style, though that has no key.
   cut = plan.cut([pump], visit)
-  planted = plan.plant(cut.piece, visit, plan.original_connections(cut.piece))
+  connections = plan.original_connections(cut.piece)
+  planted = plan.plant(cut.piece, visit, connections, keep_sharing: true)
   new_pump = planted.handles[pump]
+  Console.print("{plan.get(new_pump)?.style == blue}")  // true
   if edit plan.get(attic) is some(group) { group.children.push(new_pump) }
   Console.print("{plan.broken_references(visit).size} {can_be_saved(plan)}")  // 2 false
   moved = plan.mend(visit, planted.handles)
@@ -173,7 +190,7 @@ A copy has exactly the values, handles and keys that the arena had. From then on
 | It calls | `lift` | `cut` | `plant` |
 |-|-|-|-|
 | `links.owned(edit handle)` | takes the target along | removes the target too | always adds a new copy |
-| `links.shared(edit handle)` | takes the target along | leaves the target | reuses the value with the same key, or else adds a copy |
+| `links.shared(edit handle)` | takes the target along | leaves the target | reuses the value with the same key, or the very value if you keep sharing, or else adds a copy |
 | `links.external(edit handle, label)` | makes a required socket | leaves the target | uses the socket's connection |
 | `links.optional(edit handle, label)`, for a `Handle?` | makes an optional socket | leaves the target | uses the connection, or sets the handle to none |
 
@@ -196,18 +213,18 @@ The visitor may reorder a value's handles as it goes, merge those that become eq
 | `insert_shared(key, value)`, `find(key)`, `key_of(handle)`, `set_key(handle, key)`, `clear_key(handle)` | Keys. A value has at most one, and no two values in an arena have the same. |
 | `lift(selection, visit)` | Returns a `Piece`. It fails if a selected, owned or shared handle finds nothing. |
 | `cut(selection, visit)` | Lifts, and removes the selection and what it owns. Returns the `piece`, the `removed` handles and the `broken` references, each with its `holder`, `role` and `target`. It doesn't mend them. |
-| `plant(piece, visit, connections)` | Returns `handles`, the table from old handles to new ones, and the list of those that were `added`. A value that's left behind isn't in the table. It fails if a required socket lacks a value, a connection names no socket of this planting or leads outside this arena, or a handle can't be translated. |
-| `left_behind(piece, visit)` | Returns the sockets that planting the piece here would have besides its own, by name, and changes nothing. It lists even those whose origins are here. |
+| `plant(piece, visit, connections, keep_sharing)` | Returns `handles`, the table from old handles to new ones, and the list of those that were `added`. A value that's left behind isn't in the table. It fails if a required socket lacks a value, a connection names no socket of this planting or leads outside this arena, or a handle can't be translated. |
+| `left_behind(piece, visit, keep_sharing)` | Returns the sockets that planting the piece here with that choice would have besides its own, by name, and changes nothing. It lists even those whose origins are here. |
 | `original_connections(piece)` | Returns the connections that paste a piece back where it came from. |
 | `broken_references(visit)` | Returns each broken reference, once for each time it's held, and changes nothing. The oldest holder comes first, and one holder's are in the visitor's order. |
 | `mend(visit, table, may_remove)` | Leaves no reference broken. By default the table is empty and nothing may be removed. Returns the `removed` handles, and the `redirected` and `dropped` references of the holders that remain. Those are as they were before the call, in the listing's order. One that's redirected and then dropped counts only as dropped. |
 
 - **Sockets.** `piece.sockets` is a Map by name, with a socket for each label and outside value. Each has its `label`, its `origin` in the source, and `is_required`. If shapes on two layers are lifted together, the names are `layer` and `layer#2`, so loop over the sockets if there may be several. One for a value that's left behind is named by its label and origin, as in `port@00000000000000ab:1`, so its name means the same in every arena.
-- **Reuse.** A reused value keeps the destination's contents, and what only it needed isn't planted. A shared value with no key is copied each time. So is one that an added value owns, and the added values that share it then share the copy.
+- **Reuse.** A reused value keeps the destination's contents, and what only it needed isn't planted. A shared value with no key is copied each time, unless you keep sharing. One that an added value owns is always copied, and the added values that share it then share the copy.
 - **Pieces.** A piece can be planted any number of times, and written as JSON or bytes if your values can. `selection`, `size()`, `handles()` and `get(handle)` show what's in it. To save a whole arena, lift all of its `handles()`. Call `mend` first if any reference is broken: an owned or shared one has the lift refused, and an external one becomes a socket that has to be connected when you load it.
 - **Printing.** You can put a handle, an error, a `Role`, a `Reference`, a `Socket`, a `Planted` or a `Mended` into text. A role prints as `owned` or `external("layer")`, for example.
 - **Separate documents.** A copy of an arena shares the handles of the values that it starts with. For a document that shares none, plant into a new arena.
-- **Cost.** An insert takes about half a microsecond, mostly to ask the system for its random number. A planting asks once for all of its values. `lift`, `left_behind` and `plant` take time in proportion to the piece, and `cut` also visits every value in the arena. `broken_references` and `mend` take time in proportion to the arena's values and references. Nothing recurses. A piece of 300,000 values with 200,000 sockets takes about a third of a second to cut, and the same to plant. A mend that removes a chain of 200,000 values takes about a tenth of a second.
+- **Cost.** An insert takes about half a microsecond, mostly to ask the system for its random number. A planting asks once for all of its values. `lift`, `left_behind` and `plant` take time in proportion to the piece, and `cut` also visits every value in the arena. `broken_references` and `mend` take time in proportion to the arena's values and references. Nothing recurses. A piece of 300,000 values with 200,000 sockets takes about a third of a second to cut, and the same to plant. Keeping sharing for 200,000 shapes, each with its own style, takes under half a second. A mend that removes a chain of 200,000 values takes about a tenth of a second.
 
 ## What's proved
 **The store**

@@ -242,9 +242,10 @@ The visitor may reorder a value's handles as it goes, merge those that become eq
 - The table has the whole selection, leads only to the destination's values, and never merges two values. Every handle in an added value finds a value in the destination.
 - A piece as `lift` or `cut` made it is accepted just when each required socket has a value, and each connection names a socket and a value of the destination. That takes in the sockets for what's left behind, which have a value if they're connected or their origin is in the destination. An error about the connections is true, and `unconnected` names all of the required sockets that lack a value. A refused planting changes nothing.
 - The existing values and their keys are left alone. `added` lists exactly the values that the arena has gained, once each, under handles that it never gave out before. Each is in the table, and has its original's key unless that was taken.
-- A value whose key is already in the destination is reused, unless an added value owns it. No other value is reused. An added value owns only added values.
+- A value whose key is already in the destination is reused, unless an added value owns it. Unless you keep sharing, no other value is reused. An added value owns only added values.
+- If you keep sharing, a value with no matching key is reused only as itself, and only if the destination holds it, it isn't selected and an added value shares it. Such a value is always reused, unless an added value owns it, or another value of the piece would be reused as it by key. The other rules here hold with either choice.
 - There are no strays: every added value is selected, or is reached from an added, selected one by the owned and shared handles of added values. The table has only what's added or reused.
-- `left_behind` has one socket for each label and value left behind that an added value refers to, and no others. One is required just when an added value's external handle leads to it, and none has the name of a piece's own socket.
+- For the planting with the same choice, `left_behind` has one socket for each label and value left behind that an added value refers to, and no others. One is required just when an added value's external handle leads to it, and none has the name of a piece's own socket.
 - `original_connections` connects a socket just when its origin is in the arena, and connects it to that.
 
 **Listing and mending**

@@ -35,8 +35,9 @@ pub fn plant(
   edit arena: Arena<Node>,
   piece: Piece<Node>,
   connections: Map<Text, Handle>,
+  keep_sharing: Bool,
 ) -> Planted {
-  plant_with(edit arena, piece, visit, connections)
+  plant_with(edit arena, piece, visit, connections, keep_sharing)
 }
 
 // Each mention of `visit` is a different closure to the prover, so these claims take it as an
@@ -46,8 +47,9 @@ fn plant_with(
   piece: Piece<Node>,
   visitor: pure fn(edit Node, edit Links),
   connections: Map<Text, Handle>,
+  keep_sharing: Bool,
 ) -> Planted {
-  spec left_behind = (old arena).left_behind(piece, visitor)
+  spec left_behind = (old arena).left_behind(piece, visitor, keep_sharing)
 
   // A piece as `lift` or `cut` made it is accepted just when it's well connected.
   claim if piece.is_whole(visitor) {
@@ -73,7 +75,7 @@ fn plant_with(
   }
 
   // The claims of `plant` speak of this call, so making it shows that it returns.
-  listed = arena.left_behind(piece, visitor)
+  listed = arena.left_behind(piece, visitor, keep_sharing)
 
   // A refusal can only be about the connections. Without this, the search for that is too long.
   prove every error: PlantError {
@@ -83,7 +85,7 @@ fn plant_with(
     }
   }
 
-  planted = arena.plant(piece, visitor, connections)
+  planted = arena.plant(piece, visitor, connections, keep_sharing)
   spec done = Planting.of(old arena, piece, listed, connections, planted)
   prove every handle, new in planted.handles {
     if planted.added.has(new)

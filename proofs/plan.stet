@@ -1,28 +1,105 @@
 // Shows that a plan adds just what the rules of planting call for, and no strays.
 part of arenas
 
+// A plan has matches for just those keepable values that an added one shares. The others would make
+// no difference to what it adds.
 proof fn adds_just<T: Owned + Copy>(
   arena: Arena<T>,
   piece: Piece<T>,
   visit: pure fn(edit T, edit Links),
+  keepable: SpecSet<Handle>,
   graph: Graph,
   matches: Map<Handle, Handle>,
   fresh: [Handle],
 ) {
-  require every handle: Handle { graph.has(handle) == piece.values.has(handle) }
-  require every handle, value in piece.values {
-    links_of(value, visit) returns _ and graph[handle] == links_of(value, visit)
+  require piece.has_graph(graph, visit)
+  require every handle in piece.selection { not keepable.has(handle) }
+  require every handle: Handle {
+    matches.has(handle)
+      == (arena.has_match(piece, handle) or arena.would_keep(handle, piece, visit, keepable))
   }
 
+  require is_least_enough(fresh, graph, piece.selection, matches, SpecSet())
+  claim every handle: Handle {
+    fresh.has(handle) == arena.would_add(handle, piece, visit, keepable)
+  }
+
+  spec needed =
+    SpecSet.of(graph.keys()).filter(handle => arena.would_add(handle, piece, visit, keepable))
+  prove arena.needs_only(needed, piece, visit, keepable)
+  prove is_enough(needed, graph, piece.selection, matches, SpecSet())
+  prove arena.needs_only(SpecSet.of(fresh), piece, visit, keepable)
+}
+
+proof fn adds_just_if_kept<T: Owned + Copy>(
+  arena: Arena<T>,
+  piece: Piece<T>,
+  visit: pure fn(edit T, edit Links),
+  keepable: SpecSet<Handle>,
+  graph: Graph,
+  matches: Map<Handle, Handle>,
+  kept: Set<Handle>,
+  added: [Handle],
+) {
+  require piece.has_graph(graph, visit)
   require every handle: Handle { matches.has(handle) == arena.has_match(piece, handle) }
-  require is_least_enough(fresh, graph, piece.selection, matches)
-  claim every handle: Handle { fresh.has(handle) == arena.would_add(handle, piece, visit) }
+  require every handle: Handle { kept.has(handle) == keepable.has(handle) }
+  require is_least_enough(added, graph, piece.selection, matches, SpecSet.of(kept.keys()))
+  claim every handle: Handle {
+    added.has(handle) == arena.would_add(handle, piece, visit, keepable)
+  }
 
   prove every enough: SpecSet<Handle> {
-    if arena.needs_only(enough, piece, visit) { is_enough(enough, graph, piece.selection, matches) }
+    if arena.needs_only(enough, piece, visit, keepable) {
+      is_enough(enough, graph, piece.selection, matches, SpecSet.of(kept.keys()))
+    }
   }
 
-  prove arena.needs_only(SpecSet.of(fresh), piece, visit)
+  prove arena.needs_only(SpecSet.of(added), piece, visit, keepable)
+}
+
+proof fn keeps_just<T: Owned + Copy>(
+  arena: Arena<T>,
+  piece: Piece<T>,
+  visit: pure fn(edit T, edit Links),
+  keepable: SpecSet<Handle>,
+  graph: Graph,
+  added: [Handle],
+  shared: [Handle],
+) {
+  require piece.has_graph(graph, visit) and every holder in added { graph.has(holder) }
+  require every handle: Handle {
+    added.has(handle) == arena.would_add(handle, piece, visit, keepable)
+  }
+
+  require every target: Handle {
+    shared.has(target) == any holder in added { graph[holder].has(Link { role: :shared, target }) }
+  }
+
+  claim every handle: Handle {
+    arena.would_keep(handle, piece, visit, keepable)
+      == (keepable.has(handle) and shared.has(handle))
+  }
+}
+
+proof fn keeping_more_adds_less<T: Owned + Copy>(
+  arena: Arena<T>,
+  piece: Piece<T>,
+  visit: pure fn(edit T, edit Links),
+  fewer: SpecSet<Handle>,
+  more: SpecSet<Handle>,
+) {
+  require more.has_all(fewer)
+  require every _, value in piece.values { links_of(value, visit) returns _ }
+  claim every handle: Handle {
+    if arena.would_add(handle, piece, visit, more) { arena.would_add(handle, piece, visit, fewer) }
+  }
+
+  prove every enough: SpecSet<Handle> {
+    if arena.needs_only(enough, piece, visit, fewer) {
+      arena.needs_only(enough, piece, visit, more)
+    }
+  }
 }
 
 proof fn has_no_strays<T: Owned + Copy>(
@@ -34,7 +111,7 @@ proof fn has_no_strays<T: Owned + Copy>(
   matches: Map<Handle, Handle>,
   fresh: [Handle],
 ) {
-  require is_least_enough(fresh, graph, selection, matches)
+  require is_least_enough(fresh, graph, selection, matches, SpecSet())
   require every handle in fresh { planted.handles.has(handle) }
   require planted.added.size == fresh.size
     and every at, handle in fresh { planted.added[at] == planted.handles[handle] }
@@ -55,7 +132,7 @@ proof fn has_no_strays<T: Owned + Copy>(
       enough.has(handle) == (fresh.has(handle) and reached.has(planted.handles[handle]))
     }
 
-    prove is_enough(enough, graph, selection, matches)
+    prove is_enough(enough, graph, selection, matches, SpecSet())
   }
 }
 

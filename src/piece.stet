@@ -39,6 +39,17 @@ fn Piece.graph<T: Owned + Copy>(self, visit: pure fn(edit T, edit Links)) -> Gra
   graph
 }
 
+spec fn Piece.has_graph<T: Owned + Copy>(
+  self,
+  graph: Graph,
+  visit: pure fn(edit T, edit Links),
+) -> Bool {
+  (every handle: Handle { graph.has(handle) == @values.has(handle) })
+    and every handle, value in @values {
+      links_of(value, visit) returns _ and graph[handle] == links_of(value, visit)
+    }
+}
+
 // Whether each link leads to another of the piece's values, or to a socket that serves it.
 internal spec fn Piece.is_whole<T: Owned + Copy>(self, visit: pure fn(edit T, edit Links)) -> Bool {
   every _, value in @values {

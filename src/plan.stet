@@ -18,30 +18,31 @@ pub fn Arena.left_behind<T: Owned + Copy>(
   visit: pure fn(edit T, edit Links),
   keep_sharing: Bool = false,
 ) -> Map<Text, Socket> {
+  spec keepable = @keepable(piece, visit, keep_sharing)
+
   claim have_distinct_origins(result) and every name, _ in result { not piece.sockets.has(name) }
 
   // An added value calls for each socket, and only an external reference makes one required.
   claim every _, socket in result {
-    @would_leave(socket.origin, piece, visit) and any holder, value in piece.values {
-      @would_add(holder, piece, visit) and links_of(value, visit).has(socket.link())
+    @would_leave(socket.origin, piece, visit, keepable) and any holder, value in piece.values {
+      @would_add(holder, piece, visit, keepable) and links_of(value, visit).has(socket.link())
     }
   }
 
   claim every holder, value in piece.values {
-    if @would_add(holder, piece, visit) {
+    if @would_add(holder, piece, visit, keepable) {
       every link in links_of(value, visit) {
-        if @would_leave(link.target, piece, visit) {
+        if @would_leave(link.target, piece, visit, keepable) {
           any _, socket in result { socket.serves(link) }
         }
       }
     }
   }
 
-  var matches = @matches_for(piece.keys)
   graph = piece.graph(visit)
-  if keep_sharing { @match_very_values(edit matches, graph, piece.selection) }
+  matches = @matches_for(piece, visit, graph, keep_sharing)
   Plan { fresh, left_behind } = plan(graph, piece.selection, matches, piece.sockets)
-  proof adds_just(self, piece, visit, graph, matches, fresh)
+  proof adds_just(self, piece, visit, keepable, graph, matches, fresh)
   left_behind
 }
 
@@ -52,7 +53,7 @@ fn plan(
   own_sockets: Map<Text, Socket>,
 ) -> Plan {
   proved require every handle in selection { graph.has(handle) }
-  claim is_least_enough(result.fresh, graph, selection, matches)
+  claim is_least_enough(result.fresh, graph, selection, matches, SpecSet())
   claim result.fresh.all_distinct(handle => handle)
   claim every handle in selection { matches.has(handle) or result.fresh.has(handle) }
   claim every handle in result.fresh { graph.has(handle) }
@@ -92,13 +93,13 @@ fn plan(
       link.role is :owned or (link.role is :shared and not matches.has(link.target))
     })
 
-    prove is_least_enough(needed, graph, selection, matches)
+    prove is_least_enough(needed, graph, selection, matches, SpecSet())
     if needed.size < linked.size {
       sockets = sockets_left_behind(graph, needed, matches)
       return Plan { fresh: needed, left_behind: by_origin(sockets, own_sockets) }
     }
 
-    prove is_enough(SpecSet.of(linked), graph, selection, matches)
+    prove is_enough(SpecSet.of(linked), graph, selection, matches, SpecSet())
     prove every handle in needed { linked.has(handle) }
     proof pigeonhole(needed, handle => handle, linked)
     prove every handle: Handle { linked.has(handle) == needed.has(handle) }
@@ -199,13 +200,15 @@ spec fn is_enough(
   graph: Graph,
   selection: [Handle],
   matches: Map<Handle, Handle>,
+  keepable: SpecSet<Handle>,
 ) -> Bool {
   (every handle in selection { handles.has(handle) or matches.has(handle) })
     and every holder, links in graph {
       if handles.has(holder) {
         every link in links {
           if graph.has(link.target) and link.role is :owned | :shared {
-            handles.has(link.target) or (link.role is :shared and matches.has(link.target))
+            handles.has(link.target)
+              or (link.role is :shared and (matches.has(link.target) or keepable.has(link.target)))
           }
         }
       }
@@ -217,12 +220,13 @@ spec fn is_least_enough(
   graph: Graph,
   selection: [Handle],
   matches: Map<Handle, Handle>,
+  keepable: SpecSet<Handle>,
 ) -> Bool {
   opaque
   (every handle in fresh { graph.has(handle) })
-    and is_enough(SpecSet.of(fresh), graph, selection, matches)
+    and is_enough(SpecSet.of(fresh), graph, selection, matches, keepable)
     and every enough: SpecSet<Handle> {
-      if is_enough(enough, graph, selection, matches) {
+      if is_enough(enough, graph, selection, matches, keepable) {
         every handle in fresh { enough.has(handle) }
       }
     }

@@ -45,6 +45,7 @@ pub fn Arena.plant<T: Owned + Copy>(
   keep_sharing: Bool = false,
 ) -> Planted fails PlantError uses Random {
   spec listed = (old self).left_behind(piece, visit, keep_sharing)
+  spec keepable = (old self).keepable(piece, visit, keep_sharing)
 
   claim if fails { identical(self, old self) }
   claim if succeeds {
@@ -76,14 +77,21 @@ pub fn Arena.plant<T: Owned + Copy>(
   }
 
   // Each entry of the table is for a value of the piece. It was either added, with its key unless
-  // that was taken, or is the value that already had its key.
+  // that was taken, or is the value that already had its key. Failing such a key, and only if I
+  // keep sharing, it may be that very value, if it isn't selected and an added value shares it.
   claim if succeeds {
     every handle, new in result.handles {
       piece.values.has(handle)
         and if result.added.has(new) {
           @key_of(new) == (old self).free_key(piece.keys.key_of(handle))
-        } else {
+        } else if (old self).has_match(piece, handle) {
           piece.keys.key_of(handle) is some(key) and (old self).find(key) == new
+        } else {
+          keep_sharing
+            and new == handle
+            and (old self).has(handle)
+            and not piece.selection.has(handle)
+            and result.has_added_holder(Link { role: :shared, target: handle }, piece, visit)
         }
     }
   }
@@ -139,6 +147,19 @@ pub fn Arena.plant<T: Owned + Copy>(
     }
   }
 
+  // If I keep sharing, the same goes for a very value that an added one shares, unless another
+  // value of the piece would merge with it.
+  claim if succeeds and keep_sharing {
+    every handle: Handle {
+      if (old self).very_values(piece).has(handle)
+          and result.has_added_holder(Link { role: :shared, target: handle }, piece, visit) {
+        result.handles.get(handle) == handle
+          or result.has_added_holder(Link { role: :owned, target: handle }, piece, visit)
+          or (old self).would_merge(handle, piece, visit)
+      }
+    }
+  }
+
   claim if succeeds {
     every new in result.added {
       every link in links_of(@values[new], visit) {
@@ -161,18 +182,16 @@ pub fn Arena.plant<T: Owned + Copy>(
   claim if succeeds {
     every handle: Handle {
       (result.handles.get(handle) is some(new) and result.added.has(new))
-        == (old self).would_add(handle, piece, visit)
+        == (old self).would_add(handle, piece, visit, keepable)
     }
   }
 
-  var matches = @matches_for(piece.keys)
   graph = piece.graph(visit)
-  if keep_sharing { @match_very_values(edit matches, graph, piece.selection) }
+  matches = @matches_for(piece, visit, graph, keep_sharing)
   Plan { fresh, left_behind } = plan(graph, piece.selection, matches, piece.sockets)
   prove identical(left_behind, listed)
   @check_connections(piece.sockets, left_behind, connections)
-  prove every handle: Handle { matches.has(handle) == @has_match(piece, handle) }
-  proof adds_just(self, piece, visit, graph, matches, fresh)
+  proof adds_just(self, piece, visit, keepable, graph, matches, fresh)
 
   spec matched = matches
   stamp = new_stamp()
@@ -183,6 +202,25 @@ pub fn Arena.plant<T: Owned + Copy>(
     handles.has(holder)
       and added.has(handles[holder])
       and graph[holder] == links_of(piece.values[holder], visit)
+  }
+
+  spec planted = Planted { handles, added }
+  prove every link: Link {
+    planted.has_added_holder(link, piece, visit) == any holder in fresh { graph[holder].has(link) }
+  }
+
+  prove every handle: Handle {
+    if keepable.has(handle)
+        and planted.has_added_holder(Link { role: :shared, target: handle }, piece, visit) {
+      @would_keep(handle, piece, visit, keepable)
+    }
+  }
+
+  prove every handle: Handle {
+    if @would_keep(handle, piece, visit, keepable) {
+      handles.get(handle) == handle
+        or planted.has_added_holder(Link { role: :owned, target: handle }, piece, visit)
+    }
   }
 
   wiring = Frozen.of(@wiring_for(handles, piece.sockets, left_behind, connections))
@@ -251,7 +289,6 @@ pub fn Arena.plant<T: Owned + Copy>(
       and planting.is_rewired(piece.values[holder], @values[handles[holder]], visit)
   }
 
-  spec planted = Planted { handles, added }
   proof has_no_strays(self, piece.selection, planted, visit, graph, matched, fresh)
   Planted { handles, added }
 }
@@ -301,8 +338,59 @@ fn Arena.check_connections(
   if not unconnected.is_empty() { fail :unconnected(unconnected) }
 }
 
+// Pairs each of a piece's values with the value here that's reused for it, unless an added value
+// owns it.
+fn Arena.matches_for<T: Owned + Copy>(
+  self,
+  piece: Piece<T>,
+  visit: pure fn(edit T, edit Links),
+  graph: Graph,
+  keep_sharing: Bool,
+) -> Map<Handle, Handle> {
+  spec keepable = @keepable(piece, visit, keep_sharing)
+
+  proved require piece.has_graph(graph, visit)
+  claim every handle: Handle {
+    result.has(handle) == (@has_match(piece, handle) or @would_keep(handle, piece, visit, keepable))
+  }
+
+  claim every handle, existing in result {
+    piece.values.has(handle)
+      and @has(existing)
+      and if @has_match(piece, handle) {
+        piece.keys.key_of(handle) is some(key) and @find(key) == existing
+      } else {
+        existing == handle
+      }
+  }
+
+  claim every a, existing in result {
+    every b, other in result {
+      a == b
+        or existing != other
+        or @would_add(a, piece, visit, keepable)
+        or @would_add(b, piece, visit, keepable)
+    }
+  }
+
+  var matches = @key_matches(piece.keys)
+  if keep_sharing {
+    kept = @kept_values(piece, visit, graph, matches)
+    spec by_key = matches
+    for at, handle in kept {
+      invariant every other: Handle {
+        matches.get(other) == if kept[..at].has(other) { some(other) } else { by_key.get(other) }
+      }
+
+      matches[handle] = handle
+    }
+  }
+
+  matches
+}
+
 // Pairs each of a piece's keyed values with the value here that has the same key, if any.
-fn Arena.matches_for(self, keys: Keys) -> Map<Handle, Handle> {
+fn Arena.key_matches(self, keys: Keys) -> Map<Handle, Handle> {
   claim every handle, key in keys.by_handle { result.get(handle) == @find(key) }
   claim every handle, existing in result { keys.by_handle.has(handle) and @has(existing) }
   claim is_one_to_one(result)
@@ -322,7 +410,11 @@ fn Arena.table_for(
   fresh: [Handle],
   take matches: Map<Handle, Handle>,
 ) -> Map<Handle, Handle> {
-  proved require is_one_to_one(matches) and every _, existing in matches { @has(existing) }
+  proved require every _, existing in matches { @has(existing) }
+  proved require every a, existing in matches {
+    every b, other in matches { a == b or existing != other or fresh.has(a) or fresh.has(b) }
+  }
+
   proved require fresh.all_distinct(handle => handle)
   claim is_one_to_one(result)
   claim every handle: Handle {
@@ -338,6 +430,14 @@ fn Arena.table_for(
   var handles = matches
   handles.reserve(fresh.size)
   for position, handle in fresh {
+    invariant every other: Handle {
+      fresh[..position].has(other) or handles.get(other) == (old matches).get(other)
+    }
+
+    invariant every at in 0..position {
+      handles.get(fresh[at]) is some(new) and new.stamp == stamp and new.number == @next_number + at
+    }
+
     handles[handle] = Handle { stamp, number: @next_number + u64(position) }
   }
 

@@ -68,16 +68,64 @@ spec fn socket_for(link: Link, sockets: Map<Text, Socket>) -> Text? {
   sockets.entry_list().first_where(entry => entry.value.stands_for(link))?.key
 }
 
-// Whether any planting here needs this value of the piece.
-spec fn Arena.would_add<T: Owned + Copy>(
+// The piece's values that are here themselves, and are neither selected nor matched by a key.
+spec fn Arena.very_values(self, piece: Piece<T>) -> SpecSet<Handle> {
+  SpecSet.of(piece.values.keys()).filter(handle => {
+    @has(handle) and not piece.selection.has(handle) and not @has_match(piece, handle)
+  })
+}
+
+// The values that a planting with this choice reuses as themselves, if an added value shares them
+// and none owns them. They're all of the very values, but for those that would merge with another.
+spec fn Arena.keepable<T: Owned + Copy>(
+  self,
+  piece: Piece<T>,
+  visit: pure fn(edit T, edit Links),
+  keep_sharing: Bool,
+) -> SpecSet<Handle> {
+  @very_values(piece).filter(handle => keep_sharing and not @would_merge(handle, piece, visit))
+}
+
+// Whether a value of the piece would be reused as this one for its key, if all the very values were
+// kept.
+spec fn Arena.would_merge<T: Owned + Copy>(
   self,
   handle: Handle,
   piece: Piece<T>,
   visit: pure fn(edit T, edit Links),
 ) -> Bool {
   opaque
+  any other, key in piece.keys.by_handle {
+    @find(key) == handle and not @would_add(other, piece, visit, @very_values(piece))
+  }
+}
+
+// Whether the value is one of the keepable ones, and an added value shares it.
+spec fn Arena.would_keep<T: Owned + Copy>(
+  self,
+  handle: Handle,
+  piece: Piece<T>,
+  visit: pure fn(edit T, edit Links),
+  keepable: SpecSet<Handle>,
+) -> Bool {
+  opaque
+  keepable.has(handle) and any holder, value in piece.values {
+    @would_add(holder, piece, visit, keepable)
+      and links_of(value, visit).has(Link { role: :shared, target: handle })
+  }
+}
+
+// Whether a planting here needs this value of the piece, even if it can reuse the keepable ones.
+spec fn Arena.would_add<T: Owned + Copy>(
+  self,
+  handle: Handle,
+  piece: Piece<T>,
+  visit: pure fn(edit T, edit Links),
+  keepable: SpecSet<Handle>,
+) -> Bool {
+  opaque
   every handles: SpecSet<Handle> {
-    if @needs_only(handles, piece, visit) { handles.has(handle) }
+    if @needs_only(handles, piece, visit, keepable) { handles.has(handle) }
   }
 }
 
@@ -86,10 +134,12 @@ spec fn Arena.would_leave<T: Owned + Copy>(
   handle: Handle,
   piece: Piece<T>,
   visit: pure fn(edit T, edit Links),
+  keepable: SpecSet<Handle>,
 ) -> Bool {
   piece.values.has(handle)
-    and not @would_add(handle, piece, visit)
+    and not @would_add(handle, piece, visit, keepable)
     and not @has_match(piece, handle)
+    and not @would_keep(handle, piece, visit, keepable)
 }
 
 // Whether planting these values of a piece would be enough here: they include each that's selected
@@ -99,13 +149,16 @@ spec fn Arena.needs_only<T: Owned + Copy>(
   handles: SpecSet<Handle>,
   piece: Piece<T>,
   visit: pure fn(edit T, edit Links),
+  keepable: SpecSet<Handle>,
 ) -> Bool {
   (every handle in piece.selection { handles.has(handle) or @has_match(piece, handle) })
     and every holder, value in piece.values {
       if handles.has(holder) {
         every link in links_of(value, visit) {
           if piece.values.has(link.target) and link.role is :owned | :shared {
-            handles.has(link.target) or (link.role is :shared and @has_match(piece, link.target))
+            handles.has(link.target)
+              or (link.role is :shared
+                and (@has_match(piece, link.target) or keepable.has(link.target)))
           }
         }
       }
@@ -135,6 +188,18 @@ spec fn Arena.holds_together<T: Owned + Copy>(
         }
       }
     }
+}
+
+// Whether a value that was added had this link in the piece.
+spec fn Planted.has_added_holder<T: Owned + Copy>(
+  self,
+  link: Link,
+  piece: Piece<T>,
+  visit: pure fn(edit T, edit Links),
+) -> Bool {
+  any holder, value in piece.values {
+    @handles.get(holder) is some(new) and @added.has(new) and links_of(value, visit).has(link)
+  }
 }
 
 spec fn Arena.has_match(self, piece: Piece<T>, handle: Handle) -> Bool {

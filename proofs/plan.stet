@@ -82,6 +82,79 @@ proof fn keeps_just<T: Owned + Copy>(
   }
 }
 
+proof fn merges_just<T: Owned + Copy>(
+  arena: Arena<T>,
+  piece: Piece<T>,
+  visit: pure fn(edit T, edit Links),
+  matches: Map<Handle, Handle>,
+  added: Set<Handle>,
+  taken: Set<Handle>,
+) {
+  require every handle, key in piece.keys.by_handle { matches.get(handle) == arena.find(key) }
+  require every handle, _ in matches { piece.keys.by_handle.has(handle) }
+  require every handle: Handle {
+    added.has(handle) == arena.would_add(handle, piece, visit, arena.very_values(piece))
+  }
+
+  require every reused: Handle {
+    taken.has(reused)
+      == any handle, existing in matches { existing == reused and not added.has(handle) }
+  }
+
+  claim every handle: Handle { taken.has(handle) == arena.would_merge(handle, piece, visit) }
+}
+
+proof fn keeps_shared_values<T: Owned + Copy>(
+  arena: Arena<T>,
+  piece: Piece<T>,
+  visit: pure fn(edit T, edit Links),
+  keep_sharing: Bool,
+  graph: Graph,
+  matches: Map<Handle, Handle>,
+  fresh: [Handle],
+  planted: Planted,
+) {
+  spec keepable = arena.keepable(piece, visit, keep_sharing)
+
+  require piece.has_graph(graph, visit) and every holder in fresh { graph.has(holder) }
+  require every handle: Handle {
+    fresh.has(handle) == arena.would_add(handle, piece, visit, keepable)
+  }
+
+  require every handle: Handle {
+    if arena.would_keep(handle, piece, visit, keepable) { matches.get(handle) == handle }
+  }
+
+  require every target in fresh {
+    if matches.has(target) {
+      any owner in fresh { graph[owner].has(Link { role: :owned, target }) }
+    }
+  }
+
+  require every handle in fresh { planted.handles.has(handle) }
+  require every handle, new in planted.handles { planted.added.has(new) == fresh.has(handle) }
+  require every handle: Handle {
+    fresh.has(handle) or planted.handles.get(handle) == matches.get(handle)
+  }
+
+  claim if keep_sharing { arena.has_kept_sharing(planted, piece, visit) }
+  claim every target: Handle {
+    if arena.would_keep(target, piece, visit, keepable) {
+      planted.has_added_holder(Link { role: :shared, target }, piece, visit)
+    }
+  }
+
+  prove every link: Link {
+    planted.has_added_holder(link, piece, visit) == any holder in fresh { graph[holder].has(link) }
+  }
+
+  prove every target: Handle {
+    arena.would_keep(target, piece, visit, keepable)
+      == (keepable.has(target)
+        and planted.has_added_holder(Link { role: :shared, target }, piece, visit))
+  }
+}
+
 proof fn keeping_more_adds_less<T: Owned + Copy>(
   arena: Arena<T>,
   piece: Piece<T>,

@@ -149,16 +149,7 @@ pub fn Arena.plant<T: Owned + Copy>(
 
   // If I keep sharing, the same goes for a very value that an added one shares, unless another
   // value of the piece would merge with it.
-  claim if succeeds and keep_sharing {
-    every handle: Handle {
-      if (old self).very_values(piece).has(handle)
-          and result.has_added_holder(Link { role: :shared, target: handle }, piece, visit) {
-        result.handles.get(handle) == handle
-          or result.has_added_holder(Link { role: :owned, target: handle }, piece, visit)
-          or (old self).would_merge(handle, piece, visit)
-      }
-    }
-  }
+  claim if succeeds and keep_sharing { (old self).has_kept_sharing(result, piece, visit) }
 
   claim if succeeds {
     every new in result.added {
@@ -205,23 +196,7 @@ pub fn Arena.plant<T: Owned + Copy>(
   }
 
   spec planted = Planted { handles, added }
-  prove every link: Link {
-    planted.has_added_holder(link, piece, visit) == any holder in fresh { graph[holder].has(link) }
-  }
-
-  prove every handle: Handle {
-    if keepable.has(handle)
-        and planted.has_added_holder(Link { role: :shared, target: handle }, piece, visit) {
-      @would_keep(handle, piece, visit, keepable)
-    }
-  }
-
-  prove every handle: Handle {
-    if @would_keep(handle, piece, visit, keepable) {
-      handles.get(handle) == handle
-        or planted.has_added_holder(Link { role: :owned, target: handle }, piece, visit)
-    }
-  }
+  proof keeps_shared_values(self, piece, visit, keep_sharing, graph, matched, fresh, planted)
 
   wiring = Frozen.of(@wiring_for(handles, piece.sockets, left_behind, connections))
   spec planting = Planting { destination: self, piece, left_behind, connections, table: handles }
@@ -268,6 +243,12 @@ pub fn Arena.plant<T: Owned + Copy>(
     @has(handles[holder])
       and not (old self).has(handles[holder])
       and (old self).position_of(handles[holder]) == at
+  }
+
+  prove every handle: Handle {
+    if @has(handle) and not (old self).has(handle) { added.has(handle) }
+  } by {
+    prove added[(old self).position_of(handle)] == handle
   }
 
   prove every at, holder in fresh {

@@ -153,8 +153,8 @@ spec fn Arena.needs_only<T: Owned + Copy>(
 ) -> Bool {
   (every handle in piece.selection { handles.has(handle) or @has_match(piece, handle) })
     and every holder, value in piece.values {
-      if handles.has(holder) {
-        every link in links_of(value, visit) {
+      if handles.has(holder) and links_of(value, visit) returns links {
+        every link in links {
           if piece.values.has(link.target) and link.role is :owned | :shared {
             handles.has(link.target)
               or (link.role is :shared
@@ -190,6 +190,25 @@ spec fn Arena.holds_together<T: Owned + Copy>(
     }
 }
 
+// Whether the table leads each very value that an added one shares to itself, unless an added value
+// owns it or it would merge with another.
+spec fn Arena.has_kept_sharing<T: Owned + Copy>(
+  self,
+  planted: Planted,
+  piece: Piece<T>,
+  visit: pure fn(edit T, edit Links),
+) -> Bool {
+  opaque
+  every target: Handle {
+    if @very_values(piece).has(target)
+        and planted.has_added_holder(Link { role: :shared, target }, piece, visit) {
+      planted.handles.get(target) == target
+        or planted.has_added_holder(Link { role: :owned, target }, piece, visit)
+        or @would_merge(target, piece, visit)
+    }
+  }
+}
+
 // Whether a value that was added had this link in the piece.
 spec fn Planted.has_added_holder<T: Owned + Copy>(
   self,
@@ -197,6 +216,7 @@ spec fn Planted.has_added_holder<T: Owned + Copy>(
   piece: Piece<T>,
   visit: pure fn(edit T, edit Links),
 ) -> Bool {
+  opaque
   any holder, value in piece.values {
     @handles.get(holder) is some(new) and @added.has(new) and links_of(value, visit).has(link)
   }

@@ -37,7 +37,7 @@ fn Arena.kept_values<T: Owned + Copy>(
   // A key may have moved to one of them since the lift. If the value that had the key is reused as
   // that one, keeping it too would merge the two. The key comes first, so it's copied.
   taken = reused_by_key(matches, Set.of(added))
-  prove every handle: Handle { taken.has(handle) == @would_merge(handle, piece, visit) }
+  proof merges_just(self, piece, visit, matches, Set.of(added), taken)
   if keepable.has_any(taken) {
     keepable = keepable.difference(taken)
     added = added_if_kept(graph, selection, matches, keepable)

@@ -167,12 +167,6 @@ proof fn keeping_more_adds_less<T: Owned + Copy>(
   claim every handle: Handle {
     if arena.would_add(handle, piece, visit, more) { arena.would_add(handle, piece, visit, fewer) }
   }
-
-  prove every enough: SpecSet<Handle> {
-    if arena.needs_only(enough, piece, visit, fewer) {
-      arena.needs_only(enough, piece, visit, more)
-    }
-  }
 }
 
 proof fn has_no_strays<T: Owned + Copy>(

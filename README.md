@@ -92,7 +92,7 @@ A shared value with no key is normally copied each time. To duplicate or move so
 - A matching key comes first, and a value that only looks the same is never reused.
 - What you selected is planted as usual, and so is what an added value owns. If that makes a copy, the added values that share it share the copy.
 - What only a reused value needed is left behind, so give `left_behind` the same choice as `plant`.
-- Two values of a piece never become one. If a key has moved from one to the other since the lift, and the first is reused as the second for that key, the second is copied.
+- The table never leads two values of a piece to one. If a key has moved from one to the other since the lift, and the first is reused as the second for that key, the second is copied.
 
 ## Mending broken references
 A reference is *broken* if its target finds nothing in the holder's arena. Cutting and removing leave such references as they are, and planting doesn't touch them. `broken_references` lists them, and `mend` repairs them all in one call. Your visitor says which ones a value can do without, by passing them as *droppable*.
@@ -227,6 +227,10 @@ The visitor may reorder a value's handles as it goes, merge those that become eq
 - **Cost.** An insert takes about half a microsecond, mostly to ask the system for its random number. A planting asks once for all of its values. `lift`, `left_behind` and `plant` take time in proportion to the piece, and `cut` also visits every value in the arena. `broken_references` and `mend` take time in proportion to the arena's values and references. Nothing recurses. A piece of 300,000 values with 200,000 sockets takes about a third of a second to cut, and the same to plant. Keeping sharing for 200,000 shapes, each with its own style, takes under half a second. A mend that removes a chain of 200,000 values takes about a tenth of a second.
 
 ## What's proved
+The proofs are for a sample value type and a visitor that makes no mistakes, both in proved.stet. That type can hold any number of handles of each role, and passes droppable ones in every way. It's proved that the package sees exactly its handles, and knows which are droppable.
+
+**Your own type and visitor aren't covered,** and nothing can notice a handle that your visitor skips. The proofs also don't rule out a panic or an endless loop.
+
 **The store**
 - An arena holds values only under handles that it gave out or was copied with, and once it has removed a value, none of its calls makes that handle find another. No two values have the same key.
 - Inserting, removing, and setting or clearing a key leave every other value and its key alone.
@@ -238,26 +242,37 @@ The visitor may reorder a value's handles as it goes, merge those that become eq
 - A cut removes the selection and what it owns, and frees their keys. Every other value stays, with the same contents and key. Every remaining reference to a removed value is reported, and every report is true.
 
 **Planting**
-- Sharing and loops are planted exactly, and each socket gets its own connection. In an added value, a handle to a value that's added or reused becomes that value's entry in the table. Any other becomes its socket's connection. With no connection, a handle to a value that's left behind stays as it is if the destination has that value, and otherwise an optional handle becomes none. Each handle stays in its place, and the rest of the value is unchanged.
-- The table has the whole selection, leads only to the destination's values, and never merges two values. Every handle in an added value finds a value in the destination.
-- A piece as `lift` or `cut` made it is accepted just when each required socket has a value, and each connection names a socket and a value of the destination. That takes in the sockets for what's left behind, which have a value if they're connected or their origin is in the destination. An error about the connections is true, and `unconnected` names all of the required sockets that lack a value. A refused planting changes nothing.
+- An added value is a copy of its original, with each handle replaced in its own place. So the added values have just the sharing and loops among them that their originals had.
+- A handle to a value that's added or reused becomes that value's entry in the table of old and new handles. Any other becomes its socket's connection. With no connection, a handle to a value that's left behind stays as it is if the destination has that value, and otherwise an optional handle becomes none.
+- Every handle in an added value finds a value in the destination.
+- The table has the whole selection, leads only to the destination's values, and never leads two values to one. That doesn't cover sockets: a handle that's connected, or stays as it is, may end up on the same value as another.
+- A piece from `lift` or `cut` is accepted just when each required socket has a value, and each connection names a socket and a value of the destination. A socket for a value that's left behind needs no connection if the destination holds that value.
+- A refused planting changes nothing. An error about the connections names a real fault, and `unconnected` names all of the required sockets that lack a value.
 - The existing values and their keys are left alone. `added` lists exactly the values that the arena has gained, once each, under handles that it never gave out before. Each is in the table, and has its original's key unless that was taken.
-- A value whose key is already in the destination is reused, unless an added value owns it. Unless you keep sharing, no other value is reused. An added value owns only added values.
-- If you keep sharing, a value with no matching key is reused only as itself, and only if the destination holds it, it isn't selected and an added value shares it. Such a value is always reused, unless an added value owns it, or another value of the piece would be reused as it by key. The other rules here hold with either choice.
+- A value whose key is already in the destination is reused, even if you selected it, unless an added value owns it. Unless you keep sharing, no other value is reused. An added value owns only added values.
+- If you keep sharing, a value with no matching key is reused only if the destination holds that very value, you didn't select it, and an added value shares it. The table then leads it to itself. Such a value is always reused, unless an added value owns it, or it has taken the key of another value of the piece that would be reused. The other rules here hold with either choice.
 - There are no strays: every added value is selected, or is reached from an added, selected one by the owned and shared handles of added values. The table has only what's added or reused.
-- For the planting with the same choice, `left_behind` has one socket for each label and value left behind that an added value refers to, and no others. One is required just when an added value's external handle leads to it, and none has the name of a piece's own socket.
-- `original_connections` connects a socket just when its origin is in the arena, and connects it to that.
+- Given the same `keep_sharing` as the planting, `left_behind` has one socket for each label and value left behind that an added value refers to, and no others. One is required just when an added value's external handle leads to it, and none has the name of a piece's own socket.
+- `original_connections` connects each of a piece's own sockets just when its origin is in the arena, and connects it to that.
 
 **Listing and mending**
 - Every broken reference is listed, and each one that's listed is really held and broken.
 - After a mend, no reference is broken. A refused mend changes nothing.
-- A value that remains keeps its handle and its key. Each of its handles is redirected in its own place, dropped or left alone, just as the five steps say. Its lists keep their order, and the rest of it is unchanged.
+- A value that remains keeps its handle and its key. Each of its handles is redirected in its own place, dropped or left alone, just as the five steps under "Mending broken references" say. Its lists keep their order, and the rest of it is unchanged.
 - A mend removes nothing unless you allow it, and then exactly what step 5 calls for. `removed` is just what the arena has lost, and those values' keys are freed.
 - `redirected` and `dropped` have just the references of remaining holders that ended up so.
-- A mend is refused just when a broken reference's entry is outside the arena, or a reference is stuck and removal isn't allowed. `bad_entry` names such an entry, and `stuck` has all of the stuck references and no others.
+- A mend is refused just when the table leads a broken reference outside the arena, or a reference is stuck and removal isn't allowed. `bad_entry` names such an entry, and `stuck` has all of the stuck references and no others.
 
-**Where the proofs stop.** They're checked for the value type in proved.stet, which can have any number of links of each role, with a field for each way to pass droppable ones, and for its visitor, which makes no mistakes. For that visitor, it's proved that the package collects exactly the value's handles, and knows which are droppable. Your own type and visitor aren't covered, and nothing can notice a handle that your visitor skips. The proofs don't rule out a panic or an endless loop.
+**Checked on every call, whatever your visitor**
+- A planting or a mend reads back the handles of each value that it has rewritten, before it stores any. It's refused if one is missing, or has the wrong role, label or target.
+- A visitor may sort its handles or keep them in a Set. If they come back in another order or number, the visitor is tried again on stand-in handles. It has to replace each exactly once, and drop just those that it's told to.
+- If they come back just as expected, nothing more is checked. So the check can't tell if a visitor has put two handles with the same role and label in each other's places.
+- A piece that's read from JSON or bytes is refused if its selection, keys or sockets don't fit its values. The handles in a value are only checked when it's planted, and other damage to a value may go unnoticed.
 
-**Checked on every call,** whatever your visitor: planting reads each translated value back before it adds any. It expects the original's links in the same order, each with its new target. If it finds any other link, or one is missing, it refuses the piece. If the same links are there in another order or number, it accepts them only if the visitor, tried again on marks, replaces each handle exactly once and drops just the unconnected ones. So a visitor may sort its handles or keep them in a Set. The marks aren't tried if the links are just as expected, and the check sees only a value's links, so it can't tell if a visitor has put two with the same role and label in each other's places. A mend reads back each value that it changes in the same way, before it stores any. A piece is also checked when it's read from JSON or bytes.
-
-**Only tested:** that the read-back refuses faulty visitors and accepts those that rearrange their handles, for every way to move or disconnect a wire with three ends among three posts, and for random slips with four, in both planting and mending; that a cut reports a reference once for each time it's held, against a slow model on random graphs, which checks most of the rules above too; the sockets' names; the order in which values are added; the order of the references that a listing or a mend gives, that each is given once for each time it's held, and which bad entry is named, against another slow model; how long the calls take; and writing and reading pieces. That a handle finds nothing in another arena or version rests on chance, as above, so it's only tested too, on random histories of copies and changes. So is the order of `handles()`. test/importer.sh runs the demo and this page's examples in a separate project.
+**Only tested**
+- That the read-back refuses faulty visitors, and accepts those that rearrange their handles. That's tried in both planting and mending, for every way to move or disconnect a wire with three ends among three posts, and for random slips with four.
+- That a handle finds nothing in another arena or version, which rests on chance, as above. That and the order of `handles()` are tried on random histories of copies and changes.
+- The order in which values are added, and that a cut reports a reference once for each time it's held. A slow model checks those on random graphs, along with most of the rules above.
+- The order of the references that a listing or a mend gives, that each is given once for each time it's held, and which bad entry is named. Another slow model checks those.
+- The sockets' names, writing and reading pieces, and how long the calls take.
+- The demo and this page's examples, which test/importer.sh runs in a separate project.

@@ -369,3 +369,39 @@ test "a visitor may sort a droppable list, or keep it in a Set" {
     })
   }
 }
+
+// Makes a mistake, and tidies the ends both before and after it.
+fn Habit.visit_tidily(self, edit wire: Wire, edit links: Links, before: Tidying, after: Tidying) {
+  wire.ends = before.apply(wire.ends)
+  visit(edit wire, edit links, self)
+  wire.ends = after.apply(wire.ends)
+}
+
+test "passing each end twice is refused, even if the ends move to where that does no harm" {
+  var home = fence([0, 1])
+  expect home.paste_by([2, 1], (edit wire, edit links) => {
+    Habit.passes_twice.visit_tidily(edit wire, edit links, :leaves_them, :reverses)
+  }) fails :untranslated(Reference { holder: home.wire, .. })
+}
+
+test "passing a copy of an end that stays is refused, if the ends come back in another number" {
+  var home = fence([0, 1])
+  _ = home.arena.remove(home.posts[0])
+  table = Map.of_pairs([(home.posts[0], home.posts[1])])
+  copied = Reference { holder: home.wire, role: :external("end"), target: home.posts[1] }
+  expect home.arena.mend((edit wire, edit links) => {
+    Habit.copies_all_but_the_first.visit_tidily(edit wire, edit links, :leaves_them, :merges)
+  }, table) fails :mishandled(copied)
+}
+
+// Merges all the ends but the first, which it stores twice.
+fn merge_and_repeat(edit wire: Wire, edit links: Links) {
+  for edit end in wire.ends { links.external(edit end, "end") }
+  first = wire.ends.first() else return
+  wire.ends = Set.of(wire.ends[1..]).into_list() + [first, first]
+}
+
+test "storing an end twice is refused, even if merging others makes up for it" {
+  expect not try_paste([0, 1, 2, 0], [1, 2, 1], :leaves_them, merge_and_repeat)
+  expect not try_mend([0, 1, 2, 0], [2, 1, 2], :leaves_them, merge_and_repeat)
+}

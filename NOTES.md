@@ -20,6 +20,7 @@
 14. Unless I ask to keep sharing, a paste reuses a value only for its key, and spends no time on looking for others.
 15. A value is reused only for its key or for being that very value, and never because another looks like it.
 16. Two values of a piece never become one.
+17. Planting and mending never panic on, or refuse, a value because it relies on which of its handles are equal, if it and its right result are both valid.
 
 ## Other rules
 - The arena keeps a value's key beside it, and no two values in an arena have the same one. So a match is never ambiguous.

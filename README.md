@@ -206,6 +206,12 @@ An external or optional handle whose target is in the piece anyway stays a link 
 
 The visitor may reorder a value's handles as it goes, merge those that become equal, and drop an optional one that's unconnected. If the value ends up with any other links than that allows, the planting is refused. So it may not drop or relabel other handles when a socket is unconnected, and a handle has to keep its role and label: don't make a label from the handle itself, or from a position that can change. The same goes for each value that a mend changes, and there a slip fails with `mishandled`. A helper takes `edit links`, which can't be copied. The visitor is run on copies of your values, so keep anything bulky in a `Frozen`.
 
+**Rules about your handles.** A value's type and its visitor may rely on which of its handles are equal, as in a team `where members.has(leader)`. If the value and its right result both meet the rule, planting and mending give that result. Pass such handles from local variables and then build the value in one step, since Stet tests a `where` after every write.
+
+If a value's handles come back in another order or number, the visitor is checked on stand-in handles, which are equal just where the real ones are. That has two limits.
+- Losing one of two references that would end up with the same role, label and target may pass for merging them. If the value already holds one reference twice, merging those may also hide that a third like them was stored twice.
+- Stand-ins keep nothing else of the real handles. So a rule about their order or their text, or about being equal to a handle that the visitor doesn't pass, may panic or have the call refused. It's safe if the visitor makes the rule true whatever handles it gets, as by sorting them.
+
 ## The calls
 | Call on an arena | What it does |
 |-|-|
@@ -264,13 +270,14 @@ The proofs are for a sample value type and a visitor that makes no mistakes, bot
 - A mend is refused just when the table leads a broken reference outside the arena, or a reference is stuck and removal isn't allowed. `bad_entry` names such an entry, and `stuck` has all of the stuck references and no others.
 
 **Checked on every call, whatever your visitor**
-- A planting or a mend reads back the handles of each value that it has rewritten, before it stores any. It's refused if one is missing, or has the wrong role, label or target.
-- A visitor may sort its handles or keep them in a Set. If they come back in another order or number, the visitor is tried again on stand-in handles. It has to replace each exactly once, and drop just those that it's told to.
+- A planting or a mend reads back the handles of each value that it has rewritten, before it stores any. It's refused if one has the wrong role, label or target, or is there too often, or is missing and no other is just like it.
+- A visitor may sort its handles or keep them in a Set. If they come back in another order or number, the visitor is tried again on stand-in handles. It has to replace each exactly once, and drop just those that it's told to, within the limits under "Rules about your handles".
 - If they come back just as expected, nothing more is checked. So the check can't tell if a visitor has put two handles with the same role and label in each other's places.
 - A piece that's read from JSON or bytes is refused if its selection, keys or sockets don't fit its values. The handles in a value are only checked when it's planted, and other damage to a value may go unnoticed.
 
 **Only tested**
 - That the read-back refuses faulty visitors, and accepts those that rearrange their handles. That's tried in both planting and mending, for every way to move or disconnect a wire with three ends among three posts, and for random slips with four.
+- That a value may rely on which of its handles are equal. That's tried on random values whose type allows no pattern of equal handles but their own and their right result's.
 - That a handle finds nothing in another arena or version, which rests on chance, as above. That and the order of `handles()` are tried on random histories of copies and changes.
 - The order in which values are added, and that a cut reports a reference once for each time it's held. A slow model checks those on random graphs, along with most of the rules above.
 - The order of the references that a listing or a mend gives, that each is given once for each time it's held, and which bad entry is named. Another slow model checks those.

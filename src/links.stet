@@ -41,9 +41,13 @@ internal type Job =
   | repair(Frozen<Repairs>)
   | mark(Marks)
 
-// The handles that each link is still to be replaced with, one for each time that it's held. An
-// unconnected link has none.
-internal type Marks = Map<Link, List<Handle>>
+// The handles that stand in for the new ones, while a visitor is being tried.
+internal type Marks {
+  // A link that's to be dropped has none.
+  by_link: Map<Link, Handle?>,
+  // A link that the visitor passed, though the value didn't have it.
+  unknown: Link? = none,
+}
 
 // The target is a part of this value. It's lifted, cut and planted along with it.
 pub fn Links.owned(edit self, edit handle: Handle) { @pass(:owned, edit handle) }
@@ -143,8 +147,12 @@ fn Links.meet(edit self, take link: Link, is_droppable: Bool) -> Route {
     :rewire(wiring) => wiring.route(link)
     :repair(repairs) => if repairs.new_end(link) is some(end) { :to(end) } else { :unconnected }
     :mark(marks) => {
-      edit left = marks.get(link) else return :unknown
-      if left.pop() is some(mark) { :to(mark) } else { :unconnected }
+      end = marks.by_link.get(link) else {
+        marks.unknown = link
+        return :unknown
+      }
+
+      if end is some(mark) { :to(mark) } else { :unconnected }
     }
   }
 }
@@ -199,7 +207,7 @@ internal spec fn Links.has_met(self, job: Job, met: [Link], is_droppable: Bool) 
   }
 }
 
-// What a job makes of a droppable handle. Marks depend on what came before, so they're left out.
+// What a job makes of a droppable handle. No claim is about marks, so they're left out.
 internal spec fn Job.end_for(self, link: Link) -> Handle? {
   match self {
     :rewire(wiring) => match wiring.route(link) {

@@ -215,7 +215,7 @@ fn repair<T: Owned + Copy>(
   found = links_of(new, visit)
   if found != links.filter_map(link => repairs.moved(link)) {
     fault = stray_or_lost(links, link => repairs.moved(link), found)
-      else not_replaced_once(value, links, link => repairs.moved(link), visit)
+      else not_replaced_once(value, links, link => repairs.moved(link), found, visit)
     if fault is some(link) { fail :mishandled(link.held_by(holder)) }
   }
 

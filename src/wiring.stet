@@ -157,7 +157,7 @@ fn translate<T: Owned + Copy>(
   if found != expected {
     prove disobeys(value, wiring, visit)
     fault = stray_or_lost(links, link => wiring.moved(link), found)
-      else not_replaced_once(value, links, link => wiring.moved(link), visit)
+      else not_replaced_once(value, links, link => wiring.moved(link), found, visit)
     if fault is some(link) { fail :untranslated(link.held_by(holder)) }
   }
 

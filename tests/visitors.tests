@@ -150,9 +150,16 @@ test "however a wire is moved, a good visitor is accepted, and a bad one never p
         continue
       }
 
-      expect pasted == moved
+      expect pasted == moved or (habit is :loses_the_last and passes_for_merged(pasted, moved))
     }
   }
+}
+
+// Whether these are the moved ends, less some that are the same as one that's left. That's all that
+// a visitor which loses ends may get away with.
+fn passes_for_merged(ends: [Int], moved: [Int]) -> Bool {
+  Set.of(ends) == Set.of(moved)
+    and ends.all(post => ends.count(end => end == post) <= moved.count(end => end == post))
 }
 
 // A drawn visitor passes each end in turn, may slip as it stores one, and then tidies the list.
@@ -220,6 +227,7 @@ fn try_paste(
   moves: [Int],
   tidying: Tidying,
   visitor: pure fn(edit Wire, edit Links),
+  loses_ends: Bool = false,
 ) -> Bool {
   var home = fence(ends)
   before = home.arena.handles()
@@ -231,6 +239,7 @@ fn try_paste(
   moved = ends.map(end => moves[end]).filter(post => post != nowhere)
   expected = if tidying is :merges { Set.of(moved).into_list() } else { moved }
   expect pasted.sorted() == expected.sorted()
+    or (loses_ends and passes_for_merged(pasted, expected))
   true
 }
 
@@ -244,6 +253,7 @@ test "whatever a visitor does, a wire is planted with just its moved ends, or is
     moves.map(post => Int(post)),
     style.tidying,
     (edit wire, edit links) => style.visit(edit wire, edit links),
+    loses_ends: style.slip == :stores_neither,
   )
 
   expect is_planted or style.slip is not none
@@ -255,9 +265,13 @@ test "however a wire is moved, an unconnected end comes off it, or it's refused"
   for code in 0..27 * 64 {
     ends = List.filled_by(3, n => code / 3.pow(n) % 3)
     moves = List.filled_by(3, n => code / 27 / 4.pow(n) % 4)
-    is_planted = try_paste(ends, moves, tidying, (edit wire, edit links) => {
-      loose_end.visit(edit wire, edit links, tidying)
-    })
+    is_planted = try_paste(
+      ends,
+      moves,
+      tidying,
+      (edit wire, edit links) => { loose_end.visit(edit wire, edit links, tidying) },
+      loses_ends: loose_end is :removes_the_rest,
+    )
 
     expect is_planted or loose_end is not :removes | :swap_removes
   }
@@ -271,6 +285,7 @@ fn try_mend(
   moves: [Int],
   tidying: Tidying,
   visitor: pure fn(edit Wire, edit Links),
+  loses_ends: Bool = false,
 ) -> Bool {
   var home = fence(ends), table = Map<Handle, Handle>()
   old_posts = copy home.posts
@@ -295,18 +310,22 @@ fn try_mend(
   moved = ends.map(end => moves[end]).filter(post => post != nowhere)
   is_merged = tidying is :merges and moved != ends
   expected = if is_merged { Set.of(moved).into_list() } else { moved }
-  expect wire.ends.map(end => home.number_of(end)).sorted() == expected.sorted()
+  mended = wire.ends.map(end => home.number_of(end))
+  expect mended.sorted() == expected.sorted()
+    or (loses_ends and passes_for_merged(mended, expected))
   true
 }
 
 test "a visitor that mishandles a handle has the mend refused" {
   habit = mistakes[each(0..mistakes.size)]
-  is_mended = try_mend([0, 1], [2, 2, 2], :leaves_them, (edit wire, edit links) => {
+  second = each(2, 0)
+  is_mended = try_mend([0, 1], [2, second, 2], :leaves_them, (edit wire, edit links) => {
     visit(edit wire, edit links, habit)
-  })
+  }, loses_ends: habit is :loses_the_last)
 
-  // A new handle is sound, so it does no harm to pass it again.
-  expect is_mended == (habit is :passes_twice)
+  // A new handle is sound, so it does no harm to pass it again. Losing one of two ends on the same
+  // post is just what merging them would do.
+  expect is_mended == (habit is :passes_twice or (habit is :loses_the_last and second == 2))
 }
 
 fn Fence.mend(edit self, table: Map<Handle, Handle>, habit: Habit) {
@@ -339,6 +358,7 @@ test "whatever a visitor does, a wire is mended with just its moved ends, or is 
     moves.map(post => Int(post)),
     style.tidying,
     (edit wire, edit links) => style.visit(edit wire, edit links),
+    loses_ends: style.slip == :stores_neither,
   )
 
   expect is_mended or style.slip is not none
@@ -350,9 +370,13 @@ test "however a wire is mended, a dropped end comes off it, or it's refused" {
   for code in 0..27 * 64 {
     ends = List.filled_by(3, n => code / 3.pow(n) % 3)
     moves = List.filled_by(3, n => code / 27 / 4.pow(n) % 4)
-    is_mended = try_mend(ends, moves, tidying, (edit wire, edit links) => {
-      loose_end.visit(edit wire, edit links, tidying)
-    })
+    is_mended = try_mend(
+      ends,
+      moves,
+      tidying,
+      (edit wire, edit links) => { loose_end.visit(edit wire, edit links, tidying) },
+      loses_ends: loose_end is :removes_the_rest,
+    )
 
     expect is_mended or loose_end is not :removes | :swap_removes
   }

@@ -1,5 +1,6 @@
-// Mends a chain of removals that runs either way, and a group that loses most of its many children.
-// A recursive search would crash here, and a quadratic step wouldn't finish.
+// Mends a chain of removals that runs either way, a group that loses most of its many children, and
+// a ring of groups that would each own the next. A recursive search would crash here, and a
+// quadratic step wouldn't finish.
 import arenas { Arena, Handle, Links }
 
 const length = 200_000
@@ -48,8 +49,29 @@ fn thin_out_group() {
   if arena.get(group) != Item { children: table.values() } { panic("the children are wrong") }
 }
 
+fn join_groups(is_ring: Bool) {
+  var arena = Arena<Item>.new()
+  lost = List.filled_by(length, _ => arena.insert(Item {}))
+  groups = lost.map(child => arena.insert(Item { children: [child] }))
+  for child in lost { _ = arena.remove(child) }
+  var table = Map<Handle, Handle>()
+  for n in 1..length { table[lost[n - 1]] = groups[n] }
+  if is_ring { table[lost[length - 1]] = groups[0] }
+
+  start = Clock.monotonic()
+  mended = arena.mend(visit, table)
+  Console.print("{if is_ring { "ring" } else { "row" }}: mend {Clock.monotonic() - start}")
+
+  redirected = if is_ring { 0 } else { length - 1 }
+  if mended.redirected.size != redirected or mended.dropped.size != length - redirected {
+    panic("the wrong groups were joined")
+  }
+}
+
 fn main() {
   remove_chain(is_reversed: false)
   remove_chain(is_reversed: true)
   thin_out_group()
+  join_groups(is_ring: true)
+  join_groups(is_ring: false)
 }

@@ -39,6 +39,19 @@ fn list_of(handle: Handle?) -> List<Handle> {
   if handle is some(target) { [target] } else { [] }
 }
 
+// Whether this is an owned reference whose target owns its holder, directly or not, or is its
+// holder.
+fn Held.is_on_loop(self, all: [Held]) -> Bool {
+  var below = Set.of([@target])
+  for _ in all {
+    for link in all {
+      if link.was.role is :owned and below.has(link.was.holder) { below.add(link.target) }
+    }
+  }
+
+  @was.role is :owned and below.has(@was.holder)
+}
+
 type Outcome =
   | sound
   | bad_entry
@@ -46,6 +59,7 @@ type Outcome =
   | redirected
   | dropped
   | kept_from_second_owner
+  | kept_from_loop
   | removed_in_turn
   | redirected_and_dropped
 
@@ -80,6 +94,14 @@ fn try_mend(edit rng: random.Rng) -> List<Outcome> {
       outcomes.push(:kept_from_second_owner)
     } else {
       link.target = entry
+    }
+  }
+
+  proposed = copy held
+  for edit link in held {
+    if link.target != link.was.target and link.is_on_loop(proposed) {
+      link.target = link.was.target
+      outcomes.push(:kept_from_loop)
     }
   }
 
@@ -138,6 +160,22 @@ fn check_what_is_left(arena: Arena<Item>, before: Arena<Item>, left: Set<Handle>
 test "listing and mending agree with the model" (seed: u64) {
   var rng = random.new(seed)
   _ = try_mend(edit rng)
+}
+
+// This doesn't use the rules. Its tables are all good, so that every mend is carried out.
+test "whatever the table, a mend makes no new loop of ownership" (seed: u64) {
+  var rng = random.new(seed)
+  for _ in 0..20 {
+    var arena = tangle(edit rng)
+    gone = arena.handles()[1..].filter(_ => rng.below(3) == 0)
+    for handle in gone { _ = arena.remove(handle) }
+    left = arena.handles()
+    table = Map.of(gone, handle => (handle, left[rng.below(left.size)]))
+    before = all_held(arena).map(link => link.was)
+    _ = arena.mend(visit, table, may_remove: true)
+    after = all_held(arena)
+    expect after.all(link => before.has(link.was) or not link.is_on_loop(after))
+  }
 }
 
 test "the random mends often reach every outcome" {

@@ -21,6 +21,7 @@
 15. A value is reused only for its key or for being that very value, and never because another looks like it.
 16. Two values of a piece never become one.
 17. Planting and mending never panic on, or refuse, a value because it relies on which of its handles are equal, if it and its right result are both valid.
+18. A mend never makes a new loop of ownership.
 
 ## Other rules
 - The arena keeps a value's key beside it, and no two values in an arena have the same one. So a match is never ambiguous.
@@ -43,7 +44,7 @@
 - A cut reports a reference once for each time it's held, and doesn't report those that were already broken.
 - `remove` takes out one value, and neither follows nor reports references.
 - A piece shows its source's handles, as the names of its values and the origins of its sockets.
-- If several broken owned references lead by the table to one value that had no owner, all are redirected, so it may gain two owners. One may also be redirected to its own holder.
+- If several broken owned references lead by the table to one value that had no owner, all are redirected, so it may gain two owners. If some of them would lie on a loop, just those stay broken.
 - An owner that a mend goes on to remove still counts as an owner before the call.
 - A table entry that a broken reference needs, and that isn't in the arena, has the mend refused even if that reference's holder would be removed. The refusal names the first in the listing's order, and comes before any about stuck references.
 - If a value holds the same handle both as droppable and not, only the second can be stuck.

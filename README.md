@@ -152,7 +152,7 @@ fn main() {
 ```
 A mend takes these steps, or is refused and changes nothing.
 1. A broken reference whose target is in the table is **redirected** to that entry, and keeps its role and place. If the entry isn't a value of this arena, the mend fails with `bad_entry`. Sound references never follow the table, and entries that no broken one needs are ignored.
-2. But an owned reference isn't redirected to a value that had an owner before the call. It stays broken.
+2. But an owned reference isn't redirected to a value that had an owner before the call. Nor is it redirected if it would lie on a loop of owned references, once all the remaining redirections were made and before any removal. It stays broken. So a mend never makes a new loop of ownership. Loops that were already there stay, unless step 5 removes them.
 3. A droppable reference that's still broken is **dropped**. It becomes none, or leaves its list.
 4. Any other is **stuck**, and the mend fails with `stuck`, which lists them all.
 5. With `may_remove: true`, their holders are **removed** instead, with all that they own after redirection, and their keys are freed. The references that this breaks are dropped, or have their holders removed in turn. They don't follow the table.
@@ -230,7 +230,7 @@ If a value's handles come back in another order or number, the visitor is checke
 - **Pieces.** A piece can be planted any number of times, and written as JSON or bytes if your values can. `selection`, `size()`, `handles()` and `get(handle)` show what's in it. To save a whole arena, lift all of its `handles()`. Call `mend` first if any reference is broken: an owned or shared one has the lift refused, and an external one becomes a socket that has to be connected when you load it.
 - **Printing.** You can put a handle, an error, a `Role`, a `Reference`, a `Socket`, a `Planted` or a `Mended` into text. A role prints as `owned` or `external("layer")`, for example.
 - **Separate documents.** A copy of an arena shares the handles of the values that it starts with. For a document that shares none, plant into a new arena.
-- **Cost.** An insert takes about half a microsecond, mostly to ask the system for its random number. A planting asks once for all of its values. `lift`, `left_behind` and `plant` take time in proportion to the piece, and `cut` also visits every value in the arena. `broken_references` and `mend` take time in proportion to the arena's values and references. Nothing recurses. A piece of 300,000 values with 200,000 sockets takes about a third of a second to cut, and the same to plant. Keeping sharing for 200,000 shapes, each with its own style, takes under half a second. A mend that removes a chain of 200,000 values takes about a tenth of a second.
+- **Cost.** An insert takes about half a microsecond, mostly to ask the system for its random number. A planting asks once for all of its values. `lift`, `left_behind` and `plant` take time in proportion to the piece, and `cut` also visits every value in the arena. `broken_references` and `mend` take time in proportion to the arena's values and references. Nothing recurses. A piece of 300,000 values with 200,000 sockets takes about a third of a second to cut, and the same to plant. Keeping sharing for 200,000 shapes, each with its own style, takes under half a second. A mend that removes a chain of 200,000 values takes about a tenth of a second, and one that holds back a loop of as many takes a third.
 
 ## What's proved
 The proofs are for a sample value type and a visitor that makes no mistakes, both in proved.stet. That type can hold any number of handles of each role, and passes droppable ones in every way. It's proved that the package sees exactly its handles, and knows which are droppable.

@@ -16,6 +16,7 @@ part src/plant
 part src/plant_rules
 part src/cut
 part src/broken
+part src/loops
 part src/repairs
 part src/mend
 part src/mend_rules
@@ -25,6 +26,7 @@ part proofs/plan
 part proofs/wiring
 
 import bytes { Bytes }
+import graph { strongly_connected_components }
 import json { Json }
 import ./src/keys { Keys }
 

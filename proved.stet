@@ -188,7 +188,7 @@ fn mend_with(
     every handle: Handle {
       if arena.get(handle) is some(node) {
         (old arena).get(handle) is some(original)
-          and is_mended_as(original, node, mending, result.removed)
+          and is_mended_as(handle, original, node, mending, result.removed)
       }
     }
   }
@@ -206,31 +206,39 @@ fn mend_with(
 
   proof undroppables_are_links(arena, mending)
   prove every node: Node {
-    every repairs: Frozen<Repairs> {
-      if node.undroppable_links().all(link => repairs.new_end(link) is not none) {
-        not misrepairs(node, repairs, visitor)
+    every holder: Handle {
+      every repairs: Frozen<Repairs> {
+        if node.undroppable_links().all(link => repairs.new_end(holder, link) is not none) {
+          not misrepairs(node, holder, repairs, visitor)
+        }
       }
     }
   } by {
-    visitor_repairs(node, repairs, visitor)
+    visitor_repairs(node, holder, repairs, visitor)
   }
 
   mended = arena.mend(visitor, table, may_remove)
   prove every handle: Handle {
     if arena.get(handle) is some(node) and (old arena).get(handle) is some(original) {
-      is_mended_as(original, node, mending, mended.removed)
+      is_mended_as(handle, original, node, mending, mended.removed)
     }
   } by {
     if arena.get(handle) is some(node) and (old arena).get(handle) is some(original) {
       undroppables_have_ends(mending, mended.removed, handle)
-      repaired_is_mended(original, node, mending, mended.removed, visitor)
+      repaired_is_mended(handle, original, node, mending, mended.removed, visitor)
     }
   }
 
   mended
 }
 
-spec fn is_mended_as(original: Node, node: Node, mending: Mending, removed: Set<Handle>) -> Bool {
+spec fn is_mended_as(
+  holder: Handle,
+  original: Node,
+  node: Node,
+  mending: Mending,
+  removed: Set<Handle>,
+) -> Bool {
   opaque
   node.name == original.name
     and node.parts.size == original.parts.size
@@ -238,36 +246,43 @@ spec fn is_mended_as(original: Node, node: Node, mending: Mending, removed: Set<
     and node.anchors.size == original.anchors.size
     and node.pins.size == original.pins.size
     and (every i, part in original.parts {
-      mended_end(part, :owned, mending, removed) == node.parts[i]
+      mended_end(holder, part, :owned, mending, removed) == node.parts[i]
     })
     and (every i, style in original.styles {
-      mended_end(style, :shared, mending, removed) == node.styles[i]
+      mended_end(holder, style, :shared, mending, removed) == node.styles[i]
     })
     and (every i, anchor in original.anchors {
       node.anchors[i].0 == anchor.0
-        and mended_end(anchor.1, :external(anchor.0), mending, removed) == node.anchors[i].1
+        and mended_end(holder, anchor.1, :external(anchor.0), mending, removed) == node.anchors[i].1
     })
     and (every i, pin in original.pins {
-      node.pins[i] == (pin.0, mended_end(pin.1, :optional(pin.0), mending, removed))
+      node.pins[i] == (pin.0, mended_end(holder, pin.1, :optional(pin.0), mending, removed))
     })
-    and node.children == mended_list(original.children, :owned, mending, removed)
-    and node.fonts == mended_list(original.fonts, :shared, mending, removed)
+    and node.children == mended_list(holder, original.children, :owned, mending, removed)
+    and node.fonts == mended_list(holder, original.fonts, :shared, mending, removed)
     and node.guides
-      == mended_list(original.guides, :external(original.guide_label), mending, removed)
+      == mended_list(holder, original.guides, :external(original.guide_label), mending, removed)
     and node.guide_label == original.guide_label
-    and node.caption == mended_end(original.caption, :owned, mending, removed)
-    and node.theme == mended_end(original.theme, :shared, mending, removed)
+    and node.caption == mended_end(holder, original.caption, :owned, mending, removed)
+    and node.theme == mended_end(holder, original.theme, :shared, mending, removed)
 }
 
-spec fn mended_end(handle: Handle?, role: Role, mending: Mending, removed: Set<Handle>) -> Handle? {
-  mending.new_end(Link { role, target: try handle }, removed)
+spec fn mended_end(
+  holder: Handle,
+  handle: Handle?,
+  role: Role,
+  mending: Mending,
+  removed: Set<Handle>,
+) -> Handle? {
+  mending.new_end(holder, Link { role, target: try handle }, removed)
 }
 
 spec fn mended_list(
+  holder: Handle,
   handles: [Handle],
   role: Role,
   mending: Mending,
   removed: Set<Handle>,
 ) -> [Handle] {
-  handles.filter_map(target => mending.new_end(Link { role, target }, removed))
+  handles.filter_map(target => mending.new_end(holder, Link { role, target }, removed))
 }

@@ -34,8 +34,8 @@ proof fn closed_is_settled(
 
   prove every holder, links in mending.undroppable {
     every link in links {
-      redirection.end_of(link) == mending.redirected_end(link)
-        and stuck.has(link.held_by(holder)) == (redirection.end_of(link) is none)
+      redirection.end_of(holder, link) == mending.redirected_end(holder, link)
+        and stuck.has(link.held_by(holder)) == (redirection.end_of(holder, link) is none)
     }
   }
 }
@@ -47,12 +47,12 @@ proof fn links_agree(mending: Mending, repairs: Repairs, holder: Handle, after: 
   require mending.is_followed_by(repairs.redirection) and mending.has_good_entries()
   require mending.graph.has(holder) and not repairs.removed.has(holder)
   require if repairs.changes(holder, before) {
-    repairs.translates(before, after)
+    repairs.translates(holder, before, after)
   } else {
     after == before
   }
 
-  claim mending.translates(before, after, repairs.removed)
+  claim mending.translates(holder, before, after, repairs.removed)
   claim every link in after {
     mending.graph.has(link.target) and not repairs.removed.has(link.target)
   }
@@ -83,10 +83,11 @@ proof fn value_is_repaired<T: Owned + Copy>(
   require mending.graph.has(holder) and not repairs.removed.has(holder)
   require links_of(value, visit) returns _ and mending.graph[holder] == links_of(value, visit)
   require if repairs.changes(holder, mending.graph[holder]) {
-    repaired(value, repairs, visit) returns _ and identical(new, repaired(value, repairs, visit))
+    repaired(value, holder, repairs, visit) returns _
+      and identical(new, repaired(value, holder, repairs, visit))
   } else {
     identical(new, value)
   }
 
-  claim mending.is_repaired(value, new, repairs.removed, visit)
+  claim mending.is_repaired(holder, value, new, repairs.removed, visit)
 }

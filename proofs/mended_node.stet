@@ -14,58 +14,67 @@ proof fn undroppables_are_links(arena: Arena<Node>, mending: Mending) {
 
 proof fn undroppables_have_ends(mending: Mending, removed: Set<Handle>, holder: Handle) {
   require mending.calls_for(removed) and mending.undroppable.has(holder) and not removed.has(holder)
-  claim every link in mending.undroppable[holder] { mending.new_end(link, removed) is not none }
+  claim every link in mending.undroppable[holder] {
+    mending.new_end(holder, link, removed) is not none
+  }
 }
 
 proof fn visitor_repairs(
   node: Node,
+  holder: Handle,
   repairs: Frozen<Repairs>,
   visitor: pure fn(edit Node, edit Links),
 ) {
-  require every link in node.undroppable_links() { repairs.new_end(link) is not none }
-  claim not misrepairs(node, repairs, visitor)
+  require every link in node.undroppable_links() { repairs.new_end(holder, link) is not none }
+  claim not misrepairs(node, holder, repairs, visitor)
 
-  if misrepairs(node, repairs, visitor) {
+  if misrepairs(node, holder, repairs, visitor) {
     finds_every_link(node, visitor)
-    spec new = repaired(node, repairs, visitor)
+    spec new = repaired(node, holder, repairs, visitor)
     finds_every_link(new, visitor)
-    job_moves_links(:repair(repairs), node, new)
+    job_moves_links(:repair(repairs, holder), node, new)
   }
 }
 
 proof fn repaired_is_mended(
+  holder: Handle,
   original: Node,
   node: Node,
   mending: Mending,
   removed: Set<Handle>,
   visitor: pure fn(edit Node, edit Links),
 ) {
-  require mending.is_repaired(original, node, removed, visitor)
-  require every link in original.undroppable_links() { mending.new_end(link, removed) is not none }
-  claim is_mended_as(original, node, mending, removed)
+  require mending.is_repaired(holder, original, node, removed, visitor)
+  require every link in original.undroppable_links() {
+    mending.new_end(holder, link, removed) is not none
+  }
+
+  claim is_mended_as(holder, original, node, mending, removed)
 
   prove every repairs: Frozen<Repairs> {
-    if repaired(original, repairs, visitor) returns _
-        and identical(node, repaired(original, repairs, visitor))
-        and original.links().all(link => repairs.new_end(link) == mending.new_end(link, removed)) {
-      is_mended_as(original, node, mending, removed)
+    if repaired(original, holder, repairs, visitor) returns _
+        and identical(node, repaired(original, holder, repairs, visitor))
+        and original.links()
+          .all(link => repairs.new_end(holder, link) == mending.new_end(holder, link, removed)) {
+      is_mended_as(holder, original, node, mending, removed)
     }
   } by {
-    result_is_mended(original, node, mending, removed, :repair(repairs))
+    result_is_mended(holder, original, node, mending, removed, :repair(repairs, holder))
   }
 
   // A node that's left alone is like one whose links were only collected.
   if identical(node, original)
-      and original.links().all(link => mending.new_end(link, removed) == link.target) {
+      and original.links().all(link => mending.new_end(holder, link, removed) == link.target) {
     spec job = Job.collect([])
     none_is_dropped(job, :owned, node.children)
     none_is_dropped(job, :shared, node.fonts)
     none_is_dropped(job, :external(node.guide_label), node.guides)
-    result_is_mended(original, node, mending, removed, job)
+    result_is_mended(holder, original, node, mending, removed, job)
   }
 }
 
 proof fn result_is_mended(
+  holder: Handle,
   original: Node,
   node: Node,
   mending: Mending,
@@ -73,17 +82,24 @@ proof fn result_is_mended(
   job: Job,
 ) {
   require node.is_result_of(job, original)
-  require every link in original.links() { job.end_for(link) == mending.new_end(link, removed) }
-  require every link in original.undroppable_links() { mending.new_end(link, removed) is not none }
-  claim is_mended_as(original, node, mending, removed)
+  require every link in original.links() {
+    job.end_for(link) == mending.new_end(holder, link, removed)
+  }
+
+  require every link in original.undroppable_links() {
+    mending.new_end(holder, link, removed) is not none
+  }
+
+  claim is_mended_as(holder, original, node, mending, removed)
 
   links_are_listed(original)
-  ends_agree(job, mending, removed, :owned, original.children)
-  ends_agree(job, mending, removed, :shared, original.fonts)
-  ends_agree(job, mending, removed, :external(original.guide_label), original.guides)
+  ends_agree(holder, job, mending, removed, :owned, original.children)
+  ends_agree(holder, job, mending, removed, :shared, original.fonts)
+  ends_agree(holder, job, mending, removed, :external(original.guide_label), original.guides)
 }
 
 proof fn ends_agree(
+  holder: Handle,
   job: Job,
   mending: Mending,
   removed: Set<Handle>,
@@ -91,12 +107,12 @@ proof fn ends_agree(
   handles: [Handle],
 ) {
   require every target in handles {
-    job.end_for(Link { role, target }) == mending.new_end(Link { role, target }, removed)
+    job.end_for(Link { role, target }) == mending.new_end(holder, Link { role, target }, removed)
   }
 
-  claim ends_of(job, role, handles) == mended_list(handles, role, mending, removed)
+  claim ends_of(job, role, handles) == mended_list(holder, handles, role, mending, removed)
 
   if handles.size > 0 {
-    ends_agree(job, mending, removed, role, handles[..handles.size - 1])
+    ends_agree(holder, job, mending, removed, role, handles[..handles.size - 1])
   }
 }

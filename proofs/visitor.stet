@@ -11,7 +11,7 @@ fn visit(edit node: Node, edit links: Links) {
     links.job is :collect_undroppable(after) and after == before + (old node).undroppable_links()
   }
 
-  claim if job is :rewire(_) | :repair(_) { node.is_result_of(job, old node) }
+  claim if job is :rewire(_) | :repair(_, _) { node.is_result_of(job, old node) }
 
   pass_parts(edit node.parts, edit links)
   pass_styles(edit node.styles, edit links)

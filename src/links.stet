@@ -38,7 +38,7 @@ internal type Job =
   | collect(List<Link>)
   | collect_undroppable(List<Link>)
   | rewire(Frozen<Wiring>)
-  | repair(Frozen<Repairs>)
+  | repair(Frozen<Repairs>, Handle)  // The handle is that of the value being visited.
   | mark(Marks)
 
 // The handles that stand in for the new ones, while a visitor is being tried.
@@ -145,7 +145,9 @@ fn Links.meet(edit self, take link: Link, is_droppable: Bool) -> Route {
       :unknown
     }
     :rewire(wiring) => wiring.route(link)
-    :repair(repairs) => if repairs.new_end(link) is some(end) { :to(end) } else { :unconnected }
+    :repair(repairs, holder) => {
+      if repairs.new_end(holder, link) is some(end) { :to(end) } else { :unconnected }
+    }
     :mark(marks) => {
       end = marks.by_link.get(link) else {
         marks.unknown = link
@@ -202,7 +204,7 @@ internal spec fn Links.has_met(self, job: Job, met: [Link], is_droppable: Bool) 
     :collect(before) => @job is :collect(after) and after == before + met
     :collect_undroppable(before) => @job is :collect_undroppable(after)
       and after == if is_droppable { before[..] } else { before + met }
-    :rewire(_) | :repair(_) => identical(@job, job)
+    :rewire(_) | :repair(_, _) => identical(@job, job)
     :mark(_) => @job is :mark(_)
   }
 }
@@ -215,7 +217,7 @@ internal spec fn Job.end_for(self, link: Link) -> Handle? {
       :unconnected => none
       :unknown => link.target
     }
-    :repair(repairs) => repairs.new_end(link)
+    :repair(repairs, holder) => repairs.new_end(holder, link)
     :collect(_) | :collect_undroppable(_) | :mark(_) => link.target
   }
 }

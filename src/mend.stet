@@ -29,7 +29,8 @@ pub MendError is Shown {
 
 // Leaves no reference in the arena broken, or fails and changes nothing. A broken reference is
 // redirected to its target's entry in `table`, such as a planting's `handles`, unless it's owned
-// and that value already had an owner. Otherwise it's dropped, if it's droppable.
+// and that value already had an owner, or it would lie on a loop of owned references. Otherwise
+// it's dropped, if it's droppable.
 //
 // Any other is stuck, and has the mend refused unless `may_remove` is true. Then its holder is
 // removed with all that it owns, and the references that this breaks are dropped or stuck in turn.
@@ -81,13 +82,13 @@ pub fn Arena.mend<T: Owned + Copy>(
   // Each link keeps its role and leads where the rules say, and the report tells which changed.
   claim if succeeds {
     every holder, value in @values {
-      mending.translates(mending.graph[holder], links_of(value, visit), result.removed)
+      mending.translates(holder, mending.graph[holder], links_of(value, visit), result.removed)
     }
   }
 
   claim if succeeds {
     every holder, value in @values {
-      mending.is_repaired((old @values)[holder], value, result.removed, visit)
+      mending.is_repaired(holder, (old @values)[holder], value, result.removed, visit)
     }
   }
 
@@ -103,7 +104,7 @@ pub fn Arena.mend<T: Owned + Copy>(
         and not references.is_empty()
         and if mending.is_consistent() { mending.has_just_stuck(references) }
       :mishandled(reference) => @has(reference.holder) and any repairs: Frozen<Repairs> {
-        misrepairs(@values[reference.holder], repairs, visit)
+        misrepairs(@values[reference.holder], reference.holder, repairs, visit)
           and if mending.is_consistent() { mending.can_be_followed(repairs, reference.holder) }
       }
     }
@@ -112,7 +113,7 @@ pub fn Arena.mend<T: Owned + Copy>(
   graph = @graph(visit)
   undroppable = @undroppable_graph(visit)
   redirection = redirection_for(graph, table)
-  stuck = references_where(undroppable, (_, link) => redirection.end_of(link) is none)
+  stuck = references_where(undroppable, (holder, link) => redirection.end_of(holder, link) is none)
   proof stuck_ones_agree(mending, redirection, stuck)
   if not stuck.is_empty() and not may_remove { fail :stuck(stuck) }
 
@@ -143,14 +144,14 @@ pub fn Arena.mend<T: Owned + Copy>(
   }
 
   prove every holder, value in @values {
-    mending.translates(graph[holder], links_of(value, visit), repairs.removed)
+    mending.translates(holder, graph[holder], links_of(value, visit), repairs.removed)
       and every link in links_of(value, visit) { @has(link.target) }
   } by {
     links_agree(mending, repairs, holder, links_of(value, visit))
   }
 
   prove every holder, value in @values {
-    mending.is_repaired((old @values)[holder], value, repairs.removed, visit)
+    mending.is_repaired(holder, (old @values)[holder], value, repairs.removed, visit)
   } by {
     value_is_repaired(mending, repairs, holder, (old @values)[holder], value, visit)
   }
@@ -181,11 +182,11 @@ fn Repairs.report(self, graph: Graph) -> Mended {
   claim identical(result.removed, @removed) and @is_reported_by(result, graph)
 
   redirected = references_where(graph, (holder, link) => {
-    @new_end(link) is some(end) and end != link.target and not @removed.has(holder)
+    @new_end(holder, link) is some(end) and end != link.target and not @removed.has(holder)
   })
 
   dropped = references_where(graph, (holder, link) => {
-    @new_end(link) is none and not @removed.has(holder)
+    @new_end(holder, link) is none and not @removed.has(holder)
   })
 
   Mended { removed: @removed, redirected, dropped }

@@ -13,16 +13,47 @@ internal spec fn Mending.has_owner(self, handle: Handle) -> Bool {
   any _, links in @graph { links.has(Link { role: :owned, target: handle }) }
 }
 
-// Where a link should lead after redirection, or none if it should still be broken.
-internal spec fn Mending.redirected_end(self, link: Link) -> Handle? {
+// Where a link would lead after redirection if loops didn't matter, or none if it would be broken.
+internal spec fn Mending.proposed_end(self, link: Link) -> Handle? {
   if @graph.has(link.target) { return link.target }
   entry = try @table.get(link.target)
   if link.role is :owned and @has_owner(entry) { none } else { entry }
 }
 
+// Whether these include all that any of them would own, if each link led to its proposed end.
+spec fn Mending.has_proposed_parts(self, handles: SpecSet<Handle>) -> Bool {
+  every holder, links in @graph {
+    every link in links {
+      if handles.has(holder) and link.role is :owned and @proposed_end(link) is some(part) {
+        handles.has(part)
+      }
+    }
+  }
+}
+
+// Whether one value is the other, or would then own it, directly or not.
+spec fn Mending.would_contain(self, whole: Handle, part: Handle) -> Bool {
+  opaque
+  every handles: SpecSet<Handle> {
+    if handles.has(whole) and @has_proposed_parts(handles) { handles.has(part) }
+  }
+}
+
+// Where a link should lead after redirection, or none if it should still be broken.
+internal spec fn Mending.redirected_end(self, holder: Handle, link: Link) -> Handle? {
+  end = try @proposed_end(link)
+  is_new_part = link.role is :owned and not @graph.has(link.target)
+  if is_new_part and @would_contain(end, holder) { none } else { end }
+}
+
 // Where a link should lead in the end, or none if it should be dropped.
-internal spec fn Mending.new_end(self, link: Link, removed: Set<Handle>) -> Handle? {
-  if @redirected_end(link) is some(end) and not removed.has(end) { end } else { none }
+internal spec fn Mending.new_end(
+  self,
+  holder: Handle,
+  link: Link,
+  removed: Set<Handle>,
+) -> Handle? {
+  if @redirected_end(holder, link) is some(end) and not removed.has(end) { end } else { none }
 }
 
 // Whether the table's entry for each broken link, if it has one, is in the arena.
@@ -56,7 +87,8 @@ internal spec fn Mending.is_consistent(self) -> Bool {
 internal spec fn Mending.has_just_stuck(self, references: [Reference]) -> Bool {
   every reference: Reference {
     references.has(reference)
-      == (has_reference(@undroppable, reference) and @redirected_end(reference.link()) is none)
+      == (has_reference(@undroppable, reference)
+        and @redirected_end(reference.holder, reference.link()) is none)
   }
 }
 
@@ -65,12 +97,14 @@ internal spec fn Mending.has_just_stuck(self, references: [Reference]) -> Bool {
 internal spec fn Mending.is_settled_by(self, removed: SpecSet<Handle>) -> Bool {
   (every holder, links in @undroppable {
     every link in links {
-      removed.has(holder) or (@redirected_end(link) is some(end) and not removed.has(end))
+      removed.has(holder) or (@redirected_end(holder, link) is some(end) and not removed.has(end))
     }
   })
     and every holder, links in @graph {
       every link in links {
-        if removed.has(holder) and link.role is :owned and @redirected_end(link) is some(part) {
+        if removed.has(holder)
+            and link.role is :owned
+            and @redirected_end(holder, link) is some(part) {
           removed.has(part)
         }
       }
@@ -92,7 +126,7 @@ spec fn Mending.is_reported_by(self, mended: Mended) -> Bool {
   opaque
   every reference: Reference {
     remains = has_reference(@graph, reference) and not mended.removed.has(reference.holder)
-    end = @new_end(reference.link(), mended.removed)
+    end = @new_end(reference.holder, reference.link(), mended.removed)
     mended.dropped.has(reference) == (remains and end is none)
       and mended.redirected.has(reference)
         == (remains and end is not none and end != reference.target)
@@ -100,14 +134,22 @@ spec fn Mending.is_reported_by(self, mended: Mended) -> Bool {
 }
 
 // Whether a mended value has the links that it should, given those that it had.
-spec fn Mending.translates(self, before: [Link], after: [Link], removed: Set<Handle>) -> Bool {
+spec fn Mending.translates(
+  self,
+  holder: Handle,
+  before: [Link],
+  after: [Link],
+  removed: Set<Handle>,
+) -> Bool {
   opaque
   (every link in before {
-    if @new_end(link, removed) is some(target) { after.has(Link { role: link.role, target }) }
+    if @new_end(holder, link, removed) is some(target) {
+      after.has(Link { role: link.role, target })
+    }
   })
     and every new in after {
       any link in before {
-        link.role == new.role and @new_end(link, removed) == new.target
+        link.role == new.role and @new_end(holder, link, removed) == new.target
       }
     }
 }
@@ -116,6 +158,7 @@ spec fn Mending.translates(self, before: [Link], after: [Link], removed: Set<Han
 // or is the value as it was, and no link has to change.
 internal spec fn Mending.is_repaired<T: Owned + Copy>(
   self,
+  holder: Handle,
   value: T,
   new: T,
   removed: Set<Handle>,
@@ -124,23 +167,26 @@ internal spec fn Mending.is_repaired<T: Owned + Copy>(
   opaque
   links_of(value, visit) returns _
     and ((identical(new, value)
-        and links_of(value, visit).all(link => @new_end(link, removed) == link.target))
+        and links_of(value, visit).all(link => @new_end(holder, link, removed) == link.target))
       or any repairs: Frozen<Repairs> {
-        repaired(value, repairs, visit) returns _
-          and identical(new, repaired(value, repairs, visit))
-          and links_of(value, visit).all(link => repairs.new_end(link) == @new_end(link, removed))
+        repaired(value, holder, repairs, visit) returns _
+          and identical(new, repaired(value, holder, repairs, visit))
+          and links_of(value, visit)
+            .all(link => repairs.new_end(holder, link) == @new_end(holder, link, removed))
       })
 }
 
 // Whether these repairs ask a holder to drop only what it can do without.
 internal spec fn Mending.can_be_followed(self, repairs: Repairs, holder: Handle) -> Bool {
   @undroppable.has(holder)
-    and every link in @undroppable[holder] { repairs.new_end(link) is not none }
+    and every link in @undroppable[holder] { repairs.new_end(holder, link) is not none }
 }
 
 // Whether a redirection follows the rules, for each link of the arena.
 spec fn Mending.is_followed_by(self, redirection: Redirection) -> Bool {
-  every _, links in @graph {
-    every link in links { redirection.end_of(link) == @redirected_end(link) }
+  every holder, links in @graph {
+    every link in links {
+      redirection.end_of(holder, link) == @redirected_end(holder, link)
+    }
   }
 }

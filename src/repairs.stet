@@ -6,6 +6,8 @@ type Redirection {
   entries: Map<Handle, Handle?>,
   // The values that had an owner before the mend.
   owned: Set<Handle>,
+  // Owners and parts that would lie on a loop of ownership, if loops held nothing back.
+  on_loops: Set<Edge> = Set(),
 }
 
 internal type Repairs { redirection: Redirection, removed: Set<Handle> }
@@ -51,13 +53,36 @@ fn redirection_for(graph: Graph, table: Map<Handle, Handle>) -> Redirection fail
     }
   }
 
-  Redirection { entries, owned }
+  var redirection = Redirection { entries, owned }
+  redirection.on_loops = Set.of(edges_on_loops(redirection.ownership_below_entries(graph)))
+  redirection
+}
+
+// Returns each owner and part, after redirection, that an entry leads to. A new loop has to pass
+// through an entry, so the rest of the arena needn't be searched.
+fn Redirection.ownership_below_entries(self, graph: Graph) -> List<Edge> {
+  var edges = List<Edge>()
+  for holder in reach(
+    graph,
+    @entries.filter_map((_, entry) => entry),
+    link => link.role is :owned,
+  ) {
+    for link in graph[holder] {
+      if @part_of(holder, link) is some(part) { edges.push((holder, part.target)) }
+    }
+  }
+
+  edges
 }
 
 // Returns where a link leads after redirection, or none if it's still broken.
-fn Redirection.end_of(self, link: Link) -> Handle? {
+fn Redirection.end_of(self, holder: Handle, link: Link) -> Handle? {
   entry = try (@entries.get(link.target) else return link.target)
-  if link.role is :owned and @owned.has(entry) { none } else { entry }
+  if link.role is :owned and (@owned.has(entry) or @on_loops.has((holder, entry))) {
+    none
+  } else {
+    entry
+  }
 }
 
 // Returns the holders of the stuck references, and all that has to be removed with them.
@@ -80,7 +105,7 @@ fn Redirection.casualties(self, graph: Graph, undroppable: Graph) -> Graph {
   claim @lists_only_casualties(result, graph, undroppable)
   claim every holder, links in graph {
     every link in links {
-      if @part_of(link) is some(part) { result[holder].has(part) }
+      if @part_of(holder, link) is some(part) { result[holder].has(part) }
     }
   }
 
@@ -91,16 +116,17 @@ fn Redirection.casualties(self, graph: Graph, undroppable: Graph) -> Graph {
   var casualties = Graph()
   casualties.reserve(graph.size)
   for holder, links in graph {
-    casualties[holder] = links.filter_map(link => @part_of(link))
+    casualties[holder] = links.filter_map(link => @part_of(holder, link))
   }
 
   prove every holder, links in graph {
-    casualties.has(holder) and casualties[holder] == links.filter_map(link => @part_of(link))
+    casualties.has(holder)
+      and casualties[holder] == links.filter_map(link => @part_of(holder, link))
   }
 
   prove every holder, links in graph {
     every link in links {
-      if @part_of(link) is some(part) { casualties[holder].has(part) }
+      if @part_of(holder, link) is some(part) { casualties[holder].has(part) }
     }
   }
 
@@ -117,7 +143,7 @@ fn Redirection.casualties(self, graph: Graph, undroppable: Graph) -> Graph {
         and @lists_only_casualties(casualties, graph, undroppable)
       invariant every earlier in links[..at] { @is_listed(holder, earlier, casualties) }
 
-      end = @end_of(link) else continue
+      end = @end_of(holder, link) else continue
       casualties[end].push(Link { role: :owned, target: holder })
     }
   }
@@ -126,19 +152,19 @@ fn Redirection.casualties(self, graph: Graph, undroppable: Graph) -> Graph {
 }
 
 // Returns what an owned link becomes after redirection, or none for any other.
-fn Redirection.part_of(self, link: Link) -> Link? {
-  if link.role is :owned { Link { role: :owned, target: try @end_of(link) } } else { none }
+fn Redirection.part_of(self, holder: Handle, link: Link) -> Link? {
+  if link.role is :owned { Link { role: :owned, target: try @end_of(holder, link) } } else { none }
 }
 
 // Returns where a link leads after the mend, or none if it's left with nowhere to lead.
-internal fn Repairs.new_end(self, link: Link) -> Handle? {
-  end = try @redirection.end_of(link)
+internal fn Repairs.new_end(self, holder: Handle, link: Link) -> Handle? {
+  end = try @redirection.end_of(holder, link)
   if @removed.has(end) { none } else { end }
 }
 
 // Returns what a link becomes, or none if it's dropped.
-internal fn Repairs.moved(self, link: Link) -> Link? {
-  Link { role: link.role, target: try @new_end(link) }
+internal fn Repairs.moved(self, holder: Handle, link: Link) -> Link? {
+  Link { role: link.role, target: try @new_end(holder, link) }
 }
 
 // Returns repaired copies of the values that stay and need repairs. A visitor may tidy a value as
@@ -158,14 +184,15 @@ fn Arena.repair_all<T: Owned + Copy>(
 
   claim if succeeds {
     every holder, value in result {
-      links_of(value, visit) returns _ and repairs.translates(graph[holder], links_of(value, visit))
+      links_of(value, visit) returns _
+        and repairs.translates(holder, graph[holder], links_of(value, visit))
     }
   }
 
   claim if succeeds {
     every holder, value in result {
-      repaired(@values[holder], repairs, visit) returns _
-        and identical(value, repaired(@values[holder], repairs, visit))
+      repaired(@values[holder], holder, repairs, visit) returns _
+        and identical(value, repaired(@values[holder], holder, repairs, visit))
     }
   }
 
@@ -173,13 +200,13 @@ fn Arena.repair_all<T: Owned + Copy>(
     error is :mishandled(reference)
       and graph.has(reference.holder)
       and not repairs.removed.has(reference.holder)
-      and misrepairs(@values[reference.holder], repairs, visit)
+      and misrepairs(@values[reference.holder], reference.holder, repairs, visit)
   }
 
   var values = Map<Handle, T>()
   for holder, links in graph {
     if repairs.removed.has(holder) { continue }
-    if links.any(link => repairs.new_end(link) != link.target) {
+    if links.any(link => repairs.new_end(holder, link) != link.target) {
       values[holder] = repair(@values[holder], holder, links, repairs, visit)
     }
   }
@@ -198,24 +225,25 @@ fn repair<T: Owned + Copy>(
 ) -> T fails MendError {
   proved require links_of(value, visit) returns _ and links == links_of(value, visit)
   claim if succeeds {
-    links_of(result, visit) returns _ and repairs.translates(links, links_of(result, visit))
+    links_of(result, visit) returns _ and repairs.translates(holder, links, links_of(result, visit))
   }
 
   claim if succeeds {
-    repaired(value, repairs, visit) returns _ and identical(result, repaired(value, repairs, visit))
+    repaired(value, holder, repairs, visit) returns _
+      and identical(result, repaired(value, holder, repairs, visit))
   }
 
   claim if fails MendError(error) {
     error is :mishandled(reference)
       and reference.holder == holder
-      and misrepairs(value, repairs, visit)
+      and misrepairs(value, holder, repairs, visit)
   }
 
-  new = repaired(value, repairs, visit)
+  new = repaired(value, holder, repairs, visit)
   found = links_of(new, visit)
-  if found != links.filter_map(link => repairs.moved(link)) {
-    fault = stray_or_lost(links, link => repairs.moved(link), found)
-      else not_replaced_once(value, links, link => repairs.moved(link), found, visit)
+  if found != links.filter_map(link => repairs.moved(holder, link)) {
+    fault = stray_or_lost(links, link => repairs.moved(holder, link), found)
+      else not_replaced_once(value, links, link => repairs.moved(holder, link), found, visit)
     if fault is some(link) { fail :mishandled(link.held_by(holder)) }
   }
 
@@ -224,10 +252,11 @@ fn repair<T: Owned + Copy>(
 
 internal fn repaired<T: Owned + Copy>(
   value: T,
+  holder: Handle,
   repairs: Frozen<Repairs>,
   visit: pure fn(edit T, edit Links),
 ) -> T {
-  visited(value, :repair(repairs), visit)
+  visited(value, :repair(repairs, holder), visit)
 }
 
 spec fn is_noted(
@@ -244,7 +273,7 @@ spec fn is_noted(
 }
 
 spec fn Redirection.is_listed(self, holder: Handle, link: Link, casualties: Graph) -> Bool {
-  if @end_of(link) is some(end) {
+  if @end_of(holder, link) is some(end) {
     casualties.has(end) and casualties[end].has(Link { role: :owned, target: holder })
   }
 }
@@ -275,8 +304,9 @@ spec fn Redirection.takes(
   undroppable: Graph,
 ) -> Bool {
   (graph.has(handle)
-      and any link in graph[handle] { link.role is :owned and @end_of(link) == other })
-    or (undroppable.has(other) and any link in undroppable[other] { @end_of(link) == handle })
+      and any link in graph[handle] { link.role is :owned and @end_of(handle, link) == other })
+    or (undroppable.has(other)
+      and any link in undroppable[other] { @end_of(other, link) == handle })
 }
 
 // Whether these include the holders of the stuck references, and all that any of them takes.
@@ -313,7 +343,8 @@ spec fn Redirection.removes_just(
 spec fn lists_stuck(stuck: [Reference], redirection: Redirection, undroppable: Graph) -> Bool {
   every reference: Reference {
     stuck.has(reference)
-      == (has_reference(undroppable, reference) and redirection.end_of(reference.link()) is none)
+      == (has_reference(undroppable, reference)
+        and redirection.end_of(reference.holder, reference.link()) is none)
   }
 }
 
@@ -321,7 +352,7 @@ spec fn Repairs.is_reported_by(self, mended: Mended, graph: Graph) -> Bool {
   opaque
   identical(mended.removed, @removed) and every reference: Reference {
     remains = has_reference(graph, reference) and not @removed.has(reference.holder)
-    end = @new_end(reference.link())
+    end = @new_end(reference.holder, reference.link())
     mended.dropped.has(reference) == (remains and end is none)
       and mended.redirected.has(reference)
         == (remains and end is not none and end != reference.target)
@@ -329,29 +360,30 @@ spec fn Repairs.is_reported_by(self, mended: Mended, graph: Graph) -> Bool {
 }
 
 spec fn Repairs.changes(self, holder: Handle, links: [Link]) -> Bool {
-  not @removed.has(holder) and any link in links { @new_end(link) != link.target }
+  not @removed.has(holder) and any link in links { @new_end(holder, link) != link.target }
 }
 
-spec fn Repairs.translates(self, before: [Link], after: [Link]) -> Bool {
+spec fn Repairs.translates(self, holder: Handle, before: [Link], after: [Link]) -> Bool {
   opaque
   (every link in before {
-    if @moved(link) is some(new) { after.has(new) }
+    if @moved(holder, link) is some(new) { after.has(new) }
   })
     and every new in after {
-      any link in before { @moved(link) == new }
+      any link in before { @moved(holder, link) == new }
     }
 }
 
 // Whether the visitor does anything to a value's links but replace or drop each in its place.
 internal spec fn misrepairs<T: Owned + Copy>(
   value: T,
+  holder: Handle,
   repairs: Frozen<Repairs>,
   visit: pure fn(edit T, edit Links),
 ) -> Bool {
   opaque
   links_of(value, visit) returns _
-    and repaired(value, repairs, visit) returns _
-    and links_of(repaired(value, repairs, visit), visit) returns _
-    and links_of(repaired(value, repairs, visit), visit)
-      != links_of(value, visit).filter_map(link => repairs.moved(link))
+    and repaired(value, holder, repairs, visit) returns _
+    and links_of(repaired(value, holder, repairs, visit), visit) returns _
+    and links_of(repaired(value, holder, repairs, visit), visit)
+      != links_of(value, visit).filter_map(link => repairs.moved(holder, link))
 }

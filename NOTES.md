@@ -22,6 +22,7 @@
 16. Two values of a piece never become one.
 17. Planting and mending never panic on, or refuse, a value because it relies on which of its handles are equal, if it and its right result are both valid.
 18. A mend never makes a new loop of ownership.
+19. A snapshot costs what the arena holds now.
 
 ## Other rules
 - The arena keeps a value's key beside it, and no two values in an arena have the same one. So a match is never ambiguous.

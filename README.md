@@ -184,6 +184,8 @@ fn main() {
 ```
 A copy has exactly the values, handles and keys that the arena had. From then on they're separate versions, and a handle that one gives out finds nothing in the other. That holds for any number of copies, and copies of copies, however they're made.
 
+A snapshot takes time and memory in proportion to what the arena holds now, however large it once was.
+
 **The chance of a clash.** A handle is a serial number and 64 random bits. Two handles from different arenas or versions can only be equal if their serial numbers are, and then the chance is 1 in 2^64. If you went back to one snapshot a million times, adding a value each time, the chance that any two of those handles were equal would be about 1 in 37 million. This relies on the system's random numbers, so it doesn't hold for a fake `Random` that repeats itself, or for clones of a virtual machine whose generators do.
 
 ## The visitor
@@ -230,7 +232,7 @@ If a value's handles come back in another order or number, the visitor is checke
 - **Pieces.** A piece can be planted any number of times, and written as JSON or bytes if your values can. `selection`, `size()`, `handles()` and `get(handle)` show what's in it. To save a whole arena, lift all of its `handles()`. Call `mend` first if any reference is broken: an owned or shared one has the lift refused, and an external one becomes a socket that has to be connected when you load it.
 - **Printing.** You can put a handle, an error, a `Role`, a `Reference`, a `Socket`, a `Planted` or a `Mended` into text. A role prints as `owned` or `external("layer")`, for example.
 - **Separate documents.** A copy of an arena shares the handles of the values that it starts with. For a document that shares none, plant into a new arena.
-- **Cost.** An insert takes about half a microsecond, mostly to ask the system for its random number. A planting asks once for all of its values. `lift`, `left_behind` and `plant` take time in proportion to the piece, and `cut` also visits every value in the arena. `broken_references` and `mend` take time in proportion to the arena's values and references. Nothing recurses. A piece of 300,000 values with 200,000 sockets takes about a third of a second to cut, and the same to plant. Keeping sharing for 200,000 shapes, each with its own style, takes under half a second. A mend that removes a chain of 200,000 values takes about a tenth of a second, and one that holds back a loop of as many takes a third.
+- **Cost.** An insert takes about half a microsecond, mostly to ask the system for its random number. Inserts and removals take constant time on average, though now and then one resizes the arena's tables. A planting asks for one random number for all of its values. `lift`, `left_behind` and `plant` take time in proportion to the piece, and `cut` also visits every value in the arena. `broken_references` and `mend` take time in proportion to the arena's values and references. Nothing recurses. A piece of 300,000 values with 200,000 sockets takes about a third of a second to cut, and the same to plant. Keeping sharing for 200,000 shapes, each with its own style, takes under half a second. A mend that removes a chain of 200,000 values takes about a tenth of a second, and one that holds back a loop of as many takes a third.
 
 ## What's proved
 The proofs are for a sample value type and a visitor that makes no mistakes, both in proved.stet. That type can hold any number of handles of each role, and passes droppable ones in every way. It's proved that the package sees exactly its handles, and knows which are droppable.
@@ -281,5 +283,5 @@ The proofs are for a sample value type and a visitor that makes no mistakes, bot
 - That a handle finds nothing in another arena or version, which rests on chance, as above. That and the order of `handles()` are tried on random histories of copies and changes.
 - The order in which values are added, and that a cut reports a reference once for each time it's held. A slow model checks those on random graphs, along with most of the rules above.
 - The order of the references that a listing or a mend gives, that each is given once for each time it's held, and which bad entry is named. Another slow model checks those.
-- The sockets' names, writing and reading pieces, and how long the calls take.
+- The sockets' names, writing and reading pieces, how long the calls take, and how much memory a snapshot takes.
 - The demo and this page's examples, which test/importer.sh runs in a separate project.

@@ -60,6 +60,8 @@ pub type Arena<T: Owned> {
   next_number: u64,
   values: Map<Handle, T>,
   keys: Keys,
+  // The most values that the maps have had to hold, as of the last removal.
+  room: Size = 0,
   issued: ProofOnly<List<Handle>> = proof_only([]),
 }
   claim every handle, _ in @values { @issued.has(handle) }
@@ -126,8 +128,20 @@ pub fn Arena.remove(edit self, handle: Handle) -> T? {
   claim not @has(handle) and (result is not none) == (old self).has(handle)
   claim identical(result, (old self).get(handle)) and @differs_only_at(handle, old self)
 
+  @room = max(@room, @size())
   @keys.release(handle)
-  @values.swap_remove(handle)
+  value = @values.swap_remove(handle)
+
+  // A snapshot copies the maps' spare room too. Waiting until most of it is spare keeps a removal's
+  // average time constant. There are never more keys than values, so the same count serves for
+  // both.
+  if @size() * 4 < @room {
+    @values.shrink_to_fit()
+    @keys.shrink_to_fit()
+    @room = @size()
+  }
+
+  value
 }
 
 // Stores a value under a key, by which a piece that shares it can find it here.

@@ -44,3 +44,8 @@ pub fn Keys.assign(edit self, handle: Handle, key: Str) -> Bool {
 pub fn Keys.release(edit self, handle: Handle) {
   if @by_handle.swap_remove(handle) is some(key) { @by_key.swap_remove(key) }
 }
+
+pub fn Keys.shrink_to_fit(edit self) {
+  @by_handle.shrink_to_fit()
+  @by_key.shrink_to_fit()
+}

@@ -1,7 +1,7 @@
 # Notes
 
 ## Open questions
-- Should keeping sharing ever merge two values of a piece? Say a pump shares a fill with the key "accent" and a keyless border, and after the lift that key moves to the border. The fill then matches the border by key, and the border is that very value. For now the answer is no, since sharing inside a piece is to be preserved exactly: the key comes first, and the border is copied.
+None.
 
 ## Rules that always hold
 1. What I paste has the same sharing and loops as what I copied, apart from the shared values that were already there and what they leave behind.
@@ -19,7 +19,7 @@
 13. A mend removes nothing unless I allow it. Then it removes only the holders of stuck references, what a removed value owns after redirection, and the holders of references to a removed value that aren't droppable.
 14. Unless I ask to keep sharing, a paste reuses a value only for its key, and spends no time on looking for others.
 15. A value is reused only for its key or for being that very value, and never because another looks like it.
-16. Two values of a piece never become one.
+16. The table of a paste never leads two values of a piece to one, even where one of them is unneeded.
 17. Planting and mending never panic on, or refuse, a value because it relies on which of its handles are equal, if it and its right result are both valid.
 18. A mend never makes a new loop of ownership.
 19. A snapshot costs what the arena holds now.
@@ -31,7 +31,6 @@
 - If a piece's own socket has the name that one for a value left behind would get, the second gets a `#` on the end.
 - A refusal names the piece's own sockets first, and then those for what's left behind.
 - A planting adds values breadth first from the selection. It follows every kind of handle for that order, or just the owned and shared ones if a reference is left behind.
-- A selected value whose key matches is reused like any other, so planting may add nothing.
 - Keeping sharing never reuses a value that's selected or that an added value owns. The added values that share it then share its copy.
 - Keeping sharing doesn't reuse a value that only reused ones share. That's left behind, unless its key matches.
 - Keeping sharing copies a value if another value of the piece is reused as it, by key. Whether that other is reused is judged before any such copy is made, so it counts even if one of those copies then owns it.

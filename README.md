@@ -92,7 +92,8 @@ A shared value with no key is normally copied each time. To duplicate or move so
 - A matching key comes first, and a value that only looks the same is never reused.
 - What you selected is planted as usual, and so is what an added value owns. If that makes a copy, the added values that share it share the copy.
 - What only a reused value needed is left behind, so give `left_behind` the same choice as `plant`.
-- The table never leads two values of a piece to one. If a key has moved from one to the other since the lift, and the first is reused as the second for that key, the second is copied.
+- The table never leads two values of a piece to one. If a key has moved from one to the other since the lift, and the first is reused as the second for that key, the second is copied. That's so even if no added value needs the first.
+- Only keys keep sharing across saving and loading. Loading gives every value a new handle, so a keyless value in an earlier piece is no longer that very value, and is copied.
 
 ## Mending broken references
 A reference is *broken* if its target finds nothing in the holder's arena. Cutting and removing leave such references as they are, and planting doesn't touch them. `broken_references` lists them, and `mend` repairs them all in one call. Your visitor says which ones a value can do without, by passing them as *droppable*.
@@ -159,6 +160,8 @@ A mend takes these steps, or is refused and changes nothing.
 
 So if you allow removal, pass a group's children as droppable. Otherwise losing one child removes the group and all of the others.
 
+If a part has two owners and you move one of them, the part's copy belongs to that one. By step 2, the other's reference is then dropped or stuck, so allowing removal may remove that other owner.
+
 ## Undo and redo
 A snapshot is a plain copy of the arena, and you go back to one by assigning it.
 
@@ -208,6 +211,8 @@ An external or optional handle whose target is in the piece anyway stays a link 
 
 The visitor may reorder a value's handles as it goes, merge those that become equal, and drop an optional one that's unconnected. If the value ends up with any other links than that allows, the planting is refused. So it may not drop or relabel other handles when a socket is unconnected, and a handle has to keep its role and label: don't make a label from the handle itself, or from a position that can change. The same goes for each value that a mend changes, and there a slip fails with `mishandled`. A helper takes `edit links`, which can't be copied. The visitor is run on copies of your values, so keep anything bulky in a `Frozen`.
 
+**Data on handles.** Two handles become equal if a mend's table or a planting's connections lead them to one value. A visitor that merges them must combine any data that they carry, since the package can't see it. If it rebuilds a `Map<Handle, Int>` of weights, it should add up those whose handles become equal, or one will be lost without warning.
+
 **Rules about your handles.** A value's type and its visitor may rely on which of its handles are equal, as in a team `where members.has(leader)`. If the value and its right result both meet the rule, planting and mending give that result. Pass such handles from local variables and then build the value in one step, since Stet tests a `where` after every write.
 
 If a value's handles come back in another order or number, the visitor is checked on stand-in handles, which are equal just where the real ones are. That has two limits.
@@ -229,6 +234,7 @@ If a value's handles come back in another order or number, the visitor is checke
 
 - **Sockets.** `piece.sockets` is a Map by name, with a socket for each label and outside value. Each has its `label`, its `origin` in the source, and `is_required`. If shapes on two layers are lifted together, the names are `layer` and `layer#2`, so loop over the sockets if there may be several. One for a value that's left behind is named by its label and origin, as in `port@00000000000000ab:1`, so its name means the same in every arena.
 - **Reuse.** A reused value keeps the destination's contents, and what only it needed isn't planted. A shared value with no key is copied each time, unless you keep sharing. One that an added value owns is always copied, and the added values that share it then share the copy.
+- **Moving a value that has a key.** A selected value whose key matches is reused like any other, so a planting may add nothing. Check `added` before you discard a cut's piece, which may hold the only copy of that value and its parts.
 - **Pieces.** A piece can be planted any number of times, and written as JSON or bytes if your values can. `selection`, `size()`, `handles()` and `get(handle)` show what's in it. To save a whole arena, lift all of its `handles()`. Call `mend` first if any reference is broken: an owned or shared one has the lift refused, and an external one becomes a socket that has to be connected when you load it.
 - **Printing.** You can put a handle, an error, a `Role`, a `Reference`, a `Socket`, a `Planted` or a `Mended` into text. A role prints as `owned` or `external("layer")`, for example.
 - **Separate documents.** A copy of an arena shares the handles of the values that it starts with. For a document that shares none, plant into a new arena.

@@ -1,4 +1,5 @@
 # Reviews
+The bug below has since been fixed, and the owner has settled all of the questions. README.md and NOTES.md say what holds today.
 
 ## 2027-01-09, a second review of the same code
 **One bug found.** Everything was tried from separate projects that add the package, or in a scratch clone.

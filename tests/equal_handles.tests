@@ -120,3 +120,23 @@ test "a window's tabs merge and one stays active, unless the visitor passes copi
   expect "{desk.mend(visit, table)}" == "0 removed, 1 redirected, 0 dropped"
   expect desk.get(window) == Item.window(Window { tabs: [a], active: a })
 }
+
+fn add_up_weights(edit weights: Map<Handle, Int>, edit links: Links) {
+  var totals = Map<Handle, Int>()
+  for handle, weight in weights {
+    var new = copy handle
+    links.external(edit new, "weight")
+    totals.get_or_insert(new, 0) += weight
+  }
+
+  weights = totals
+}
+
+test "a visitor may combine the data on handles that become equal" {
+  var arena = Arena<Map<Handle, Int>>.new()
+  (p, q) = (arena.insert(Map()), arena.insert(Map()))
+  scale = arena.insert(Map.of_pairs([(p, 3), (q, 7)]))
+  _ = arena.remove(p)
+  _ = arena.mend(add_up_weights, Map.of_pairs([(p, q)]))
+  expect arena.get(scale) == Map.of_pairs([(q, 10)])
+}

@@ -273,6 +273,7 @@ The proofs are for a sample value type and a visitor that makes no mistakes, bot
 - Every broken reference is listed, and each one that's listed is really held and broken.
 - After a mend, no reference is broken. A refused mend changes nothing.
 - A value that remains keeps its handle and its key. Each of its handles is redirected in its own place, dropped or left alone, just as the five steps under "Mending broken references" say. Its lists keep their order, and the rest of it is unchanged.
+- A mend makes no new loop of ownership: any owned reference that lies on a loop afterward was there before. This and step 2 rest on a search that's checked on every call, as below.
 - A mend removes nothing unless you allow it, and then exactly what step 5 calls for. `removed` is just what the arena has lost, and those values' keys are freed.
 - `redirected` and `dropped` have just the references of remaining holders that ended up so.
 - A mend is refused just when the table leads a broken reference outside the arena, or a reference is stuck and removal isn't allowed. `bad_entry` names such an entry, and `stuck` has all of the stuck references and no others.
@@ -281,6 +282,7 @@ The proofs are for a sample value type and a visitor that makes no mistakes, bot
 - A planting or a mend reads back the handles of each value that it has rewritten, before it stores any. It's refused if one has the wrong role, label or target, or is there too often, or is missing and no other is just like it.
 - A visitor may sort its handles or keep them in a Set. If they come back in another order or number, the visitor is tried again on stand-in handles. It has to replace each exactly once, and drop just those that it's told to, within the limits under "Rules about your handles".
 - If they come back just as expected, nothing more is checked. So the check can't tell if a visitor has put two handles with the same role and label in each other's places.
+- A mend finds loops with a library's search, which isn't proved. A proved check confirms its answer, and would panic before anything changed if that were wrong. That it's never wrong is only tested.
 - A piece that's read from JSON or bytes is refused if its selection, keys or sockets don't fit its values. The handles in a value are only checked when it's planted, and other damage to a value may go unnoticed.
 
 **Only tested**

@@ -21,6 +21,7 @@ part src/repairs
 part src/mend
 part src/mend_rules
 part proofs/lift
+part proofs/loops
 part proofs/mend
 part proofs/plan
 part proofs/wiring

@@ -6,7 +6,7 @@ part proofs/mended_node
 
 import ./arenas {
   Arena, Cut, Handle, Job, Link, Links, Mended, Mending, Piece, PlantError, Planted, Planting,
-  Repairs, Role, Wiring, disobeys, links_of, links_with, misrepairs, repaired, rewired,
+  Reference, Repairs, Role, Wiring, disobeys, links_of, links_with, misrepairs, repaired, rewired,
   undroppable_links_of,
 }
 
@@ -215,6 +215,12 @@ fn mend_with(
     }
   } by {
     visitor_repairs(node, holder, repairs, visitor)
+  }
+
+  prove every stuck: List<Reference> {
+    if not stuck.is_empty() and mending.has_just_stuck(stuck) { not mending.has_just_stuck([]) }
+  } by {
+    prove stuck.has(stuck[0])
   }
 
   mended = arena.mend(visitor, table, may_remove)

@@ -55,6 +55,17 @@ pub fn Arena.mend<T: Owned + Copy>(
 
   claim if fails { identical(self, old self) }
 
+  // It makes no new loop of ownership: an owned link that's on one was there before.
+  claim if succeeds {
+    every holder, value in @values {
+      every link in links_of(value, visit) {
+        if link.role is :owned and @contains(link.target, holder, visit) {
+          mending.graph[holder].has(link)
+        }
+      }
+    }
+  }
+
   // `removed` is exactly what the arena has lost, and every other value keeps its handle and key.
   claim if succeeds {
     every handle: Handle {
@@ -112,7 +123,7 @@ pub fn Arena.mend<T: Owned + Copy>(
 
   graph = @graph(visit)
   undroppable = @undroppable_graph(visit)
-  redirection = redirection_for(graph, table)
+  redirection = redirection_for(graph, undroppable, table)
   stuck = references_where(undroppable, (holder, link) => redirection.end_of(holder, link) is none)
   proof stuck_ones_agree(mending, redirection, stuck)
   if not stuck.is_empty() and not may_remove { fail :stuck(stuck) }
@@ -158,6 +169,16 @@ pub fn Arena.mend<T: Owned + Copy>(
 
   prove every holder, links in graph {
     if links.all(link => @has(link.target)) { not repairs.changes(holder, links) }
+  }
+
+  prove every holder, value in @values {
+    every link in links_of(value, visit) {
+      if link.role is :owned and not graph[holder].has(link) {
+        not @contains(link.target, holder, visit)
+      }
+    }
+  } by {
+    makes_no_loop(self, mending, repairs.removed, holder, link, visit)
   }
 
   mended = repairs.report(graph)

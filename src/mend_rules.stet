@@ -190,3 +190,59 @@ spec fn Mending.is_followed_by(self, redirection: Redirection) -> Bool {
     }
   }
 }
+
+// Whether it follows all of them but the one about loops.
+spec fn Mending.is_proposed_by(self, proposal: Redirection) -> Bool {
+  proposal.on_loops.is_empty()
+    and (every target, entry in proposal.entries {
+      not @graph.has(target) and if entry is some(new) { @graph.has(new) }
+    })
+    and every holder, links in @graph {
+      every link in links {
+        (@graph.has(link.target) or proposal.entries.has(link.target))
+          and proposal.end_of(holder, link) == @proposed_end(link)
+      }
+    }
+}
+
+// Whether these values have all of their proposed parts, and the edges lead from each to just
+// those.
+spec fn Mending.has_ownership(self, holders: [Handle], edges: [Edge]) -> Bool {
+  (every holder in holders {
+    @graph.has(holder) and every link in @graph[holder] {
+      if link.role is :owned and @proposed_end(link) is some(part) {
+        holders.has(part) and edges.has((holder, part))
+      }
+    }
+  })
+    and every edge in edges {
+      holders.has(edge.0)
+        and any link in @graph[edge.0] { link.role is :owned and @proposed_end(link) == edge.1 }
+    }
+}
+
+// Whether these include all that any of them owns.
+spec fn Arena.has_parts<T: Owned + Copy>(
+  self,
+  handles: SpecSet<Handle>,
+  visit: pure fn(edit T, edit Links),
+) -> Bool {
+  every holder, value in @values {
+    links_of(value, visit) returns _ and every link in links_of(value, visit) {
+      if handles.has(holder) and link.role is :owned { handles.has(link.target) }
+    }
+  }
+}
+
+// Whether one value is the other, or owns it, directly or not.
+spec fn Arena.contains<T: Owned + Copy>(
+  self,
+  whole: Handle,
+  part: Handle,
+  visit: pure fn(edit T, edit Links),
+) -> Bool {
+  opaque
+  every handles: SpecSet<Handle> {
+    if handles.has(whole) and @has_parts(handles, visit) { handles.has(part) }
+  }
+}

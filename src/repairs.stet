@@ -12,8 +12,10 @@ type Redirection {
 
 internal type Repairs { redirection: Redirection, removed: Set<Handle> }
 
-fn redirection_for(graph: Graph, table: Map<Handle, Handle>) -> Redirection fails MendError {
-  spec mending = Mending { graph, undroppable: Graph(), table }
+// Only the claims need `undroppable`.
+fn redirection_for(graph: Graph, undroppable: Graph, table: Map<Handle, Handle>) -> Redirection
+    fails MendError {
+  spec mending = Mending { graph, undroppable, table }
 
   claim succeeds == mending.has_good_entries()
   claim if succeeds { mending.is_followed_by(result) }
@@ -21,10 +23,35 @@ fn redirection_for(graph: Graph, table: Map<Handle, Handle>) -> Redirection fail
     error is :bad_entry(target, entry) and mending.is_bad_entry(target, entry)
   }
 
+  proposal = proposal_for(graph, table)
+
+  // A new loop has to pass through an entry, so only what those own is searched.
+  below =
+    reach(graph, proposal.entries.values().filter_map(entry => entry), link => link.role is :owned)
+  edges = proposal.ownership(graph, below)
+  prove mending.has_ownership(below, edges)
+  spec proposed = proposal
+  redirection = Redirection { ..proposal, on_loops: Set.of(edges_on_loops(edges)) }
+  proof loops_agree(mending, below, edges, redirection, proposed)
+  redirection
+}
+
+// Returns the redirection that there would be if loops didn't matter.
+fn proposal_for(graph: Graph, table: Map<Handle, Handle>) -> Redirection fails MendError {
+  spec mending = Mending { graph, undroppable: Graph(), table }
+
+  claim succeeds == mending.has_good_entries()
+  claim if succeeds { mending.is_proposed_by(result) }
+  claim if fails MendError(error) {
+    error is :bad_entry(target, entry) and mending.is_bad_entry(target, entry)
+  }
+
   var entries = Map<Handle, Handle?>(), owned = Set<Handle>()
   for _, links in graph {
     invariant every target, entry in entries {
-      not graph.has(target) and entry == table.get(target)
+      not graph.has(target)
+        and entry == table.get(target)
+        and if entry is some(new) { graph.has(new) }
     }
 
     invariant every handle in owned { mending.has_owner(handle) }
@@ -35,7 +62,9 @@ fn redirection_for(graph: Graph, table: Map<Handle, Handle>) -> Redirection fail
     spec before = Redirection { entries, owned }
     for at, link in links {
       invariant every target, entry in entries {
-        not graph.has(target) and entry == table.get(target)
+        not graph.has(target)
+          and entry == table.get(target)
+          and if entry is some(new) { graph.has(new) }
       }
 
       invariant every handle in owned { mending.has_owner(handle) }
@@ -53,20 +82,25 @@ fn redirection_for(graph: Graph, table: Map<Handle, Handle>) -> Redirection fail
     }
   }
 
-  var redirection = Redirection { entries, owned }
-  redirection.on_loops = Set.of(edges_on_loops(redirection.ownership_below_entries(graph)))
-  redirection
+  Redirection { entries, owned }
 }
 
-// Returns each owner and part, after redirection, that an entry leads to. A new loop has to pass
-// through an entry, so the rest of the arena needn't be searched.
-fn Redirection.ownership_below_entries(self, graph: Graph) -> List<Edge> {
+// Returns each owned link of these values after redirection, as an edge from owner to part.
+fn Redirection.ownership(self, graph: Graph, holders: [Handle]) -> List<Edge> {
+  proved require every holder in holders { graph.has(holder) }
+  claim every edge in result {
+    holders.has(edge.0)
+      and any link in graph[edge.0] { link.role is :owned and @end_of(edge.0, link) == edge.1 }
+  }
+
+  claim every holder in holders {
+    every link in graph[holder] {
+      if link.role is :owned and @end_of(holder, link) is some(part) { result.has((holder, part)) }
+    }
+  }
+
   var edges = List<Edge>()
-  for holder in reach(
-    graph,
-    @entries.filter_map((_, entry) => entry),
-    link => link.role is :owned,
-  ) {
+  for holder in holders {
     for link in graph[holder] {
       if @part_of(holder, link) is some(part) { edges.push((holder, part.target)) }
     }

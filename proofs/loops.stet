@@ -104,11 +104,8 @@ proof fn loops_agree(
     if link.role is :owned
         and not mending.graph.has(link.target)
         and mending.proposed_end(link) is some(end) {
-      prove below.has(end)
       ways_agree(mending, below, edges, end, holder)
       prove mending.has_proposed_parts(SpecSet.of(below))
-      prove if mending.would_contain(end, holder) { below.has(holder) }
-      prove if below.has(holder) { edges.has((holder, end)) }
     }
   }
 }

@@ -59,7 +59,6 @@ fn reached_along(edges: [Edge], start: [Handle]) -> Set<Handle> {
   var graph = Graph()
   for handle in start { graph[handle] = [] }
   for (from, to) in edges {
-    invariant every handle in start { graph.has(handle) }
     invariant every holder, links in graph {
       every link in links { edges.has((holder, link.target)) }
     }

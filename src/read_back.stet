@@ -26,7 +26,9 @@ fn stray_or_lost(links: [Link], moved: pure fn(Link) -> Link?, found: [Link]) ->
 // Returns an old link whose translation was found more often than it was expected.
 fn repeated(links: [Link], moved: pure fn(Link) -> Link?, found: [Link]) -> Link? {
   var surplus = Map<Link, Int>()
+  surplus.reserve(found.size)
   for new in found { surplus.increment(new) }
+  if surplus.size == found.size { return none }
   for new in links.filter_map(link => moved(link)) { surplus.get_or_insert(new, 0) -= 1 }
   try links.last_where(link => moved(link) is some(new) and surplus[new] > 0)
 }
@@ -55,17 +57,18 @@ fn not_replaced_once<T: Owned + Copy>(
 
   // Merging two links could make up for storing a third twice, so it's tried with no new merges.
   // The old value needn't be as tidy as the new one, so here the visitor may lose links.
-  kept = links.filter(link => moved(link) is not none)
-  if Set.of(kept).size == Set.of(found).size { return none }
+  if marks.by_link.count((_, mark) => mark is not none) == Set.of(found).size { return none }
   var apart = marks_for(links, link => link)
   unmerged = apart.try_on(value, visit)
-  repeated(kept, link => apart.moved(link), unmerged)
+  repeated(links.filter(link => moved(link) is not none), link => apart.moved(link), unmerged)
 }
 
 // Gives two links the same mark just if they're moved to the same handle, whatever their roles.
 fn marks_for(links: [Link], moved: pure fn(Link) -> Link?) -> Marks {
   stamp = unused_stamp(links)
   var by_link = Map<Link, Handle?>(), by_target = Map<Handle, Handle>()
+  by_link.reserve(links.size)
+  by_target.reserve(links.size)
   for position, link in links {
     mark = Handle { stamp, number: u64(position) }
     by_link[link] = moved(link).map(new => by_target.get_or_insert(new.target, mark))

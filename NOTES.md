@@ -1,7 +1,7 @@
 # Notes
 
 ## Open questions
-None.
+- Is one more limit on noticing slips acceptable? If a value holds one reference twice and its visitor merges those, that can hide that it stored a third like them twice. Stand-ins that told the three apart would break rule 17, so for now it may pass, as README.md says.
 
 ## Rules that always hold
 1. What I paste has the same sharing and loops as what I copied, apart from the shared values that were already there and what they leave behind.
@@ -48,4 +48,4 @@ None.
 - An owner that a mend goes on to remove still counts as an owner before the call.
 - A table entry that a broken reference needs, and that isn't in the arena, has the mend refused even if that reference's holder would be removed. The refusal names the first in the listing's order, and comes before any about stuck references.
 - If a value holds the same handle both as droppable and not, only the second can be stuck.
-- A mend only rewrites the values whose references it changes, so it doesn't notice a visitor's slip in any other. Nor does it notice that a handle was passed as a copy, if that handle is to stay as it is.
+- A mend only rewrites the values whose references it changes, so it doesn't notice a visitor's slip in any other. If a handle that's to stay as it is was passed as a copy, that's only noticed if the links come back in another order or number.

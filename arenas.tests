@@ -54,3 +54,19 @@ test "a key is freed when it's replaced or cleared, or its value is removed" {
   expect colors.find("stop") is none
   expect colors.set_key(red, "stop") fails :missing(_)
 }
+
+test "order and keys outlast the removal of most values, and a snapshot keeps them all" {
+  var numbers = Arena<Int>.new()
+  handles = List.filled_by(100, n => numbers.insert_shared("{n}", n))
+  snapshot = copy numbers
+  kept = [10, 50, 90]
+  for n, handle in handles {
+    if not kept.has(n) { _ = numbers.remove(handle) }
+  }
+
+  _ = numbers.insert(100)
+  expect numbers.handles().map(handle => numbers.get(handle)) == [10, 50, 90, 100]
+  expect kept.all(n => numbers.find("{n}") == handles[n]) and numbers.find("11") is none
+  expect snapshot.handles() == handles
+  expect snapshot.find("11") == handles[11] and snapshot.get(handles[11]) == 11
+}

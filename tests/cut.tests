@@ -78,3 +78,18 @@ test "a cut piece can be planted back, and the table mends what was broken" {
   expect at(arena, arrow).pin is some(pin) and at(arena, pin) == Node { name: "car", layer }
   expect not arena.has(car)
 }
+
+test "an empty selection is cut and planted as nothing, and has no socket to connect" {
+  var arena = Arena<Node>.new()
+  post = add(edit arena, "post")
+  cut = arena.cut([], visit)
+  expect cut.removed.is_empty() and cut.broken.is_empty() and cut.piece.size() == 0
+
+  planted = arena.plant(cut.piece, visit)
+  expect "{planted}" == "0 added, 0 reused" and planted.handles.is_empty()
+
+  var refusal = ""
+  _ = arena.plant(cut.piece, visit, Map.of_pairs([("layer", post)])) catch e { refusal = "{e}" }
+  expect refusal == `the piece has no socket named "layer"`
+  expect arena.handles() == [post]
+}

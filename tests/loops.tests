@@ -1,5 +1,7 @@
 // Mends whose tables would have a value own itself.
-import arenas { Arena, Handle, Mended, Reference }
+import arenas { Arena, Handle, Links, Mended, Reference }
+import bytes
+import json
 import ./items { Item, at, contents, visit }
 
 fn owned(holder: Handle, target: Handle) -> Reference { Reference { holder, role: :owned, target } }
@@ -54,6 +56,33 @@ test "a reference that would close a loop is stuck if it isn't droppable" {
   expect plan.arena.mend(visit, plan.table, may_remove: true).removed == Set.of([plan.inner])
   expect at(plan.arena, plan.outer).children.is_empty()
   expect at(plan.arena, plan.wire).ends == [plan.outer]
+}
+
+fn visit_children_first(edit item: Item, edit links: Links) {
+  links.droppable_owned_list(edit item.children)
+  for edit symbol in item.symbols { links.shared(edit symbol) }
+  for edit end in item.ends { links.external(edit end, "end") }
+}
+
+test "only a loop of ownership is held back, and the mend's report reads back" {
+  var arena = Arena<Item>.new()
+  lost = arena.insert(Item { name: "lost" })
+  inner = arena.insert(Item { name: "inner", children: [lost], symbols: [lost], ends: [lost] })
+  outer = arena.insert(Item { name: "outer", children: [inner] })
+  _ = arena.remove(lost)
+
+  mended = arena.mend(visit_children_first, Map.of_pairs([(lost, outer)]))
+  expect "{mended}" == "0 removed, 2 redirected, 1 dropped"
+  expect at(arena, inner) == Item { name: "inner", symbols: [outer], ends: [outer] }
+
+  form = concat([
+    `{"removed":[],"redirected":[{"holder":"I","role":"shared","target":"L"},`,
+    `{"holder":"I","role":{"external":"end"},"target":"L"}],`,
+    `"dropped":[{"holder":"I","role":"owned","target":"L"}]}`,
+  ]).utf8_lossy()
+  expect json.encode(mended) == form.replace("I", "{inner}").replace("L", "{lost}")
+  expect json.decode<Mended>(json.encode(mended)) == mended
+  expect bytes.try_decode<Mended>(bytes.encode(mended)) == mended
 }
 
 // Groups with no owners, each of which has lost its one child.

@@ -151,6 +151,21 @@ test "every owner follows a value that had no owner before the mend" {
   expect at(plan.arena, plan.b).children == [table[plan.pump]]
 }
 
+test "moving one of a part's two owners leaves the other stuck, or has it removed" {
+  var arena = Arena<Item>.new()
+  part = arena.insert(Item { name: "part" })
+  a = arena.insert(Item { name: "A", parts: [part] })
+  b = arena.insert(Item { name: "B", parts: [part] })
+  cut = arena.cut([a], visit)
+  table = arena.plant(cut.piece, visit).handles
+  stuck = Reference { holder: b, role: :owned, target: part }
+  expect arena.mend(visit, table) fails :stuck([stuck])
+
+  mended = arena.mend(visit, table, may_remove: true)
+  expect "{mended}" == "1 removed, 0 redirected, 0 dropped" and mended.removed == Set.of([b])
+  expect arena.handles() == [table[a], table[part]]
+}
+
 test "deleting the pump takes the wire, its text and its tag, if removal is allowed" {
   var plan = diagram()
   plan.arena.set_key(plan.tag, "t")

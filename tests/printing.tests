@@ -1,5 +1,5 @@
 // The wording. test/importer.sh checks that another package is allowed to print these.
-import arenas { Arena, MendError, Role }
+import arenas { Arena, Handle, Links, MendError, Role }
 import ./nodes { Node, add, visit }
 
 test "a role prints as it's written" {
@@ -38,4 +38,53 @@ test "a mend and its refusals say what happened" {
   expect "{MendError.bad_entry(layer, sign)}"
     == "the table leads {layer} to {sign}, which isn't in this arena"
   expect "{arena.mend(visit, may_remove: true)}" == "1 removed, 0 redirected, 1 dropped"
+}
+
+// Returns the text of the error that a call has to fail with.
+fn refusal_of<T, E: Shown>(call: fn() -> T fails E) -> Text {
+  _ = call() catch e { return "{e}" }
+  panic("the call should be refused")
+}
+
+fn visit_layer_and_end(edit node: Node, edit links: Links) {
+  if edit node.layer is some(layer) { links.external(edit layer, "layer") }
+  if edit node.pin is some(end) { links.external(edit end, "end") }
+}
+
+test "a refused planting names its first wrong connection, or else all that it lacks" {
+  var source = Arena<Node>.new(), target = Arena<Node>.new()
+  layer = add(edit source, "layer")
+  sign = source.insert(Node { name: "sign", layer, pin: add(edit source, "end") })
+  piece = source.lift([sign], visit_layer_and_end)
+  post = add(edit target, "post")
+
+  cases: List<(List<(Text, Handle)>, Text)> = [
+    ([], "these sockets have to be connected: layer, end"),
+    (
+      [("layer", layer), ("peg", post)],
+      `the socket "layer" is connected to something outside this arena`,
+    ),
+    ([("peg", post), ("layer", layer)], `the piece has no socket named "peg"`),
+  ]
+
+  for (connections, text) in cases {
+    expect refusal_of(() => target.plant(piece, visit_layer_and_end, Map.of_pairs(connections)))
+      == text
+    expect target.handles() == [post]
+  }
+}
+
+test "a refused lift or key says what's missing or taken" {
+  var arena = Arena<Node>.new()
+  wheel = add(edit arena, "wheel")
+  car = arena.insert_shared("car", Node { name: "car", parts: [wheel] })
+  _ = arena.remove(wheel)
+
+  expect refusal_of(() => arena.lift([wheel], visit))
+    == "{wheel} is selected, but isn't in this arena"
+  expect refusal_of(() => arena.lift([car], visit))
+    == "{car} needs {wheel}, which isn't in this arena"
+  expect refusal_of(() => arena.set_key(wheel, "wheel")) == "{wheel} isn't in this arena"
+  expect refusal_of(() => arena.insert_shared("car", Node { name: "van" }))
+    == `another value has the key "car"`
 }

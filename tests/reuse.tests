@@ -77,3 +77,18 @@ test "a required socket has to be connected even if only a reused value has it" 
   at(edit from.arena, from.style).layer = layer
   expect to.arena.plant(from.arena.lift([from.front], visit), visit) fails :unconnected(["layer"])
 }
+
+test "removing what was added undoes a planting, and planting again gives new handles" {
+  var source = Arena<Node>.new(), target = Arena<Node>.new()
+  styles = ["oak", "brass"].map(name => source.insert_shared(name, Node { name }))
+  piece = source.lift([source.insert(Node { name: "door", styles })], visit)
+  oak = target.insert_shared("oak", Node { name: "its own oak" })
+
+  first = target.plant(piece, visit)
+  expect "{first}" == "2 added, 1 reused"
+  for handle in first.added { _ = target.remove(handle) }
+  expect target.handles() == [oak] and target.find("oak") == oak and target.find("brass") is none
+
+  expect "{target.plant(piece, visit)}" == "2 added, 1 reused"
+  expect first.added.all(handle => target.get(handle) is none)
+}

@@ -12,6 +12,8 @@ part src/wiring
 part src/read_back
 part src/sharing
 part src/plan
+part src/connections
+part src/inserts
 part src/plant
 part src/plant_rules
 part src/cut

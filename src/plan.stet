@@ -46,6 +46,71 @@ pub fn Arena.left_behind<T: Owned + Copy>(
   left_behind
 }
 
+// Pairs each of a piece's values with the value here that's reused for it, unless an added value
+// owns it.
+fn Arena.matches_for<T: Owned + Copy>(
+  self,
+  piece: Piece<T>,
+  visit: pure fn(edit T, edit Links),
+  graph: Graph,
+  keep_sharing: Bool,
+) -> Map<Handle, Handle> {
+  spec keepable = @keepable(piece, visit, keep_sharing)
+
+  proved require piece.has_graph(graph, visit)
+  claim every handle: Handle {
+    result.has(handle) == (@has_match(piece, handle) or @would_keep(handle, piece, visit, keepable))
+  }
+
+  claim every handle, existing in result {
+    piece.values.has(handle)
+      and @has(existing)
+      and if @has_match(piece, handle) {
+        piece.keys.key_of(handle) is some(key) and @find(key) == existing
+      } else {
+        existing == handle
+      }
+  }
+
+  claim every a, existing in result {
+    every b, other in result {
+      a == b
+        or existing != other
+        or @would_add(a, piece, visit, keepable)
+        or @would_add(b, piece, visit, keepable)
+    }
+  }
+
+  var matches = @key_matches(piece.keys)
+  if keep_sharing {
+    kept = @kept_values(piece, visit, graph, matches)
+    spec by_key = matches
+    for at, handle in kept {
+      invariant every other: Handle {
+        matches.get(other) == if kept[..at].has(other) { some(other) } else { by_key.get(other) }
+      }
+
+      matches[handle] = handle
+    }
+  }
+
+  matches
+}
+
+// Pairs each of a piece's keyed values with the value here that has the same key, if any.
+fn Arena.key_matches(self, keys: Keys) -> Map<Handle, Handle> {
+  claim every handle, key in keys.by_handle { result.get(handle) == @find(key) }
+  claim every handle, existing in result { keys.by_handle.has(handle) and @has(existing) }
+  claim is_one_to_one(result)
+
+  var matches = Map<Handle, Handle>()
+  for handle, key in keys.by_handle {
+    if @find(key) is some(existing) { matches[handle] = existing }
+  }
+
+  matches
+}
+
 fn plan(
   graph: Graph,
   selection: [Handle],

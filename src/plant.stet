@@ -273,220 +273,3 @@ pub fn Arena.plant<T: Owned + Copy>(
   proof has_no_strays(self, piece.selection, planted, visit, graph, matched, fresh)
   Planted { handles, added }
 }
-
-// Returns the connections that paste a piece back in place: each socket leads where it led before,
-// if that value is in this arena.
-pub fn Arena.original_connections(self, piece: Piece<T>) -> Map<Text, Handle> {
-  claim every name: Text {
-    result.get(name)
-      == if piece.sockets.get(name) is some(socket) and @has(socket.origin) {
-        some(socket.origin)
-      } else {
-        none
-      }
-  }
-
-  var connections = Map<Text, Handle>()
-  for name, socket in piece.sockets {
-    if @has(socket.origin) { connections[name] = socket.origin }
-  }
-
-  connections
-}
-
-fn Arena.check_connections(
-  self,
-  sockets: Map<Text, Socket>,
-  left_behind: Map<Text, Socket>,
-  connections: Map<Text, Handle>,
-) fails PlantError {
-  claim if succeeds { @is_well_connected(sockets, left_behind, connections) }
-  claim if fails PlantError(error) { @is_misconnected(error, sockets, left_behind, connections) }
-
-  for name, handle in connections {
-    if not sockets.has(name) and not left_behind.has(name) { fail :unknown_socket(name) }
-    if not @has(handle) { fail :bad_connection(name) }
-  }
-
-  var unconnected =
-    sockets.keys().filter(name => sockets[name].is_required and not connections.has(name))
-  for name, socket in left_behind {
-    if socket.is_required and @end_for(socket, connections.get(name)) is none {
-      unconnected.push(name)
-    }
-  }
-
-  if not unconnected.is_empty() { fail :unconnected(unconnected) }
-}
-
-// Pairs each of a piece's values with the value here that's reused for it, unless an added value
-// owns it.
-fn Arena.matches_for<T: Owned + Copy>(
-  self,
-  piece: Piece<T>,
-  visit: pure fn(edit T, edit Links),
-  graph: Graph,
-  keep_sharing: Bool,
-) -> Map<Handle, Handle> {
-  spec keepable = @keepable(piece, visit, keep_sharing)
-
-  proved require piece.has_graph(graph, visit)
-  claim every handle: Handle {
-    result.has(handle) == (@has_match(piece, handle) or @would_keep(handle, piece, visit, keepable))
-  }
-
-  claim every handle, existing in result {
-    piece.values.has(handle)
-      and @has(existing)
-      and if @has_match(piece, handle) {
-        piece.keys.key_of(handle) is some(key) and @find(key) == existing
-      } else {
-        existing == handle
-      }
-  }
-
-  claim every a, existing in result {
-    every b, other in result {
-      a == b
-        or existing != other
-        or @would_add(a, piece, visit, keepable)
-        or @would_add(b, piece, visit, keepable)
-    }
-  }
-
-  var matches = @key_matches(piece.keys)
-  if keep_sharing {
-    kept = @kept_values(piece, visit, graph, matches)
-    spec by_key = matches
-    for at, handle in kept {
-      invariant every other: Handle {
-        matches.get(other) == if kept[..at].has(other) { some(other) } else { by_key.get(other) }
-      }
-
-      matches[handle] = handle
-    }
-  }
-
-  matches
-}
-
-// Pairs each of a piece's keyed values with the value here that has the same key, if any.
-fn Arena.key_matches(self, keys: Keys) -> Map<Handle, Handle> {
-  claim every handle, key in keys.by_handle { result.get(handle) == @find(key) }
-  claim every handle, existing in result { keys.by_handle.has(handle) and @has(existing) }
-  claim is_one_to_one(result)
-
-  var matches = Map<Handle, Handle>()
-  for handle, key in keys.by_handle {
-    if @find(key) is some(existing) { matches[handle] = existing }
-  }
-
-  matches
-}
-
-// A value may refer to a later one, so the new handles are worked out before any value is inserted.
-fn Arena.table_for(
-  self,
-  stamp: u64,
-  fresh: [Handle],
-  take matches: Map<Handle, Handle>,
-) -> Map<Handle, Handle> {
-  proved require every _, existing in matches { @has(existing) }
-  proved require every a, existing in matches {
-    every b, other in matches { a == b or existing != other or fresh.has(a) or fresh.has(b) }
-  }
-
-  proved require fresh.all_distinct(handle => handle)
-  claim is_one_to_one(result)
-  claim every handle: Handle {
-    fresh.has(handle) or result.get(handle) == (old matches).get(handle)
-  }
-
-  claim every position, handle in fresh {
-    result.get(handle) is some(new) and new.stamp == stamp and new.number == @next_number + position
-  }
-
-  claim every _, new in result { @has(new) or @is_among_next(new, stamp, fresh.size) }
-
-  var handles = matches
-  handles.reserve(fresh.size)
-  for position, handle in fresh {
-    invariant every other: Handle {
-      fresh[..position].has(other) or handles.get(other) == (old matches).get(other)
-    }
-
-    invariant every at in 0..position {
-      handles.get(fresh[at]) is some(new) and new.stamp == stamp and new.number == @next_number + at
-    }
-
-    handles[handle] = Handle { stamp, number: @next_number + u64(position) }
-  }
-
-  handles
-}
-
-// Gives each value the key that its old handle had. If that key is taken, the value is an owner's
-// private copy, and goes without.
-fn Arena.insert_all(
-  edit self,
-  stamp: u64,
-  take values: List<T>,
-  old_handles: [Handle],
-  keys: Keys,
-) {
-  proved require values.size == old_handles.size and old_handles.all_distinct(handle => handle)
-  claim every handle, _ in old @values { @agrees_on(handle, old self) }
-
-  claim every handle: Handle {
-    @has(handle)
-      == ((old self).has(handle) or (old self).is_among_next(handle, stamp, old values.size))
-  }
-
-  claim every handle, value in @values {
-    (old self).has(handle) or identical(value, (old values)[(old self).position_of(handle)])
-  }
-
-  claim every handle, _ in @values {
-    (old self).has(handle)
-      or @key_of(handle)
-        == (old self).free_key(keys.key_of(old_handles[(old self).position_of(handle)]))
-  }
-
-  claim every handle in old @issued { @issued.has(handle) }
-
-  for position, value in take values {
-    invariant @next_number == old @next_number + position
-    invariant every handle: Handle {
-      @has(handle) == ((old self).has(handle) or (old self).is_among_next(handle, stamp, position))
-    }
-
-    invariant every handle, stored in @values {
-      (old self).has(handle) or identical(stored, (old values)[(old self).position_of(handle)])
-    }
-
-    invariant every handle, _ in old @values { @agrees_on(handle, old self) }
-    invariant every handle, _ in @values {
-      (old self).has(handle)
-        or @key_of(handle)
-          == (old self).free_key(keys.key_of(old_handles[(old self).position_of(handle)]))
-    }
-
-    prove if keys.key_of(old_handles[position]) is some(key) { @find(key) == (old self).find(key) }
-    handle = @insert_stamped(stamp, value)
-    if keys.key_of(old_handles[position]) is some(key) { _ = @keys.assign(handle, key) }
-  }
-}
-
-spec fn is_one_to_one(handles: Map<Handle, Handle>) -> Bool {
-  every a, new_a in handles {
-    every b, new_b in handles { a == b or new_a != new_b }
-  }
-}
-
-// Whether one of the next `count` inserts with this stamp will return this handle.
-spec fn Arena.is_among_next(self, handle: Handle, stamp: u64, count: Int) -> Bool {
-  handle.stamp == stamp and @next_number <= handle.number < @next_number + count
-}
-
-// Returns how many more inserts come before the one that returns this handle.
-spec fn Arena.position_of(self, handle: Handle) -> Int { Int(handle.number) - Int(@next_number) }

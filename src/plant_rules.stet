@@ -222,6 +222,12 @@ spec fn Planted.has_added_holder<T: Owned + Copy>(
   }
 }
 
+spec fn is_one_to_one(handles: Map<Handle, Handle>) -> Bool {
+  every a, new_a in handles {
+    every b, new_b in handles { a == b or new_a != new_b }
+  }
+}
+
 spec fn Arena.has_match(self, piece: Piece<T>, handle: Handle) -> Bool {
   piece.keys.key_of(handle) is some(key) and @find(key) is not none
 }

@@ -40,11 +40,6 @@ fn Arena.wiring_for(
   wiring
 }
 
-// Returns where the socket for a value that's left behind leads.
-fn Arena.end_for(self, socket: Socket, connection: Handle?) -> Handle? {
-  if connection is none and @has(socket.origin) { socket.origin } else { connection }
-}
-
 internal fn Wiring.route(self, link: Link) -> Route {
   claim if result is :to(target) { @leads_to(target) }
 

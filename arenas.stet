@@ -10,8 +10,8 @@ part src/sockets
 part src/lift
 part src/wiring
 part src/read_back
-part src/sharing
 part src/plan
+part src/left_behind
 part src/connections
 part src/inserts
 part src/plant

@@ -10,7 +10,7 @@ proof fn adds_just<T: Owned + Copy>(
   keepable: SpecSet<Handle>,
   graph: Graph,
   matches: Map<Handle, Handle>,
-  fresh: [Handle],
+  to_add: [Handle],
 ) {
   require piece.has_graph(graph, visit)
   require every handle in piece.selection { not keepable.has(handle) }
@@ -19,16 +19,16 @@ proof fn adds_just<T: Owned + Copy>(
       == (arena.has_match(piece, handle) or arena.would_keep(handle, piece, visit, keepable))
   }
 
-  require is_least_enough(fresh, graph, piece.selection, matches, SpecSet())
+  require is_least_enough(to_add, graph, piece.selection, matches, SpecSet())
   claim every handle: Handle {
-    fresh.has(handle) == arena.would_add(handle, piece, visit, keepable)
+    to_add.has(handle) == arena.would_add(handle, piece, visit, keepable)
   }
 
   spec needed =
     SpecSet.of(graph.keys()).filter(handle => arena.would_add(handle, piece, visit, keepable))
   prove arena.needs_only(needed, piece, visit, keepable)
   prove is_enough(needed, graph, piece.selection, matches, SpecSet())
-  prove arena.needs_only(SpecSet.of(fresh), piece, visit, keepable)
+  prove arena.needs_only(SpecSet.of(to_add), piece, visit, keepable)
 }
 
 proof fn adds_just_if_kept<T: Owned + Copy>(
@@ -39,14 +39,14 @@ proof fn adds_just_if_kept<T: Owned + Copy>(
   graph: Graph,
   matches: Map<Handle, Handle>,
   kept: Set<Handle>,
-  added: [Handle],
+  to_add: [Handle],
 ) {
   require piece.has_graph(graph, visit)
   require every handle: Handle { matches.has(handle) == arena.has_match(piece, handle) }
   require every handle: Handle { kept.has(handle) == keepable.has(handle) }
-  require is_least_enough(added, graph, piece.selection, matches, SpecSet.of(kept.keys()))
+  require is_least_enough(to_add, graph, piece.selection, matches, SpecSet.of(kept.keys()))
   claim every handle: Handle {
-    added.has(handle) == arena.would_add(handle, piece, visit, keepable)
+    to_add.has(handle) == arena.would_add(handle, piece, visit, keepable)
   }
 
   prove every enough: SpecSet<Handle> {
@@ -55,53 +55,63 @@ proof fn adds_just_if_kept<T: Owned + Copy>(
     }
   }
 
-  prove arena.needs_only(SpecSet.of(added), piece, visit, keepable)
+  prove arena.needs_only(SpecSet.of(to_add), piece, visit, keepable)
 }
 
 proof fn keeps_just<T: Owned + Copy>(
   arena: Arena<T>,
   piece: Piece<T>,
   visit: pure fn(edit T, edit Links),
-  keepable: SpecSet<Handle>,
   graph: Graph,
-  added: [Handle],
-  shared: [Handle],
+  by_key: Map<Handle, Handle>,
+  keepable: Set<Handle>,
+  to_add: [Handle],
+  kept: [Handle],
 ) {
-  require piece.has_graph(graph, visit) and every holder in added { graph.has(holder) }
-  require every handle: Handle {
-    added.has(handle) == arena.would_add(handle, piece, visit, keepable)
-  }
+  spec allowed = arena.keepable(piece, visit, true)
 
+  require piece.has_graph(graph, visit) and arena.has_key_matches(by_key, piece.keys)
+  require every handle: Handle { keepable.has(handle) == allowed.has(handle) }
+  require is_least_enough(to_add, graph, piece.selection, by_key, SpecSet.of(keepable.keys()))
   require every target: Handle {
-    shared.has(target) == any holder in added { graph[holder].has(Link { role: :shared, target }) }
+    kept.has(target)
+      == (keepable.has(target)
+        and any holder in to_add { graph[holder].has(Link { role: :shared, target }) })
   }
 
   claim every handle: Handle {
-    arena.would_keep(handle, piece, visit, keepable)
-      == (keepable.has(handle) and shared.has(handle))
+    kept.has(handle) == arena.would_keep(handle, piece, visit, allowed)
   }
+
+  claim every handle, existing in by_key {
+    if allowed.has(existing) { arena.would_add(handle, piece, visit, allowed) }
+  }
+
+  adds_just_if_kept(arena, piece, visit, allowed, graph, by_key, keepable, to_add)
+  keeping_more_adds_less(arena, piece, visit, allowed, arena.very_values(piece))
 }
 
 proof fn merges_just<T: Owned + Copy>(
   arena: Arena<T>,
   piece: Piece<T>,
   visit: pure fn(edit T, edit Links),
-  matches: Map<Handle, Handle>,
-  added: Set<Handle>,
+  graph: Graph,
+  by_key: Map<Handle, Handle>,
+  here: Set<Handle>,
+  to_add: [Handle],
   taken: Set<Handle>,
 ) {
-  require every handle, key in piece.keys.by_handle { matches.get(handle) == arena.find(key) }
-  require every handle, _ in matches { piece.keys.by_handle.has(handle) }
-  require every handle: Handle {
-    added.has(handle) == arena.would_add(handle, piece, visit, arena.very_values(piece))
-  }
-
+  require piece.has_graph(graph, visit) and arena.has_key_matches(by_key, piece.keys)
+  require every handle: Handle { here.has(handle) == arena.very_values(piece).has(handle) }
+  require is_least_enough(to_add, graph, piece.selection, by_key, SpecSet.of(here.keys()))
   require every reused: Handle {
     taken.has(reused)
-      == any handle, existing in matches { existing == reused and not added.has(handle) }
+      == any handle, existing in by_key { existing == reused and not to_add.has(handle) }
   }
 
   claim every handle: Handle { taken.has(handle) == arena.would_merge(handle, piece, visit) }
+
+  adds_just_if_kept(arena, piece, visit, arena.very_values(piece), graph, by_key, here, to_add)
 }
 
 proof fn keeps_shared_values<T: Owned + Copy>(
@@ -111,30 +121,30 @@ proof fn keeps_shared_values<T: Owned + Copy>(
   keep_sharing: Bool,
   graph: Graph,
   matches: Map<Handle, Handle>,
-  fresh: [Handle],
+  to_add: [Handle],
   planted: Planted,
 ) {
   spec keepable = arena.keepable(piece, visit, keep_sharing)
 
-  require piece.has_graph(graph, visit) and every holder in fresh { graph.has(holder) }
+  require piece.has_graph(graph, visit) and every holder in to_add { graph.has(holder) }
   require every handle: Handle {
-    fresh.has(handle) == arena.would_add(handle, piece, visit, keepable)
+    to_add.has(handle) == arena.would_add(handle, piece, visit, keepable)
   }
 
   require every handle: Handle {
     if arena.would_keep(handle, piece, visit, keepable) { matches.get(handle) == handle }
   }
 
-  require every target in fresh {
+  require every target in to_add {
     if matches.has(target) {
-      any owner in fresh { graph[owner].has(Link { role: :owned, target }) }
+      any owner in to_add { graph[owner].has(Link { role: :owned, target }) }
     }
   }
 
-  require every handle in fresh { planted.handles.has(handle) }
-  require every handle, new in planted.handles { planted.added.has(new) == fresh.has(handle) }
+  require every handle in to_add { planted.handles.has(handle) }
+  require every handle, new in planted.handles { planted.added.has(new) == to_add.has(handle) }
   require every handle: Handle {
-    fresh.has(handle) or planted.handles.get(handle) == matches.get(handle)
+    to_add.has(handle) or planted.handles.get(handle) == matches.get(handle)
   }
 
   claim if keep_sharing { arena.has_kept_sharing(planted, piece, visit) }
@@ -145,7 +155,7 @@ proof fn keeps_shared_values<T: Owned + Copy>(
   }
 
   prove every link: Link {
-    planted.has_added_holder(link, piece, visit) == any holder in fresh { graph[holder].has(link) }
+    planted.has_added_holder(link, piece, visit) == any holder in to_add { graph[holder].has(link) }
   }
 
   prove every target: Handle {
@@ -176,13 +186,13 @@ proof fn has_no_strays<T: Owned + Copy>(
   visit: pure fn(edit T, edit Links),
   graph: Graph,
   matches: Map<Handle, Handle>,
-  fresh: [Handle],
+  to_add: [Handle],
 ) {
-  require is_least_enough(fresh, graph, selection, matches, SpecSet())
-  require every handle in fresh { planted.handles.has(handle) }
-  require planted.added.size == fresh.size
-    and every at, handle in fresh { planted.added[at] == planted.handles[handle] }
-  require every holder in fresh {
+  require is_least_enough(to_add, graph, selection, matches, SpecSet())
+  require every handle in to_add { planted.handles.has(handle) }
+  require planted.added.size == to_add.size
+    and every at, handle in to_add { planted.added[at] == planted.handles[handle] }
+  require every holder in to_add {
     arena.values.get(planted.handles[holder]) is some(value)
       and links_of(value, visit) returns _
       and keeps_inner_links(graph[holder], links_of(value, visit), planted.handles)
@@ -193,10 +203,10 @@ proof fn has_no_strays<T: Owned + Copy>(
       every new in planted.added { reached.has(new) }
     }
   } by {
-    spec enough = SpecSet.of(fresh.filter(handle => reached.has(planted.handles[handle])))
-    prove every handle in fresh { planted.added.has(planted.handles[handle]) }
+    spec enough = SpecSet.of(to_add.filter(handle => reached.has(planted.handles[handle])))
+    prove every handle in to_add { planted.added.has(planted.handles[handle]) }
     prove every handle: Handle {
-      enough.has(handle) == (fresh.has(handle) and reached.has(planted.handles[handle]))
+      enough.has(handle) == (to_add.has(handle) and reached.has(planted.handles[handle]))
     }
 
     prove is_enough(enough, graph, selection, matches, SpecSet())

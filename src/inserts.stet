@@ -5,35 +5,39 @@ part of arenas
 fn Arena.table_for(
   self,
   stamp: u64,
-  fresh: [Handle],
+  to_add: [Handle],
   take matches: Map<Handle, Handle>,
 ) -> Map<Handle, Handle> {
   proved require every _, existing in matches { @has(existing) }
   proved require every a, existing in matches {
-    every b, other in matches { a == b or existing != other or fresh.has(a) or fresh.has(b) }
+    every b, other in matches {
+      a == b or existing != other or to_add.has(a) or to_add.has(b)
+    }
   }
 
-  proved require fresh.all_distinct(handle => handle)
+  proved require to_add.all_distinct(handle => handle)
   claim is_one_to_one(result)
   claim every handle: Handle {
-    fresh.has(handle) or result.get(handle) == (old matches).get(handle)
+    to_add.has(handle) or result.get(handle) == (old matches).get(handle)
   }
 
-  claim every position, handle in fresh {
+  claim every position, handle in to_add {
     result.get(handle) is some(new) and new.stamp == stamp and new.number == @next_number + position
   }
 
-  claim every _, new in result { @has(new) or @is_among_next(new, stamp, fresh.size) }
+  claim every _, new in result { @has(new) or @is_among_next(new, stamp, to_add.size) }
 
   var handles = matches
-  handles.reserve(fresh.size)
-  for position, handle in fresh {
+  handles.reserve(to_add.size)
+  for position, handle in to_add {
     invariant every other: Handle {
-      fresh[..position].has(other) or handles.get(other) == (old matches).get(other)
+      to_add[..position].has(other) or handles.get(other) == (old matches).get(other)
     }
 
     invariant every at in 0..position {
-      handles.get(fresh[at]) is some(new) and new.stamp == stamp and new.number == @next_number + at
+      handles.get(to_add[at]) is some(new)
+        and new.stamp == stamp
+        and new.number == @next_number + at
     }
 
     handles[handle] = Handle { stamp, number: @next_number + u64(position) }

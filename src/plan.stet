@@ -1,49 +1,38 @@
-// Works out which of a piece's values a planting adds, and which it leaves behind.
+// Works out which of a piece's values a planting reuses, and which it adds.
 part of arenas
 
+// All of these are by the piece's old handles.
 type Plan {
+  // The value here that's reused for one of the piece's, unless that's also among those to add.
+  matches: Map<Handle, Handle>,
   // The values to add, in order.
-  fresh: List<Handle>,
+  to_add: List<Handle>,
   // The sockets for their references to values that are neither added nor reused.
   left_behind: Map<Text, Socket>,
 }
 
-// Returns the sockets that planting this piece here would have besides the piece's own, by name.
-// There's one for each label and value that an added value refers to, if that value is in the piece
-// but is neither added nor reused. `plant` takes their connections along with the others, if it's
-// given the same `keep_sharing`.
-pub fn Arena.left_behind<T: Owned + Copy>(
+// Given the piece's graph, this and the functions below only need `visit` for their claims.
+fn Arena.plan<T: Owned + Copy>(
   self,
   piece: Piece<T>,
   visit: pure fn(edit T, edit Links),
-  keep_sharing: Bool = false,
-) -> Map<Text, Socket> {
+  graph: Graph,
+  keep_sharing: Bool,
+) -> Plan {
   spec keepable = @keepable(piece, visit, keep_sharing)
 
-  claim have_distinct_origins(result) and every name, _ in result { not piece.sockets.has(name) }
-
-  // An added value calls for each socket, and only an external reference makes one required.
-  claim every _, socket in result {
-    @would_leave(socket.origin, piece, visit, keepable) and any holder, value in piece.values {
-      @would_add(holder, piece, visit, keepable) and links_of(value, visit).has(socket.link())
-    }
+  proved require piece.has_graph(graph, visit)
+  claim @has_right_matches(result.matches, piece, visit, keepable)
+  claim result.fits(graph, piece.selection, piece.sockets)
+  claim every handle: Handle {
+    result.to_add.has(handle) == @would_add(handle, piece, visit, keepable)
   }
 
-  claim every holder, value in piece.values {
-    if @would_add(holder, piece, visit, keepable) {
-      every link in links_of(value, visit) {
-        if @would_leave(link.target, piece, visit, keepable) {
-          any _, socket in result { socket.serves(link) }
-        }
-      }
-    }
-  }
-
-  graph = piece.graph(visit)
   matches = @matches_for(piece, visit, graph, keep_sharing)
-  Plan { fresh, left_behind } = plan(graph, piece.selection, matches, piece.sockets)
-  proof adds_just(self, piece, visit, keepable, graph, matches, fresh)
-  left_behind
+  plan = plan_with(matches, graph, piece.selection, piece.sockets)
+
+  proof adds_just(self, piece, visit, keepable, graph, plan.matches, plan.to_add)
+  plan
 }
 
 // Pairs each of a piece's values with the value here that's reused for it, unless an added value
@@ -58,28 +47,7 @@ fn Arena.matches_for<T: Owned + Copy>(
   spec keepable = @keepable(piece, visit, keep_sharing)
 
   proved require piece.has_graph(graph, visit)
-  claim every handle: Handle {
-    result.has(handle) == (@has_match(piece, handle) or @would_keep(handle, piece, visit, keepable))
-  }
-
-  claim every handle, existing in result {
-    piece.values.has(handle)
-      and @has(existing)
-      and if @has_match(piece, handle) {
-        piece.keys.key_of(handle) is some(key) and @find(key) == existing
-      } else {
-        existing == handle
-      }
-  }
-
-  claim every a, existing in result {
-    every b, other in result {
-      a == b
-        or existing != other
-        or @would_add(a, piece, visit, keepable)
-        or @would_add(b, piece, visit, keepable)
-    }
-  }
+  claim @has_right_matches(result, piece, visit, keepable)
 
   var matches = @key_matches(piece.keys)
   if keep_sharing {
@@ -99,9 +67,7 @@ fn Arena.matches_for<T: Owned + Copy>(
 
 // Pairs each of a piece's keyed values with the value here that has the same key, if any.
 fn Arena.key_matches(self, keys: Keys) -> Map<Handle, Handle> {
-  claim every handle, key in keys.by_handle { result.get(handle) == @find(key) }
-  claim every handle, existing in result { keys.by_handle.has(handle) and @has(existing) }
-  claim is_one_to_one(result)
+  claim @has_key_matches(result, keys) and is_one_to_one(result)
 
   var matches = Map<Handle, Handle>()
   for handle, key in keys.by_handle {
@@ -111,68 +77,156 @@ fn Arena.key_matches(self, keys: Keys) -> Map<Handle, Handle> {
   matches
 }
 
-fn plan(
+// Returns the values that keeping sharing reuses as themselves, given the matches by key. Each
+// comes once for each time that an added value shares it.
+fn Arena.kept_values<T: Owned + Copy>(
+  self,
+  piece: Piece<T>,
+  visit: pure fn(edit T, edit Links),
+  graph: Graph,
+  by_key: Map<Handle, Handle>,
+) -> List<Handle> {
+  spec allowed = @keepable(piece, visit, true)
+
+  proved require piece.has_graph(graph, visit) and @has_key_matches(by_key, piece.keys)
+  claim every handle: Handle {
+    result.has(handle) == @would_keep(handle, piece, visit, allowed)
+  }
+
+  // A value whose key leads to one that's kept is added, so the two don't merge.
+  claim every handle, existing in by_key {
+    if allowed.has(existing) { @would_add(handle, piece, visit, allowed) }
+  }
+
+  keepable = @keepable_values(piece, visit, graph, by_key)
+  to_add = values_to_add(graph, piece.selection, by_key, keepable)
+  kept = shared_among(keepable, graph, to_add)
+
+  proof keeps_just(self, piece, visit, graph, by_key, keepable, to_add, kept)
+  kept
+}
+
+// Returns the values that are reused as themselves if an added one shares them.
+fn Arena.keepable_values<T: Owned + Copy>(
+  self,
+  piece: Piece<T>,
+  visit: pure fn(edit T, edit Links),
+  graph: Graph,
+  by_key: Map<Handle, Handle>,
+) -> Set<Handle> {
+  proved require piece.has_graph(graph, visit) and @has_key_matches(by_key, piece.keys)
+  claim every handle: Handle {
+    result.has(handle) == @keepable(piece, visit, true).has(handle)
+  }
+
+  here = @unmatched_here(piece, by_key)
+
+  // A key may have moved to one of them since the lift. If the value that had the key is reused as
+  // that one, keeping it too would merge the two. The key comes first, so it's copied.
+  if not by_key.any((_, existing) => here.has(existing)) { return here }
+  to_add = values_to_add(graph, piece.selection, by_key, here)
+  taken = reused_by_key(by_key, to_add)
+
+  proof merges_just(self, piece, visit, graph, by_key, here, to_add, taken)
+  here.difference(taken)
+}
+
+// Returns the piece's values that are here themselves, and are neither selected nor matched by key.
+fn Arena.unmatched_here(self, piece: Piece<T>, by_key: Map<Handle, Handle>) -> Set<Handle> {
+  proved require @has_key_matches(by_key, piece.keys)
+  claim every handle: Handle { result.has(handle) == @very_values(piece).has(handle) }
+
+  selected = Set.of(piece.selection)
+  here = piece.handles().filter(handle => {
+    @has(handle) and not selected.has(handle) and not by_key.has(handle)
+  })
+
+  prove every handle: Handle { by_key.has(handle) == @has_match(piece, handle) }
+  Set.of(here)
+}
+
+// Returns the destination's values that are reused for their keys, if these values are added.
+fn reused_by_key(by_key: Map<Handle, Handle>, to_add: [Handle]) -> Set<Handle> {
+  claim every reused: Handle {
+    result.has(reused)
+      == any handle, existing in by_key { existing == reused and not to_add.has(handle) }
+  }
+
+  copied = Set.of(to_add.filter(handle => by_key.has(handle)))
+  var reused = Set<Handle>()
+  for handle, existing in by_key {
+    if not copied.has(handle) { reused.add(existing) }
+  }
+
+  reused
+}
+
+// Returns each of the targets once for each time that one of the holders shares it.
+fn shared_among(targets: Set<Handle>, graph: Graph, holders: [Handle]) -> List<Handle> {
+  proved require every holder in holders { graph.has(holder) }
+  claim every target: Handle {
+    result.has(target)
+      == (targets.has(target)
+        and any holder in holders { graph[holder].has(Link { role: :shared, target }) })
+  }
+
+  var shared = List<Handle>()
+  for holder in holders {
+    for link in graph[holder] {
+      if link.role is :shared and targets.has(link.target) { shared.push(link.target) }
+    }
+  }
+
+  shared
+}
+
+// Returns the selection and all that it owns or shares, but stops at a value that has a match or is
+// keepable, since that's reused. An owner never takes a part that's already there, though, since a
+// cut would remove it from both.
+fn values_to_add(
   graph: Graph,
   selection: [Handle],
   matches: Map<Handle, Handle>,
+  keepable: Set<Handle>,
+) -> List<Handle> {
+  proved require every handle in selection { graph.has(handle) }
+  claim is_least_enough(result, graph, selection, matches, SpecSet.of(keepable.keys()))
+
+  reach(graph, selection.filter(handle => not matches.has(handle)), link => {
+    link.role is :owned
+      or (link.role is :shared and not matches.has(link.target) and not keepable.has(link.target))
+  })
+}
+
+fn plan_with(
+  take matches: Map<Handle, Handle>,
+  graph: Graph,
+  selection: [Handle],
   own_sockets: Map<Text, Socket>,
 ) -> Plan {
   proved require every handle in selection { graph.has(handle) }
-  claim is_least_enough(result.fresh, graph, selection, matches, SpecSet())
-  claim result.fresh.all_distinct(handle => handle)
-  claim every handle in selection { matches.has(handle) or result.fresh.has(handle) }
-  claim every handle in result.fresh { graph.has(handle) }
-  claim every holder in result.fresh {
-    every link in graph[holder] {
-      if graph.has(link.target) and link.role is :owned { result.fresh.has(link.target) }
-    }
-  }
+  claim identical(result.matches, old matches) and result.fits(graph, selection, own_sockets)
 
-  claim every handle in result.fresh {
-    if matches.has(handle) {
-      any owner in result.fresh { graph[owner].has(Link { role: :owned, target: handle }) }
-    }
-  }
-
-  claim have_distinct_origins(result.left_behind)
-  claim every name, _ in result.left_behind { not own_sockets.has(name) }
-  claim every _, socket in result.left_behind {
-    is_left(socket.origin, graph, result.fresh, matches)
-      and any holder in result.fresh { graph[holder].has(socket.link()) }
-  }
-
-  claim every holder in result.fresh {
-    every link in graph[holder] {
-      if is_left(link.target, graph, result.fresh, matches) {
-        any _, socket in result.left_behind { socket.serves(link) }
-      }
-    }
-  }
-
-  // The searches stop at a value that has a match, since it's reused. But an owner never takes a
-  // part that's already there, since a cut would remove it from both.
+  // This also follows external and optional links, so it finds more just if one is left behind.
   start = selection.filter(handle => not matches.has(handle))
   linked = reach(graph, start, link => link.role is :owned or not matches.has(link.target))
   if has_inner_reference(graph) {
-    needed = reach(graph, start, link => {
-      link.role is :owned or (link.role is :shared and not matches.has(link.target))
-    })
-
-    prove is_least_enough(needed, graph, selection, matches, SpecSet())
-    if needed.size < linked.size {
-      sockets = sockets_left_behind(graph, needed, matches)
-      return Plan { fresh: needed, left_behind: by_origin(sockets, own_sockets) }
+    to_add = values_to_add(graph, selection, matches, keepable: Set())
+    prove is_least_enough(to_add, graph, selection, matches, SpecSet())
+    if to_add.size < linked.size {
+      left_behind = by_origin(sockets_left_behind(graph, to_add, matches), own_sockets)
+      return Plan { matches, to_add, left_behind }
     }
 
     prove is_enough(SpecSet.of(linked), graph, selection, matches, SpecSet())
-    prove every handle in needed { linked.has(handle) }
-    proof pigeonhole(needed, handle => handle, linked)
-    prove every handle: Handle { linked.has(handle) == needed.has(handle) }
+    prove every handle in to_add { linked.has(handle) }
+    proof pigeonhole(to_add, handle => handle, linked)
+    prove every handle: Handle { linked.has(handle) == to_add.has(handle) }
   }
 
-  // All that's linked is needed. It's added in the order that any link first leads to it, which
-  // callers can see in `added` and in the arena's `handles()`.
-  Plan { fresh: linked, left_behind: Map() }
+  // All that's linked is added, in the order that any link first leads to it. Callers can see that
+  // order in `added` and in the arena's `handles()`.
+  Plan { matches, to_add: linked, left_behind: Map() }
 }
 
 // Whether an external or optional link leads to one of the graph's own values.
@@ -180,84 +234,72 @@ fn has_inner_reference(graph: Graph) -> Bool {
   graph.any((_, links) => links.any(link => link.label() is not none and graph.has(link.target)))
 }
 
-fn sockets_left_behind(
-  graph: Graph,
-  fresh: [Handle],
-  matches: Map<Handle, Handle>,
-) -> List<Socket> {
-  proved require every holder in fresh { graph.has(holder) }
-  claim result.all_distinct(socket => (socket.label, socket.origin))
-  claim every socket in result {
-    is_left(socket.origin, graph, fresh, matches)
-      and any holder in fresh { graph[holder].has(socket.link()) }
-  }
-
-  claim every holder in fresh {
-    every link in graph[holder] {
-      if link.label() is not none and is_left(link.target, graph, fresh, matches) {
-        any socket in result { socket.serves(link) }
-      }
-    }
-  }
-
-  added = Set.of(fresh)
-  var sockets = Map<(Text, Handle), Socket>()
-  for done, holder in fresh {
-    invariant every earlier in fresh[..done] {
-      every link in graph[earlier] {
-        if is_left(link.target, graph, fresh, matches) { is_served(sockets, link) }
-      }
-    }
-
-    spec before = sockets
-    for at, link in graph[holder] {
-      invariant every _, socket in sockets {
-        any other in fresh { graph[other].has(socket.link()) }
-      }
-
-      invariant every key, socket in sockets {
-        key == (socket.label, socket.origin) and is_left(socket.origin, graph, fresh, matches)
-      }
-
-      invariant every other: Link {
-        if is_served(before, other) { is_served(sockets, other) }
-      }
-
-      invariant every earlier in graph[holder][..at] {
-        if is_left(earlier.target, graph, fresh, matches) { is_served(sockets, earlier) }
-      }
-
-      if graph.has(link.target) and not added.has(link.target) and not matches.has(link.target) {
-        add_socket(edit sockets, link)
-      }
-    }
-  }
-
-  sockets.values()
+spec fn Arena.has_key_matches(self, matches: Map<Handle, Handle>, keys: Keys) -> Bool {
+  (every handle, key in keys.by_handle { matches.get(handle) == @find(key) })
+    and every handle, existing in matches { keys.by_handle.has(handle) and @has(existing) }
 }
 
-// Names each socket by its label and its origin. If they were numbered as a piece's own are, a name
-// could stand for one value when a program asks, and for another by the time that it plants.
-fn by_origin(sockets: [Socket], taken: Map<Text, Socket>) -> Map<Text, Socket> {
-  claim result.values() == sockets and every name, _ in result { not taken.has(name) }
-
-  var named = Map<Text, Socket>()
-  for socket in sockets {
-    var name = "{socket.label}@{socket.origin}"
-    while taken.has(name) or named.has(name) { name.add("#") }
-    named[name] = socket
-  }
-
-  named
-}
-
-spec fn is_left(
-  handle: Handle,
-  graph: Graph,
-  fresh: [Handle],
+// Whether there's a match for just the values that have one by key or are kept, and no two that
+// are reused have the same.
+spec fn Arena.has_right_matches<T: Owned + Copy>(
+  self,
   matches: Map<Handle, Handle>,
+  piece: Piece<T>,
+  visit: pure fn(edit T, edit Links),
+  keepable: SpecSet<Handle>,
 ) -> Bool {
-  graph.has(handle) and not fresh.has(handle) and not matches.has(handle)
+  (every handle: Handle {
+    matches.has(handle)
+      == (@has_match(piece, handle) or @would_keep(handle, piece, visit, keepable))
+  })
+    and (every handle, existing in matches {
+      piece.values.has(handle)
+        and @has(existing)
+        and if @has_match(piece, handle) {
+          piece.keys.key_of(handle) is some(key) and @find(key) == existing
+        } else {
+          existing == handle
+        }
+    })
+    and every a, existing in matches {
+      every b, other in matches {
+        a == b
+          or existing != other
+          or @would_add(a, piece, visit, keepable)
+          or @would_add(b, piece, visit, keepable)
+      }
+    }
+}
+
+// Whether the plan adds just what its matches call for, and has the sockets that this leaves.
+spec fn Plan.fits(self, graph: Graph, selection: [Handle], own_sockets: Map<Text, Socket>) -> Bool {
+  is_least_enough(@to_add, graph, selection, @matches, SpecSet())
+    and @to_add.all_distinct(handle => handle)
+    and (every handle in selection { @matches.has(handle) or @to_add.has(handle) })
+    and (every handle in @to_add { graph.has(handle) })
+    and (every holder in @to_add {
+      every link in graph[holder] {
+        if graph.has(link.target) and link.role is :owned { @to_add.has(link.target) }
+      }
+    })
+    and (every handle in @to_add {
+      if @matches.has(handle) {
+        any owner in @to_add { graph[owner].has(Link { role: :owned, target: handle }) }
+      }
+    })
+    and have_distinct_origins(@left_behind)
+    and (every name, _ in @left_behind { not own_sockets.has(name) })
+    and (every _, socket in @left_behind {
+      is_left(socket.origin, graph, @to_add, @matches)
+        and any holder in @to_add { graph[holder].has(socket.link()) }
+    })
+    and every holder in @to_add {
+      every link in graph[holder] {
+        if is_left(link.target, graph, @to_add, @matches) {
+          any _, socket in @left_behind { socket.serves(link) }
+        }
+      }
+    }
 }
 
 spec fn is_enough(
@@ -281,18 +323,18 @@ spec fn is_enough(
 }
 
 spec fn is_least_enough(
-  fresh: [Handle],
+  to_add: [Handle],
   graph: Graph,
   selection: [Handle],
   matches: Map<Handle, Handle>,
   keepable: SpecSet<Handle>,
 ) -> Bool {
   opaque
-  (every handle in fresh { graph.has(handle) })
-    and is_enough(SpecSet.of(fresh), graph, selection, matches, keepable)
+  (every handle in to_add { graph.has(handle) })
+    and is_enough(SpecSet.of(to_add), graph, selection, matches, keepable)
     and every enough: SpecSet<Handle> {
       if is_enough(enough, graph, selection, matches, keepable) {
-        every handle in fresh { enough.has(handle) }
+        every handle in to_add { enough.has(handle) }
       }
     }
 }

@@ -178,25 +178,23 @@ pub fn Arena.plant<T: Owned + Copy>(
   }
 
   graph = piece.graph(visit)
-  matches = @matches_for(piece, visit, graph, keep_sharing)
-  Plan { fresh, left_behind } = plan(graph, piece.selection, matches, piece.sockets)
+  Plan { matches, to_add, left_behind } = @plan(piece, visit, graph, keep_sharing)
   prove identical(left_behind, listed)
   @check_connections(piece.sockets, left_behind, connections)
-  proof adds_just(self, piece, visit, keepable, graph, matches, fresh)
 
   spec matched = matches
   stamp = new_stamp()
-  handles = @table_for(stamp, fresh, matches)
-  added = fresh.map(handle => handles[handle])
-  prove every handle, new in handles { added.has(new) == fresh.has(handle) }
-  prove every holder in fresh {
+  handles = @table_for(stamp, to_add, matches)
+  added = to_add.map(handle => handles[handle])
+  prove every handle, new in handles { added.has(new) == to_add.has(handle) }
+  prove every holder in to_add {
     handles.has(holder)
       and added.has(handles[holder])
       and graph[holder] == links_of(piece.values[holder], visit)
   }
 
   spec planted = Planted { handles, added }
-  proof keeps_shared_values(self, piece, visit, keep_sharing, graph, matched, fresh, planted)
+  proof keeps_shared_values(self, piece, visit, keep_sharing, graph, matched, to_add, planted)
 
   wiring = Frozen.of(@wiring_for(handles, piece.sockets, left_behind, connections))
   spec planting = Planting { destination: self, piece, left_behind, connections, table: handles }
@@ -205,7 +203,7 @@ pub fn Arena.plant<T: Owned + Copy>(
     piece.values.has(socket.origin) and not handles.has(socket.origin)
   }
 
-  prove every holder in fresh {
+  prove every holder in to_add {
     every link in graph[holder] {
       if piece.is_whole(visit) { wiring.can_route(link) }
     }
@@ -213,8 +211,8 @@ pub fn Arena.plant<T: Owned + Copy>(
     served_link_is_routed(planting, wiring, link)
   }
 
-  values = piece.translate_all(fresh, graph, wiring, visit)
-  prove every at, holder in fresh {
+  values = piece.translate_all(to_add, graph, wiring, visit)
+  prove every at, holder in to_add {
     planting.translates(graph[holder], links_of(values[at], visit))
       and planting.is_rewired(piece.values[holder], values[at], visit)
       and keeps_inner_links(graph[holder], links_of(values[at], visit), handles)
@@ -222,12 +220,12 @@ pub fn Arena.plant<T: Owned + Copy>(
     translations_agree(planting, wiring, graph[holder], links_of(values[at], visit))
   }
 
-  prove every at in 0..fresh.size {
+  prove every at in 0..to_add.size {
     every link in links_of(values[at], visit) {
       if link.role is :owned { added.has(link.target) }
     }
   } by {
-    parts_are_added(wiring, graph[fresh[at]], links_of(values[at], visit), added)
+    parts_are_added(wiring, graph[to_add[at]], links_of(values[at], visit), added)
   }
 
   prove every _, new in handles { @has(new) or added.has(new) }
@@ -238,8 +236,8 @@ pub fn Arena.plant<T: Owned + Copy>(
 
   // Nothing can be refused from here on.
   spec translated = values
-  @insert_all(stamp, values, fresh, piece.keys)
-  prove every at, holder in fresh {
+  @insert_all(stamp, values, to_add, piece.keys)
+  prove every at, holder in to_add {
     @has(handles[holder])
       and not (old self).has(handles[holder])
       and (old self).position_of(handles[holder]) == at
@@ -251,25 +249,25 @@ pub fn Arena.plant<T: Owned + Copy>(
     prove added[(old self).position_of(handle)] == handle
   }
 
-  prove every at, holder in fresh {
+  prove every at, holder in to_add {
     identical(@get(handles[holder]), some(translated[at]))
       and @key_of(handles[holder]) == (old self).free_key(piece.keys.key_of(holder))
   }
 
-  prove every at, holder in fresh {
+  prove every at, holder in to_add {
     @values.has(handles[holder]) and identical(@values[handles[holder]], translated[at])
   }
 
-  prove every holder in fresh {
+  prove every holder in to_add {
     links_of(@values[handles[holder]], visit) returns _
       and keeps_inner_links(graph[holder], links_of(@values[handles[holder]], visit), handles)
   }
 
-  prove every holder in fresh {
+  prove every holder in to_add {
     planting.translates(graph[holder], links_of(@values[handles[holder]], visit))
       and planting.is_rewired(piece.values[holder], @values[handles[holder]], visit)
   }
 
-  proof has_no_strays(self, piece.selection, planted, visit, graph, matched, fresh)
+  proof has_no_strays(self, piece.selection, planted, visit, graph, matched, to_add)
   Planted { handles, added }
 }

@@ -26,6 +26,7 @@ part proofs/lift
 part proofs/loops
 part proofs/mend
 part proofs/plan
+part proofs/plant
 part proofs/wiring
 
 import bytes { Bytes }

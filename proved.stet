@@ -83,6 +83,8 @@ fn plant_with(
         and arena.justifies_refusal(error, piece, visitor, listed, connections) {
       not arena.is_well_connected(piece.sockets, listed, connections)
     }
+  } by {
+    if error is :unconnected(names) { prove names.has(names[0]) }
   }
 
   planted = arena.plant(piece, visitor, connections, keep_sharing)

@@ -1,6 +1,84 @@
 // Shows that a Wiring sends each link where the rules of planting say that it should go.
 part of arenas
 
+proof fn whole_piece_is_routed<T: Owned + Copy>(
+  planting: Planting<T>,
+  wiring: Wiring,
+  graph: Graph,
+  plan: Plan,
+  planted: Planted,
+  visit: pure fn(edit T, edit Links),
+) {
+  spec piece = planting.piece
+
+  require piece.has_graph(graph, visit) and planting.is_ready(graph, plan, planted)
+  require identical(wiring.handles, planting.table)
+  require wiring.connects(
+    planting.destination, piece.sockets, planting.left_behind, planting.connections,
+  )
+
+  claim every holder in plan.to_add {
+    every link in graph[holder] {
+      if piece.is_whole(visit) { wiring.can_route(link) }
+    }
+  } by {
+    served_link_is_routed(planting, wiring, link)
+  }
+}
+
+proof fn values_are_translated<T: Owned + Copy>(
+  planting: Planting<T>,
+  wiring: Frozen<Wiring>,
+  graph: Graph,
+  plan: Plan,
+  planted: Planted,
+  values: [T],
+  visit: pure fn(edit T, edit Links),
+) {
+  spec piece = planting.piece
+  spec arena = planting.destination
+
+  require piece.has_graph(graph, visit) and planting.is_ready(graph, plan, planted)
+  require identical(wiring.handles, planting.table)
+  require wiring.connects(arena, piece.sockets, planting.left_behind, planting.connections)
+  require every _, connection in wiring.sockets {
+    if connection is some(target) { arena.has(target) }
+  }
+
+  require values.size == plan.to_add.size and every at, holder in plan.to_add {
+    links_of(values[at], visit) returns _
+      and wiring.translates(graph[holder], links_of(values[at], visit))
+      and (every link in links_of(values[at], visit) { wiring.leads_to(link.target) })
+      and rewired(piece.values[holder], wiring, visit) returns _
+      and identical(values[at], rewired(piece.values[holder], wiring, visit))
+  }
+
+  claim planting.has_values(values, graph, plan, planted, visit)
+
+  prove every handle, _ in planting.table { piece.values.has(handle) }
+  prove every _, socket in planting.left_behind { piece.values.has(socket.origin) }
+  prove every at, holder in plan.to_add {
+    planting.translates(graph[holder], links_of(values[at], visit))
+      and planting.is_rewired(piece.values[holder], values[at], visit)
+      and keeps_inner_links(graph[holder], links_of(values[at], visit), planting.table)
+  } by {
+    translations_agree(planting, wiring, graph[holder], links_of(values[at], visit))
+  }
+
+  prove every at in 0..values.size {
+    every link in links_of(values[at], visit) {
+      if link.role is :owned { planted.added.has(link.target) }
+    }
+  } by {
+    parts_are_added(wiring, graph[plan.to_add[at]], links_of(values[at], visit), planted.added)
+  }
+
+  prove every _, new in planting.table { arena.has(new) or planted.added.has(new) }
+  prove every target: Handle {
+    if wiring.leads_to(target) { arena.has(target) or planted.added.has(target) }
+  }
+}
+
 proof fn translations_agree<T: Owned>(
   planting: Planting<T>,
   wiring: Wiring,

@@ -68,6 +68,138 @@ spec fn socket_for(link: Link, sockets: Map<Text, Socket>) -> Text? {
   sockets.entry_list().first_where(entry => entry.value.stands_for(link))?.key
 }
 
+// Whether `added` lists exactly what the arena has gained, once each, under handles that are new
+// and are in the table.
+spec fn Arena.has_gained_just(self, planted: Planted, before: Arena<T>) -> Bool {
+  (every handle: Handle {
+    @has(handle) == (before.has(handle) or planted.added.has(handle))
+  })
+    and planted.added.all_distinct(handle => handle)
+    and (every new in planted.added { not before.has_issued(new) })
+    and every new in planted.added {
+      any _, entry in planted.handles { entry == new }
+    }
+}
+
+// Whether the table has the selection, leads only to this arena's values, and never merges two.
+spec fn Arena.has_sound_table(self, table: Map<Handle, Handle>, selection: [Handle]) -> Bool {
+  (every handle in selection { table.has(handle) })
+    and (every _, new in table { @has(new) })
+    and is_one_to_one(table)
+}
+
+// Whether each entry of the table is for a value of the piece. It was either added, with its key
+// unless that was taken, or is the value that already had its key. Failing such a key, and only if
+// I keep sharing, it may be that very value, if it isn't selected and an added value shares it.
+spec fn Arena.accounts_for_entries<T: Owned + Copy>(
+  self,
+  planted: Planted,
+  before: Arena<T>,
+  piece: Piece<T>,
+  visit: pure fn(edit T, edit Links),
+  keep_sharing: Bool,
+) -> Bool {
+  every handle, new in planted.handles {
+    piece.values.has(handle)
+      and if planted.added.has(new) {
+        @key_of(new) == before.free_key(piece.keys.key_of(handle))
+      } else if before.has_match(piece, handle) {
+        piece.keys.key_of(handle) is some(key) and before.find(key) == new
+      } else {
+        keep_sharing
+          and new == handle
+          and before.has(handle)
+          and not piece.selection.has(handle)
+          and planted.has_added_holder(Link { role: :shared, target: handle }, piece, visit)
+      }
+  }
+}
+
+// Whether each value whose key is here was reused, unless an added value owns it.
+spec fn Arena.has_reused_by_key<T: Owned + Copy>(
+  self,
+  planted: Planted,
+  piece: Piece<T>,
+  visit: pure fn(edit T, edit Links),
+) -> Bool {
+  every handle, key in piece.keys.by_handle {
+    if @find(key) is some(existing) {
+      planted.handles.get(handle) == existing or any owner, new in planted.handles {
+        planted.added.has(new)
+          and links_of(piece.values[owner], visit).has(Link { role: :owned, target: handle })
+      }
+    }
+  }
+}
+
+spec fn Arena.has_added_just<T: Owned + Copy>(
+  self,
+  planted: Planted,
+  piece: Piece<T>,
+  visit: pure fn(edit T, edit Links),
+  keepable: SpecSet<Handle>,
+) -> Bool {
+  every handle: Handle {
+    (planted.handles.get(handle) is some(new) and planted.added.has(new))
+      == @would_add(handle, piece, visit, keepable)
+  }
+}
+
+// Whether the added values that were selected lead to all the others, by what they own and share.
+spec fn Arena.has_no_strays<T: Owned + Copy>(
+  self,
+  planted: Planted,
+  selection: [Handle],
+  visit: pure fn(edit T, edit Links),
+) -> Bool {
+  every reached: SpecSet<Handle> {
+    if @holds_together(reached, selection, planted, visit) {
+      every new in planted.added { reached.has(new) }
+    }
+  }
+}
+
+// Whether each added value has its original's links at their new ends, and is otherwise a copy.
+spec fn Arena.has_translations<T: Owned + Copy>(
+  self,
+  planting: Planting<T>,
+  added: [Handle],
+  visit: pure fn(edit T, edit Links),
+) -> Bool {
+  every handle, new in planting.table {
+    if added.has(new) {
+      original = planting.piece.values[handle]
+      planting.translates(links_of(original, visit), links_of(@values[new], visit))
+        and planting.is_rewired(original, @values[new], visit)
+    }
+  }
+}
+
+// Whether each handle in a value that wasn't here before finds a value here.
+spec fn Arena.has_sound_additions<T: Owned + Copy>(
+  self,
+  before: Arena<T>,
+  visit: pure fn(edit T, edit Links),
+) -> Bool {
+  every handle, value in @values {
+    before.has(handle) or every link in links_of(value, visit) { @has(link.target) }
+  }
+}
+
+// Whether the added values' parts are added too, so that cutting what was pasted can't take
+// anything that was here before.
+spec fn Arena.has_own_parts<T: Owned + Copy>(
+  self,
+  added: [Handle],
+  visit: pure fn(edit T, edit Links),
+) -> Bool {
+  every new in added {
+    every link in links_of(@values[new], visit) {
+      if link.role is :owned { added.has(link.target) }
+    }
+  }
+}
+
 // The piece's values that are here themselves, and are neither selected nor matched by a key.
 spec fn Arena.very_values(self, piece: Piece<T>) -> SpecSet<Handle> {
   SpecSet.of(piece.values.keys()).filter(handle => {

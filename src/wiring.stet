@@ -7,6 +7,31 @@ internal type Wiring { handles: Map<Handle, Handle>, sockets: Map<(Text, Handle)
 
 internal type Route = to(Handle) | unconnected | unknown
 
+// Returns copies of the values to add, with their handles replaced.
+fn Arena.translate_piece<T: Owned + Copy>(
+  self,
+  piece: Piece<T>,
+  graph: Graph,
+  plan: Plan,
+  planted: Planted,
+  connections: Map<Text, Handle>,
+  visit: pure fn(edit T, edit Links),
+) -> List<T> fails PlantError {
+  spec planting = Planting.of(self, piece, plan.left_behind, connections, planted)
+
+  proved require piece.has_graph(graph, visit) and planting.is_ready(graph, plan, planted)
+  claim if succeeds { planting.has_values(result, graph, plan, planted, visit) }
+  claim if fails PlantError(error) {
+    @justifies_refusal(error, piece, visit, plan.left_behind, connections)
+  }
+
+  wiring = Frozen.of(@wiring_for(planted.handles, piece.sockets, plan.left_behind, connections))
+  proof whole_piece_is_routed(planting, wiring, graph, plan, planted, visit)
+  values = piece.translate_all(plan.to_add, graph, wiring, visit)
+  proof values_are_translated(planting, wiring, graph, plan, planted, values, visit)
+  values
+}
+
 fn Arena.wiring_for(
   self,
   take handles: Map<Handle, Handle>,
@@ -167,6 +192,40 @@ internal fn rewired<T: Owned + Copy>(
   visited(value, :rewire(wiring), visit)
 }
 
+// Whether a planting has a plan that fits its piece, a table that follows the plan, and good
+// connections.
+spec fn Planting.is_ready(self, graph: Graph, plan: Plan, planted: Planted) -> Bool {
+  plan.fits(graph, @piece.selection, @piece.sockets)
+    and (every handle, existing in plan.matches {
+      graph.has(handle) and @destination.has(existing)
+    })
+    and planted.follows(plan)
+    and identical(@table, planted.handles)
+    and identical(@left_behind, plan.left_behind)
+    and @destination.is_well_connected(@piece.sockets, @left_behind, @connections)
+}
+
+// Whether these are the values to add, each with its links at their new ends.
+spec fn Planting.has_values<T: Owned + Copy>(
+  self,
+  values: [T],
+  graph: Graph,
+  plan: Plan,
+  planted: Planted,
+  visit: pure fn(edit T, edit Links),
+) -> Bool {
+  values.size == plan.to_add.size and every at, holder in plan.to_add {
+    links_of(values[at], visit) returns _
+      and @translates(graph[holder], links_of(values[at], visit))
+      and @is_rewired(@piece.values[holder], values[at], visit)
+      and keeps_inner_links(graph[holder], links_of(values[at], visit), @table)
+      and every link in links_of(values[at], visit) {
+        planted.added.has(link.target)
+          or (link.role is not :owned and @destination.has(link.target))
+      }
+  }
+}
+
 spec fn Wiring.leads_to(self, target: Handle) -> Bool {
   (any _, new in @handles { new == target })
     or any _, connection in @sockets { connection == target }
@@ -260,4 +319,12 @@ internal spec fn Planting.is_rewired<T: Owned + Copy>(
 internal spec fn Planting.is_wired_by(self, wiring: Wiring, links: [Link]) -> Bool {
   identical(wiring.handles, @table)
     and every link in links { wiring.can_route(link) and @is_routed_by(wiring, link) }
+}
+
+// Whether each link to a value in the table now leads to that value's entry.
+spec fn keeps_inner_links(before: [Link], after: [Link], table: Map<Handle, Handle>) -> Bool {
+  opaque
+  every link in before {
+    if table.get(link.target) is some(target) { after.has(Link { role: link.role, target }) }
+  }
 }

@@ -46,142 +46,37 @@ pub fn Arena.mend<T: Owned + Copy>(
     table,
   }
 
-  // No reference is left broken, and a refusal changes nothing.
-  claim if succeeds {
-    every _, value in @values {
-      every link in links_of(value, visit) { @has(link.target) }
-    }
-  }
-
+  // It's refused only for a true reason, and then changes nothing.
   claim if fails { identical(self, old self) }
+  claim if fails MendError(error) { mending.justifies(error, self, may_remove, visit) }
+  claim if succeeds { mending.has_good_entries() }
 
-  // It makes no new loop of ownership: an owned link that's on one was there before.
-  claim if succeeds {
-    every holder, value in @values {
-      every link in links_of(value, visit) {
-        if link.role is :owned and @contains(link.target, holder, visit) {
-          mending.graph[holder].has(link)
-        }
-      }
-    }
-  }
-
-  // `removed` is exactly what the arena has lost, and every other value keeps its handle and key.
-  claim if succeeds {
-    every handle: Handle {
-      if result.removed.has(handle) {
-        (old self).has(handle) and @has_expired(handle)
-      } else {
-        @has(handle) == (old self).has(handle) and @key_of(handle) == (old self).key_of(handle)
-      }
-    }
-  }
-
-  // A value is left alone if all that it referred to is still here.
-  claim if succeeds {
-    every holder, value in old @values {
-      if @has(holder) and links_of(value, visit).all(link => @has(link.target)) {
-        @agrees_on(holder, old self)
-      }
-    }
-  }
+  // No reference is left broken, and there's no new loop of ownership.
+  claim if succeeds { @is_sound(visit) }
+  claim if succeeds { @has_no_new_loop(mending.graph, visit) }
 
   // Nothing is removed unless that's allowed, and then only what the rules call for.
   claim if succeeds { may_remove or result.removed.is_empty() }
   claim if succeeds and mending.is_consistent() { mending.calls_for(result.removed) }
+  claim if succeeds { @has_lost_just(result.removed, old self) }
 
   // Each link keeps its role and leads where the rules say, and the report tells which changed.
-  claim if succeeds {
-    every holder, value in @values {
-      mending.translates(holder, mending.graph[holder], links_of(value, visit), result.removed)
-    }
-  }
-
-  claim if succeeds {
-    every holder, value in @values {
-      mending.is_repaired(holder, (old @values)[holder], value, result.removed, visit)
-    }
-  }
-
-  claim if succeeds {
-    mending.has_good_entries() and mending.is_reported_by(result)
-  }
-
-  // It's refused only for a true reason.
-  claim if fails MendError(error) {
-    match error {
-      :bad_entry(target, entry) => mending.is_bad_entry(target, entry)
-      :stuck(references) => not may_remove
-        and not references.is_empty()
-        and if mending.is_consistent() { mending.has_just_stuck(references) }
-      :mishandled(reference) => @has(reference.holder) and any repairs: Frozen<Repairs> {
-        misrepairs(@values[reference.holder], reference.holder, repairs, visit)
-          and if mending.is_consistent() { mending.can_be_followed(repairs, reference.holder) }
-      }
-    }
-  }
+  claim if succeeds { @has_repairs(mending, result.removed, old self, visit) }
+  claim if succeeds { @has_kept_sound_values(old self, visit) }
+  claim if succeeds { mending.is_reported_by(result) }
 
   graph = @graph(visit)
   undroppable = @undroppable_graph(visit)
-  redirection = redirection_for(graph, undroppable, table)
-  stuck = references_where(undroppable, (holder, link) => redirection.end_of(holder, link) is none)
-  proof stuck_ones_agree(mending, redirection, stuck)
-  if not stuck.is_empty() and not may_remove { fail :stuck(stuck) }
-
-  removed = redirection.removals(stuck, graph, undroppable)
-  prove if mending.is_consistent() { mending.calls_for(removed) } by {
-    removals_agree(mending, redirection, stuck, removed)
-  }
-
-  repairs = Frozen.of(Repairs { redirection, removed })
-  prove every holder, _ in graph {
-    if mending.is_consistent() and not repairs.removed.has(holder) {
-      mending.can_be_followed(repairs, holder)
-    }
-  } by {
-    only_droppables_go(mending, repairs, holder)
-  }
-
+  repairs = Frozen.of(repairs_for(graph, undroppable, table, may_remove))
   values = @repair_all(graph, repairs, visit)
 
   // Nothing can be refused from here on.
-  spec new = values
+  spec stored = values
   @replace_all(values)
   @remove_all(repairs.removed)
-  prove every holder, value in @values {
-    graph.has(holder)
-      and not repairs.removed.has(holder)
-      and identical(value, if new.has(holder) { new[holder] } else { (old @values)[holder] })
-  }
-
-  prove every holder, value in @values {
-    mending.translates(holder, graph[holder], links_of(value, visit), repairs.removed)
-      and every link in links_of(value, visit) { @has(link.target) }
-  } by {
-    links_agree(mending, repairs, holder, links_of(value, visit))
-  }
-
-  prove every holder, value in @values {
-    mending.is_repaired(holder, (old @values)[holder], value, repairs.removed, visit)
-  } by {
-    value_is_repaired(mending, repairs, holder, (old @values)[holder], value, visit)
-  }
-
-  prove every holder, links in graph {
-    if links.all(link => @has(link.target)) { not repairs.changes(holder, links) }
-  }
-
-  prove every holder, value in @values {
-    every link in links_of(value, visit) {
-      if link.role is :owned and not graph[holder].has(link) {
-        not @contains(link.target, holder, visit)
-      }
-    }
-  } by {
-    makes_no_loop(self, mending, repairs.removed, holder, link, visit)
-  }
-
   mended = repairs.report(graph)
+
+  proof repairs_keep_rules(old self, self, mending, repairs, stored, visit)
   proof reports_agree(mending, repairs, mended)
   mended
 }

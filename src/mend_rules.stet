@@ -182,6 +182,39 @@ internal spec fn Mending.can_be_followed(self, repairs: Repairs, holder: Handle)
     and every link in @undroppable[holder] { repairs.new_end(holder, link) is not none }
 }
 
+// Whether these repairs remove just what the rules call for, and the rest can follow them.
+spec fn Mending.allows(self, repairs: Repairs) -> Bool {
+  @calls_for(repairs.removed) and every holder, _ in @undroppable {
+    repairs.removed.has(holder) or @can_be_followed(repairs, holder)
+  }
+}
+
+// Whether the arena's links and the table call for this refusal, whatever the visitor does.
+spec fn Mending.calls_for_refusal(self, error: MendError, may_remove: Bool) -> Bool {
+  match error {
+    :bad_entry(target, entry) => @is_bad_entry(target, entry)
+    :stuck(references) => not may_remove
+      and not references.is_empty()
+      and if @is_consistent() { @has_just_stuck(references) }
+    :mishandled(_) => false
+  }
+}
+
+// Whether what the error says is true.
+spec fn Mending.justifies<T: Owned + Copy>(
+  self,
+  error: MendError,
+  arena: Arena<T>,
+  may_remove: Bool,
+  visit: pure fn(edit T, edit Links),
+) -> Bool {
+  :mishandled(reference) = error else return @calls_for_refusal(error, may_remove)
+  arena.has(reference.holder) and any repairs: Frozen<Repairs> {
+    misrepairs(arena.values[reference.holder], reference.holder, repairs, visit)
+      and if @is_consistent() { @can_be_followed(repairs, reference.holder) }
+  }
+}
+
 // Whether a redirection follows the rules, for each link of the arena.
 spec fn Mending.is_followed_by(self, redirection: Redirection) -> Bool {
   every holder, links in @graph {
@@ -219,6 +252,65 @@ spec fn Mending.has_ownership(self, holders: [Handle], edges: [Edge]) -> Bool {
       holders.has(edge.0)
         and any link in @graph[edge.0] { link.role is :owned and @proposed_end(link) == edge.1 }
     }
+}
+
+// Whether no reference is broken.
+spec fn Arena.is_sound<T: Owned + Copy>(self, visit: pure fn(edit T, edit Links)) -> Bool {
+  every _, value in @values {
+    every link in links_of(value, visit) { @has(link.target) }
+  }
+}
+
+// Whether `removed` is exactly what the arena has lost, and every other value has kept its handle
+// and key.
+spec fn Arena.has_lost_just(self, removed: Set<Handle>, before: Arena<T>) -> Bool {
+  every handle: Handle {
+    if removed.has(handle) {
+      before.has(handle) and @has_expired(handle)
+    } else {
+      @has(handle) == before.has(handle) and @key_of(handle) == before.key_of(handle)
+    }
+  }
+}
+
+// Whether each value has its old links at their new ends, and is otherwise as it was.
+spec fn Arena.has_repairs<T: Owned + Copy>(
+  self,
+  mending: Mending,
+  removed: Set<Handle>,
+  before: Arena<T>,
+  visit: pure fn(edit T, edit Links),
+) -> Bool {
+  every holder, value in @values {
+    mending.translates(holder, mending.graph[holder], links_of(value, visit), removed)
+      and mending.is_repaired(holder, before.values[holder], value, removed, visit)
+  }
+}
+
+// Whether each value was left alone if all that it referred to is still here.
+spec fn Arena.has_kept_sound_values<T: Owned + Copy>(
+  self,
+  before: Arena<T>,
+  visit: pure fn(edit T, edit Links),
+) -> Bool {
+  every holder, value in before.values {
+    if @has(holder) and links_of(value, visit).all(link => @has(link.target)) {
+      @agrees_on(holder, before)
+    }
+  }
+}
+
+// Whether each owned link that's on a loop was there before.
+spec fn Arena.has_no_new_loop<T: Owned + Copy>(
+  self,
+  before: Graph,
+  visit: pure fn(edit T, edit Links),
+) -> Bool {
+  every holder, value in @values {
+    every link in links_of(value, visit) {
+      if link.role is :owned and @contains(link.target, holder, visit) { before[holder].has(link) }
+    }
+  }
 }
 
 // Whether these include all that any of them owns.

@@ -12,6 +12,42 @@ type Redirection {
 
 internal type Repairs { redirection: Redirection, removed: Set<Handle> }
 
+// Fails if the table has a bad entry, or a reference is stuck and removal isn't allowed.
+fn repairs_for(
+  graph: Graph,
+  undroppable: Graph,
+  table: Map<Handle, Handle>,
+  may_remove: Bool,
+) -> Repairs fails MendError {
+  spec mending = Mending { graph, undroppable, table }
+
+  proved require every holder, _ in undroppable { graph.has(holder) }
+  claim if succeeds {
+    mending.has_good_entries() and mending.is_followed_by(result.redirection)
+  }
+
+  claim if succeeds {
+    every handle in result.removed { graph.has(handle) }
+  }
+
+  claim if succeeds { may_remove or result.removed.is_empty() }
+  claim if succeeds and mending.is_consistent() { mending.allows(result) }
+  claim if fails MendError(error) { mending.calls_for_refusal(error, may_remove) }
+
+  redirection = redirection_for(graph, undroppable, table)
+  stuck = references_where(undroppable, (holder, link) => redirection.end_of(holder, link) is none)
+  proof stuck_ones_agree(mending, redirection, stuck)
+  if not stuck.is_empty() and not may_remove { fail :stuck(stuck) }
+
+  removed = redirection.removals(stuck, graph, undroppable)
+  repairs = Repairs { redirection, removed }
+  prove if mending.is_consistent() { mending.allows(repairs) } by {
+    removals_agree(mending, repairs, stuck)
+  }
+
+  repairs
+}
+
 // Only the claims need `undroppable`.
 fn redirection_for(graph: Graph, undroppable: Graph, table: Map<Handle, Handle>) -> Redirection
     fails MendError {
@@ -210,26 +246,7 @@ fn Arena.repair_all<T: Owned + Copy>(
   visit: pure fn(edit T, edit Links),
 ) -> Map<Handle, T> fails MendError {
   proved require @is_mapped_by(graph, visit)
-  claim if succeeds {
-    every holder: Handle {
-      result.has(holder) == (graph.has(holder) and repairs.changes(holder, graph[holder]))
-    }
-  }
-
-  claim if succeeds {
-    every holder, value in result {
-      links_of(value, visit) returns _
-        and repairs.translates(holder, graph[holder], links_of(value, visit))
-    }
-  }
-
-  claim if succeeds {
-    every holder, value in result {
-      repaired(@values[holder], holder, repairs, visit) returns _
-        and identical(value, repaired(@values[holder], holder, repairs, visit))
-    }
-  }
-
+  claim if succeeds { @are_repaired(result, graph, repairs, visit) }
   claim if fails MendError(error) {
     error is :mishandled(reference)
       and graph.has(reference.holder)
@@ -391,6 +408,25 @@ spec fn Repairs.is_reported_by(self, mended: Mended, graph: Graph) -> Bool {
       and mended.redirected.has(reference)
         == (remains and end is not none and end != reference.target)
   }
+}
+
+// Whether these are the repaired copies of just the values that stay and need repairs.
+spec fn Arena.are_repaired<T: Owned + Copy>(
+  self,
+  values: Map<Handle, T>,
+  graph: Graph,
+  repairs: Frozen<Repairs>,
+  visit: pure fn(edit T, edit Links),
+) -> Bool {
+  (every holder: Handle {
+    values.has(holder) == (graph.has(holder) and repairs.changes(holder, graph[holder]))
+  })
+    and every holder, value in values {
+      links_of(value, visit) returns _
+        and repairs.translates(holder, graph[holder], links_of(value, visit))
+        and repaired(@values[holder], holder, repairs, visit) returns _
+        and identical(value, repaired(@values[holder], holder, repairs, visit))
+    }
 }
 
 spec fn Repairs.changes(self, holder: Handle, links: [Link]) -> Bool {

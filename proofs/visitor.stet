@@ -26,11 +26,11 @@ fn visit(edit node: Node, edit links: Links) {
 fn pass_parts(edit parts: List<Handle>, edit links: Links) {
   spec job = (old links).job
   claim links.has_met(job, links_with(:owned, old parts), is_droppable: false)
-  claim if job is not :mark(_) { parts == (old parts).map(part => end_of(job, :owned, part)) }
+  claim if job is not :try_out(_) { parts == (old parts).map(part => end_of(job, :owned, part)) }
 
   for at, edit part in parts {
     invariant links.has_met(job, links_with(:owned, (old parts)[..at]), is_droppable: false)
-    invariant if job is not :mark(_) {
+    invariant if job is not :try_out(_) {
       every i in 0..at { parts[i] == end_of(job, :owned, (old parts)[i]) }
     }
 
@@ -41,13 +41,13 @@ fn pass_parts(edit parts: List<Handle>, edit links: Links) {
 fn pass_styles(edit styles: List<Handle>, edit links: Links) {
   spec job = (old links).job
   claim links.has_met(job, links_with(:shared, old styles), is_droppable: false)
-  claim if job is not :mark(_) {
+  claim if job is not :try_out(_) {
     styles == (old styles).map(style => end_of(job, :shared, style))
   }
 
   for at, edit style in styles {
     invariant links.has_met(job, links_with(:shared, (old styles)[..at]), is_droppable: false)
-    invariant if job is not :mark(_) {
+    invariant if job is not :try_out(_) {
       every i in 0..at { styles[i] == end_of(job, :shared, (old styles)[i]) }
     }
 
@@ -58,13 +58,13 @@ fn pass_styles(edit styles: List<Handle>, edit links: Links) {
 fn pass_anchors(edit anchors: List<(Text, Handle)>, edit links: Links) {
   spec job = (old links).job
   claim links.has_met(job, external_links(old anchors), is_droppable: false)
-  claim if job is not :mark(_) {
+  claim if job is not :try_out(_) {
     anchors == (old anchors).map(anchor => moved_anchor(job, anchor))
   }
 
   for at, edit anchor in anchors {
     invariant links.has_met(job, external_links((old anchors)[..at]), is_droppable: false)
-    invariant if job is not :mark(_) {
+    invariant if job is not :try_out(_) {
       every i in 0..at { anchors[i] == moved_anchor(job, (old anchors)[i]) }
     }
 
@@ -75,11 +75,11 @@ fn pass_anchors(edit anchors: List<(Text, Handle)>, edit links: Links) {
 fn pass_pins(edit pins: List<(Text, Handle?)>, edit links: Links) {
   spec job = (old links).job
   claim links.has_met(job, optional_links(old pins), is_droppable: true)
-  claim if job is not :mark(_) { pins == (old pins).map(pin => moved_pin(job, pin)) }
+  claim if job is not :try_out(_) { pins == (old pins).map(pin => moved_pin(job, pin)) }
 
   for at, edit pin in pins {
     invariant links.has_met(job, optional_links((old pins)[..at]), is_droppable: true)
-    invariant if job is not :mark(_) {
+    invariant if job is not :try_out(_) {
       every i in 0..at { pins[i] == moved_pin(job, (old pins)[i]) }
     }
 
@@ -94,7 +94,7 @@ fn pass_caption_and_theme(edit caption: Handle?, edit theme: Handle?, edit links
     link_if_any(:owned, old caption) + link_if_any(:shared, old theme),
     is_droppable: true,
   )
-  claim if job is not :mark(_) {
+  claim if job is not :try_out(_) {
     caption == end_if_any(job, :owned, old caption) and theme == end_if_any(job, :shared, old theme)
   }
 

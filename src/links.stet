@@ -39,15 +39,7 @@ internal type Job =
   | collect_undroppable(List<Link>)
   | rewire(Frozen<Wiring>)
   | repair(Frozen<Repairs>, Handle)  // The handle is that of the value being visited.
-  | mark(Marks)
-
-// The handles that stand in for the new ones, while a visitor is being tried.
-internal type Marks {
-  // A link that's to be dropped has none.
-  by_link: Map<Link, Handle?>,
-  // A link that the visitor passed, though the value didn't have it.
-  unknown: Link? = none,
-}
+  | try_out(StandIns)
 
 // The target is a part of this value. It's lifted, cut and planted along with it.
 pub fn Links.owned(edit self, edit handle: Handle) { @pass(:owned, edit handle) }
@@ -98,21 +90,16 @@ pub fn Links.droppable_external_list(edit self, edit handles: List<Handle>, labe
 }
 
 fn Links.pass(edit self, take role: Role, edit handle: Handle) {
-  if @meet(Link { role, target: handle }, is_droppable: false) is :to(new) { handle = new }
+  if @meet(Link { role, target: handle }, is_droppable: false) is some(new) { handle = new }
 }
 
-// Returns what the handle becomes, or none if it's dropped.
 fn Links.pass_droppable(edit self, take role: Role, target: Handle) -> Handle? {
-  match @meet(Link { role, target }, is_droppable: true) {
-    :to(new) => new
-    :unconnected => none
-    :unknown => target
-  }
+  @meet(Link { role, target }, is_droppable: true)
 }
 
 fn Links.pass_list(edit self, role: Role, edit handles: List<Handle>) {
   claim @has_met(old @job, links_with(role, old handles), is_droppable: true)
-  claim if old @job is not :mark(_) {
+  claim if old @job is not :try_out(_) {
     handles == (old handles).filter_map(target => (old @job).end_for(Link { role, target }))
   }
 
@@ -122,7 +109,7 @@ fn Links.pass_list(edit self, role: Role, edit handles: List<Handle>) {
       and handles.size == old handles.size
       and handles[at..] == (old handles)[at..]
     invariant @has_met(old @job, links_with(role, (old handles)[..at]), is_droppable: true)
-    invariant if old @job is not :mark(_) {
+    invariant if old @job is not :try_out(_) {
       handles[..kept]
         == (old handles)[..at].filter_map(target => (old @job).end_for(Link { role, target }))
     }
@@ -134,27 +121,27 @@ fn Links.pass_list(edit self, role: Role, edit handles: List<Handle>) {
   handles.truncate(kept)
 }
 
-fn Links.meet(edit self, take link: Link, is_droppable: Bool) -> Route {
+// Returns what the link's handle becomes, which may be itself, or none if it's dropped.
+fn Links.meet(edit self, take link: Link, is_droppable: Bool) -> Handle? {
+  target = link.target
   match edit @job {
     :collect(found) => {
       found.push(link)
-      :unknown
+      target
     }
     :collect_undroppable(found) => {
       if not is_droppable { found.push(link) }
-      :unknown
+      target
     }
-    :rewire(wiring) => wiring.route(link)
-    :repair(repairs, holder) => {
-      if repairs.new_end(holder, link) is some(end) { :to(end) } else { :unconnected }
+    :rewire(wiring) => match wiring.route(link) {
+      :to(new) => new
+      :unconnected => none
+      :unknown => target
     }
-    :mark(marks) => {
-      end = marks.by_link.get(link) else {
-        marks.unknown = link
-        return :unknown
-      }
-
-      if end is some(mark) { :to(mark) } else { :unconnected }
+    :repair(repairs, holder) => repairs.new_end(holder, link)
+    :try_out(stand_ins) => stand_ins.by_link.get(link) else {
+      stand_ins.unknown = link
+      return target
     }
   }
 }
@@ -205,11 +192,11 @@ internal spec fn Links.has_met(self, job: Job, met: [Link], is_droppable: Bool) 
     :collect_undroppable(before) => @job is :collect_undroppable(after)
       and after == if is_droppable { before[..] } else { before + met }
     :rewire(_) | :repair(_, _) => identical(@job, job)
-    :mark(_) => @job is :mark(_)
+    :try_out(_) => @job is :try_out(_)
   }
 }
 
-// What a job makes of a droppable handle. No claim is about marks, so they're left out.
+// What a job makes of a droppable handle. No claim is about stand-ins, so they're left out.
 internal spec fn Job.end_for(self, link: Link) -> Handle? {
   match self {
     :rewire(wiring) => match wiring.route(link) {
@@ -218,7 +205,7 @@ internal spec fn Job.end_for(self, link: Link) -> Handle? {
       :unknown => link.target
     }
     :repair(repairs, holder) => repairs.new_end(holder, link)
-    :collect(_) | :collect_undroppable(_) | :mark(_) => link.target
+    :collect(_) | :collect_undroppable(_) | :try_out(_) => link.target
   }
 }
 

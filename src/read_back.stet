@@ -1,7 +1,38 @@
-// Judges a planted or mended value whose links aren't exactly the list that was expected. That
-// alone isn't a mistake, since a visitor may keep its handles sorted, or in a Set that merges equal
-// ones. `moved` returns what a link should become, or none if it should be dropped.
+// Checks what a visitor has made of a value, in a planting or a mend. The visitor isn't trusted: if
+// it passes a copy of a handle, the old one stays in the value. Throughout, `moved` returns what a
+// link should become, or none if it should be dropped.
 part of arenas
+
+// Returns a link that the visitor mishandled, in making `new` from a value that has these links.
+// README.md describes these checks under "Checked on every call", and gives their limits.
+fn read_back<T: Owned + Copy>(
+  new: T,
+  expected: [Link],
+  value: T,
+  links: [Link],
+  moved: pure fn(Link) -> Link?,
+  visit: pure fn(edit T, edit Links),
+) -> Link? {
+  proved require expected == links.filter_map(link => moved(link))
+  claim links_of(new, visit) returns _
+  claim result is none or links_of(new, visit) != expected
+  claim if result is none {
+    every link: Link { links_of(new, visit).has(link) == expected.has(link) }
+  }
+
+  found = links_of(new, visit)
+  if found == expected { return none }
+
+  // Another order or number isn't a mistake in itself, since a visitor may keep its handles sorted,
+  // or in a Set that merges equal ones.
+  if stray_or_lost(links, moved, found) is some(link) { return link }
+  var stand_ins = StandIns.new(links, moved)
+  if stand_ins.find_slip(value, links, visit) is some(link) { return link }
+  if repeated(links, moved, found) is some(link) { return link }
+
+  has_new_merges = stand_ins.count() != Set.of(found).size
+  if has_new_merges { repeat_hidden_by_merge(value, links, moved, visit) } else { none }
+}
 
 // Returns a link that was found but not expected, or else an old one whose translation is missing.
 fn stray_or_lost(links: [Link], moved: pure fn(Link) -> Link?, found: [Link]) -> Link? {
@@ -33,67 +64,82 @@ fn repeated(links: [Link], moved: pure fn(Link) -> Link?, found: [Link]) -> Link
   try links.last_where(link => moved(link) is some(new) and surplus[new] > 0)
 }
 
-// Returns one of a value's links that the visitor doesn't replace exactly once, or drop if it's
-// unconnected. If two links trade targets, the translated value can't show that: ends that were
-// left alone look like ends that were swapped and then sorted. So this tries the visitor on marks
-// that can't be taken for old handles.
-//
-// The value's type and visitor may rely on which of its handles are equal. So in each trial the
-// marks have to be equal just where the new handles are, or else just where the old ones are.
-fn not_replaced_once<T: Owned + Copy>(
+// Merging two links could make up for storing a third twice, so this tries the visitor on stand-ins
+// that are equal just where the old handles are. The old value needn't be as tidy as the new one,
+// so here the visitor may lose links. If it merges links that were equal to begin with, that can
+// still hide a repeat.
+fn repeat_hidden_by_merge<T: Owned + Copy>(
   value: T,
   links: [Link],
   moved: pure fn(Link) -> Link?,
-  found: [Link],
   visit: pure fn(edit T, edit Links),
 ) -> Link? {
-  var marks = marks_for(links, moved)
-  marked = marks.try_on(value, visit)
-  fault = marks.unknown
-    else stray_or_lost(links, link => marks.moved(link), marked)
-    else repeated(links, link => marks.moved(link), marked)
-  if fault is some(link) { return marks.original_of(link) }
-  if repeated(links, moved, found) is some(link) { return link }
-
-  // Merging two links could make up for storing a third twice, so it's tried with no new merges.
-  // The old value needn't be as tidy as the new one, so here the visitor may lose links.
-  if marks.by_link.count((_, mark) => mark is not none) == Set.of(found).size { return none }
-  var apart = marks_for(links, link => link)
-  unmerged = apart.try_on(value, visit)
-  repeated(links.filter(link => moved(link) is not none), link => apart.moved(link), unmerged)
+  var apart = StandIns.new(links, link => link)
+  found = apart.try_on(value, visit)
+  repeated(links.filter(link => moved(link) is not none), link => apart.moved(link), found)
 }
 
-// Gives two links the same mark just if they're moved to the same handle, whatever their roles.
-fn marks_for(links: [Link], moved: pure fn(Link) -> Link?) -> Marks {
+// Handles that take the place of the new ones while a visitor is being tried, and that can't be
+// taken for old ones. A value's type and visitor may rely on which of its handles are equal, so two
+// links get the same stand-in just if they're moved to the same handle, whatever their roles.
+internal type StandIns {
+  // A link that's to be dropped has none.
+  by_link: Map<Link, Handle?>,
+  // A link that the visitor passed, though the value didn't have it.
+  unknown: Link? = none,
+}
+
+fn StandIns.new(links: [Link], moved: pure fn(Link) -> Link?) -> StandIns {
   stamp = unused_stamp(links)
   var by_link = Map<Link, Handle?>(), by_target = Map<Handle, Handle>()
   by_link.reserve(links.size)
   by_target.reserve(links.size)
   for position, link in links {
-    mark = Handle { stamp, number: u64(position) }
-    by_link[link] = moved(link).map(new => by_target.get_or_insert(new.target, mark))
+    stand_in = Handle { stamp, number: u64(position) }
+    by_link[link] = moved(link).map(new => by_target.get_or_insert(new.target, stand_in))
   }
 
-  Marks { by_link }
+  StandIns { by_link }
 }
 
-// Returns the links of a copy of a value, once the visitor has been given these marks for it.
-fn Marks.try_on<T: Owned + Copy>(
+// Returns a link that the visitor doesn't replace exactly once, or drop when it's told to. If two
+// links trade targets, the real result can't show that: ends that were left alone look like ends
+// that were swapped and then sorted. Losing a link passes for a merge if another is just like it.
+fn StandIns.find_slip<T: Owned + Copy>(
+  edit self,
+  value: T,
+  links: [Link],
+  visit: pure fn(edit T, edit Links),
+) -> Link? {
+  found = @try_on(value, visit)
+  slip = @unknown
+    else stray_or_lost(links, link => @moved(link), found)
+    else repeated(links, link => @moved(link), found)
+  @original_of(try slip)
+}
+
+// Returns the links of a copy of a value, once the visitor has been given these stand-ins for it.
+fn StandIns.try_on<T: Owned + Copy>(
   edit self,
   value: T,
   visit: pure fn(edit T, edit Links),
 ) -> List<Link> {
-  var marked = copy value, links = Links { job: :mark(self) }
-  visit(edit marked, edit links)
-  :mark(marks) = take links.job else panic("a visitor can't swap in another Links")
-  self = marks
-  links_of(marked, visit)
+  var tried = copy value, links = Links { job: :try_out(self) }
+  visit(edit tried, edit links)
+  :try_out(stand_ins) = take links.job else panic("a visitor can't swap in another Links")
+  self = stand_ins
+  links_of(tried, visit)
 }
 
-fn Marks.moved(self, link: Link) -> Link? { Link { role: link.role, target: try @by_link[link] } }
+fn StandIns.moved(self, link: Link) -> Link? {
+  Link { role: link.role, target: try @by_link[link] }
+}
 
-// An error mustn't name a mark, so this returns a link that it stood in for.
-fn Marks.original_of(self, link: Link) -> Link {
+// Returns how many different links have a stand-in.
+fn StandIns.count(self) -> Int { @by_link.count((_, stand_in) => stand_in is not none) }
+
+// An error mustn't name a stand-in, so this returns a link that it stood in for.
+fn StandIns.original_of(self, link: Link) -> Link {
   originals = @by_link.keys().filter(original => @by_link[original] == link.target)
   originals.first_where(original => original.role == link.role) else originals.first() else link
 }

@@ -265,8 +265,7 @@ fn Arena.repair_all<T: Owned + Copy>(
   values
 }
 
-// Returns a copy of a value, which has these links, with its handles redirected or dropped. As in
-// a planting, the visitor isn't trusted to have done that.
+// Returns a copy of a value, which has these links, with its handles redirected or dropped.
 fn repair<T: Owned + Copy>(
   value: T,
   holder: Handle,
@@ -290,14 +289,10 @@ fn repair<T: Owned + Copy>(
       and misrepairs(value, holder, repairs, visit)
   }
 
+  expected = links.filter_map(link => repairs.moved(holder, link))
   new = repaired(value, holder, repairs, visit)
-  found = links_of(new, visit)
-  if found != links.filter_map(link => repairs.moved(holder, link)) {
-    fault = stray_or_lost(links, link => repairs.moved(holder, link), found)
-      else not_replaced_once(value, links, link => repairs.moved(holder, link), found, visit)
-    if fault is some(link) { fail :mishandled(link.held_by(holder)) }
-  }
-
+  slip = read_back(new, expected, value, links, link => repairs.moved(holder, link), visit)
+  if slip is some(link) { fail :mishandled(link.held_by(holder)) }
   new
 }
 

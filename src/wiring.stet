@@ -5,6 +5,7 @@ part of arenas
 // it was left unconnected.
 internal type Wiring { handles: Map<Handle, Handle>, sockets: Map<(Text, Handle), Handle?> }
 
+// Where a planting sends a link. It's `unknown` if neither the table nor a socket has its target.
 internal type Route = to(Handle) | unconnected | unknown
 
 // Returns copies of the values to add, with their handles replaced.
@@ -171,14 +172,11 @@ fn translate<T: Owned + Copy>(
     }
   }
 
-  // The visitor isn't trusted: if it passes a copy of a handle, the old one stays in the value.
   translated = rewired(value, wiring, visit)
-  found = links_of(translated, visit)
-  if found != expected {
+  slip = read_back(translated, expected, value, links, link => wiring.moved(link), visit)
+  if slip is some(link) {
     prove disobeys(value, wiring, visit)
-    fault = stray_or_lost(links, link => wiring.moved(link), found)
-      else not_replaced_once(value, links, link => wiring.moved(link), found, visit)
-    if fault is some(link) { fail :untranslated(link.held_by(holder)) }
+    fail :untranslated(link.held_by(holder))
   }
 
   translated

@@ -107,7 +107,16 @@ pub fn Arena.get(self, handle: Handle) -> edit T? { @values.get(handle) }
 pub fn Arena.handles(self) -> List<Handle> {
   claim result.size == @size() and every handle: Handle { result.has(handle) == @has(handle) }
 
-  @values.keys().sorted_by(handle => handle.number)
+  // Only removals shuffle the values, and this radix sort takes linear time however they have.
+  var handles = @values.keys()
+  for at in 1..handles.size {
+    if handles[at - 1].number > handles[at].number {
+      handles.sort_by_int(handle => Int(handle.number))
+      break
+    }
+  }
+
+  handles
 }
 
 // Stores a value under a handle that no arena or version has returned before.

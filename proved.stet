@@ -7,7 +7,6 @@ part proofs/mended_node
 import ./arenas {
   Arena, Cut, Handle, Job, Link, Links, Mended, Mending, Piece, PlantError, Planted, Planting,
   Reference, Repairs, Role, Wiring, disobeys, links_of, links_with, misrepairs, repaired, rewired,
-  undroppable_links_of,
 }
 
 pub data Node {
@@ -174,7 +173,7 @@ fn mend_with(
 ) -> Mended {
   spec mending = Mending {
     graph: (old arena).graph(visitor),
-    undroppable: (old arena).undroppable_graph(visitor),
+    undroppable: (old arena).graph(visitor, :undroppable),
     table,
   }
 
@@ -197,7 +196,7 @@ fn mend_with(
 
   // The claims speak of these calls, so making them shows that they return.
   graph = arena.graph(visitor)
-  undroppable = arena.undroppable_graph(visitor)
+  undroppable = arena.graph(visitor, :undroppable)
   prove every handle, links in graph {
     arena.get(handle) is some(node)
       and links == node.links()

@@ -21,10 +21,11 @@ spec fn Arena.is_mapped_by<T: Owned + Copy>(
   self,
   graph: Graph,
   visit: pure fn(edit T, edit Links),
+  filter: LinkFilter,
 ) -> Bool {
   every handle, links in graph {
     @has(handle)
-      and links_of(@values[handle], visit) returns _
-      and links == links_of(@values[handle], visit)
+      and links_of(@values[handle], visit, filter) returns _
+      and links == links_of(@values[handle], visit, filter)
   }
 }

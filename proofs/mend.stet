@@ -53,7 +53,7 @@ proof fn repairs_keep_rules<T: Owned + Copy>(
 ) {
   spec graph = mending.graph
 
-  require before.is_mapped_by(graph, visit)
+  require before.is_mapped_by(graph, visit, :all)
     and every handle: Handle { graph.has(handle) == before.has(handle) }
   require mending.is_followed_by(repairs.redirection) and mending.has_good_entries()
   require before.are_repaired(values, graph, repairs, visit)

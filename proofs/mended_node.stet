@@ -65,7 +65,7 @@ proof fn repaired_is_mended(
   // A node that's left alone is like one whose links were only collected.
   if identical(node, original)
       and original.links().all(link => mending.new_end(holder, link, removed) == link.target) {
-    spec job = Job.collect([])
+    spec job = Job.collect(:all)
     none_is_dropped(job, :owned, node.children)
     none_is_dropped(job, :shared, node.fonts)
     none_is_dropped(job, :external(node.guide_label), node.guides)

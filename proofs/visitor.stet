@@ -3,12 +3,9 @@ part of proved
 
 fn visit(edit node: Node, edit links: Links) {
   spec job = (old links).job
-  claim if job is :collect(before) {
-    links.job is :collect(after) and after == before + (old node).links()
-  }
-
-  claim if job is :collect_undroppable(before) {
-    links.job is :collect_undroppable(after) and after == before + (old node).undroppable_links()
+  claim if job is :collect(:all) { links.noted == (old links).noted + (old node).links() }
+  claim if job is :collect(:undroppable) {
+    links.noted == (old links).noted + (old node).undroppable_links()
   }
 
   claim if job is :rewire(_) | :repair(_, _) { node.is_result_of(job, old node) }
@@ -25,14 +22,12 @@ fn visit(edit node: Node, edit links: Links) {
 
 fn pass_parts(edit parts: List<Handle>, edit links: Links) {
   spec job = (old links).job
-  claim links.has_met(job, links_with(:owned, old parts), is_droppable: false)
-  claim if job is not :try_out(_) { parts == (old parts).map(part => end_of(job, :owned, part)) }
+  claim links.has_met(old links, links_with(:owned, old parts), is_droppable: false)
+  claim parts == (old parts).map(part => end_of(job, :owned, part))
 
   for at, edit part in parts {
-    invariant links.has_met(job, links_with(:owned, (old parts)[..at]), is_droppable: false)
-    invariant if job is not :try_out(_) {
-      every i in 0..at { parts[i] == end_of(job, :owned, (old parts)[i]) }
-    }
+    invariant links.has_met(old links, links_with(:owned, (old parts)[..at]), is_droppable: false)
+    invariant every i in 0..at { parts[i] == end_of(job, :owned, (old parts)[i]) }
 
     links.owned(edit part)
   }
@@ -40,16 +35,12 @@ fn pass_parts(edit parts: List<Handle>, edit links: Links) {
 
 fn pass_styles(edit styles: List<Handle>, edit links: Links) {
   spec job = (old links).job
-  claim links.has_met(job, links_with(:shared, old styles), is_droppable: false)
-  claim if job is not :try_out(_) {
-    styles == (old styles).map(style => end_of(job, :shared, style))
-  }
+  claim links.has_met(old links, links_with(:shared, old styles), is_droppable: false)
+  claim styles == (old styles).map(style => end_of(job, :shared, style))
 
   for at, edit style in styles {
-    invariant links.has_met(job, links_with(:shared, (old styles)[..at]), is_droppable: false)
-    invariant if job is not :try_out(_) {
-      every i in 0..at { styles[i] == end_of(job, :shared, (old styles)[i]) }
-    }
+    invariant links.has_met(old links, links_with(:shared, (old styles)[..at]), is_droppable: false)
+    invariant every i in 0..at { styles[i] == end_of(job, :shared, (old styles)[i]) }
 
     links.shared(edit style)
   }
@@ -57,16 +48,12 @@ fn pass_styles(edit styles: List<Handle>, edit links: Links) {
 
 fn pass_anchors(edit anchors: List<(Text, Handle)>, edit links: Links) {
   spec job = (old links).job
-  claim links.has_met(job, external_links(old anchors), is_droppable: false)
-  claim if job is not :try_out(_) {
-    anchors == (old anchors).map(anchor => moved_anchor(job, anchor))
-  }
+  claim links.has_met(old links, external_links(old anchors), is_droppable: false)
+  claim anchors == (old anchors).map(anchor => moved_anchor(job, anchor))
 
   for at, edit anchor in anchors {
-    invariant links.has_met(job, external_links((old anchors)[..at]), is_droppable: false)
-    invariant if job is not :try_out(_) {
-      every i in 0..at { anchors[i] == moved_anchor(job, (old anchors)[i]) }
-    }
+    invariant links.has_met(old links, external_links((old anchors)[..at]), is_droppable: false)
+    invariant every i in 0..at { anchors[i] == moved_anchor(job, (old anchors)[i]) }
 
     links.external(edit anchor.1, anchor.0)
   }
@@ -74,14 +61,12 @@ fn pass_anchors(edit anchors: List<(Text, Handle)>, edit links: Links) {
 
 fn pass_pins(edit pins: List<(Text, Handle?)>, edit links: Links) {
   spec job = (old links).job
-  claim links.has_met(job, optional_links(old pins), is_droppable: true)
-  claim if job is not :try_out(_) { pins == (old pins).map(pin => moved_pin(job, pin)) }
+  claim links.has_met(old links, optional_links(old pins), is_droppable: true)
+  claim pins == (old pins).map(pin => moved_pin(job, pin))
 
   for at, edit pin in pins {
-    invariant links.has_met(job, optional_links((old pins)[..at]), is_droppable: true)
-    invariant if job is not :try_out(_) {
-      every i in 0..at { pins[i] == moved_pin(job, (old pins)[i]) }
-    }
+    invariant links.has_met(old links, optional_links((old pins)[..at]), is_droppable: true)
+    invariant every i in 0..at { pins[i] == moved_pin(job, (old pins)[i]) }
 
     links.optional(edit pin.1, pin.0)
   }
@@ -90,13 +75,12 @@ fn pass_pins(edit pins: List<(Text, Handle?)>, edit links: Links) {
 fn pass_caption_and_theme(edit caption: Handle?, edit theme: Handle?, edit links: Links) {
   spec job = (old links).job
   claim links.has_met(
-    job,
+    old links,
     link_if_any(:owned, old caption) + link_if_any(:shared, old theme),
     is_droppable: true,
   )
-  claim if job is not :try_out(_) {
-    caption == end_if_any(job, :owned, old caption) and theme == end_if_any(job, :shared, old theme)
-  }
+  claim caption == end_if_any(job, :owned, old caption)
+    and theme == end_if_any(job, :shared, old theme)
 
   links.droppable_owned(edit caption)
   links.droppable_shared(edit theme)
@@ -168,7 +152,7 @@ spec fn Node.is_result_of(self, job: Job, before: Node) -> Bool {
 // The package's claims speak of the links that it collects. These are exactly a node's handles.
 proof fn finds_every_link(node: Node, visitor: pure fn(edit Node, edit Links)) {
   claim if links_of(node, visitor) returns found { found == node.links() }
-  claim if undroppable_links_of(node, visitor) returns found { found == node.undroppable_links() }
+  claim if links_of(node, visitor, :undroppable) returns found { found == node.undroppable_links() }
 }
 
 proof fn visitor_obeys(

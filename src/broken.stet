@@ -17,38 +17,18 @@ pub fn Arena.broken_references<T: Owned + Copy>(
 }
 
 // Returns the links of every value, oldest first.
-internal fn Arena.graph<T: Owned + Copy>(self, visit: pure fn(edit T, edit Links)) -> Graph {
-  claim @is_mapped_by(result, visit) and every handle: Handle { result.has(handle) == @has(handle) }
-
-  var graph = Graph()
-  graph.reserve(@size())
-  for holder in @oldest_first() { graph[holder] = links_of(@values[holder], visit) }
-  graph
-}
-
-internal fn Arena.undroppable_graph<T: Owned + Copy>(
+internal fn Arena.graph<T: Owned + Copy>(
   self,
   visit: pure fn(edit T, edit Links),
+  filter: LinkFilter = :all,
 ) -> Graph {
+  claim @is_mapped_by(result, visit, filter)
   claim every handle: Handle { result.has(handle) == @has(handle) }
-  claim every handle, links in result {
-    undroppable_links_of(@values[handle], visit) returns _
-      and links == undroppable_links_of(@values[handle], visit)
-  }
 
   var graph = Graph()
   graph.reserve(@size())
-  for holder in @oldest_first() { graph[holder] = undroppable_links_of(@values[holder], visit) }
+  for holder in @handles() { graph[holder] = links_of(@values[holder], visit, filter) }
   graph
-}
-
-// Like `handles`, but its radix sort takes linear time however removals have shuffled the values.
-fn Arena.oldest_first(self) -> List<Handle> {
-  claim every handle: Handle { result.has(handle) == @has(handle) }
-
-  var handles = @values.keys()
-  handles.sort_by_int(handle => Int(handle.number))
-  handles
 }
 
 // Returns the references whose holder and link pass a test, in the graph's order.

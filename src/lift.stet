@@ -58,7 +58,7 @@ fn Arena.gather<T: Owned + Copy>(
   // A Map keeps its order, so it's also the queue of a breadth-first search.
   var done = 0
   while done < graph.size {
-    invariant @needs_all_of(graph, selection, visit) and @is_mapped_by(graph, visit)
+    invariant @needs_all_of(graph, selection, visit) and @is_mapped_by(graph, visit, :all)
     invariant every i in 0..done {
       every link in graph.value_at(i) {
         if link.label() is none { graph.has(link.target) }
@@ -76,7 +76,7 @@ fn Arena.gather<T: Owned + Copy>(
         graph.key_at(i) == before.key_at(i) and graph.value_at(i) == before.value_at(i)
       }
 
-      invariant @needs_all_of(graph, selection, visit) and @is_mapped_by(graph, visit)
+      invariant @needs_all_of(graph, selection, visit) and @is_mapped_by(graph, visit, :all)
       invariant every handle, _ in before { graph.has(handle) }
       invariant every earlier in links[..at] {
         if earlier.label() is none { graph.has(earlier.target) }

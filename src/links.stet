@@ -32,14 +32,23 @@ internal data Link { role: Role, target: Handle }
 // A visitor is given a value and one of these, and passes it each of the value's handles, once. The
 // same visitor serves to read handles and to replace them. It's unique because the handles that
 // were passed to a copy would go unseen.
-pub unique type Links { internal readonly job: Job }
+pub unique type Links {
+  internal readonly job: Job,
+  // The links that have been collected, or in a trial, those that had no stand-in.
+  internal readonly noted: List<Link>,
+}
 
 internal type Job =
-  | collect(List<Link>)
-  | collect_undroppable(List<Link>)
+  | collect(LinkFilter)
   | rewire(Frozen<Wiring>)
   | repair(Frozen<Repairs>, Handle)  // The handle is that of the value being visited.
-  | try_out(StandIns)
+  | try_out(Frozen<StandIns>)
+
+// Which of a value's links are wanted: all, or just those that it can't do without.
+internal type LinkFilter = all | undroppable
+
+// What a visitor made of a value, and the links that were noted as it went.
+type Visited<T: Owned> { value: T, noted: List<Link> }
 
 // The target is a part of this value. It's lifted, cut and planted along with it.
 pub fn Links.owned(edit self, edit handle: Handle) { @pass(:owned, edit handle) }
@@ -98,21 +107,17 @@ fn Links.pass_droppable(edit self, take role: Role, target: Handle) -> Handle? {
 }
 
 fn Links.pass_list(edit self, role: Role, edit handles: List<Handle>) {
-  claim @has_met(old @job, links_with(role, old handles), is_droppable: true)
-  claim if old @job is not :try_out(_) {
-    handles == (old handles).filter_map(target => (old @job).end_for(Link { role, target }))
-  }
+  claim @has_met(old self, links_with(role, old handles), is_droppable: true)
+  claim handles == (old handles).filter_map(target => (old @job).end_for(Link { role, target }))
 
   var kept = 0
   for at in 0..handles.size {
     invariant 0 <= kept <= at
       and handles.size == old handles.size
       and handles[at..] == (old handles)[at..]
-    invariant @has_met(old @job, links_with(role, (old handles)[..at]), is_droppable: true)
-    invariant if old @job is not :try_out(_) {
-      handles[..kept]
-        == (old handles)[..at].filter_map(target => (old @job).end_for(Link { role, target }))
-    }
+    invariant @has_met(old self, links_with(role, (old handles)[..at]), is_droppable: true)
+    invariant handles[..kept]
+      == (old handles)[..at].filter_map(target => (old @job).end_for(Link { role, target }))
 
     handles[kept] = @pass_droppable(role, handles[at]) else continue
     kept += 1
@@ -124,13 +129,9 @@ fn Links.pass_list(edit self, role: Role, edit handles: List<Handle>) {
 // Returns what the link's handle becomes, which may be itself, or none if it's dropped.
 fn Links.meet(edit self, take link: Link, is_droppable: Bool) -> Handle? {
   target = link.target
-  match edit @job {
-    :collect(found) => {
-      found.push(link)
-      target
-    }
-    :collect_undroppable(found) => {
-      if not is_droppable { found.push(link) }
+  match @job {
+    :collect(filter) => {
+      if filter is :all or not is_droppable { @noted.push(link) }
       target
     }
     :rewire(wiring) => match wiring.route(link) {
@@ -140,7 +141,7 @@ fn Links.meet(edit self, take link: Link, is_droppable: Bool) -> Handle? {
     }
     :repair(repairs, holder) => repairs.new_end(holder, link)
     :try_out(stand_ins) => stand_ins.by_link.get(link) else {
-      stand_ins.unknown = link
+      @noted.push(link)
       return target
     }
   }
@@ -159,53 +160,50 @@ fn Link.held_by(self, holder: Handle) -> Reference {
   Reference { holder, role: @role, target: @target }
 }
 
-// The visitor is given a copy, so that it can't change a value that's only being read.
-internal fn links_of<T: Owned + Copy>(value: T, visit: pure fn(edit T, edit Links)) -> List<Link> {
-  var scratch = copy value, links = Links { job: :collect([]) }
-  visit(edit scratch, edit links)
-  :collect(found) = take links.job else panic("a visitor can't get another Links to swap in")
-  found
-}
-
-// Returns the links that a value can't do without.
-internal fn undroppable_links_of<T: Owned + Copy>(
+internal fn links_of<T: Owned + Copy>(
   value: T,
   visit: pure fn(edit T, edit Links),
+  filter: LinkFilter = :all,
 ) -> List<Link> {
-  var scratch = copy value, links = Links { job: :collect_undroppable([]) }
-  visit(edit scratch, edit links)
-  :collect_undroppable(found) = take links.job else panic("a visitor can't swap in another Links")
-  found
+  run_visitor(value, :collect(filter), visit).noted
 }
 
-// Returns a copy of a value, with its handles replaced as the job says.
-fn visited<T: Owned + Copy>(value: T, take job: Job, visit: pure fn(edit T, edit Links)) -> T {
-  var changed = copy value, links = Links { job }
+// The visitor is given a copy, so that it can't change a value that's only being read or that's
+// then refused.
+fn run_visitor<T: Owned + Copy>(
+  value: T,
+  take job: Job,
+  visit: pure fn(edit T, edit Links),
+) -> Visited<T> {
+  var changed = copy value, links = Links { job, noted: [] }
   visit(edit changed, edit links)
-  changed
+  Visited { value: changed, noted: take links.noted }
 }
 
-// Whether these Links had this job, and have since been passed these links.
-internal spec fn Links.has_met(self, job: Job, met: [Link], is_droppable: Bool) -> Bool {
-  match job {
-    :collect(before) => @job is :collect(after) and after == before + met
-    :collect_undroppable(before) => @job is :collect_undroppable(after)
-      and after == if is_droppable { before[..] } else { before + met }
-    :rewire(_) | :repair(_, _) => identical(@job, job)
-    :try_out(_) => @job is :try_out(_)
-  }
+// Whether these Links have been passed these links since they were as before.
+internal spec fn Links.has_met(self, before: Links, met: [Link], is_droppable: Bool) -> Bool {
+  identical(@job, before.job)
+    and if before.job is :collect(filter) {
+      @noted
+        == if filter is :undroppable and is_droppable {
+          before.noted[..]
+        } else {
+          before.noted + met
+        }
+    }
 }
 
-// What a job makes of a droppable handle. No claim is about stand-ins, so they're left out.
+// What a job makes of a droppable handle.
 internal spec fn Job.end_for(self, link: Link) -> Handle? {
   match self {
+    :collect(_) => link.target
     :rewire(wiring) => match wiring.route(link) {
       :to(new) => new
       :unconnected => none
       :unknown => link.target
     }
     :repair(repairs, holder) => repairs.new_end(holder, link)
-    :collect(_) | :collect_undroppable(_) | :try_out(_) => link.target
+    :try_out(stand_ins) => stand_ins.by_link.get(link) else some(link.target)
   }
 }
 

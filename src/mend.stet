@@ -42,7 +42,7 @@ pub fn Arena.mend<T: Owned + Copy>(
 ) -> Mended fails MendError {
   spec mending = Mending {
     graph: (old self).graph(visit),
-    undroppable: (old self).undroppable_graph(visit),
+    undroppable: (old self).graph(visit, :undroppable),
     table,
   }
 
@@ -66,7 +66,7 @@ pub fn Arena.mend<T: Owned + Copy>(
   claim if succeeds { mending.is_reported_by(result) }
 
   graph = @graph(visit)
-  undroppable = @undroppable_graph(visit)
+  undroppable = @graph(visit, :undroppable)
   repairs = Frozen.of(repairs_for(graph, undroppable, table, may_remove))
   values = @repair_all(graph, repairs, visit)
 

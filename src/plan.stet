@@ -119,7 +119,7 @@ fn Arena.keepable_values<T: Owned + Copy>(
     result.has(handle) == @keepable(piece, visit, true).has(handle)
   }
 
-  here = @unmatched_here(piece, by_key)
+  var here = @unmatched_here(piece, by_key)
 
   // A key may have moved to one of them since the lift. If the value that had the key is reused as
   // that one, keeping it too would merge the two. The key comes first, so it's copied.
@@ -128,7 +128,8 @@ fn Arena.keepable_values<T: Owned + Copy>(
   taken = reused_by_key(by_key, to_add)
 
   proof merges_just(self, piece, visit, graph, by_key, here, to_add, taken)
-  here.difference(taken)
+  for handle in taken { here.swap_remove(handle) }
+  here
 }
 
 // Returns the piece's values that are here themselves, and are neither selected nor matched by key.

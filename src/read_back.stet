@@ -26,8 +26,8 @@ fn read_back<T: Owned + Copy>(
   // Another order or number isn't a mistake in itself, since a visitor may keep its handles sorted,
   // or in a Set that merges equal ones.
   if stray_or_lost(links, moved, found) is some(link) { return link }
-  var stand_ins = StandIns.new(links, moved)
-  if stand_ins.find_slip(value, links, visit) is some(link) { return link }
+  stand_ins = Frozen.of(StandIns.new(links, moved))
+  if slip_on_stand_ins(value, links, stand_ins, visit) is some(link) { return link }
   if repeated(links, moved, found) is some(link) { return link }
 
   has_new_merges = stand_ins.count() != Set.of(found).size
@@ -64,6 +64,23 @@ fn repeated(links: [Link], moved: pure fn(Link) -> Link?, found: [Link]) -> Link
   try links.last_where(link => moved(link) is some(new) and surplus[new] > 0)
 }
 
+// Returns a link that the visitor doesn't replace exactly once, or drop when it's told to. If two
+// links trade targets, the real result can't show that: ends that were left alone look like ends
+// that were swapped and then sorted. Losing a link passes for a merge if another is just like it.
+fn slip_on_stand_ins<T: Owned + Copy>(
+  value: T,
+  links: [Link],
+  stand_ins: Frozen<StandIns>,
+  visit: pure fn(edit T, edit Links),
+) -> Link? {
+  trial = run_visitor(value, :try_out(stand_ins), visit)
+  found = links_of(trial.value, visit)
+  slip = trial.noted.last()
+    else stray_or_lost(links, link => stand_ins.moved(link), found)
+    else repeated(links, link => stand_ins.moved(link), found)
+  stand_ins.original_of(try slip)
+}
+
 // Merging two links could make up for storing a third twice, so this tries the visitor on stand-ins
 // that are equal just where the old handles are. The old value needn't be as tidy as the new one,
 // so here the visitor may lose links. If it merges links that were equal to begin with, that can
@@ -74,20 +91,16 @@ fn repeat_hidden_by_merge<T: Owned + Copy>(
   moved: pure fn(Link) -> Link?,
   visit: pure fn(edit T, edit Links),
 ) -> Link? {
-  var apart = StandIns.new(links, link => link)
-  found = apart.try_on(value, visit)
+  apart = Frozen.of(StandIns.new(links, link => link))
+  found = links_of(run_visitor(value, :try_out(apart), visit).value, visit)
   repeated(links.filter(link => moved(link) is not none), link => apart.moved(link), found)
 }
 
 // Handles that take the place of the new ones while a visitor is being tried, and that can't be
 // taken for old ones. A value's type and visitor may rely on which of its handles are equal, so two
-// links get the same stand-in just if they're moved to the same handle, whatever their roles.
-internal type StandIns {
-  // A link that's to be dropped has none.
-  by_link: Map<Link, Handle?>,
-  // A link that the visitor passed, though the value didn't have it.
-  unknown: Link? = none,
-}
+// links get the same stand-in just if they're moved to the same handle, whatever their roles. A
+// link that's to be dropped has none.
+internal type StandIns { by_link: Map<Link, Handle?> }
 
 fn StandIns.new(links: [Link], moved: pure fn(Link) -> Link?) -> StandIns {
   stamp = unused_stamp(links)
@@ -100,35 +113,6 @@ fn StandIns.new(links: [Link], moved: pure fn(Link) -> Link?) -> StandIns {
   }
 
   StandIns { by_link }
-}
-
-// Returns a link that the visitor doesn't replace exactly once, or drop when it's told to. If two
-// links trade targets, the real result can't show that: ends that were left alone look like ends
-// that were swapped and then sorted. Losing a link passes for a merge if another is just like it.
-fn StandIns.find_slip<T: Owned + Copy>(
-  edit self,
-  value: T,
-  links: [Link],
-  visit: pure fn(edit T, edit Links),
-) -> Link? {
-  found = @try_on(value, visit)
-  slip = @unknown
-    else stray_or_lost(links, link => @moved(link), found)
-    else repeated(links, link => @moved(link), found)
-  @original_of(try slip)
-}
-
-// Returns the links of a copy of a value, once the visitor has been given these stand-ins for it.
-fn StandIns.try_on<T: Owned + Copy>(
-  edit self,
-  value: T,
-  visit: pure fn(edit T, edit Links),
-) -> List<Link> {
-  var tried = copy value, links = Links { job: :try_out(self) }
-  visit(edit tried, edit links)
-  :try_out(stand_ins) = take links.job else panic("a visitor can't swap in another Links")
-  self = stand_ins
-  links_of(tried, visit)
 }
 
 fn StandIns.moved(self, link: Link) -> Link? {

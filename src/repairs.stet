@@ -245,7 +245,7 @@ fn Arena.repair_all<T: Owned + Copy>(
   repairs: Frozen<Repairs>,
   visit: pure fn(edit T, edit Links),
 ) -> Map<Handle, T> fails MendError {
-  proved require @is_mapped_by(graph, visit)
+  proved require @is_mapped_by(graph, visit, :all)
   claim if succeeds { @are_repaired(result, graph, repairs, visit) }
   claim if fails MendError(error) {
     error is :mishandled(reference)
@@ -302,7 +302,7 @@ internal fn repaired<T: Owned + Copy>(
   repairs: Frozen<Repairs>,
   visit: pure fn(edit T, edit Links),
 ) -> T {
-  visited(value, :repair(repairs, holder), visit)
+  run_visitor(value, :repair(repairs, holder), visit).value
 }
 
 spec fn is_noted(

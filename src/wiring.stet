@@ -187,7 +187,7 @@ internal fn rewired<T: Owned + Copy>(
   wiring: Frozen<Wiring>,
   visit: pure fn(edit T, edit Links),
 ) -> T {
-  visited(value, :rewire(wiring), visit)
+  run_visitor(value, :rewire(wiring), visit).value
 }
 
 // Whether a planting has a plan that fits its piece, a table that follows the plan, and good

@@ -5,6 +5,7 @@ pub module
 
 part src/links
 part src/graph
+part src/reach
 part src/piece
 part src/sockets
 part src/lift

@@ -62,6 +62,13 @@ proof fn table_keeps_rules<T: Owned + Copy>(
   claim if keep_sharing { before.has_kept_sharing(planted, piece, visit) }
   claim before.has_added_just(planted, piece, visit, keepable)
 
+  prove every owner in plan.to_add {
+    planted.handles.get(owner) is some(new)
+      and planted.added.has(new)
+      and links_of(piece.values[owner], visit) returns _
+      and links_of(piece.values[owner], visit) == graph[owner]
+  }
+
   keeps_shared_values(before, piece, visit, keep_sharing, graph, plan.matches, plan.to_add, planted)
 }
 
@@ -186,6 +193,18 @@ proof fn adds_no_strays<T: Owned + Copy>(
     prove every handle in to_add { planted.added.has(planted.handles[handle]) }
     prove every handle: Handle {
       enough.has(handle) == (to_add.has(handle) and reached.has(planted.handles[handle]))
+    }
+
+    prove every handle in selection { enough.has(handle) or matches.has(handle) }
+    prove every holder in to_add {
+      every link in graph[holder] {
+        if enough.has(holder) and link.role is :owned | :shared and to_add.has(link.target) {
+          enough.has(link.target)
+        }
+      }
+    } by {
+      spec new_link = Link { role: link.role, target: planted.handles[link.target] }
+      prove links_of(arena.values[planted.handles[holder]], visit).has(new_link)
     }
 
     prove is_enough(enough, graph, selection, matches, SpecSet())

@@ -76,7 +76,7 @@ pub fn Arena.cut<T: Owned + Copy>(
 
   // Left until the end, this is only proved for some value types.
   prove piece.is_lifted_from(self, selection, visit)
-  removed = Set.of(reach(graph, selection, link => link.role is :owned))
+  removed = Set.of(reach(graph, selection, link => link.target_if(link.role is :owned)))
   prove every other: Set<Handle> {
     if @covers(other, selection, visit) {
       every handle in removed { other.has(handle) }

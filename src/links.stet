@@ -156,6 +156,10 @@ fn Link.label(self) -> Str? {
   }
 }
 
+fn Link.target_if(self, is_followed: Bool) -> Handle? {
+  if is_followed { @target } else { none }
+}
+
 fn Link.held_by(self, holder: Handle) -> Reference {
   Reference { holder, role: @role, target: @target }
 }

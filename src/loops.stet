@@ -56,18 +56,18 @@ fn component_ranks(edges: [Edge]) -> Map<Handle, Int> {
 fn reached_along(edges: [Edge], start: [Handle]) -> Set<Handle> {
   claim is_reached(result, edges, start)
 
-  var graph = Graph()
-  for handle in start { graph[handle] = [] }
+  var successors = Successors()
+  for handle in start { successors[handle] = [] }
   for (from, to) in edges {
-    invariant every holder, links in graph {
-      every link in links { edges.has((holder, link.target)) }
+    invariant every handle, its_successors in successors {
+      every next in its_successors { edges.has((handle, next)) }
     }
 
-    graph.get_or_insert(from, []).push(Link { role: :owned, target: to })
-    _ = graph.get_or_insert(to, [])
+    successors.get_or_insert(from, []).push(to)
+    _ = successors.get_or_insert(to, [])
   }
 
-  Set.of(reach(graph, start, _ => true))
+  Set.of(reach(successors, start, next => next))
 }
 
 // Whether no edge leads out of these values.

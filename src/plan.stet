@@ -194,8 +194,11 @@ fn values_to_add(
   claim is_least_enough(result, graph, selection, matches, SpecSet.of(keepable.keys()))
 
   reach(graph, selection.filter(handle => not matches.has(handle)), link => {
-    link.role is :owned
-      or (link.role is :shared and not matches.has(link.target) and not keepable.has(link.target))
+    match link.role {
+      :owned => link.target
+      :shared => link.target_if(not matches.has(link.target) and not keepable.has(link.target))
+      :external(_) | :optional(_) => none
+    }
   })
 }
 
@@ -210,7 +213,8 @@ fn plan_with(
 
   // This also follows external and optional links, so it finds more just if one is left behind.
   start = selection.filter(handle => not matches.has(handle))
-  linked = reach(graph, start, link => link.role is :owned or not matches.has(link.target))
+  linked =
+    reach(graph, start, link => link.target_if(link.role is :owned or not matches.has(link.target)))
   if has_inner_reference(graph) {
     to_add = values_to_add(graph, selection, matches, keepable: Set())
     prove is_least_enough(to_add, graph, selection, matches, SpecSet())

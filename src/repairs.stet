@@ -62,8 +62,8 @@ fn redirection_for(graph: Graph, undroppable: Graph, table: Map<Handle, Handle>)
   proposal = proposal_for(graph, table)
 
   // A new loop has to pass through an entry, so only what those own is searched.
-  below =
-    reach(graph, proposal.entries.values().filter_map(entry => entry), link => link.role is :owned)
+  entries = proposal.entries.values().filter_map(entry => entry)
+  below = reach(graph, entries, link => link.target_if(link.role is :owned))
   edges = proposal.ownership(graph, below)
   prove mending.has_ownership(below, edges)
   spec proposed = proposal
@@ -138,7 +138,7 @@ fn Redirection.ownership(self, graph: Graph, holders: [Handle]) -> List<Edge> {
   var edges = List<Edge>()
   for holder in holders {
     for link in graph[holder] {
-      if @part_of(holder, link) is some(part) { edges.push((holder, part.target)) }
+      if @part_of(holder, link) is some(part) { edges.push((holder, part)) }
     }
   }
 
@@ -163,14 +163,13 @@ fn Redirection.removals(self, stuck: [Reference], graph: Graph, undroppable: Gra
   claim @removes_just(result, stuck, graph, undroppable)
 
   if stuck.is_empty() { return Set() }
-  Set.of(
-    reach(@casualties(graph, undroppable), stuck.map(reference => reference.holder), _ => true)
-  )
+  holders = stuck.map(reference => reference.holder)
+  Set.of(reach(@casualties(graph, undroppable), holders, next => next))
 }
 
-// Returns a graph in which each value leads to what goes when it does: its parts, and the values
-// that can't do without it. So one search finds a whole chain of removals.
-fn Redirection.casualties(self, graph: Graph, undroppable: Graph) -> Graph {
+// Leads each value to what goes when it does: its parts, and the values that can't do without it.
+// So one search finds a whole chain of removals.
+fn Redirection.casualties(self, graph: Graph, undroppable: Graph) -> Successors {
   claim every handle: Handle { result.has(handle) == graph.has(handle) }
   claim @lists_only_casualties(result, graph, undroppable)
   claim every holder, links in graph {
@@ -183,7 +182,7 @@ fn Redirection.casualties(self, graph: Graph, undroppable: Graph) -> Graph {
     every link in links { @is_listed(holder, link, result) }
   }
 
-  var casualties = Graph()
+  var casualties = Successors()
   casualties.reserve(graph.size)
   for holder, links in graph {
     casualties[holder] = links.filter_map(link => @part_of(holder, link))
@@ -214,16 +213,16 @@ fn Redirection.casualties(self, graph: Graph, undroppable: Graph) -> Graph {
       invariant every earlier in links[..at] { @is_listed(holder, earlier, casualties) }
 
       end = @end_of(holder, link) else continue
-      casualties[end].push(Link { role: :owned, target: holder })
+      casualties[end].push(holder)
     }
   }
 
   casualties
 }
 
-// Returns what an owned link becomes after redirection, or none for any other.
-fn Redirection.part_of(self, holder: Handle, link: Link) -> Link? {
-  if link.role is :owned { Link { role: :owned, target: try @end_of(holder, link) } } else { none }
+// Returns where an owned link leads after redirection, or none for any other.
+fn Redirection.part_of(self, holder: Handle, link: Link) -> Handle? {
+  if link.role is :owned { @end_of(holder, link) } else { none }
 }
 
 // Returns where a link leads after the mend, or none if it's left with nowhere to lead.
@@ -318,26 +317,24 @@ spec fn is_noted(
   }
 }
 
-spec fn Redirection.is_listed(self, holder: Handle, link: Link, casualties: Graph) -> Bool {
-  if @end_of(holder, link) is some(end) {
-    casualties.has(end) and casualties[end].has(Link { role: :owned, target: holder })
-  }
+spec fn Redirection.is_listed(self, holder: Handle, link: Link, casualties: Successors) -> Bool {
+  if @end_of(holder, link) is some(end) { casualties.has(end) and casualties[end].has(holder) }
 }
 
 spec fn Redirection.lists_only_casualties(
   self,
-  casualties: Graph,
+  casualties: Successors,
   graph: Graph,
   undroppable: Graph,
 ) -> Bool {
-  every handle, links in casualties {
-    every link in links { @takes(handle, link.target, graph, undroppable) }
+  every handle, others in casualties {
+    every other in others { @takes(handle, other, graph, undroppable) }
   }
 }
 
-spec fn extends(graph: Graph, before: Graph) -> Bool {
-  every handle, links in before {
-    graph.has(handle) and every link in links { graph[handle].has(link) }
+spec fn extends(successors: Successors, before: Successors) -> Bool {
+  every handle, others in before {
+    successors.has(handle) and every other in others { successors[handle].has(other) }
   }
 }
 

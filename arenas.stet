@@ -158,6 +158,16 @@ pub fn Arena.remove(edit self, handle: Handle) -> T? {
   value
 }
 
+fn Arena.remove_all(edit self, handles: Set<Handle>) {
+  claim every handle: Handle {
+    if handles.has(handle) { not @has(handle) } else { @agrees_on(handle, old self) }
+  }
+
+  claim @issued == old @issued
+
+  for handle in handles { _ = @remove(handle) }
+}
+
 // Stores a value under a key, by which a piece that shares it can find it here.
 pub fn Arena.insert_shared(edit self, key: Str, take value: T) -> Handle fails KeyError
     uses Random {

@@ -15,17 +15,3 @@ proof fn needs_spread<T: Owned + Copy>(
     if link.label() is none { arena.needs(link.target, selection, visit) }
   }
 }
-
-// Whether the graph has the links of some of this arena's values.
-spec fn Arena.is_mapped_by<T: Owned + Copy>(
-  self,
-  graph: Graph,
-  visit: pure fn(edit T, edit Links),
-  filter: LinkFilter,
-) -> Bool {
-  every handle, links in graph {
-    @has(handle)
-      and links_of(@values[handle], visit, filter) returns _
-      and links == links_of(@values[handle], visit, filter)
-  }
-}

@@ -96,16 +96,6 @@ pub fn Arena.cut<T: Owned + Copy>(
   Cut { piece, removed, broken }
 }
 
-fn Arena.remove_all(edit self, handles: Set<Handle>) {
-  claim every handle: Handle {
-    if handles.has(handle) { not @has(handle) } else { @agrees_on(handle, old self) }
-  }
-
-  claim @issued == old @issued
-
-  for handle in handles { _ = @remove(handle) }
-}
-
 fn Arena.references_to<T: Owned + Copy>(
   self,
   targets: Set<Handle>,
@@ -142,15 +132,5 @@ spec fn Arena.covers<T: Owned + Copy>(
         if link.role is :owned { handles.has(link.target) }
       }
     }
-  }
-}
-
-spec fn Arena.holds<T: Owned + Copy>(
-  self,
-  reference: Reference,
-  visit: pure fn(edit T, edit Links),
-) -> Bool {
-  @has(reference.holder) and any link in links_of(@values[reference.holder], visit) {
-    link.held_by(reference.holder) == reference
   }
 }

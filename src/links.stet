@@ -156,6 +156,7 @@ fn Link.label(self) -> Str? {
   }
 }
 
+// Returns where a search goes by this link, or none if it doesn't follow it.
 fn Link.target_if(self, is_followed: Bool) -> Handle? {
   if is_followed { @target } else { none }
 }
@@ -183,6 +184,8 @@ fn run_visitor<T: Owned + Copy>(
   visit(edit changed, edit links)
   Visited { value: changed, noted: take links.noted }
 }
+
+spec fn Reference.link(self) -> Link { Link { role: @role, target: @target } }
 
 // Whether these Links have been passed these links since they were as before.
 internal spec fn Links.has_met(self, before: Links, met: [Link], is_droppable: Bool) -> Bool {

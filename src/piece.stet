@@ -28,28 +28,6 @@ pub fn Piece.handles(self) -> List<Handle> { @values.keys() }
 // Returns a value by its old handle, as for a preview.
 pub fn Piece.get(self, handle: Handle) -> read T? { try @values.get(handle) }
 
-fn Piece.graph<T: Owned + Copy>(self, visit: pure fn(edit T, edit Links)) -> Graph {
-  claim every handle: Handle { result.has(handle) == @values.has(handle) }
-  claim every handle, links in result { links == links_of(@values[handle], visit) }
-  claim every _, value in @values { links_of(value, visit) returns _ }
-
-  var graph = Graph()
-  graph.reserve(@values.size)
-  for handle, value in @values { graph[handle] = links_of(value, visit) }
-  graph
-}
-
-spec fn Piece.has_graph<T: Owned + Copy>(
-  self,
-  graph: Graph,
-  visit: pure fn(edit T, edit Links),
-) -> Bool {
-  (every handle: Handle { graph.has(handle) == @values.has(handle) })
-    and every handle, value in @values {
-      links_of(value, visit) returns _ and graph[handle] == links_of(value, visit)
-    }
-}
-
 // Whether each link leads to another of the piece's values, or to a socket that serves it.
 internal spec fn Piece.is_whole<T: Owned + Copy>(self, visit: pure fn(edit T, edit Links)) -> Bool {
   every _, value in @values {

@@ -5,20 +5,20 @@ import arenas { Arena, Handle, Links }
 
 const length = 200_000
 
-data Item { children: List<Handle> = [], end: Handle? = none }
+data Group { children: List<Handle> = [], end: Handle? = none }
 
-fn visit(edit item: Item, edit links: Links) {
-  links.droppable_owned_list(edit item.children)
-  if edit item.end is some(end) { links.external(edit end, "end") }
+fn visit(edit value: Group, edit links: Links) {
+  links.droppable_owned_list(edit value.children)
+  if edit value.end is some(end) { links.external(edit end, "end") }
 }
 
 fn remove_chain(is_reversed: Bool) {
-  var arena = Arena<Item>.new()
-  bystander = arena.insert(Item {})
-  var chain = List.filled_by(length, _ => arena.insert(Item {}))
+  var arena = Arena<Group>.new()
+  bystander = arena.insert(Group {})
+  var chain = List.filled_by(length, _ => arena.insert(Group {}))
   if is_reversed { chain.reverse() }
   for n in 1..length {
-    if edit arena.get(chain[n - 1]) is some(item) { item.end = chain[n] }
+    if edit arena.get(chain[n - 1]) is some(value) { value.end = chain[n] }
   }
 
   _ = arena.remove(chain[length - 1])
@@ -33,12 +33,12 @@ fn remove_chain(is_reversed: Bool) {
 }
 
 fn thin_out_group() {
-  var arena = Arena<Item>.new(), table = Map<Handle, Handle>()
-  children = List.filled_by(length, _ => arena.insert(Item {}))
-  group = arena.insert(Item { children })
+  var arena = Arena<Group>.new(), table = Map<Handle, Handle>()
+  children = List.filled_by(length, _ => arena.insert(Group {}))
+  group = arena.insert(Group { children })
   for n, child in children {
     _ = arena.remove(child)
-    if n % 4 == 0 { table[child] = arena.insert(Item {}) }
+    if n % 4 == 0 { table[child] = arena.insert(Group {}) }
   }
 
   start = Clock.monotonic()
@@ -46,13 +46,13 @@ fn thin_out_group() {
   Console.print("group: mend {Clock.monotonic() - start}")
 
   if mended.dropped.size != length - table.size { panic("a child isn't reported") }
-  if arena.get(group) != Item { children: table.values() } { panic("the children are wrong") }
+  if arena.get(group) != Group { children: table.values() } { panic("the children are wrong") }
 }
 
 fn join_groups(is_ring: Bool) {
-  var arena = Arena<Item>.new()
-  lost = List.filled_by(length, _ => arena.insert(Item {}))
-  groups = lost.map(child => arena.insert(Item { children: [child] }))
+  var arena = Arena<Group>.new()
+  lost = List.filled_by(length, _ => arena.insert(Group {}))
+  groups = lost.map(child => arena.insert(Group { children: [child] }))
   for child in lost { _ = arena.remove(child) }
   var table = Map<Handle, Handle>()
   for n in 1..length { table[lost[n - 1]] = groups[n] }

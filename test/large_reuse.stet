@@ -4,19 +4,19 @@ import arenas { Arena, Handle, Links }
 
 const port_count = 200_000
 
-data Item { ports: List<Handle> = [], symbol: Handle? = none, end: Handle? = none }
+data Component { ports: List<Handle> = [], symbol: Handle? = none, end: Handle? = none }
 
-fn visit(edit item: Item, edit links: Links) {
-  for edit port in item.ports { links.owned(edit port) }
-  if edit item.symbol is some(symbol) { links.shared(edit symbol) }
-  if edit item.end is some(end) { links.external(edit end, "port") }
+fn visit(edit component: Component, edit links: Links) {
+  for edit port in component.ports { links.owned(edit port) }
+  if edit component.symbol is some(symbol) { links.shared(edit symbol) }
+  if edit component.end is some(end) { links.external(edit end, "port") }
 }
 
 fn main() {
-  var source = Arena<Item>.new(), other = Arena<Item>.new()
-  ports = List.filled_by(port_count, _ => source.insert(Item {}))
-  symbol = source.insert_shared("bus", Item { ports })
-  wires = ports.map(end => source.insert(Item { symbol, end }))
+  var source = Arena<Component>.new(), other = Arena<Component>.new()
+  ports = List.filled_by(port_count, _ => source.insert(Component {}))
+  symbol = source.insert_shared("bus", Component { ports })
+  wires = ports.map(end => source.insert(Component { symbol, end }))
   piece = source.lift(wires, visit)
   first = other.plant(piece, visit).handles
 

@@ -4,14 +4,14 @@ import arenas { Arena, Handle, Links }
 
 const shape_count = 200_000
 
-data Item { style: Handle? = none }
+data Shape { style: Handle? = none }
 
-fn visit(edit item: Item, edit links: Links) { links.droppable_shared(edit item.style) }
+fn visit(edit shape: Shape, edit links: Links) { links.droppable_shared(edit shape.style) }
 
 fn main() {
-  var arena = Arena<Item>.new()
-  styles = List.filled_by(shape_count, _ => arena.insert(Item {}))
-  shapes = styles.map(style => arena.insert(Item { style }))
+  var arena = Arena<Shape>.new()
+  styles = List.filled_by(shape_count, _ => arena.insert(Shape {}))
+  shapes = styles.map(style => arena.insert(Shape { style }))
   piece = arena.lift(shapes, visit)
 
   start = Clock.monotonic()

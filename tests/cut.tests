@@ -1,12 +1,12 @@
 import arenas { Arena, Reference }
-import ./nodes { Node, add, at, visit }
+import ./items { Item, add, at, visit }
 
 test "a cut removes what the selection owns, and leaves what it shares" {
-  var arena = Arena<Node>.new()
+  var arena = Arena<Item>.new()
   gradient = add(edit arena, "gradient")
-  style = arena.insert(Node { name: "style", parts: [gradient] })
-  wheel = arena.insert_shared("wheel", Node { name: "wheel", styles: [style] })
-  car = arena.insert(Node { name: "car", parts: [wheel] })
+  style = arena.insert(Item { name: "style", parts: [gradient] })
+  wheel = arena.insert_shared("wheel", Item { name: "wheel", shares: [style] })
+  car = arena.insert(Item { name: "car", parts: [wheel] })
 
   cut = arena.cut([car], visit)
   expect cut.removed == Set.of([car, wheel]) and cut.broken.is_empty()
@@ -15,21 +15,21 @@ test "a cut removes what the selection owns, and leaves what it shares" {
 }
 
 test "what a cut leaves behind keeps its key, whether or not it's in the piece" {
-  var arena = Arena<Node>.new()
-  oak = arena.insert_shared("oak", Node { name: "oak" })
-  door = arena.insert_shared("door", Node { name: "door", styles: [oak] })
-  pine = arena.insert_shared("pine", Node { name: "pine" })
+  var arena = Arena<Item>.new()
+  oak = arena.insert_shared("oak", Item { name: "oak" })
+  door = arena.insert_shared("door", Item { name: "door", shares: [oak] })
+  pine = arena.insert_shared("pine", Item { name: "pine" })
 
   _ = arena.cut([door], visit)
   expect arena.find("oak") == oak and arena.find("pine") == pine and arena.find("door") is none
 }
 
 test "every remaining reference is reported, whatever its role, and is left as it was" {
-  var arena = Arena<Node>.new()
+  var arena = Arena<Item>.new()
   wheel = add(edit arena, "wheel")
-  car = arena.insert(Node { name: "car", parts: [wheel] })
-  node = Node { name: "garage", parts: [car], styles: [wheel, wheel], layer: car, pin: wheel }
-  holder = arena.insert(node)
+  car = arena.insert(Item { name: "car", parts: [wheel] })
+  item = Item { name: "garage", parts: [car], shares: [wheel, wheel], layer: car, pin: wheel }
+  holder = arena.insert(item)
 
   expect arena.cut([car], visit).broken == [
     Reference { holder, role: :owned, target: car },
@@ -38,25 +38,25 @@ test "every remaining reference is reported, whatever its role, and is left as i
     Reference { holder, role: :external("layer"), target: car },
     Reference { holder, role: :optional("pin"), target: wheel },
   ]
-  expect at(arena, holder) == node
+  expect at(arena, holder) == item
 }
 
 test "a shared value that stays behind is reported, but an older break isn't" {
-  var arena = Arena<Node>.new()
+  var arena = Arena<Item>.new()
   gone = add(edit arena, "gone")
   car = add(edit arena, "car")
-  style = arena.insert(Node { name: "style", layer: car, pin: gone })
-  at(edit arena, car).styles = [style]
+  style = arena.insert(Item { name: "style", layer: car, pin: gone })
+  at(edit arena, car).shares = [style]
   _ = arena.remove(gone)
   expect arena.cut([car], visit).broken
     == [Reference { holder: style, role: :external("layer"), target: car }]
 }
 
 test "a cut that's refused removes nothing" {
-  var arena = Arena<Node>.new()
+  var arena = Arena<Item>.new()
   gone = add(edit arena, "gone")
   bike = add(edit arena, "bike")
-  car = arena.insert(Node { name: "car", parts: [gone] })
+  car = arena.insert(Item { name: "car", parts: [gone] })
   _ = arena.remove(gone)
   expect arena.cut([bike, gone], visit) fails :missing(gone)
   expect arena.cut([bike, car], visit) fails :dangling(_)
@@ -64,10 +64,10 @@ test "a cut that's refused removes nothing" {
 }
 
 test "a cut piece can be planted back, and the table mends what was broken" {
-  var arena = Arena<Node>.new()
+  var arena = Arena<Item>.new()
   layer = add(edit arena, "layer")
-  car = arena.insert(Node { name: "car", layer })
-  arrow = arena.insert(Node { name: "arrow", pin: car })
+  car = arena.insert(Item { name: "car", layer })
+  arrow = arena.insert(Item { name: "arrow", pin: car })
 
   cut = arena.cut([car], visit)
   planted = arena.plant(cut.piece, visit, arena.original_connections(cut.piece))
@@ -75,12 +75,12 @@ test "a cut piece can be planted back, and the table mends what was broken" {
     at(edit arena, broken.holder).pin = planted.handles[broken.target]
   }
 
-  expect at(arena, arrow).pin is some(pin) and at(arena, pin) == Node { name: "car", layer }
+  expect at(arena, arrow).pin is some(pin) and at(arena, pin) == Item { name: "car", layer }
   expect not arena.has(car)
 }
 
 test "an empty selection is cut and planted as nothing, and has no socket to connect" {
-  var arena = Arena<Node>.new()
+  var arena = Arena<Item>.new()
   post = add(edit arena, "post")
   cut = arena.cut([], visit)
   expect cut.removed.is_empty() and cut.broken.is_empty() and cut.piece.size() == 0

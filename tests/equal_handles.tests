@@ -8,28 +8,28 @@ data Crew { members: List<Handle>, leader: Handle? }
 
 data Window { tabs: List<Handle>, active: Handle? }
 
-type Item = named(Text) | team(Team) | crew(Crew) | window(Window)
+type Entity = named(Text) | team(Team) | crew(Crew) | window(Window)
 
-fn visit(edit item: Item, edit links: Links) {
-  match item {
+fn visit(edit entity: Entity, edit links: Links) {
+  match entity {
     :named(_) => {}
     :team(team) => {
       var members = team.members.keys(), leader = team.leader
       for edit member in members { links.external(edit member, "member") }
       links.external(edit leader, "member")
-      item = :team(Team { members: Set.of(members), leader })
+      entity = :team(Team { members: Set.of(members), leader })
     }
     :crew(crew) => {
       var members = crew.members, leader = crew.leader
       links.droppable_owned_list(edit members)
       links.optional(edit leader, "leader")
-      item = :crew(Crew { members: by_text(members), leader })
+      entity = :crew(Crew { members: by_text(members), leader })
     }
     :window(window) => {
       var tabs = window.tabs, active = copy window.active
       links.droppable_external_list(edit tabs, "tab")
       links.optional(edit active, "tab")
-      item = :window(tidy_window(tabs, active))
+      entity = :window(tidy_window(tabs, active))
     }
   }
 }
@@ -40,18 +40,18 @@ fn tidy_window(tabs: [Handle], active: Handle?) -> Window {
   Window { tabs: Set.of(tabs).into_list(), active: tabs.first_where(tab => tab == active) }
 }
 
-fn add(edit arena: Arena<Item>, name: Str) -> Handle { arena.insert(:named(name)) }
+fn add(edit arena: Arena<Entity>, name: Str) -> Handle { arena.insert(:named(name)) }
 
-fn team_of(members: [Handle], leader: Handle) -> Item {
+fn team_of(members: [Handle], leader: Handle) -> Entity {
   :team(Team { members: Set.of(members), leader })
 }
 
-fn crew_of(members: [Handle], leader: Handle?) -> Item {
+fn crew_of(members: [Handle], leader: Handle?) -> Entity {
   :crew(Crew { members: by_text(members), leader })
 }
 
 test "a team's member may be mended into its leader" {
-  var staff = Arena<Item>.new()
+  var staff = Arena<Entity>.new()
   (ann, bob) = (add(edit staff, "Ann"), add(edit staff, "Bob"))
   team = staff.insert(team_of([ann, bob], ann))
   _ = staff.remove(bob)
@@ -61,7 +61,7 @@ test "a team's member may be mended into its leader" {
 }
 
 test "both of a team's sockets may be connected to one person" {
-  var staff = Arena<Item>.new()
+  var staff = Arena<Entity>.new()
   (ann, bob, cy) = (add(edit staff, "Ann"), add(edit staff, "Bob"), add(edit staff, "Cy"))
   team = staff.insert(team_of([ann, bob], ann))
   piece = staff.lift([team], visit)
@@ -73,7 +73,7 @@ test "both of a team's sockets may be connected to one person" {
 test "a sorted crew of any size is duplicated, whoever leads it" {
   for size in 1..=12 {
     for choice in 0..=size {
-      var staff = Arena<Item>.new()
+      var staff = Arena<Entity>.new()
       members = List.filled_by(size, n => add(edit staff, "member {n}"))
       leader = members.get(choice)
       crew = staff.insert(crew_of(members, leader))
@@ -87,7 +87,7 @@ test "a sorted crew of any size is duplicated, whoever leads it" {
 
 test "a crew's lead passes to a member, however its new handles are sorted" {
   for _ in 0..100 {
-    var staff = Arena<Item>.new()
+    var staff = Arena<Entity>.new()
     (ann, bob) = (add(edit staff, "Ann"), add(edit staff, "Bob"))
     (cy, di) = (add(edit staff, "Cy"), add(edit staff, "Di"))
     crew = staff.insert(crew_of([ann, bob, cy], ann))
@@ -99,18 +99,18 @@ test "a crew's lead passes to a member, however its new handles are sorted" {
   }
 }
 
-fn pass_copies_of_tabs(edit item: Item, edit links: Links) {
-  :window(window) = item else return
+fn pass_copies_of_tabs(edit entity: Entity, edit links: Links) {
+  :window(window) = entity else return
   var copies = copy window.tabs, active = copy window.active
   links.droppable_external_list(edit copies, "tab")
   links.optional(edit active, "tab")
-  item = :window(tidy_window(window.tabs, active))
+  entity = :window(tidy_window(window.tabs, active))
 }
 
 test "a window's tabs merge and one stays active, unless the visitor passes copies of them" {
-  var desk = Arena<Item>.new()
+  var desk = Arena<Entity>.new()
   (a, b) = (add(edit desk, "a"), add(edit desk, "b"))
-  before = Item.window(Window { tabs: [a, b], active: a })
+  before = Entity.window(Window { tabs: [a, b], active: a })
   window = desk.insert(before)
   _ = desk.remove(b)
   table = Map.of_pairs([(b, a)])
@@ -118,7 +118,7 @@ test "a window's tabs merge and one stays active, unless the visitor passes copi
   expect desk.get(window) == before and desk.handles() == [a, window]
 
   expect "{desk.mend(visit, table)}" == "0 removed, 1 redirected, 0 dropped"
-  expect desk.get(window) == Item.window(Window { tabs: [a], active: a })
+  expect desk.get(window) == Entity.window(Window { tabs: [a], active: a })
 }
 
 fn add_up_weights(edit weights: Map<Handle, Int>, edit links: Links) {

@@ -1,7 +1,7 @@
 // Copies arenas and changes the copies in any order, and tries every handle in every one of them.
 // The model knows a value by its serial number, so it assumes nothing about how handles are made.
 import arenas { Arena, Handle }
-import ./nodes { Node, add, visit }
+import ./items { Item, add, visit }
 
 type Slot = first | second | third | fourth
 type Key = accent | border
@@ -19,7 +19,7 @@ type Action =
 type Steps = List<(Slot, Action)> where it.size <= 40
 
 // An arena, and the values that it should have, oldest first.
-data Version { arena: Arena<Node>, entries: List<Entry> = [] }
+data Version { arena: Arena<Item>, entries: List<Entry> = [] }
 
 data Entry { serial: Size, key: Text? = none }
 
@@ -31,10 +31,10 @@ fn Version.apply(edit self, action: Action, edit given: List<Handle>) {
     :start_afresh => self = Version { arena: Arena.new() }
     :insert => @record(add(edit @arena, name), none, edit given)
     :insert_shared(key) => if @is_free(key) {
-      @record(@arena.insert_shared(key.name, Node { name }), key.name, edit given)
+      @record(@arena.insert_shared(key.name, Item { name }), key.name, edit given)
     }
     :plant_pair => {
-      var source = Arena<Node>.new()
+      var source = Arena<Item>.new()
       pair = [add(edit source, name), add(edit source, "{given.size + 1}")]
       planted = @arena.plant(source.lift(pair, visit), visit)
       for handle in pair { @record(planted.handles[handle], none, edit given) }

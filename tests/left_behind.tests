@@ -1,27 +1,9 @@
 // References to the values of a piece that a planting neither adds nor reuses.
-import arenas { Arena, Handle, Links, Piece, Socket }
-
-data Item {
-  name: Text,
-  parts: List<Handle> = [],
-  shares: List<Handle> = [],
-  ends: List<(Text, Handle)> = [],
-  loose_end: Handle? = none,
-}
-
-fn visit(edit item: Item, edit links: Links) {
-  for edit part in item.parts { links.owned(edit part) }
-  for edit other in item.shares { links.shared(edit other) }
-  for edit end in item.ends { links.external(edit end.1, end.0) }
-  links.optional(edit item.loose_end, "port")
-}
-
-fn at(arena: Arena<Item>, handle: Handle) -> edit Item {
-  arena.get(handle) else panic("the test expects this item to exist")
-}
+import arenas { Arena, Handle, Piece, Socket }
+import ./items { Item, at, visit }
 
 // A keyed symbol owns two keyless ports. An instance shares it, and a wire ends on its outlet.
-data Diagram {
+data Circuit {
   arena: Arena<Item>,
   inlet: Handle,
   outlet: Handle,
@@ -30,7 +12,7 @@ data Diagram {
   wire: Handle,
 }
 
-fn diagram() -> Diagram {
+fn circuit() -> Circuit {
   var arena = Arena<Item>.new()
   inlet = arena.insert(Item { name: "In" })
   outlet = arena.insert(Item { name: "Out" })
@@ -39,20 +21,20 @@ fn diagram() -> Diagram {
   }
 
   instance = arena.insert(Item { name: "instance", shares: [symbol] })
-  wire = arena.insert(Item { name: "wire", ends: [("port", outlet)] })
-  Diagram { arena, inlet, outlet, symbol, instance, wire }
+  wire = arena.insert(Item { name: "wire", anchors: [("port", outlet)] })
+  Circuit { arena, inlet, outlet, symbol, instance, wire }
 }
 
-fn Diagram.piece(self) -> Piece<Item> { @arena.lift([@instance, @wire], visit) }
+fn Circuit.piece(self) -> Piece<Item> { @arena.lift([@instance, @wire], visit) }
 
 test "a wire that's pasted in place ends on the reused symbol's own port" {
-  var home = diagram()
+  var home = circuit()
   piece = home.piece()
   expect piece.sockets.is_empty()
 
   planted = home.arena.plant(piece, visit, home.arena.original_connections(piece))
   new = planted.handles
-  expect at(home.arena, new[home.wire]).ends == [("port", home.outlet)]
+  expect at(home.arena, new[home.wire]).anchors == [("port", home.outlet)]
   expect planted.added == [new[home.instance], new[home.wire]]
   expect Set.of(new.keys()) == Set.of([home.instance, home.wire, home.symbol])
 
@@ -64,22 +46,22 @@ test "a wire that's pasted in place ends on the reused symbol's own port" {
 fn named(label: Str, origin: Handle) -> Text { "{label}@{origin}" }
 
 test "a wire is refused if its port is left behind, and isn't in the destination" {
-  var home = diagram()
+  var home = circuit()
   piece = home.piece()
   _ = home.arena.remove(home.outlet)
-  var arena = each(copy home.arena, diagram().arena)
+  var arena = each(copy home.arena, circuit().arena)
   before = arena.handles()
   expect arena.plant(piece, visit) fails :unconnected([named("port", home.outlet)])
   expect arena.handles() == before
 }
 
 test "an optional end leads to the very port that was left behind, or else to none" {
-  var home = diagram(), other = diagram()
-  at(edit home.arena, home.wire) = Item { name: "wire", loose_end: home.outlet }
+  var home = circuit(), other = circuit()
+  at(edit home.arena, home.wire) = Item { name: "wire", pin: home.outlet }
   piece = home.piece()
 
   in_place = home.arena.plant(piece, visit)
-  expect at(home.arena, in_place.handles[home.wire]).loose_end == home.outlet
+  expect at(home.arena, in_place.handles[home.wire]).pin == home.outlet
 
   elsewhere = other.arena.plant(piece, visit)
   expect elsewhere.added.size == 2
@@ -87,21 +69,21 @@ test "an optional end leads to the very port that was left behind, or else to no
 }
 
 test "what only a reused value shares is left behind too, even if it has a key" {
-  var home = diagram(), other = diagram()
+  var home = circuit(), other = circuit()
   paint = home.arena.insert_shared("paint", Item { name: "paint" })
   at(edit home.arena, home.symbol).shares = [paint]
-  at(edit home.arena, home.wire).ends = [("color", paint)]
+  at(edit home.arena, home.wire).anchors = [("color", paint)]
   piece = home.piece()
   expect other.arena.plant(piece, visit) fails :unconnected([named("color", paint)])
 
   home.arena.clear_key(paint)
   new = home.arena.plant(piece, visit).handles
-  expect at(home.arena, new[home.wire]).ends == [("color", paint)]
+  expect at(home.arena, new[home.wire]).anchors == [("color", paint)]
   expect not new.has(paint) and home.arena.find("paint") is none
 }
 
 test "if no reference is left behind, values are added in the order that any link leads to them" {
-  from = diagram()
+  from = circuit()
   var arena = Arena<Item>.new()
   planted = arena.plant(from.arena.lift([from.wire, from.instance], visit), visit)
   expect planted.added.map(new => at(arena, new).name)
@@ -116,7 +98,7 @@ fn required(label: Str, origin: Handle) -> (Text, Socket) {
 fn connecting(name: Str, to: Handle) -> Map<Text, Handle> { Map.of_pairs([(name, to)]) }
 
 test "a port is left behind once its symbol is there, and can be connected" {
-  from = diagram()
+  from = circuit()
   piece = from.piece()
   port = named("port", from.outlet)
   var arena = Arena<Item>.new()
@@ -132,11 +114,11 @@ test "a port is left behind once its symbol is there, and can be connected" {
 
   second = arena.plant(piece, visit, connecting(port, outlet))
   expect second.added.size == 2 and not second.handles.has(from.outlet)
-  expect [first, second.handles].all(new => at(arena, new[from.wire]).ends == [("port", outlet)])
+  expect [first, second.handles].all(new => at(arena, new[from.wire]).anchors == [("port", outlet)])
 }
 
 test "a port that isn't left behind in this planting can't be connected" {
-  from = diagram()
+  from = circuit()
   port = named("port", from.outlet)
   var arena = Arena<Item>.new()
   post = arena.insert(Item { name: "post" })
@@ -146,31 +128,31 @@ test "a port that isn't left behind in this planting can't be connected" {
 }
 
 test "a connection comes before the very port, and may lead to any value" {
-  var home = diagram()
+  var home = circuit()
   piece = home.piece()
   expect home.arena.left_behind(piece, visit) == Map.of_pairs([required("port", home.outlet)])
 
   end = each(home.inlet, home.wire)
   new = home.arena.plant(piece, visit, connecting(named("port", home.outlet), end)).handles
-  expect at(home.arena, new[home.wire]).ends == [("port", end)]
+  expect at(home.arena, new[home.wire]).anchors == [("port", end)]
 }
 
 test "a port with a key is reused where that key is, and left behind where it isn't" {
-  var from = diagram(), keyed = diagram(), keyless = diagram()
+  var from = circuit(), keyed = circuit(), keyless = circuit()
   from.arena.set_key(from.outlet, "valve/out")
   keyed.arena.set_key(keyed.outlet, "valve/out")
   piece = from.piece()
 
   expect keyed.arena.left_behind(piece, visit).is_empty()
   new = keyed.arena.plant(piece, visit).handles
-  expect at(keyed.arena, new[from.wire]).ends == [("port", keyed.outlet)]
+  expect at(keyed.arena, new[from.wire]).anchors == [("port", keyed.outlet)]
 
   expect keyless.arena.left_behind(piece, visit) == Map.of_pairs([required("port", from.outlet)])
   expect keyless.arena.plant(piece, visit) fails :unconnected([named("port", from.outlet)])
 }
 
 test "a port that's selected, or that the wire shares, is copied" {
-  var home = diagram(), selection: List<Handle> = [home.instance, home.wire]
+  var home = circuit(), selection: List<Handle> = [home.instance, home.wire]
   is_shared = each(false, true)
   if is_shared {
     at(edit home.arena, home.wire) = Item { name: "wire", shares: [home.outlet] }
@@ -184,15 +166,15 @@ test "a port that's selected, or that the wire shares, is copied" {
   new = planted.handles
   expect planted.added == [new[home.instance], new[home.wire], new[home.outlet]]
   wire = at(home.arena, new[home.wire])
-  expect wire.shares + wire.ends.map(end => end.1) == [new[home.outlet]]
+  expect wire.shares + wire.anchors.map(end => end.1) == [new[home.outlet]]
 }
 
 test "there's a socket for each label and value that's left behind, at any depth" {
-  var home = diagram(), other = diagram()
+  var home = circuit(), other = circuit()
   pin = home.arena.insert(Item { name: "Pin" })
   at(edit home.arena, home.outlet).parts = [pin]
   ends: List<(Text, Handle)> = [("port", home.outlet), ("port", pin), ("anchor", home.outlet)]
-  at(edit home.arena, home.wire).ends = ends
+  at(edit home.arena, home.wire).anchors = ends
   piece = home.piece()
 
   expect other.arena.left_behind(piece, visit) == Map.of(ends, end => required(end.0, end.1))
@@ -203,31 +185,31 @@ test "there's a socket for each label and value that's left behind, at any depth
   ) fails :unconnected([named("port", pin), named("anchor", home.outlet)])
 
   new = home.arena.plant(piece, visit).handles
-  expect at(home.arena, new[home.wire]).ends == ends
+  expect at(home.arena, new[home.wire]).anchors == ends
 }
 
 test "a socket is required only by an added value's external reference with its label" {
-  var home = diagram()
-  at(edit home.arena, home.symbol).ends = [("port", home.outlet)]
-  label = each("port", "anchor")
-  at(edit home.arena, home.wire).loose_end = home.outlet
-  at(edit home.arena, home.wire).ends = [(label, home.outlet)]
+  var home = circuit()
+  at(edit home.arena, home.symbol).anchors = [("pin", home.outlet)]
+  label = each("pin", "anchor")
+  at(edit home.arena, home.wire).pin = home.outlet
+  at(edit home.arena, home.wire).anchors = [(label, home.outlet)]
   sockets = home.arena.left_behind(home.piece(), visit)
-  expect sockets[named("port", home.outlet)].is_required == (label == "port")
-  expect sockets.size == if label == "port" { 1 } else { 2 }
+  expect sockets[named("pin", home.outlet)].is_required == (label == "pin")
+  expect sockets.size == if label == "pin" { 1 } else { 2 }
 }
 
 test "a piece's own socket keeps its name, and one refusal names both kinds" {
-  var from = diagram(), to = diagram()
+  var from = circuit(), to = circuit()
   port = named("port", from.outlet)
   post = from.arena.insert(Item { name: "post" })
-  at(edit from.arena, from.instance).ends = [("port", post), (port, post)]
+  at(edit from.arena, from.instance).anchors = [("port", post), (port, post)]
   piece = from.piece()
   expect to.arena.plant(piece, visit) fails :unconnected(["port", port, port + "#"])
 
   connections: Map<Text, Handle> =
     Map.of_pairs([("port", to.symbol), (port, to.inlet), (port + "#", to.outlet)])
   new = to.arena.plant(piece, visit, connections).handles
-  expect at(to.arena, new[from.instance]).ends == [("port", to.symbol), (port, to.inlet)]
-  expect at(to.arena, new[from.wire]).ends == [("port", to.outlet)]
+  expect at(to.arena, new[from.instance]).anchors == [("port", to.symbol), (port, to.inlet)]
+  expect at(to.arena, new[from.wire]).anchors == [("port", to.outlet)]
 }

@@ -60,20 +60,20 @@ test "a reference that would close a loop is stuck if it isn't droppable" {
 
 fn visit_children_first(edit item: Item, edit links: Links) {
   links.droppable_owned_list(edit item.children)
-  for edit symbol in item.symbols { links.shared(edit symbol) }
+  for edit other in item.shares { links.shared(edit other) }
   for edit end in item.ends { links.external(edit end, "end") }
 }
 
 test "only a loop of ownership is held back, and the mend's report reads back" {
   var arena = Arena<Item>.new()
   lost = arena.insert(Item { name: "lost" })
-  inner = arena.insert(Item { name: "inner", children: [lost], symbols: [lost], ends: [lost] })
+  inner = arena.insert(Item { name: "inner", children: [lost], shares: [lost], ends: [lost] })
   outer = arena.insert(Item { name: "outer", children: [inner] })
   _ = arena.remove(lost)
 
   mended = arena.mend(visit_children_first, Map.of_pairs([(lost, outer)]))
   expect "{mended}" == "0 removed, 2 redirected, 1 dropped"
-  expect at(arena, inner) == Item { name: "inner", symbols: [outer], ends: [outer] }
+  expect at(arena, inner) == Item { name: "inner", shares: [outer], ends: [outer] }
 
   form = concat([
     `{"removed":[],"redirected":[{"holder":"I","role":"shared","target":"L"},`,

@@ -17,12 +17,12 @@ data Diagram {
 fn diagram() -> Diagram {
   var arena = Arena<Item>.new()
   style = arena.insert(Item { name: "style" })
-  pump = arena.insert(Item { name: "pump", symbols: [style] })
-  valve = arena.insert(Item { name: "valve", symbols: [style] })
+  pump = arena.insert(Item { name: "pump", shares: [style] })
+  valve = arena.insert(Item { name: "valve", shares: [style] })
   text = arena.insert(Item { name: "text" })
   wire = arena.insert(Item { name: "wire", text, ends: [pump, valve] })
   tag = arena.insert(Item { name: "tag", ends: [wire] })
-  note = arena.insert(Item { name: "note", about: pump })
+  note = arena.insert(Item { name: "note", pin: pump })
   a = arena.insert(Item { name: "A", children: [pump, wire, valve] })
   b = arena.insert(Item { name: "B" })
   Diagram { arena, style, pump, valve, text, wire, tag, note, a, b }
@@ -39,7 +39,7 @@ fn Diagram.wire_to_pump(self) -> Reference {
 }
 
 fn Diagram.note_to_pump(self) -> Reference {
-  Reference { holder: @note, role: :optional("about"), target: @pump }
+  Reference { holder: @note, role: :optional("pin"), target: @pump }
 }
 
 fn Diagram.a_to(self, target: Handle) -> Reference {
@@ -84,7 +84,7 @@ test "references follow a pump that's pasted in place, whether or not they're dr
   expect mended.dropped.is_empty() and mended.removed.is_empty() and plan.arena.size() == 10
   expect at(plan.arena, plan.a).children == [pump, plan.wire, plan.valve]
   expect at(plan.arena, plan.wire).ends == [pump, plan.valve]
-  expect at(plan.arena, plan.valve).symbols == [plan.style]
+  expect at(plan.arena, plan.valve).shares == [plan.style]
   expect plan.arena.broken_references(visit).is_empty()
 }
 
@@ -123,7 +123,7 @@ test "a table that leads to another arena is refused, and one that leads to the 
 
   _ = plan.arena.mend(visit, Map.of_pairs([(plan.pump, plan.valve)]))
   expect at(plan.arena, plan.wire).ends == [plan.valve, plan.valve]
-  expect at(plan.arena, plan.note).about == plan.valve
+  expect at(plan.arena, plan.note).pin == plan.valve
   expect at(plan.arena, plan.a).children == [plan.wire, plan.valve]
 }
 
@@ -196,7 +196,7 @@ test "a reference that's redirected to what's then removed counts only as droppe
   }
 
   expect plan.arena.handles() == [plan.style, plan.note, plan.a, plan.b]
-  expect at(plan.arena, plan.a).children.is_empty() and at(plan.arena, plan.note).about is none
+  expect at(plan.arena, plan.a).children.is_empty() and at(plan.arena, plan.note).pin is none
 }
 
 test "a removed holder takes the part that it's redirected to, but not one that had an owner" {

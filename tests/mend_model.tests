@@ -15,14 +15,14 @@ fn all_held(arena: Arena<Item>) -> List<Held> {
     item = at(arena, holder)
     fields: List<(Role, Bool, List<Handle>)> = [
       (:owned, false, item.parts),
-      (:shared, false, item.symbols),
+      (:shared, false, item.shares),
       (:external("end"), false, item.ends),
       (:owned, true, item.children),
       (:shared, true, item.fonts),
       (:external("end"), true, item.guides),
       (:owned, true, list_of(item.text)),
       (:shared, true, list_of(item.style)),
-      (:optional("about"), true, list_of(item.about)),
+      (:optional("pin"), true, list_of(item.pin)),
     ]
 
     for field, (role, is_droppable, targets) in fields {

@@ -1,20 +1,21 @@
-// Compares the package with a slow model on random tangles of nodes. The model reads the nodes'
+// Compares the package with a slow model on random documents. The model reads the items'
 // fields itself, and uses neither the visitor nor the package's searches.
 import arenas { Arena, Handle, Piece, Planted, Reference, Socket }
 import json
 import random
-import ./nodes { Node, add, at, visit }
+import ./items { Item, add, at, contents, visit }
 
-// Makes up to eight nodes with random links, which include loops, repeats and a few that dangle.
-fn tangle(edit rng: random.Rng) -> Arena<Node> {
-  var arena = Arena<Node>.new()
-  handles = List.filled_by(1 + rng.below(8), n => add(edit arena, "node {n}"))
+// Makes up to eight items with random parts, shares, layers and pins, which include loops, repeats
+// and a few that dangle. There are only five keys, so two documents often have some in common.
+fn document(edit rng: random.Rng) -> Arena<Item> {
+  var arena = Arena<Item>.new()
+  handles = List.filled_by(1 + rng.below(8), n => add(edit arena, "item {n}"))
   for handle in handles {
-    edit node = at(edit arena, handle)
-    node.parts = some_of(edit rng, handles, rng.below(3) * rng.below(2))
-    node.styles = some_of(edit rng, handles, rng.below(3) * rng.below(2))
-    node.layer = some_of(edit rng, handles, rng.below(2)).first()
-    node.pin = some_of(edit rng, handles, rng.below(2)).first()
+    edit item = at(edit arena, handle)
+    item.parts = some_of(edit rng, handles, rng.below(3) * rng.below(2))
+    item.shares = some_of(edit rng, handles, rng.below(3) * rng.below(2))
+    item.layer = some_of(edit rng, handles, rng.below(2)).first()
+    item.pin = some_of(edit rng, handles, rng.below(2)).first()
     key = "key {rng.below(5)}"
     if rng.below(2) == 0 and arena.find(key) is none { arena.set_key(handle, key) }
   }
@@ -23,23 +24,23 @@ fn tangle(edit rng: random.Rng) -> Arena<Node> {
   arena
 }
 
-// Adds a node that shares a keyed one, and refers to what that owns and shares. Tangles seldom have
-// one by chance, and it's what leaves a value behind.
-fn add_wire(edit rng: random.Rng, edit arena: Arena<Node>) -> Handle {
+// Adds an item that shares a keyed one, and refers to what that owns and shares. Documents seldom
+// have one by chance, and it's what leaves a value behind.
+fn add_wire(edit rng: random.Rng, edit arena: Arena<Item>) -> Handle {
   key = "key {rng.below(5)}"
-  symbol = arena.find(key) else arena.insert_shared(key, Node { name: "symbol" })
+  symbol = arena.find(key) else arena.insert_shared(key, Item { name: "symbol" })
   ports = some_of(edit rng, arena.handles(), 2)
   at(edit arena, symbol).parts.push(ports[0])
-  at(edit arena, symbol).styles.push(ports[1])
+  at(edit arena, symbol).shares.push(ports[1])
   ends = some_of(edit rng, ports, 2)
-  arena.insert(Node { name: "wire", styles: [symbol], layer: ends[0], pin: ends[1] })
+  arena.insert(Item { name: "wire", shares: [symbol], layer: ends[0], pin: ends[1] })
 }
 
 // Returns a later version of an arena. Keys have moved to shared values, and a value may have gone.
-fn drifted(edit rng: random.Rng, source: Arena<Node>) -> Arena<Node> {
+fn drifted(edit rng: random.Rng, source: Arena<Item>) -> Arena<Item> {
   var arena = copy source
   shared = source.handles()
-    .flat_map(holder => at(source, holder).styles)
+    .flat_map(holder => at(source, holder).shares)
     .filter(target => source.has(target))
   for holder in source.handles() {
     key = source.key_of(holder) else continue
@@ -61,17 +62,17 @@ fn some_of(edit rng: random.Rng, handles: [Handle], count: Int) -> List<Handle> 
   List.filled_by(count, _ => handles[rng.below(handles.size)])
 }
 
-fn references(arena: Arena<Node>, holders: [Handle]) -> List<Reference> {
+fn references(arena: Arena<Item>, holders: [Handle]) -> List<Reference> {
   var all = List<Reference>()
   for holder in holders {
-    node = arena.get(holder) else continue
-    for target in node.parts { all.push(Reference { holder, role: :owned, target }) }
-    for target in node.styles { all.push(Reference { holder, role: :shared, target }) }
-    if node.layer is some(target) {
+    item = arena.get(holder) else continue
+    for target in item.parts { all.push(Reference { holder, role: :owned, target }) }
+    for target in item.shares { all.push(Reference { holder, role: :shared, target }) }
+    if item.layer is some(target) {
       all.push(Reference { holder, role: :external("layer"), target })
     }
 
-    if node.pin is some(target) {
+    if item.pin is some(target) {
       all.push(Reference { holder, role: :optional("pin"), target })
     }
   }
@@ -79,7 +80,7 @@ fn references(arena: Arena<Node>, holders: [Handle]) -> List<Reference> {
   all
 }
 
-fn closure(arena: Arena<Node>, start: [Handle], follows: fn(Reference) -> Bool) -> Set<Handle> {
+fn closure(arena: Arena<Item>, start: [Handle], follows: fn(Reference) -> Bool) -> Set<Handle> {
   var found = Set.of(start)
   for _ in 0..arena.size() {
     for link in references(arena, found.keys()) {
@@ -90,15 +91,11 @@ fn closure(arena: Arena<Node>, start: [Handle], follows: fn(Reference) -> Bool) 
   found
 }
 
-fn carried(arena: Arena<Node>, selection: [Handle]) -> Set<Handle> {
+fn carried(arena: Arena<Item>, selection: [Handle]) -> Set<Handle> {
   closure(arena, selection, link => link.role is :owned | :shared)
 }
 
-fn contents(arena: Arena<Node>) -> Map<Handle, (Node, Text?)> {
-  Map.of(arena.handles(), handle => (handle, (at(arena, handle), arena.key_of(handle))))
-}
-
-fn check_piece(source: Arena<Node>, selection: [Handle], piece: Piece<Node>) {
+fn check_piece(source: Arena<Item>, selection: [Handle], piece: Piece<Item>) {
   inside = carried(source, selection)
   expect Set.of(piece.handles()) == inside and Set.of(piece.selection) == Set.of(selection)
   expect inside.all(handle => piece.get(handle) == source.get(handle))
@@ -116,7 +113,7 @@ fn check_piece(source: Arena<Node>, selection: [Handle], piece: Piece<Node>) {
   )
 }
 
-fn check_no_strays(arena: Arena<Node>, selection: [Handle], planted: Planted) {
+fn check_no_strays(arena: Arena<Item>, selection: [Handle], planted: Planted) {
   selected = selection.map(handle => planted.handles[handle]).filter(new => planted.added.has(new))
   reached = closure(arena, selected, link => {
     link.role is :owned | :shared and planted.added.has(link.target)
@@ -128,7 +125,7 @@ fn check_no_strays(arena: Arena<Node>, selection: [Handle], planted: Planted) {
 // Returns the values that are added, if these can be reused for their keys, and those as
 // themselves.
 fn to_add(
-  source: Arena<Node>,
+  source: Arena<Item>,
   selection: [Handle],
   by_key: Map<Handle, Handle>,
   very: Set<Handle>,
@@ -152,7 +149,7 @@ type Outcome =
   | some_broken
 
 fn try_cut(edit rng: random.Rng) -> Outcome {
-  before = tangle(edit rng)
+  before = document(edit rng)
   var arena = copy before
   selection = some_of(edit rng, before.handles(), rng.below(4))
   is_whole = carried(before, selection).all(handle => before.has(handle))
@@ -174,7 +171,7 @@ fn try_cut(edit rng: random.Rng) -> Outcome {
 }
 
 fn try_plant(edit rng: random.Rng, keep_sharing: Bool) -> Outcome {
-  var source = tangle(edit rng)
+  var source = document(edit rng)
   var selection = some_of(edit rng, source.handles(), rng.below(4))
   if rng.below(2) == 0 { selection.push(add_wire(edit rng, edit source)) }
   lifted = source.lift(selection, visit) catch _ {
@@ -182,13 +179,13 @@ fn try_plant(edit rng: random.Rng, keep_sharing: Bool) -> Outcome {
     return :not_lifted
   }
 
-  piece = json.decode<Piece<Node>>(json.encode(lifted))
+  piece = json.decode<Piece<Item>>(json.encode(lifted))
   check_piece(source, selection, piece)
 
   before = match rng.below(5) {
     0 => copy source
     1 | 2 => drifted(edit rng, source)
-    else => tangle(edit rng)
+    else => document(edit rng)
   }
 
   var arena = copy before, connections = Map<Text, Handle>()
@@ -273,13 +270,13 @@ fn try_plant(edit rng: random.Rng, keep_sharing: Bool) -> Outcome {
 
   var expected = contents(before)
   for handle in fresh {
-    node = at(source, handle)
-    translated = Node {
-      name: node.name,
-      parts: node.parts.map(part => new[part]),
-      styles: node.styles.map(style => new[style]),
-      layer: new_end(node.layer, "layer", new, ends),
-      pin: new_end(node.pin, "pin", new, ends),
+    item = at(source, handle)
+    translated = Item {
+      name: item.name,
+      parts: item.parts.map(part => new[part]),
+      shares: item.shares.map(style => new[style]),
+      layer: new_end(item.layer, "layer", new, ends),
+      pin: new_end(item.pin, "pin", new, ends),
     }
 
     expected[new[handle]] =
@@ -311,7 +308,7 @@ test "cutting and planting agree with the model" (seed: u64) {
   _ = try_plant(edit rng, keep_sharing: true)
 }
 
-test "the random tangles often reach every outcome" {
+test "the random documents often reach every outcome" {
   var rng = random.new(1), counts = Map<Outcome, Int>()
   for _ in 0..8_000 {
     counts.increment(try_cut(edit rng))

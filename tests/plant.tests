@@ -1,29 +1,29 @@
 import arenas { Arena, Handle, Links, Reference }
-import ./nodes { Node, add, at, visit }
+import ./items { Item, add, at, visit }
 
 test "sharing and loops are planted exactly" {
-  var source = Arena<Node>.new(), target = Arena<Node>.new()
+  var source = Arena<Item>.new(), target = Arena<Item>.new()
   axle = add(edit source, "axle")
-  wheel = source.insert(Node { name: "wheel", parts: [axle] })
-  car = source.insert(Node { name: "car", parts: [wheel, axle, wheel] })
-  at(edit source, axle) = Node { name: "axle", layer: car, pin: axle }
+  wheel = source.insert(Item { name: "wheel", parts: [axle] })
+  car = source.insert(Item { name: "car", parts: [wheel, axle, wheel] })
+  at(edit source, axle) = Item { name: "axle", layer: car, pin: axle }
 
   planted = target.plant(source.lift([car], visit), visit)
   new = planted.handles
   expect planted.added == [new[car], new[wheel], new[axle]] and target.handles() == planted.added
-  expect at(target, new[car]) == Node { name: "car", parts: [new[wheel], new[axle], new[wheel]] }
-  expect at(target, new[wheel]) == Node { name: "wheel", parts: [new[axle]] }
-  expect at(target, new[axle]) == Node { name: "axle", layer: new[car], pin: new[axle] }
+  expect at(target, new[car]) == Item { name: "car", parts: [new[wheel], new[axle], new[wheel]] }
+  expect at(target, new[wheel]) == Item { name: "wheel", parts: [new[axle]] }
+  expect at(target, new[axle]) == Item { name: "axle", layer: new[car], pin: new[axle] }
 }
 
 // A sign on a layer, which is pinned to a post.
-data Street { arena: Arena<Node>, layer: Handle, post: Handle, sign: Handle }
+data Street { arena: Arena<Item>, layer: Handle, post: Handle, sign: Handle }
 
 fn street() -> Street {
-  var arena = Arena<Node>.new()
+  var arena = Arena<Item>.new()
   layer = add(edit arena, "layer")
   post = add(edit arena, "post")
-  sign = arena.insert(Node { name: "sign", layer, pin: post })
+  sign = arena.insert(Item { name: "sign", layer, pin: post })
   Street { arena, layer, post, sign }
 }
 
@@ -36,7 +36,7 @@ test "sockets lead to their connections, and an optional one may have none" {
   expect at(to.arena, pinned.handles[from.sign]) == at(to.arena, to.sign)
 
   loose = to.arena.plant(piece, visit, Map.of_pairs([("layer", to.layer)]))
-  expect at(to.arena, loose.handles[from.sign]) == Node { name: "sign", layer: to.layer }
+  expect at(to.arena, loose.handles[from.sign]) == Item { name: "sign", layer: to.layer }
 }
 
 test "a piece that's wrongly connected is refused whole" {
@@ -73,14 +73,14 @@ test "a piece can be pasted back beside its original, more than once" {
 
 type Mistake = passes_a_copy | another_label | requires_the_pin
 
-fn visit_wrongly(edit node: Node, edit links: Links, mistake: Mistake) {
+fn visit_wrongly(edit item: Item, edit links: Links, mistake: Mistake) {
   match mistake {
     :passes_a_copy => {
-      var pin = copy node.pin
+      var pin = copy item.pin
       links.optional(edit pin, "pin")
     }
-    :another_label => links.optional(edit node.pin, "peg")
-    :requires_the_pin => if edit node.pin is some(pin) { links.external(edit pin, "pin") }
+    :another_label => links.optional(edit item.pin, "peg")
+    :requires_the_pin => if edit item.pin is some(pin) { links.external(edit pin, "pin") }
   }
 }
 
@@ -93,20 +93,20 @@ test "a visitor that can't translate a handle has the piece refused whole" {
   connections: Map<Text, Handle> = Map.of_pairs([("layer", each(to.layer, to.post))])
   expect to.arena.plant(
     piece,
-    (edit node, edit links) => visit_wrongly(edit node, edit links, mistake),
+    (edit item, edit links) => visit_wrongly(edit item, edit links, mistake),
     connections,
   ) fails :untranslated(Reference { holder: from.sign, .. })
   expect to.arena.handles() == before
 }
 
-fn visit_twice(edit node: Node, edit links: Links) {
-  visit(edit node, edit links)
-  visit(edit node, edit links)
+fn visit_twice(edit item: Item, edit links: Links) {
+  visit(edit item, edit links)
+  visit(edit item, edit links)
 }
 
 test "passing a handle twice is refused only if that would move it twice" {
   var home = street()
-  poster = home.arena.insert(Node { name: "poster", layer: home.post })
+  poster = home.arena.insert(Item { name: "poster", layer: home.post })
   piece = home.arena.lift([home.sign, poster], visit)
   swapped: Map<Text, Handle> = Map.of_pairs([("layer", home.post), ("layer#2", home.layer)])
   expect home.arena.plant(piece, visit_twice, swapped) fails :untranslated(_)

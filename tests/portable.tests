@@ -1,8 +1,23 @@
-import arenas { Arena, Handle, Piece, Planted, Reference, Socket }
+import arenas { Arena, Handle, Links, Piece, Planted, Reference, Socket }
 import bytes { Bytes }
 import codec
 import json { Json }
-import ./nodes { Node, add, at, visit }
+
+// The pinned forms below have exactly these fields, so they can't use the other tests' Item.
+data Clip is Json, Bytes {
+  name: Text,
+  parts: List<Handle> = [],
+  styles: List<Handle> = [],
+  layer: Handle? = none,
+  pin: Handle? = none,
+}
+
+fn visit_clip(edit clip: Clip, edit links: Links) {
+  for edit part in clip.parts { links.owned(edit part) }
+  for edit style in clip.styles { links.shared(edit style) }
+  if edit clip.layer is some(layer) { links.external(edit layer, "layer") }
+  links.optional(edit clip.pin, "pin")
+}
 
 // A clipboard may outlive the program that filled it, so these forms mustn't change by accident.
 const door = concat([
@@ -23,19 +38,19 @@ const door_in_hex = concat([
 ]).utf8_lossy()
 
 test "a piece is planted from JSON or bytes, with no source arena" {
-  from_json = json.decode<Piece<Node>>(door)
+  from_json = json.decode<Piece<Clip>>(door)
   expect json.encode(from_json) == door
   door_bytes = codec.from_hex(door_in_hex) else panic("it's hex")
   expect bytes.encode(from_json) == door_bytes
-  from_bytes = bytes.try_decode<Piece<Node>>(door_bytes) else panic("it reads back")
+  from_bytes = bytes.try_decode<Piece<Clip>>(door_bytes) else panic("it reads back")
   piece = each(from_json, from_bytes)
 
-  var arena = Arena<Node>.new()
-  layer = add(edit arena, "layer")
-  oak = arena.insert_shared("oak", Node { name: "oak" })
-  planted = arena.plant(piece, visit, Map.of_pairs([("layer", layer)]))
-  expect at(arena, planted.handles[piece.selection[0]])
-    == Node { name: "door", styles: [oak], layer }
+  var arena = Arena<Clip>.new()
+  layer = arena.insert(Clip { name: "layer" })
+  oak = arena.insert_shared("oak", Clip { name: "oak" })
+  planted = arena.plant(piece, visit_clip, Map.of_pairs([("layer", layer)]))
+  expect arena.get(planted.handles[piece.selection[0]])
+    == Clip { name: "door", styles: [oak], layer }
 }
 
 test "a piece that contradicts itself can't be read" {
@@ -52,7 +67,7 @@ test "a piece that contradicts itself can't be read" {
     ),
   )
 
-  _ = json.decode<Piece<Node>>(door.replace(good, bad)) catch e {
+  _ = json.decode<Piece<Clip>>(door.replace(good, bad)) catch e {
     expect "{e}".contains(complaint)
     return
   }
@@ -67,23 +82,24 @@ test "bytes with one byte changed are refused, or plant a piece that's whole" {
     for byte in 0..256 {
       var damaged = copy door_bytes
       damaged[position] = u8(byte)
-      piece = bytes.try_decode<Piece<Node>>(damaged) else continue
+      piece = bytes.try_decode<Piece<Clip>>(damaged) else continue
       read_count += 1
       expect piece.selection.all(handle => piece.get(handle) is not none)
       expect piece.sockets.all((_, socket) => piece.get(socket.origin) is none)
 
-      var arena = Arena<Node>.new()
-      layer = add(edit arena, "layer")
+      var arena = Arena<Clip>.new()
+      layer = arena.insert(Clip { name: "layer" })
       connections = Map.of(piece.sockets.keys(), name => (name, layer))
-      planted = arena.plant(piece, visit, connections) catch e {
+      planted = arena.plant(piece, visit_clip, connections) catch e {
         expect e is :untranslated(_) and arena.handles() == [layer]
         continue
       }
 
       planted_count += 1
-      for node in planted.added.map(handle => at(arena, handle)) {
-        expect (node.parts + node.styles).all(handle => planted.added.has(handle))
-        expect [node.layer, node.pin].all(end => arena.has(end else layer))
+      for new in planted.added {
+        clip = arena.get(new) else panic("it was added")
+        expect (clip.parts + clip.styles).all(handle => planted.added.has(handle))
+        expect [clip.layer, clip.pin].all(end => arena.has(end else layer))
       }
     }
   }
@@ -92,24 +108,24 @@ test "bytes with one byte changed are refused, or plant a piece that's whole" {
 }
 
 test "a piece can't smuggle in a handle, even to a value of the destination" {
-  var arena = Arena<Node>.new()
-  layer = add(edit arena, "layer")
+  var arena = Arena<Clip>.new()
+  layer = arena.insert(Clip { name: "layer" })
   smuggled = each("00000000000000ab:0", "00000000000000ab:9", "{layer}")
-  piece = json.decode<Piece<Node>>(
+  piece = json.decode<Piece<Clip>>(
     door.replace(`["00000000000000ab:1"]`, `["{}"]`.replace(`{}`, smuggled))
   )
-  expect arena.plant(piece, visit, Map.of_pairs([("layer", layer)])) fails :untranslated(_)
+  expect arena.plant(piece, visit_clip, Map.of_pairs([("layer", layer)])) fails :untranslated(_)
   expect arena.size() == 1 and arena.find("oak") is none
 }
 
 test "a whole arena can be saved as a piece, and loaded into a new one" {
-  var saved = Arena<Node>.new(), loaded = Arena<Node>.new()
-  layer = add(edit saved, "layer")
-  oak = saved.insert_shared("oak", Node { name: "oak" })
-  _ = saved.insert(Node { name: "door", styles: [oak], layer })
+  var saved = Arena<Clip>.new(), loaded = Arena<Clip>.new()
+  layer = saved.insert(Clip { name: "layer" })
+  oak = saved.insert_shared("oak", Clip { name: "oak" })
+  _ = saved.insert(Clip { name: "door", styles: [oak], layer })
 
-  file = json.encode(saved.lift(saved.handles(), visit))
-  new = loaded.plant(json.decode<Piece<Node>>(file), visit).handles
+  file = json.encode(saved.lift(saved.handles(), visit_clip))
+  new = loaded.plant(json.decode<Piece<Clip>>(file), visit_clip).handles
   expect loaded.handles() == saved.handles().map(handle => new[handle])
   expect loaded.find("oak") == new[oak]
 }

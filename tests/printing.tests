@@ -1,6 +1,6 @@
 // The wording. test/importer.sh checks that another package is allowed to print these.
-import arenas { Arena, Handle, Links, MendError, Role }
-import ./nodes { Node, add, visit }
+import arenas { Arena, Handle, MendError, Role }
+import ./items { Item, add, visit }
 
 test "a role prints as it's written" {
   roles: List<Role> = [:owned, :shared, :external("layer"), :optional("pin")]
@@ -8,13 +8,13 @@ test "a role prints as it's written" {
 }
 
 test "a socket, a planting and a broken reference say what they are" {
-  var arena = Arena<Node>.new()
+  var arena = Arena<Item>.new()
   layer = add(edit arena, "layer")
   post = add(edit arena, "post")
-  oak = arena.insert_shared("oak", Node { name: "oak" })
+  oak = arena.insert_shared("oak", Item { name: "oak" })
   bolt = add(edit arena, "bolt")
-  sign = arena.insert(Node { name: "sign", parts: [bolt], styles: [oak], layer, pin: post })
-  arrow = arena.insert(Node { name: "arrow", pin: sign })
+  sign = arena.insert(Item { name: "sign", parts: [bolt], shares: [oak], layer, pin: post })
+  arrow = arena.insert(Item { name: "arrow", pin: sign })
 
   cut = arena.cut([sign], visit)
   expect "{cut.broken[0]}" == "optional(\"pin\") reference from {arrow} to {sign}"
@@ -26,10 +26,10 @@ test "a socket, a planting and a broken reference say what they are" {
 }
 
 test "a mend and its refusals say what happened" {
-  var arena = Arena<Node>.new()
+  var arena = Arena<Item>.new()
   layer = add(edit arena, "layer")
-  sign = arena.insert(Node { name: "sign", layer })
-  _ = arena.insert(Node { name: "arrow", pin: sign })
+  sign = arena.insert(Item { name: "sign", layer })
+  _ = arena.insert(Item { name: "arrow", pin: sign })
   _ = arena.remove(layer)
 
   broken = arena.broken_references(visit)
@@ -46,16 +46,11 @@ fn refusal_of<T, E: Shown>(call: fn() -> T fails E) -> Text {
   panic("the call should be refused")
 }
 
-fn visit_layer_and_end(edit node: Node, edit links: Links) {
-  if edit node.layer is some(layer) { links.external(edit layer, "layer") }
-  if edit node.pin is some(end) { links.external(edit end, "end") }
-}
-
 test "a refused planting names its first wrong connection, or else all that it lacks" {
-  var source = Arena<Node>.new(), target = Arena<Node>.new()
+  var source = Arena<Item>.new(), target = Arena<Item>.new()
   layer = add(edit source, "layer")
-  sign = source.insert(Node { name: "sign", layer, pin: add(edit source, "end") })
-  piece = source.lift([sign], visit_layer_and_end)
+  sign = source.insert(Item { name: "sign", layer, anchors: [("end", add(edit source, "end"))] })
+  piece = source.lift([sign], visit)
   post = add(edit target, "post")
 
   cases: List<(List<(Text, Handle)>, Text)> = [
@@ -68,16 +63,15 @@ test "a refused planting names its first wrong connection, or else all that it l
   ]
 
   for (connections, text) in cases {
-    expect refusal_of(() => target.plant(piece, visit_layer_and_end, Map.of_pairs(connections)))
-      == text
+    expect refusal_of(() => target.plant(piece, visit, Map.of_pairs(connections))) == text
     expect target.handles() == [post]
   }
 }
 
 test "a refused lift or key says what's missing or taken" {
-  var arena = Arena<Node>.new()
+  var arena = Arena<Item>.new()
   wheel = add(edit arena, "wheel")
-  car = arena.insert_shared("car", Node { name: "car", parts: [wheel] })
+  car = arena.insert_shared("car", Item { name: "car", parts: [wheel] })
   _ = arena.remove(wheel)
 
   expect refusal_of(() => arena.lift([wheel], visit))
@@ -85,6 +79,6 @@ test "a refused lift or key says what's missing or taken" {
   expect refusal_of(() => arena.lift([car], visit))
     == "{car} needs {wheel}, which isn't in this arena"
   expect refusal_of(() => arena.set_key(wheel, "wheel")) == "{wheel} isn't in this arena"
-  expect refusal_of(() => arena.insert_shared("car", Node { name: "van" }))
+  expect refusal_of(() => arena.insert_shared("car", Item { name: "van" }))
     == `another value has the key "car"`
 }

@@ -1,39 +1,39 @@
 import arenas { Arena, Handle }
-import ./nodes { Node, add, at, visit }
+import ./items { Item, add, at, visit }
 
 // Two doors share a keyed style, which owns a gradient.
-data House { arena: Arena<Node>, gradient: Handle, style: Handle, front: Handle, back: Handle }
+data House { arena: Arena<Item>, gradient: Handle, style: Handle, front: Handle, back: Handle }
 
 fn house() -> House {
-  var arena = Arena<Node>.new()
+  var arena = Arena<Item>.new()
   gradient = add(edit arena, "gradient")
-  style = arena.insert_shared("oak", Node { name: "style", parts: [gradient] }) catch _ {
+  style = arena.insert_shared("oak", Item { name: "style", parts: [gradient] }) catch _ {
     panic("the arena is new")
   }
 
-  front = arena.insert(Node { name: "front", styles: [style] })
-  back = arena.insert(Node { name: "back", styles: [style] })
+  front = arena.insert(Item { name: "front", shares: [style] })
+  back = arena.insert(Item { name: "back", shares: [style] })
   House { arena, gradient, style, front, back }
 }
 
 test "a shared value is planted once, with its key, and reused after that" {
   from = house()
-  var target = Arena<Node>.new()
+  var target = Arena<Item>.new()
   first = target.plant(from.arena.lift([from.front], visit), visit)
   style = first.handles[from.style]
   expect first.added.size == 3 and target.find("oak") == style
 
   second = target.plant(from.arena.lift([from.back], visit), visit)
   expect second.added == [second.handles[from.back]]
-  expect at(target, second.handles[from.back]).styles == [style]
+  expect at(target, second.handles[from.back]).shares == [style]
 }
 
 test "a reused value keeps its own contents, and its parts aren't planted" {
   from = house()
-  var target = Arena<Node>.new()
-  pine = target.insert_shared("oak", Node { name: "pine" })
+  var target = Arena<Item>.new()
+  pine = target.insert_shared("oak", Item { name: "pine" })
   planted = target.plant(from.arena.lift([from.front], visit), visit)
-  expect planted.handles[from.style] == pine and at(target, pine) == Node { name: "pine" }
+  expect planted.handles[from.style] == pine and at(target, pine) == Item { name: "pine" }
   expect target.size() == 2 and not planted.handles.has(from.gradient)
 }
 
@@ -57,18 +57,18 @@ test "a shared value with no key is planted each time, and is still shared" {
   home.arena.clear_key(home.style)
   new = home.arena.plant(home.arena.lift([home.front, home.back], visit), visit).handles
   expect new[home.style] != home.style
-  expect [home.front, home.back].all(door => at(home.arena, new[door]).styles == [new[home.style]])
+  expect [home.front, home.back].all(door => at(home.arena, new[door]).shares == [new[home.style]])
 }
 
 test "an owner gets a copy of a keyed part, and the original keeps the key" {
   var home = house()
-  theme = home.arena.insert(Node { name: "theme", parts: [home.style] })
+  theme = home.arena.insert(Item { name: "theme", parts: [home.style] })
   piece = home.arena.lift(each([home.front, theme], [theme, home.front]), visit)
   new = home.arena.plant(piece, visit).handles
   expect new[home.style] != home.style and home.arena.find("oak") == home.style
   expect home.arena.key_of(new[home.style]) is none
   expect at(home.arena, new[theme]).parts == [new[home.style]]
-  expect at(home.arena, new[home.front]).styles == [new[home.style]]
+  expect at(home.arena, new[home.front]).shares == [new[home.style]]
 }
 
 test "a required socket has to be connected even if only a reused value has it" {
@@ -79,10 +79,10 @@ test "a required socket has to be connected even if only a reused value has it" 
 }
 
 test "removing what was added undoes a planting, and planting again gives new handles" {
-  var source = Arena<Node>.new(), target = Arena<Node>.new()
-  styles = ["oak", "brass"].map(name => source.insert_shared(name, Node { name }))
-  piece = source.lift([source.insert(Node { name: "door", styles })], visit)
-  oak = target.insert_shared("oak", Node { name: "its own oak" })
+  var source = Arena<Item>.new(), target = Arena<Item>.new()
+  shares = ["oak", "brass"].map(name => source.insert_shared(name, Item { name }))
+  piece = source.lift([source.insert(Item { name: "door", shares })], visit)
+  oak = target.insert_shared("oak", Item { name: "its own oak" })
 
   first = target.plant(piece, visit)
   expect "{first}" == "2 added, 1 reused"

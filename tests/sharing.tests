@@ -4,7 +4,7 @@ import json
 import ./items { Item, at, contents, visit }
 
 // A pump and a valve share a style, and nothing has a key.
-data Diagram {
+data Drawing {
   arena: Arena<Item>,
   style: Handle,
   pump: Handle,
@@ -13,29 +13,29 @@ data Diagram {
   group: Handle,
 }
 
-fn diagram() -> Diagram {
+fn drawing() -> Drawing {
   var arena = Arena<Item>.new()
   style = arena.insert(Item { name: "blue" })
   pump = arena.insert(Item { name: "pump", style })
   valve = arena.insert(Item { name: "valve", style })
   wire = arena.insert(Item { name: "wire", ends: [pump, valve] })
   group = arena.insert(Item { name: "group", children: [pump, wire, valve] })
-  Diagram { arena, style, pump, valve, wire, group }
+  Drawing { arena, style, pump, valve, wire, group }
 }
 
-fn Diagram.lift(self, selection: [Handle]) -> Piece<Item> { @arena.lift(selection, visit) }
+fn Drawing.lift(self, selection: [Handle]) -> Piece<Item> { @arena.lift(selection, visit) }
 
-fn Diagram.paste(edit self, piece: Piece<Item>) -> Planted {
+fn Drawing.paste(edit self, piece: Piece<Item>) -> Planted {
   @arena.plant(piece, visit, keep_sharing: true)
 }
 
-fn Diagram.copy_of(self, original: Handle, planted: Planted) -> Item {
+fn Drawing.copy_of(self, original: Handle, planted: Planted) -> Item {
   expect planted.added.has(planted.handles[original])
   at(@arena, planted.handles[original])
 }
 
 test "a duplicate shares the very style that its original does, but only if I ask" {
-  var plan = diagram()
+  var plan = drawing()
   piece = plan.lift([plan.pump])
   kept = plan.paste(piece)
   [pump] = kept.added else panic("just the pump should be added")
@@ -49,7 +49,7 @@ test "a duplicate shares the very style that its original does, but only if I as
 }
 
 test "moving a pump leaves no copies of its style" {
-  var plan = diagram(), pump = plan.pump
+  var plan = drawing(), pump = plan.pump
   for _ in 0..100 {
     cut = plan.arena.cut([pump], visit)
     planted = plan.paste(cut.piece)
@@ -61,7 +61,7 @@ test "moving a pump leaves no copies of its style" {
 }
 
 test "a style that has changed since the lift is shared as it is now" {
-  var plan = diagram()
+  var plan = drawing()
   piece = plan.lift([plan.pump])
   at(edit plan.arena, plan.style).name = "red"
   planted = plan.paste(piece)
@@ -70,7 +70,7 @@ test "a style that has changed since the lift is shared as it is now" {
 }
 
 test "a style that has been removed since the lift is copied" {
-  var plan = diagram()
+  var plan = drawing()
   piece = plan.lift([plan.pump])
   _ = plan.arena.remove(plan.style)
   planted = plan.paste(piece)
@@ -79,7 +79,7 @@ test "a style that has been removed since the lift is copied" {
 }
 
 test "a snapshot has the very style, but another arena only has one that looks like it" {
-  plan = diagram()
+  plan = drawing()
   var snapshot = copy plan.arena
   piece = json.decode<Piece<Item>>(json.encode(plan.lift([plan.pump])))
   expect snapshot.plant(piece, visit, keep_sharing: true).added.size == 1
@@ -92,7 +92,7 @@ test "a snapshot has the very style, but another arena only has one that looks l
 }
 
 test "the very style keeps the key that it has now, and a matching key comes first" {
-  var plan = diagram()
+  var plan = drawing()
   plan.arena.set_key(plan.style, "accent")
   piece = plan.lift([plan.pump])
   plan.arena.set_key(plan.style, "main")
@@ -106,10 +106,10 @@ test "the very style keeps the key that it has now, and a matching key comes fir
 }
 
 test "the port of a symbol that's kept is left behind" {
-  var plan = diagram()
+  var plan = drawing()
   port = plan.arena.insert(Item { name: "port" })
   symbol = plan.arena.insert(Item { name: "symbol", parts: [port] })
-  instance = plan.arena.insert(Item { name: "instance", symbols: [symbol] })
+  instance = plan.arena.insert(Item { name: "instance", shares: [symbol] })
   lead = plan.arena.insert(Item { name: "lead", ends: [port] })
   piece = plan.lift([instance, lead])
   expect plan.arena.left_behind(piece, visit, keep_sharing: true).values()
@@ -118,12 +118,12 @@ test "the port of a symbol that's kept is left behind" {
 
   planted = plan.paste(piece)
   expect planted.added.size == 2 and not planted.handles.has(port)
-  expect plan.copy_of(instance, planted).symbols == [symbol]
+  expect plan.copy_of(instance, planted).shares == [symbol]
   expect plan.copy_of(lead, planted).ends == [port]
 }
 
 test "a style that's selected, or that an added value owns, is copied and its copy is shared" {
-  var plan = diagram()
+  var plan = drawing()
   theme = plan.arena.insert(Item { name: "theme", parts: [plan.style] })
   other = each(plan.style, theme)
   planted = plan.paste(plan.lift(each([plan.pump, other], [other, plan.pump])))
@@ -132,14 +132,14 @@ test "a style that's selected, or that an added value owns, is copied and its co
 }
 
 test "what only a kept style shares is left behind, unless the style has to be copied" {
-  var plan = diagram()
+  var plan = drawing()
   font = plan.arena.insert(Item { name: "font" })
   at(edit plan.arena, plan.style).fonts = [font]
-  at(edit plan.arena, plan.pump).about = font
+  at(edit plan.arena, plan.pump).pin = font
   piece = plan.lift([plan.pump])
-  expect plan.arena.left_behind(piece, visit, keep_sharing: true).keys() == ["about@{font}"]
+  expect plan.arena.left_behind(piece, visit, keep_sharing: true).keys() == ["pin@{font}"]
   kept = plan.paste(piece)
-  expect not kept.handles.has(font) and plan.copy_of(plan.pump, kept).about == font
+  expect not kept.handles.has(font) and plan.copy_of(plan.pump, kept).pin == font
 
   _ = plan.arena.remove(plan.style)
   expect plan.arena.left_behind(piece, visit, keep_sharing: true).is_empty()
@@ -149,10 +149,10 @@ test "what only a kept style shares is left behind, unless the style has to be c
 }
 
 test "a kept symbol's lost port has to be connected" {
-  var plan = diagram()
+  var plan = drawing()
   port = plan.arena.insert(Item { name: "port" })
   symbol = plan.arena.insert(Item { name: "symbol", children: [port] })
-  lead = plan.arena.insert(Item { name: "lead", symbols: [symbol], ends: [port] })
+  lead = plan.arena.insert(Item { name: "lead", shares: [symbol], ends: [port] })
   piece = plan.lift([lead])
   _ = plan.arena.remove(port)
   before = contents(plan.arena)
@@ -166,9 +166,9 @@ test "a kept symbol's lost port has to be connected" {
 
 // Has the pump share a fill as well as its style, lifts it with these others, and then moves the
 // fill's key to the style. Both now match the style, one by key and one as that very value.
-fn Diagram.lift_and_move_key(edit self, fill: Handle, others: [Handle]) -> Piece<Item> {
+fn Drawing.lift_and_move_key(edit self, fill: Handle, others: [Handle]) -> Piece<Item> {
   @arena.set_key(fill, "accent")
-  at(edit @arena, @pump).symbols = [fill]
+  at(edit @arena, @pump).shares = [fill]
   piece = @lift([@pump] + others)
   @arena.clear_key(fill)
   @arena.set_key(@style, "accent")
@@ -176,32 +176,32 @@ fn Diagram.lift_and_move_key(edit self, fill: Handle, others: [Handle]) -> Piece
 }
 
 test "a style is copied if another value is reused as it by key, so that they don't merge" {
-  var plan = diagram()
+  var plan = drawing()
   fill = plan.arena.insert(Item { name: "fill" })
   font = plan.arena.insert(Item { name: "font" })
   at(edit plan.arena, plan.style).fonts = [font]
   planted = plan.paste(plan.lift_and_move_key(fill, []))
   expect planted.added.size == 2
   expect plan.copy_of(plan.pump, planted)
-    == Item { name: "pump", symbols: [plan.style], style: planted.handles[plan.style] }
+    == Item { name: "pump", shares: [plan.style], style: planted.handles[plan.style] }
   expect plan.copy_of(plan.style, planted) == Item { name: "blue", fonts: [font] }
 }
 
 test "a style is kept if the value with its key is copied for an owner, since nothing merges" {
-  var plan = diagram()
+  var plan = drawing()
   fill = plan.arena.insert(Item { name: "fill" })
   theme = plan.arena.insert(Item { name: "theme", parts: [fill] })
   planted = plan.paste(plan.lift_and_move_key(fill, [theme]))
   expect planted.added.size == 3 and plan.copy_of(fill, planted) == Item { name: "fill" }
   expect plan.copy_of(plan.pump, planted)
-    == Item { name: "pump", symbols: [planted.handles[fill]], style: plan.style }
+    == Item { name: "pump", shares: [planted.handles[fill]], style: plan.style }
 }
 
 test "a style that has taken its own part's key is copied along with that part" {
-  var plan = diagram()
+  var plan = drawing()
   fill = plan.arena.insert(Item { name: "fill" })
   at(edit plan.arena, plan.style).parts = [fill]
   planted = plan.paste(plan.lift_and_move_key(fill, []))
   expect planted.added.size == 3 and planted.handles.size == 3
-  expect plan.copy_of(plan.style, planted).parts == plan.copy_of(plan.pump, planted).symbols
+  expect plan.copy_of(plan.style, planted).parts == plan.copy_of(plan.pump, planted).shares
 }

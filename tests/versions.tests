@@ -1,12 +1,12 @@
 // Copies of an arena, such as snapshots for undo, that go their own ways.
 import arenas { Arena, Handle }
-import ./nodes { Node, add, at, visit }
+import ./items { Item, add, at, visit }
 
 test "after an undo, a paste doesn't land on a value that replaced its layer" {
-  var arena = Arena<Node>.new()
+  var arena = Arena<Item>.new()
   snapshot = arena
   layer = add(edit arena, "layer")
-  box = arena.insert(Node { name: "box", layer })
+  box = arena.insert(Item { name: "box", layer })
   piece = arena.lift([box], visit)
 
   arena = copy snapshot
@@ -18,10 +18,10 @@ test "after an undo, a paste doesn't land on a value that replaced its layer" {
 }
 
 test "after an undo, a paste lands on a layer that the snapshot has" {
-  var arena = Arena<Node>.new()
+  var arena = Arena<Item>.new()
   layer = add(edit arena, "layer")
   snapshot = arena
-  box = arena.insert(Node { name: "box", layer })
+  box = arena.insert(Item { name: "box", layer })
   piece = arena.lift([box], visit)
 
   arena = copy snapshot
@@ -30,7 +30,7 @@ test "after an undo, a paste lands on a layer that the snapshot has" {
   expect connections == Map.of_pairs([("layer", layer)])
   planted = arena.plant(piece, visit, connections)
   pasted = planted.handles[box]
-  expect planted.added == [pasted] and at(arena, pasted) == Node { name: "box", layer }
+  expect planted.added == [pasted] and at(arena, pasted) == Item { name: "box", layer }
   expect arena.handles() == [layer, circle, pasted] and arena.get(box) is none
 }
 
@@ -65,13 +65,13 @@ test "each return to one snapshot gives out new handles" {
 }
 
 test "two versions plant one piece under different handles" {
-  var source = Arena<Node>.new()
+  var source = Arena<Item>.new()
   wheel = add(edit source, "wheel")
-  car = source.insert(Node { name: "car", parts: [wheel] })
-  sign = source.insert(Node { name: "sign", layer: car })
+  car = source.insert(Item { name: "car", parts: [wheel] })
+  sign = source.insert(Item { name: "sign", layer: car })
   piece = source.lift([car], visit)
 
-  var left = Arena<Node>.new()
+  var left = Arena<Item>.new()
   a = add(edit left, "A")
   var right = copy left
   in_left = left.plant(piece, visit).added

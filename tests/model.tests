@@ -113,29 +113,6 @@ fn check_piece(source: Arena<Item>, selection: [Handle], piece: Piece<Item>) {
   )
 }
 
-fn check_no_strays(arena: Arena<Item>, selection: [Handle], planted: Planted) {
-  selected = selection.map(handle => planted.handles[handle]).filter(new => planted.added.has(new))
-  reached = closure(arena, selected, link => {
-    link.role is :owned | :shared and planted.added.has(link.target)
-  })
-
-  expect reached == Set.of(planted.added)
-}
-
-// Returns the values that are added, if these can be reused for their keys, and those as
-// themselves.
-fn to_add(
-  source: Arena<Item>,
-  selection: [Handle],
-  by_key: Map<Handle, Handle>,
-  very: Set<Handle>,
-) -> Set<Handle> {
-  closure(source, selection.filter(handle => not by_key.has(handle)), link => {
-    link.role is :owned
-      or (link.role is :shared and not by_key.has(link.target) and not very.has(link.target))
-  })
-}
-
 type Outcome =
   | not_lifted
   | refused
@@ -171,124 +148,194 @@ fn try_cut(edit rng: random.Rng) -> Outcome {
 }
 
 fn try_plant(edit rng: random.Rng, keep_sharing: Bool) -> Outcome {
+  var paste = draw_paste(edit rng, keep_sharing) else return :not_lifted
+  model = paste.model()
+  for name, _ in model.left_behind {
+    if rng.below(3) == 0 { paste.connect(edit rng, name) }
+  }
+
+  paste.check(model)
+}
+
+// A piece, where it came from, and how it's to be planted.
+data Paste {
+  source: Arena<Item>,
+  selection: List<Handle>,
+  piece: Piece<Item>,
+  destination: Arena<Item>,
+  keep_sharing: Bool,
+  connections: Map<Text, Handle> = Map(),
+}
+
+// Connects most of the piece's own sockets. Returns none if the selection can't be lifted.
+fn draw_paste(edit rng: random.Rng, keep_sharing: Bool) -> Paste? {
   var source = document(edit rng)
   var selection = some_of(edit rng, source.handles(), rng.below(4))
   if rng.below(2) == 0 { selection.push(add_wire(edit rng, edit source)) }
   lifted = source.lift(selection, visit) catch _ {
     expect not carried(source, selection).all(handle => source.has(handle))
-    return :not_lifted
+    return none
   }
 
   piece = json.decode<Piece<Item>>(json.encode(lifted))
   check_piece(source, selection, piece)
 
-  before = match rng.below(5) {
+  destination = match rng.below(5) {
     0 => copy source
     1 | 2 => drifted(edit rng, source)
     else => document(edit rng)
   }
 
-  var arena = copy before, connections = Map<Text, Handle>()
-  for name, _ in piece.sockets {
-    if rng.below(4) > 0 {
-      connections[name] = some_of(edit rng, before.handles(), 1)[0]
-    }
+  var paste = Paste { source, selection, piece, destination, keep_sharing }
+  for name in paste.piece.sockets.keys() {
+    if rng.below(4) > 0 { paste.connect(edit rng, name) }
   }
 
-  inside = carried(source, selection)
-  by_key =
-    Map.of_pairs(inside.filter_map(handle => (handle, try before.find(try source.key_of(handle)))))
+  paste
+}
+
+fn Paste.connect(edit self, edit rng: random.Rng, name: Str) {
+  @connections[name] = some_of(edit rng, @destination.handles(), 1)[0]
+}
+
+// What a paste should do with the piece's values, however it's connected.
+data Model {
+  by_key: Map<Handle, Handle>,
+  // The matches by key, and the values that are kept as themselves.
+  matches: Map<Handle, Handle>,
+  to_add: Set<Handle>,
+  // Whether a value is added only so that it doesn't merge with another.
+  copies_to_stay_apart: Bool,
+  left_behind: Map<Text, Socket>,
+}
+
+fn Paste.model(self) -> Model {
+  inside = carried(@source, @selection)
+  by_key = Map.of_pairs(
+    inside.filter_map(handle => (handle, try @destination.find(try @source.key_of(handle))))
+  )
   here = inside.filter(handle => {
-    keep_sharing and before.has(handle) and not selection.has(handle) and not by_key.has(handle)
+    @keep_sharing
+      and @destination.has(handle)
+      and not @selection.has(handle)
+      and not by_key.has(handle)
   })
 
   // None is kept if another value is reused as it.
-  fewest = to_add(source, selection, by_key, here)
+  fewest = needed(@source, @selection, by_key, here)
   very = here.filter(handle => by_key.all((other, found) => found != handle or fewest.has(other)))
-  fresh = to_add(source, selection, by_key, very)
+  to_add = needed(@source, @selection, by_key, very)
+  links = references(@source, to_add.keys())
   var matches = copy by_key
-  for link in references(source, fresh.keys()) {
+  for link in links {
     if link.role is :shared and very.has(link.target) { matches[link.target] = link.target }
   }
 
-  left_behind = inside.filter(handle => not fresh.has(handle) and not matches.has(handle))
-  loose = references(source, fresh.keys()).filter(link => left_behind.has(link.target))
-
-  // Where each label and value that's outside the table should lead.
-  var ends = Map<(Text, Handle), Handle?>(), lacking = Set<Text>()
-  for name, socket in piece.sockets {
-    ends[(socket.label, socket.origin)] = connections.get(name)
-    if socket.label == "layer" and not connections.has(name) { lacking.add(name) }
-  }
-
-  var sockets = Map<Text, Socket>()
-  for link in loose {
+  var left_behind = Map<Text, Socket>()
+  for link in links {
+    origin = link.target
+    if not inside.has(origin) or to_add.has(origin) or matches.has(origin) { continue }
     label = if link.role is :external(_) { "layer" } else { "pin" }
-    sockets["{label}@{link.target}"] = Socket {
-      label,
-      origin: link.target,
-      is_required: label == "layer",
-    }
+    left_behind["{label}@{origin}"] = Socket { label, origin, is_required: label == "layer" }
   }
 
-  expect arena.left_behind(piece, visit, keep_sharing) == sockets
-  for name, socket in sockets {
-    var end = if before.has(socket.origin) { some(socket.origin) } else { none }
-    if rng.below(3) == 0 {
-      connections[name] = some_of(edit rng, before.handles(), 1)[0]
-      end = connections[name]
-    }
+  Model { by_key, matches, to_add, copies_to_stay_apart: to_add != fewest, left_behind }
+}
 
-    ends[(socket.label, socket.origin)] = end
-    if socket.is_required and end is none { lacking.add(name) }
+// Returns the values that are added, if these can be reused for their keys, and those as
+// themselves.
+fn needed(
+  source: Arena<Item>,
+  selection: [Handle],
+  by_key: Map<Handle, Handle>,
+  very: Set<Handle>,
+) -> Set<Handle> {
+  closure(source, selection.filter(handle => not by_key.has(handle)), link => {
+    link.role is :owned
+      or (link.role is :shared and not by_key.has(link.target) and not very.has(link.target))
+  })
+}
+
+// Returns each socket of the planting by its name, with where it should lead.
+fn Paste.ends(self, model: Model) -> Map<Text, (Socket, Handle?)> {
+  var ends = Map<Text, (Socket, Handle?)>()
+  for name, socket in @piece.sockets { ends[name] = (socket, @connections.get(name)) }
+  for name, socket in model.left_behind {
+    very = if @destination.has(socket.origin) { some(socket.origin) } else { none }
+    ends[name] = (socket, @connections.get(name) else very)
   }
 
-  planted = arena.plant(piece, visit, connections, keep_sharing) catch e {
-    expect e is :unconnected(names) and names.sorted() == lacking.keys().sorted()
-    expect not lacking.is_empty() and contents(arena) == contents(before)
-    return if lacking.any(name => sockets.has(name)) { :refused_for_left_behind } else { :refused }
+  ends
+}
+
+// Plants the piece in a copy of the destination, and compares what happens with the model.
+fn Paste.check(self, model: Model) -> Outcome {
+  var arena = copy @destination
+  expect arena.left_behind(@piece, visit, @keep_sharing) == model.left_behind
+
+  lacking =
+    @ends(model).filter((_, (socket, end)) => socket.label == "layer" and end is none).keys()
+  planted = arena.plant(@piece, visit, @connections, @keep_sharing) catch e {
+    expect e is :unconnected(names) and names.sorted() == lacking.sorted()
+    expect not lacking.is_empty() and contents(arena) == contents(@destination)
+    is_left_behind = lacking.any(name => model.left_behind.has(name))
+    return if is_left_behind { :refused_for_left_behind } else { :refused }
   }
 
   expect lacking.is_empty()
-  check_no_strays(arena, selection, planted)
-  new = planted.handles
-  expect Set.of(new.keys()) == fresh.union(Set.of(matches.keys()))
-  expect matches.all((handle, existing) => fresh.has(handle) or new[handle] == existing)
-  expect Set.of(planted.added) == Set.of(fresh.map(handle => new[handle]))
-  expect planted.added.size == fresh.size and arena.size() == before.size() + fresh.size
+  @check_table(model, planted)
+  @check_values(model, planted, arena)
+  check_no_strays(arena, @selection, planted)
+
+  if model.copies_to_stay_apart { return :copied_to_stay_apart }
+  if not model.left_behind.is_empty() { return :some_left_behind }
+  if planted.handles.any((handle, new) => new == handle and not model.by_key.has(handle)) {
+    return :some_kept
+  }
+
+  if planted.handles.size > model.to_add.size { :some_reused } else { :all_added }
+}
+
+fn Paste.check_table(self, model: Model, planted: Planted) {
+  (new, to_add, matches) = (planted.handles, model.to_add, model.matches)
+  expect Set.of(new.keys()) == to_add.union(Set.of(matches.keys()))
+  expect matches.all((handle, existing) => to_add.has(handle) or new[handle] == existing)
+  expect Set.of(planted.added) == Set.of(to_add.map(handle => new[handle]))
+  expect planted.added.size == to_add.size
 
   // Nothing merges, and keeping sharing never adds a value that wouldn't be added anyway.
   expect Set.of(new.values()).size == new.size
-  expect to_add(source, selection, by_key, Set()).has_all(fresh)
+  expect needed(@source, @selection, model.by_key, Set()).has_all(to_add)
 
   // With no reference left behind, values are added in the order that any link leads to them.
-  linked = closure(source, selection.filter(handle => not matches.has(handle)), link => {
+  inside = carried(@source, @selection)
+  linked = closure(@source, @selection.filter(handle => not matches.has(handle)), link => {
     inside.has(link.target) and (link.role is :owned or not matches.has(link.target))
   })
 
-  expect not loose.is_empty() or planted.added == linked.map(handle => new[handle])
+  expect not model.left_behind.is_empty() or planted.added == linked.map(handle => new[handle])
+}
 
-  var expected = contents(before)
-  for handle in fresh {
-    item = at(source, handle)
+fn Paste.check_values(self, model: Model, planted: Planted, arena: Arena<Item>) {
+  new = planted.handles
+  ends = Map.of(@ends(model).values(), ((socket, end)) => ((socket.label, socket.origin), end))
+  var expected = contents(@destination)
+  for handle in model.to_add {
+    item = at(@source, handle)
     translated = Item {
       name: item.name,
       parts: item.parts.map(part => new[part]),
-      shares: item.shares.map(style => new[style]),
+      shares: item.shares.map(other => new[other]),
       layer: new_end(item.layer, "layer", new, ends),
       pin: new_end(item.pin, "pin", new, ends),
     }
 
-    expected[new[handle]] =
-      (translated, if by_key.has(handle) { none } else { source.key_of(handle) })
+    key = if model.by_key.has(handle) { none } else { @source.key_of(handle) }
+    expected[new[handle]] = (translated, key)
   }
 
-  expect contents(arena) == expected
+  expect contents(arena) == expected and arena.size() == @destination.size() + model.to_add.size
   expect references(arena, planted.added).all(link => arena.has(link.target))
-  if fresh != fewest { return :copied_to_stay_apart }
-  if not sockets.is_empty() { return :some_left_behind }
-  if very.any(handle => new.get(handle) == handle) { return :some_kept }
-  if new.size > fresh.size { :some_reused } else { :all_added }
 }
 
 fn new_end(
@@ -299,6 +346,15 @@ fn new_end(
 ) -> Handle? {
   target = try end
   if new.has(target) { new[target] } else { ends[(label, target)] }
+}
+
+fn check_no_strays(arena: Arena<Item>, selection: [Handle], planted: Planted) {
+  selected = selection.map(handle => planted.handles[handle]).filter(new => planted.added.has(new))
+  reached = closure(arena, selected, link => {
+    link.role is :owned | :shared and planted.added.has(link.target)
+  })
+
+  expect reached == Set.of(planted.added)
 }
 
 test "cutting and planting agree with the model" (seed: u64) {

@@ -1,9 +1,27 @@
 # arenas
-Stores of linked values, addressed by handles. You can lift a selection out of one as a self-contained piece, and plant it in another with all of its references translated. That's copy, cut and paste for diagrams, scenes and other documents whose parts point at each other.
+This package gives you copy, paste, move and delete for documents whose parts point at each other, such as diagrams and scenes. You tell it what each of your references means. It then works out what has to come along with a selection, makes the pasted copies point at the right things, and repairs the references that a deletion breaks.
 
-## Getting started
-Add the package with `stet add PATH_TO_THIS_FOLDER local/arenas`, and put `may use Random` under its entry in your package.stet. Each insert or planting draws one random number, so that no arena or snapshot answers to another's handles. A function of yours that lists its ports has to list `Random` to make those calls.
+To use it, run `stet add PATH_TO_THIS_FOLDER local/arenas`, and put `may use Random` under its entry in your package.stet. Inserting and pasting draw a random number, so a function of yours that lists its ports has to list `Random` to make those calls.
 
+## The terms
+An **arena** holds the values of one document. Inserting a value gives you a **handle**, which finds that value until it's removed, and finds nothing in an unrelated arena. A value may also have one **key**, which is a name such as `"accent"` that no other value in its arena has.
+
+A **reference** is a handle that one value, its **holder**, has to another, its **target**. You write one function, the **visitor**, which passes each of a value's references to the package and says which **role** it has.
+
+| Role | It suits | When the holder is copied | When the holder is deleted |
+|-|-|-|-|
+| **owned** | a group's child | The target is copied too. | The target is removed too. |
+| **shared** | a shape's style | The target comes along, but if the document that you paste into has a value with its key, that's reused. | The target stays. |
+| **external** | a shape's layer | The target doesn't come along, so you say what takes its place. | The target stays. |
+| **optional** | what a note points at | This is like external, but it becomes none if you don't say. | The target stays. |
+
+To copy, you **lift** a selection into a **piece**, which needs nothing from its source. To **cut** is to lift and remove. An external or optional reference whose target is in the piece anyway stays inside it. Any other becomes a **socket**, which is named by a label that your visitor gives. The socket of an external reference is **required**.
+
+To paste, you **plant** the piece in an arena, the **destination**, and **connect** its sockets to values there. Planting returns a **table** from the old handles to the new ones. If you ask it to **keep sharing**, it also reuses a shared value with no matching key, provided that the destination holds that very value, under the same handle.
+
+A reference is **broken** if its target finds nothing. Cutting leaves such references as they are, and a **mend** repairs them all. It sends one to a new target if you give it a table, and otherwise drops it if your visitor says that it's **droppable**, which means that the holder can do without it. An optional one always is. Any other is **stuck**. That has the mend refused, unless you let it remove the holder.
+
+## Copy, paste, move and delete
 ```stet
 import json { Json }
 import local/arenas { Arena, Handle, Links, Piece }
@@ -13,157 +31,71 @@ data Item is Json {
   children: List<Handle> = [],
   style: Handle? = none,
   layer: Handle? = none,
+  ends: List<Handle> = [],
 }
 
-// The visitor passes on each of a value's handles, once, and says what it means.
+// A group can do without a child, but a wire can't do without an end.
 fn visit(edit item: Item, edit links: Links) {
-  for edit child in item.children { links.owned(edit child) }
-  if edit item.style is some(style) { links.shared(edit style) }
+  links.droppable_owned_list(edit item.children)
+  links.droppable_shared(edit item.style)
   if edit item.layer is some(layer) { links.external(edit layer, "layer") }
+  for edit end in item.ends { links.external(edit end, "end") }
 }
 
 fn main() {
   var plan = Arena<Item>.new()
   draft = plan.insert(Item { name: "draft" })
   blue = plan.insert_shared("accent", Item { name: "blue" })
-  pump = plan.insert(Item { name: "pump", style: blue })
-  group = plan.insert(Item { name: "group", children: [pump], layer: draft })
-  clipboard = json.encode(plan.lift([group], visit))
+  steel = plan.insert(Item { name: "steel" })
+  pump = plan.insert(Item { name: "pump", style: steel })
+  valve = plan.insert(Item { name: "valve", style: blue })
+  wire = plan.insert(Item { name: "wire", ends: [pump, valve] })
+  cellar = plan.insert(Item { name: "cellar", children: [pump, wire, valve], layer: draft })
+  attic = plan.insert(Item { name: "attic" })
 
+  // Copy the cellar. Its children and their styles come along, and its layer becomes a socket.
+  clipboard = json.encode(plan.lift([cellar], visit))
+
+  // Paste it on a layer of another document. The new valve has that document's own accent.
   var poster = Arena<Item>.new()
   front = poster.insert(Item { name: "front" })
   orange = poster.insert_shared("accent", Item { name: "orange" })
   piece = json.decode<Piece<Item>>(clipboard)
-  planted = poster.plant(piece, visit, Map.of_pairs([("layer", front)]))
+  pasted = poster.plant(piece, visit, Map.of_pairs([("layer", front)]))
+  Console.print("{pasted}")  // 5 added, 1 reused
+  Console.print("{poster.get(pasted.handles[valve])?.style == orange}")  // true
 
-  // The group and the pump are new, and the pump has the poster's own accent.
-  Console.print("{planted.added.size}")  // 2
-  Console.print("{poster.get(planted.handles[pump])?.style == orange}")  // true
-}
-```
-demo/main.stet is a longer program, which also cuts. Build it with `stet build demo/main.stet -o tmp/demo`.
-
-## References to what's left behind
-A planting adds a value only if it's selected, or an added value owns or shares it. So if a symbol is reused, its ports aren't added, even when a pasted wire ends on one. A value of the piece that's neither added nor reused is *left behind*, and the references to it become sockets of that one planting. `left_behind` lists them, and you connect them like any others.
-
-```stet
-import local/arenas { Arena, Handle, Links }
-
-data Item { name: Text, ports: List<Handle> = [], symbol: Handle? = none, end: Handle? = none }
-
-fn visit(edit item: Item, edit links: Links) {
-  for edit port in item.ports { links.owned(edit port) }
-  if edit item.symbol is some(symbol) { links.shared(edit symbol) }
-  if edit item.end is some(end) { links.external(edit end, "port") }
-}
-
-fn main() {
-  var plan = Arena<Item>.new()
-  out = plan.insert(Item { name: "Out" })
-  valve = plan.insert_shared("valve", Item { name: "valve", ports: [out] })
-  instance = plan.insert(Item { name: "instance", symbol: valve })
-  wire = plan.insert(Item { name: "wire", end: out })
-  piece = plan.lift([instance, wire], visit)
-
-  // In place, the new wire ends on the very same port.
-  pasted = plan.plant(piece, visit)
-  Console.print("{plan.get(pasted.handles[wire])?.end == out}")  // true
-
-  // Another document has a valve of its own, so you say which of its ports is meant.
-  var poster = Arena<Item>.new()
-  outlet = poster.insert(Item { name: "Outlet" })
-  _ = poster.insert_shared("valve", Item { name: "valve", ports: [outlet] })
-  var connections = Map<Text, Handle>()
-  for name, socket in poster.left_behind(piece, visit) {
-    if piece.get(socket.origin)?.name == "Out" { connections[name] = outlet }
-  }
-
-  planted = poster.plant(piece, visit, connections)
-  Console.print("{poster.get(planted.handles[wire])?.end == outlet}")  // true
-}
-```
-**Giving ports keys spares you that.** If both documents' ports have a key such as `valve/out`, the port is reused too, and there's nothing to connect.
-
-There's one such socket for each label and value, and it's required if an added value has an external handle with that label to that value. If you don't connect it, it leads to its `origin`, provided that the destination holds that very value. Otherwise an optional handle becomes none, and a required one has the piece refused. The package never guesses a port from its position or contents.
-
-## Keeping sharing
-A shared value with no key is normally copied each time. To duplicate or move something within a document, pass `keep_sharing: true` to `plant`, as the move below does. A value that an added one shares is then also reused if the destination holds that very value, under the same handle. It keeps the contents and key that it has there, and the table leads its handle to itself. The choice isn't part of the piece, so any piece can be planted either way.
-
-- A matching key comes first, and a value that only looks the same is never reused.
-- What you selected is planted as usual, and so is what an added value owns. If that makes a copy, the added values that share it share the copy.
-- What only a reused value needed is left behind, so give `left_behind` the same choice as `plant`.
-- The table never leads two values of a piece to one. If a key has moved from one to the other since the lift, and the first is reused as the second for that key, the second is copied. That's so even if no added value needs the first.
-- Only keys keep sharing across saving and loading. Loading gives every value a new handle, so a keyless value in an earlier piece is no longer that very value, and is copied.
-
-## Mending broken references
-A reference is *broken* if its target finds nothing in the holder's arena. Cutting and removing leave such references as they are, and planting doesn't touch them. `broken_references` lists them, and `mend` repairs them all in one call. Your visitor says which ones a value can do without, by passing them as *droppable*.
-
-```stet
-import local/arenas { Arena, Handle, Links }
-
-data Item {
-  name: Text,
-  children: List<Handle> = [],
-  ends: List<Handle> = [],
-  style: Handle? = none,
-}
-
-// A group can do without a child, but a wire can't do without an end.
-fn visit(edit item: Item, edit links: Links) {
-  links.droppable_owned_list(edit item.children)
-  for edit end in item.ends { links.external(edit end, "end") }
-  links.droppable_shared(edit item.style)
-}
-
-// Whether the whole document lifts into a piece that needs nothing else.
-fn can_be_saved(plan: Arena<Item>) -> Bool {
-  piece = plan.lift(plan.handles(), visit) catch _ { return false }
-  piece.sockets.is_empty()
-}
-
-fn main() {
-  var plan = Arena<Item>.new()
-  blue = plan.insert(Item { name: "blue" })
-  pump = plan.insert(Item { name: "pump", style: blue })
-  valve = plan.insert(Item { name: "valve", style: blue })
-  wire = plan.insert(Item { name: "wire", ends: [pump, valve] })
-  cellar = plan.insert(Item { name: "cellar", children: [pump, wire, valve] })
-  attic = plan.insert(Item { name: "attic" })
-
-  // Move the pump to the attic. It gets its new owner before the mend, or it would go back to the
-  // cellar. The wire follows it, and it keeps its style, though that has no key.
+  // Move the pump to the attic. It keeps its style, though that has no key.
   cut = plan.cut([pump], visit)
   connections = plan.original_connections(cut.piece)
-  planted = plan.plant(cut.piece, visit, connections, keep_sharing: true)
-  new_pump = planted.handles[pump]
-  Console.print("{plan.get(new_pump)?.style == blue}")  // true
+  moved = plan.plant(cut.piece, visit, connections, keep_sharing: true)
+  new_pump = moved.handles[pump]
+  Console.print("{plan.get(new_pump)?.style == steel}")  // true
+
+  // Give it its new owner before the mend, or it would go back to the cellar. The wire follows it.
   if edit plan.get(attic) is some(group) { group.children.push(new_pump) }
-  Console.print("{plan.broken_references(visit).size} {can_be_saved(plan)}")  // 2 false
-  moved = plan.mend(visit, planted.handles)
-  Console.print("{moved}")  // 0 removed, 1 redirected, 1 dropped
-  Console.print("{can_be_saved(plan)}")  // true
+  Console.print("{plan.broken_references(visit).size}")  // 2
+  Console.print("{plan.mend(visit, moved.handles)}")  // 0 removed, 1 redirected, 1 dropped
 
   // Delete the valve. The wire goes with it, and both leave the cellar.
   _ = plan.cut([valve], visit)
-  deleted = plan.mend(visit, may_remove: true)
-  Console.print("{deleted}")  // 1 removed, 0 redirected, 2 dropped
+  Console.print("{plan.mend(visit, may_remove: true)}")  // 1 removed, 0 redirected, 2 dropped
   Console.print("{plan.has(wire)} {plan.has(cellar)}")  // false true
-  Console.print("{can_be_saved(plan)}")  // true
+
+  // To save the document, lift all of it. After a mend, that piece has no sockets.
+  Console.print("{plan.lift(plan.handles(), visit).sockets.size}")  // 0
 }
 ```
-A mend takes these steps, or is refused and changes nothing.
-1. A broken reference whose target is in the table is **redirected** to that entry, and keeps its role and place. If the entry isn't a value of this arena, the mend fails with `bad_entry`. Sound references never follow the table, and entries that no broken one needs are ignored.
-2. But an owned reference isn't redirected to a value that had an owner before the call. Nor is it redirected if it would lie on a loop of owned references, once all the remaining redirections were made and before any removal. It stays broken. So a mend never makes a new loop of ownership. Loops that were already there stay, unless step 5 removes them.
-3. A droppable reference that's still broken is **dropped**. It becomes none, or leaves its list.
-4. Any other is **stuck**, and the mend fails with `stuck`, which lists them all.
-5. With `may_remove: true`, their holders are **removed** instead, with all that they own after redirection, and their keys are freed. The references that this breaks are dropped, or have their holders removed in turn. They don't follow the table.
+demo/main.stet is another program, which `stet run demo/main.stet` runs.
 
-So if you allow removal, pass a group's children as droppable. Otherwise losing one child removes the group and all of the others.
-
-If a part has two owners and you move one of them, the part's copy belongs to that one. By step 2, the other's reference is then dropped or stuck, so allowing removal may remove that other owner.
+Four things are easy to get wrong.
+- **Have your visitor pass every handle, once.** The package can't see one that's skipped, so that one is never translated, reported or mended.
+- **If you allow removal, pass a group's children as droppable.** Otherwise losing one child removes the group and all of the others.
+- **Check `added` before you discard a cut's piece.** A selected value whose key matches is reused like any other, so a planting may add nothing, and the piece may then hold the only copy of that value and its parts.
+- **Mend before you save.** A broken owned or shared reference has the lift refused, and an external one becomes a socket that has to be connected when you load the piece.
 
 ## Undo and redo
-A snapshot is a plain copy of the arena, and you go back to one by assigning it.
+A **snapshot** is a plain copy of the arena, and you go back to one by assigning it.
 
 ```stet
 import local/arenas { Arena }
@@ -185,111 +117,174 @@ fn main() {
   Console.print("{shapes.has(square)} {shapes.has(star)} {shapes.has(circle)}")  // true true false
 }
 ```
-A copy has exactly the values, handles and keys that the arena had. From then on they're separate versions, and a handle that one gives out finds nothing in the other. That holds for any number of copies, and copies of copies, however they're made.
+A copy has exactly the values, handles and keys that the arena had. From then on they're separate versions, however they were copied, and a handle that one gives out finds nothing in the other. So repeating an insert after an undo gives a new handle. For a document that shares no handles with another, plant into a new arena.
 
-A snapshot takes time and memory in proportion to what the arena holds now, however large it once was.
+## The calls
+A call that's refused changes nothing.
 
-**The chance of a clash.** A handle is a serial number and 64 random bits. Two handles from different arenas or versions can only be equal if their serial numbers are, and then the chance is 1 in 2^64. If you went back to one snapshot a million times, adding a value each time, the chance that any two of those handles were equal would be about 1 in 37 million. This relies on the system's random numbers, so it doesn't hold for a fake `Random` that repeats itself, or for clones of a virtual machine whose generators do.
+| Call on an arena | What it does |
+|-|-|
+| `insert(value)`, `get(handle)`, `has(handle)`, `remove(handle)`, `size()`, `handles()` | These are the store itself. You can edit what `get` returns in place. `remove` takes out one value, and neither follows nor reports references. `handles` lists the oldest first. |
+| `insert_shared(key, value)`, `find(key)`, `key_of(handle)`, `set_key(handle, key)`, `clear_key(handle)` | These give values their keys, and look them up. |
+| `lift(selection, visit)` | It returns a `Piece`, and fails if a selected, owned or shared handle finds nothing. |
+| `cut(selection, visit)` | It returns the `piece`, the `removed` handles, and the `broken` references to them, each with its `holder`, `role` and `target`. It fails as `lift` does. |
+| `plant(piece, visit, connections, keep_sharing)` | It returns the table as `handles`, and the new handles as `added`. It fails if a required socket lacks a value, a connection names no socket or leads outside this arena, or a handle can't be translated. |
+| `original_connections(piece)` | It returns the connections that paste a piece back where it came from. |
+| `broken_references(visit)` | It lists each broken reference, once for each time it's held. The oldest holder comes first, and one holder's are in the visitor's order. |
+| `mend(visit, table, may_remove)` | It returns the `removed` handles, and the `redirected` and `dropped` references of the holders that remain, as they were before and in the listing's order. By default the table is empty and nothing may be removed. |
 
-## The visitor
-| It calls | `lift` | `cut` | `plant` |
+A visitor passes handles by these methods of `links`. Only a mend cares whether a handle is droppable.
+
+| Role | A `Handle` | A droppable `Handle?` | A `List<Handle>` of droppable ones |
 |-|-|-|-|
-| `links.owned(edit handle)` | takes the target along | removes the target too | always adds a new copy |
-| `links.shared(edit handle)` | takes the target along | leaves the target | reuses the value with the same key, or the very value if you keep sharing, or else adds a copy |
-| `links.external(edit handle, label)` | makes a required socket | leaves the target | uses the socket's connection |
-| `links.optional(edit handle, label)`, for a `Handle?` | makes an optional socket | leaves the target | uses the connection, or sets the handle to none |
+| owned | `owned(edit h)` | `droppable_owned(edit h)` | `droppable_owned_list(edit hs)` |
+| shared | `shared(edit h)` | `droppable_shared(edit h)` | `droppable_shared_list(edit hs)` |
+| external | `external(edit h, label)` | | `droppable_external_list(edit hs, label)` |
+| optional | | `optional(edit h, label)` | |
 
-An optional handle is always droppable, and so are those that you pass by these calls. `lift`, `cut` and `plant` treat them like any others with the same role.
+A piece can be planted any number of times, and written as JSON or bytes if your values can. Its `selection`, `size()`, `handles()` and `get(handle)` show what's in it, by the source's handles.
 
-| Role | For a `List<Handle>` | For a `Handle?` |
-|-|-|-|
-| owned | `links.droppable_owned_list(edit handles)` | `links.droppable_owned(edit handle)` |
-| shared | `links.droppable_shared_list(edit handles)` | `links.droppable_shared(edit handle)` |
-| external | `links.droppable_external_list(edit handles, label)` | |
+`piece.sockets` is a Map by name, with a socket for each label and outside value. Each has its `label`, its `origin` in the source, and `is_required`. If shapes on two layers are lifted together, the names are `layer` and `layer#2`, so loop over the sockets if there may be several.
 
-An external or optional handle whose target is in the piece anyway stays a link inside the piece, but never has that target added. The package can't see a handle that the visitor skips, so that one is never translated, reported or mended.
+You can put a handle, an error, a `Role`, a `Reference`, a `Socket`, a `Planted` or a `Mended` into text.
 
-The visitor may reorder a value's handles as it goes, merge those that become equal, and drop an optional one that's unconnected. If the value ends up with any other links than that allows, the planting is refused. So it may not drop or relabel other handles when a socket is unconnected, and a handle has to keep its role and label: don't make a label from the handle itself, or from a position that can change. The same goes for each value that a mend changes, and there a slip fails with `mishandled`. A helper takes `edit links`, which can't be copied. The visitor is run on copies of your values, so keep anything bulky in a `Frozen`.
+## How sure you can be
+- **Proved:** Lifting, cutting, planting and mending take, add, remove and redirect just what this page says. No pasted reference points into the source or at nothing, a cut reports all that it breaks, and a mend leaves nothing broken. The proofs are for a sample value type with a visitor that makes no mistakes, so **your own type and visitor aren't covered.**
+- **Checked on every call:** The package reads back each value that your visitor rewrites, and refuses the call if a handle is wrong. That check has limits. A mend also checks its own search for loops.
+- **Only tested:** The order of results, the names of sockets, JSON and bytes, speed and memory, and that handles from different arenas never clash.
 
-**Data on handles.** Two handles become equal if a mend's table or a planting's connections lead them to one value. A visitor that merges them must combine any data that they carry, since the package can't see it. If it rebuilds a `Map<Handle, Int>` of weights, it should add up those whose handles become equal, or one will be lost without warning.
+The last section has the details.
+
+## Less common cases
+### What a planting reuses
+A planting adds a copy of each value that's selected, or that an added value owns or shares, along with its key. It reuses a value instead by these rules, and never because another looks the same.
+1. A value that an added one owns is always copied, and the added values that share it then share the copy. The copy goes without its key if that's taken.
+2. Any other value is reused if the destination has its key.
+3. Failing that, and only if you keep sharing, a value is reused if an added one shares it, you didn't select it, and the destination holds that very value. The table then leads that handle to itself.
+4. But the table never leads two values to one. If a key has moved from one value of the piece to another since the lift, and the first would be reused as the second for that key, the second is copied. That's so even if no added value needs the first.
+
+A reused value keeps the contents and key that it has in the destination. Keeping sharing isn't part of the piece, so any piece can be planted either way. Loading a saved document gives every value a new handle, so only keys keep sharing across that.
+
+### References to what's left behind
+A value of the piece that's neither added nor reused is **left behind**, and isn't in the table. For example, if a symbol is reused, the ports that it owns aren't added, even when a pasted wire ends on one. An external or optional reference to such a value becomes a socket of that one planting. `left_behind(piece, visit, keep_sharing)` lists those sockets, even if their origins are here, and you connect them like any others. Give it the same `keep_sharing` as `plant`.
+
+```stet
+import local/arenas { Arena, Handle, Links }
+
+data Item { name: Text, ports: List<Handle> = [], symbol: Handle? = none, end: Handle? = none }
+
+fn visit(edit item: Item, edit links: Links) {
+  for edit port in item.ports { links.owned(edit port) }
+  if edit item.symbol is some(symbol) { links.shared(edit symbol) }
+  if edit item.end is some(end) { links.external(edit end, "port") }
+}
+
+fn main() {
+  var plan = Arena<Item>.new()
+  out = plan.insert(Item { name: "Out" })
+  valve = plan.insert_shared("valve", Item { name: "valve", ports: [out] })
+  wire = plan.insert(Item { name: "wire", symbol: valve, end: out })
+  piece = plan.lift([wire], visit)
+
+  // In place, the new wire ends on the very same port.
+  pasted = plan.plant(piece, visit)
+  Console.print("{plan.get(pasted.handles[wire])?.end == out}")  // true
+
+  // Another document has a valve of its own, so you say which of its ports is meant.
+  var poster = Arena<Item>.new()
+  outlet = poster.insert(Item { name: "Outlet" })
+  _ = poster.insert_shared("valve", Item { name: "valve", ports: [outlet] })
+  var connections = Map<Text, Handle>()
+  for name, socket in poster.left_behind(piece, visit) {
+    if piece.get(socket.origin)?.name == "Out" { connections[name] = outlet }
+  }
+
+  planted = poster.plant(piece, visit, connections)
+  Console.print("{poster.get(planted.handles[wire])?.end == outlet}")  // true
+}
+```
+There's one such socket for each label and value. It's named by both, as in `port@00000000000000ab:1`, so its name means the same in every arena. If you don't connect it, it leads to its `origin`, provided that the destination holds that very value. Otherwise an optional reference becomes none, and an external one has the piece refused. The package never guesses a port from its position or contents.
+
+Giving ports keys spares you all that. If both documents' ports have a key such as `valve/out`, the port is reused too.
+
+### The steps of a mend
+1. A broken reference whose target is in the table is **redirected** to that entry, and keeps its role and place. If the entry isn't a value of this arena, the mend fails with `bad_entry`. Other references never follow the table, and entries that no broken one needs are ignored.
+2. But an owned reference stays broken if its entry had an owner before the call. It also does if it would lie on a loop of owned references, once all the remaining redirections were made and before any removal. So a mend never makes a new loop of ownership, though it leaves those that were there.
+3. A droppable reference that's still broken becomes none, or leaves its list.
+4. If any is stuck, the mend fails with `stuck`, which lists them all.
+5. With `may_remove: true`, their holders are removed instead, with all that they own after redirection, and their keys are freed. The references that this breaks are dropped, or have their holders removed in turn, and don't follow the table. One that's redirected and then dropped counts only as dropped.
+
+If a part has two owners and you move one of them, the part's copy belongs to that one. By step 2, the other's reference is then dropped or stuck, so allowing removal may remove that other owner.
+
+### Visitors that do more than pass handles
+A visitor may reorder a value's handles, merge those that become equal, and take out an optional one that has become none. It may not drop or relabel any other, so don't make a label from the handle itself, or from a position that can change. A slip has a planting refused with `untranslated`, and a mend with `mishandled`. A helper has to take `edit links`, which can't be copied.
+
+**Data on handles.** Two handles become equal if a table or the connections lead them to one value. A visitor that merges them must combine any data that they carry, since the package can't see it. If it rebuilds a `Map<Handle, Int>` of weights, it should add up those whose handles become equal, or one will be lost without warning.
 
 **Rules about your handles.** A value's type and its visitor may rely on which of its handles are equal, as in a team `where members.has(leader)`. If the value and its right result both meet the rule, planting and mending give that result. Pass such handles from local variables and then build the value in one step, since Stet tests a `where` after every write.
 
-If a value's handles come back in another order or number, the visitor is checked on stand-in handles, which are equal just where the real ones are. That has two limits.
-- Losing one of two references that would end up with the same role, label and target may pass for merging them. If the value already holds one reference twice, merging those may also hide that a third like them was stored twice.
-- Stand-ins keep nothing else of the real handles. So a rule about their order or their text, or about being equal to a handle that the visitor doesn't pass, may panic or have the call refused. It's safe if the visitor makes the rule true whatever handles it gets, as by sorting them.
+Other rules aren't safe, because a visitor that reorders or merges is also tried on made-up **stand-in** handles. Those are equal just where the real ones are, and keep nothing else of them. So a rule about their order or their text, or about being equal to a handle that the visitor doesn't pass, may panic or have the call refused. It's safe if the visitor makes the rule true whatever handles it gets, as by sorting them.
 
-## The calls
-| Call on an arena | What it does |
-|-|-|
-| `insert(value)`, `get(handle)`, `has(handle)`, `remove(handle)`, `size()`, `handles()` | The store itself. You can edit what `get` returns in place. |
-| `insert_shared(key, value)`, `find(key)`, `key_of(handle)`, `set_key(handle, key)`, `clear_key(handle)` | Keys. A value has at most one, and no two values in an arena have the same. |
-| `lift(selection, visit)` | Returns a `Piece`. It fails if a selected, owned or shared handle finds nothing. |
-| `cut(selection, visit)` | Lifts, and removes the selection and what it owns. Returns the `piece`, the `removed` handles and the `broken` references, each with its `holder`, `role` and `target`. It doesn't mend them. |
-| `plant(piece, visit, connections, keep_sharing)` | Returns `handles`, the table from old handles to new ones, and the list of those that were `added`. A value that's left behind isn't in the table. It fails if a required socket lacks a value, a connection names no socket of this planting or leads outside this arena, or a handle can't be translated. |
-| `left_behind(piece, visit, keep_sharing)` | Returns the sockets that planting the piece here with that choice would have besides its own, by name, and changes nothing. It lists even those whose origins are here. |
-| `original_connections(piece)` | Returns the connections that paste a piece back where it came from. |
-| `broken_references(visit)` | Returns each broken reference, once for each time it's held, and changes nothing. The oldest holder comes first, and one holder's are in the visitor's order. |
-| `mend(visit, table, may_remove)` | Leaves no reference broken. By default the table is empty and nothing may be removed. Returns the `removed` handles, and the `redirected` and `dropped` references of the holders that remain. Those are as they were before the call, in the listing's order. One that's redirected and then dropped counts only as dropped. |
+### Time and memory
+`lift`, `left_behind` and `plant` take time in proportion to the piece. `cut`, `broken_references` and `mend` visit the whole arena. Nothing recurses. Cutting or planting 300,000 values takes about a third of a second, and a mend of 200,000 takes up to about as long. The visitor is run on copies of your values, so keep anything bulky in a `Frozen`.
 
-- **Sockets.** `piece.sockets` is a Map by name, with a socket for each label and outside value. Each has its `label`, its `origin` in the source, and `is_required`. If shapes on two layers are lifted together, the names are `layer` and `layer#2`, so loop over the sockets if there may be several. One for a value that's left behind is named by its label and origin, as in `port@00000000000000ab:1`, so its name means the same in every arena.
-- **Reuse.** A reused value keeps the destination's contents, and what only it needed isn't planted. A shared value with no key is copied each time, unless you keep sharing. One that an added value owns is always copied, and the added values that share it then share the copy.
-- **Moving a value that has a key.** A selected value whose key matches is reused like any other, so a planting may add nothing. Check `added` before you discard a cut's piece, which may hold the only copy of that value and its parts.
-- **Pieces.** A piece can be planted any number of times, and written as JSON or bytes if your values can. `selection`, `size()`, `handles()` and `get(handle)` show what's in it. To save a whole arena, lift all of its `handles()`. Call `mend` first if any reference is broken: an owned or shared one has the lift refused, and an external one becomes a socket that has to be connected when you load it.
-- **Printing.** You can put a handle, an error, a `Role`, a `Reference`, a `Socket`, a `Planted` or a `Mended` into text. A role prints as `owned` or `external("layer")`, for example.
-- **Separate documents.** A copy of an arena shares the handles of the values that it starts with. For a document that shares none, plant into a new arena.
-- **Cost.** An insert takes about half a microsecond, mostly to ask the system for its random number. Inserts and removals take constant time on average, though now and then one resizes the arena's tables. A planting asks for one random number for all of its values. `lift`, `left_behind` and `plant` take time in proportion to the piece, and `cut` also visits every value in the arena. `broken_references` and `mend` take time in proportion to the arena's values and references. Nothing recurses. A piece of 300,000 values with 200,000 sockets takes about a third of a second to cut, and the same to plant. Keeping sharing for 200,000 shapes, each with its own style, takes under half a second. A mend that removes a chain of 200,000 values takes about a tenth of a second, and one that holds back a loop of as many takes a third.
+An insert takes about half a microsecond, mostly for its random number, and a planting draws one number for all of its values. Inserts and removals take constant time on average, though now and then one resizes the arena's tables. A snapshot costs what the arena holds now, however large it once was.
 
-## What's proved
-The proofs are for a sample value type and a visitor that makes no mistakes, both in proved.stet. That type can hold any number of handles of each role, and passes droppable ones in every way. It's proved that the package sees exactly its handles, and knows which are droppable.
+### The chance of a clash
+A handle is a serial number and 64 random bits. Two handles from different arenas or versions can only be equal if their serial numbers are, and then the chance is 1 in 2^64. If you went back to one snapshot a million times, adding a value each time, the chance of any clash would be about 1 in 37 million. That doesn't hold for a fake `Random` that repeats itself, or for clones of a virtual machine whose generators do.
 
-**Your own type and visitor aren't covered,** and nothing can notice a handle that your visitor skips. The proofs also don't rule out a panic or an endless loop.
+## What's proved, checked and tested
+### Proved
+The sample type and its visitor are in proved.stet and proofs/visitor.stet. That type can hold any number of handles of each role, and passes droppable ones in every way. It's proved that the package sees exactly its handles, and knows which are droppable. The proofs don't rule out a panic or an endless loop.
 
 **The store**
-- An arena holds values only under handles that it gave out or was copied with, and once it has removed a value, none of its calls makes that handle find another. No two values have the same key.
+- An arena holds values only under handles that it gave out or was copied with, and a removed value's handle never finds another. No two values have the same key.
 - Inserting, removing, and setting or clearing a key leave every other value and its key alone.
 
 **Lifting and cutting**
-- A piece has the selection and all that it owns or shares, and no other value. Its values are exact copies, with their keys.
+- A piece has exact copies of the selection and all that it owns or shares, with their keys, and no other value.
 - Each handle in a piece leads to another of its values, or to a socket with the right label. There are no other sockets, and one is required just when an external handle leads to it.
-- A lift or a cut is refused only if a handle finds nothing, and it's either selected, or owned or shared by a value that the piece needs. A refused cut changes nothing.
-- A cut removes the selection and what it owns, and frees their keys. Every other value stays, with the same contents and key. Every remaining reference to a removed value is reported, and every report is true.
+- A cut removes the selection and what it owns, frees their keys, and leaves every other value alone. It reports every remaining reference to a removed value, and every report is true.
 
 **Planting**
-- An added value is a copy of its original, with each handle replaced in its own place. So the added values have just the sharing and loops among them that their originals had.
-- A handle to a value that's added or reused becomes that value's entry in the table of old and new handles. Any other becomes its socket's connection. With no connection, a handle to a value that's left behind stays as it is if the destination has that value, and otherwise an optional handle becomes none.
-- Every handle in an added value finds a value in the destination.
-- The table has the whole selection, leads only to the destination's values, and never leads two values to one. That doesn't cover sockets: a handle that's connected, or stays as it is, may end up on the same value as another.
-- A piece from `lift` or `cut` is accepted just when each required socket has a value, and each connection names a socket and a value of the destination. A socket for a value that's left behind needs no connection if the destination holds that value.
-- A refused planting changes nothing. An error about the connections names a real fault, and `unconnected` names all of the required sockets that lack a value.
-- The existing values and their keys are left alone. `added` lists exactly the values that the arena has gained, once each, under handles that it never gave out before. Each is in the table, and has its original's key unless that was taken.
-- A value whose key is already in the destination is reused, even if you selected it, unless an added value owns it. Unless you keep sharing, no other value is reused. An added value owns only added values.
-- If you keep sharing, a value with no matching key is reused only if the destination holds that very value, you didn't select it, and an added value shares it. The table then leads it to itself. Such a value is always reused, unless an added value owns it, or it has taken the key of another value of the piece that would be reused. The other rules here hold with either choice.
-- There are no strays: every added value is selected, or is reached from an added, selected one by the owned and shared handles of added values. The table has only what's added or reused.
-- Given the same `keep_sharing` as the planting, `left_behind` has one socket for each label and value left behind that an added value refers to, and no others. One is required just when an added value's external handle leads to it, and none has the name of a piece's own socket.
-- `original_connections` connects each of a piece's own sockets just when its origin is in the arena, and connects it to that.
+- It adds and reuses just the values that "What a planting reuses" says, and leaves the existing values and their keys alone. Every added value is selected, or is reached from an added, selected one by the owned and shared references of added values.
+- An added value is a copy of its original, with each handle replaced in its own place by the table's entry, or else by where its socket leads. So sharing and loops among the added values are preserved. Every handle in them finds a value in the destination.
+- `added` lists exactly the values that the arena has gained, once each, under handles that it never gave out before.
+- The table has the whole selection, leads only to the values that were added or reused, and never leads two values to one. That doesn't cover sockets, which may lead to the same value as another handle.
+- `left_behind` has one socket for each label and value left behind that an added value refers to, and no others. One is required just when an added value's external handle leads to it, and none has the name of a piece's own socket.
+- `original_connections` connects each of a piece's own sockets to its origin, just when that's in the arena.
 
 **Listing and mending**
 - Every broken reference is listed, and each one that's listed is really held and broken.
-- After a mend, no reference is broken. A refused mend changes nothing.
-- A value that remains keeps its handle and its key. Each of its handles is redirected in its own place, dropped or left alone, just as the five steps under "Mending broken references" say. Its lists keep their order, and the rest of it is unchanged.
-- A mend makes no new loop of ownership: any owned reference that lies on a loop afterward was there before. This and step 2 rest on a search that's checked on every call, as below.
-- A mend removes nothing unless you allow it, and then exactly what step 5 calls for. `removed` is just what the arena has lost, and those values' keys are freed.
-- `redirected` and `dropped` have just the references of remaining holders that ended up so.
-- A mend is refused just when the table leads a broken reference outside the arena, or a reference is stuck and removal isn't allowed. `bad_entry` names such an entry, and `stuck` has all of the stuck references and no others.
+- A mend redirects, drops and removes just what its five steps say, and leaves no reference broken. A value that remains keeps its handle, its key, the order of its lists and the rest of its contents.
+- Any owned reference that lies on a loop afterward was there before. This and step 2 rest on a search that's checked on every call.
+- `removed` is just what the arena has lost, and `redirected` and `dropped` have just the references that ended up so.
 
-**Checked on every call, whatever your visitor**
-- A planting or a mend reads back the handles of each value that it has rewritten, before it stores any. It's refused if one has the wrong role, label or target, or is there too often, or is missing and no other is just like it.
-- A visitor may sort its handles or keep them in a Set. If they come back in another order or number, the visitor is tried again on stand-in handles. It has to replace each exactly once, and drop just those that it's told to, within the limits under "Rules about your handles".
-- If they come back just as expected, nothing more is checked. So the check can't tell if a visitor has put two handles with the same role and label in each other's places.
-- A mend finds loops with a library's search, which isn't proved. A proved check confirms its answer, and would panic before anything changed if that were wrong. That it's never wrong is only tested.
-- A piece that's read from JSON or bytes is refused if its selection, keys or sockets don't fit its values. The handles in a value are only checked when it's planted, and other damage to a value may go unnoticed.
+**Refusals**
+- A refused cut, planting or mend changes nothing. A lift or a cut is refused only if a handle that it needs finds nothing.
+- An error about the connections or a mend's table names a real fault. `unconnected` names all of the required sockets that lack a value, and `stuck` has just the stuck references.
+- A piece from `lift` or `cut` is accepted just when each required socket has somewhere to lead, and each connection names a socket and a value of the destination. A mend is refused just when its step 1 or 4 says so.
 
-**Only tested**
-- That the read-back refuses faulty visitors, and accepts those that rearrange their handles. That's tried in both planting and mending, for every way to move or disconnect a wire with three ends among three posts, and for random slips with four.
-- That a value may rely on which of its handles are equal. That's tried on random values whose type allows no pattern of equal handles but their own and their right result's.
-- That a handle finds nothing in another arena or version, which rests on chance, as above. That and the order of `handles()` are tried on random histories of copies and changes.
-- The order in which values are added, and that a cut reports a reference once for each time it's held. A slow model checks those on random graphs, along with most of the rules above.
-- The order of the references that a listing or a mend gives, that each is given once for each time it's held, and which bad entry is named. Another slow model checks those.
-- The sockets' names, writing and reading pieces, how long the calls take, and how much memory a snapshot takes.
-- The demo and this page's examples, which test/importer.sh runs in a separate project.
+### Checked on every call, whatever your visitor
+A planting or a mend reads back the handles of each value that it has rewritten, before it stores any. If they're just as expected, nothing more is checked. Otherwise it makes these checks.
+1. No handle may have the wrong role, label or target, and none may be missing.
+2. The visitor is tried on stand-ins for the new handles. It has to replace each exactly once, and drop just those that it's told to.
+3. No handle may be there too often.
+4. If handles have merged, the visitor is tried on stand-ins for the old handles, in case the merge made up for storing another twice.
+
+Three slips can pass.
+- A visitor may put two handles with the same role and label in each other's places.
+- It may lose one of two references that would end up with the same role, label and target, since that looks like merging them.
+- If a value already holds one reference twice, merging those may hide that a third like them was stored twice.
+
+A mend finds loops with a library's search, which isn't proved. A proved check confirms its answer, and would panic before anything changed if that were wrong.
+
+A piece that's read from JSON or bytes is refused if its selection, keys or sockets don't fit its values. The handles in a value are only checked when it's planted, and other damage to a value may go unnoticed.
+
+### Only tested
+- The read-back is tried with right and wrong visitors, in both planting and mending. The tests cover every way to move or disconnect a wire with three ends among three posts, and random slips with four.
+- Rules about equal handles are tried on random values whose type allows no pattern of equal handles but their own and their right result's.
+- Random histories of copies and changes test that a handle finds nothing in another version, and the order of `handles()`.
+- Two slow models check most of the rules above on random documents. They also check the order in which values are added and references are listed, that a reference is reported once for each time it's held, which bad entry is named, and that the search for loops passes its check.
+- Other tests cover the sockets' names, writing and reading pieces, how long the calls take, and how much memory a snapshot takes.
+- test/importer.sh runs the demo and this page's examples in a separate project.

@@ -161,6 +161,8 @@ spec fn is_new_end(label: Str, before: Handle?, after: Handle?, planting: Planti
   }
 }
 
+pub fn broken_references(arena: Arena<Node>) -> List<Reference> { arena.broken_references(visit) }
+
 pub fn mend(edit arena: Arena<Node>, table: Map<Handle, Handle>, may_remove: Bool) -> Mended {
   mend_with(edit arena, visit, table, may_remove)
 }

@@ -62,17 +62,16 @@ proof fn keeps_just<T: Owned + Copy>(
   arena: Arena<T>,
   piece: Piece<T>,
   visit: pure fn(edit T, edit Links),
+  keepable: SpecSet<Handle>,
   graph: Graph,
-  by_key: Map<Handle, Handle>,
-  keepable: Set<Handle>,
   to_add: [Handle],
   kept: [Handle],
 ) {
-  spec allowed = arena.keepable(piece, visit, true)
+  require piece.has_graph(graph, visit) and every holder in to_add { graph.has(holder) }
+  require every handle: Handle {
+    to_add.has(handle) == arena.would_add(handle, piece, visit, keepable)
+  }
 
-  require piece.has_graph(graph, visit) and arena.has_key_matches(by_key, piece.keys)
-  require every handle: Handle { keepable.has(handle) == allowed.has(handle) }
-  require is_least_enough(to_add, graph, piece.selection, by_key, SpecSet.of(keepable.keys()))
   require every target: Handle {
     kept.has(target)
       == (keepable.has(target)
@@ -80,15 +79,69 @@ proof fn keeps_just<T: Owned + Copy>(
   }
 
   claim every handle: Handle {
-    kept.has(handle) == arena.would_keep(handle, piece, visit, allowed)
+    kept.has(handle) == arena.would_keep(handle, piece, visit, keepable)
   }
+}
+
+proof fn kept_matches_are_right<T: Owned + Copy>(
+  arena: Arena<T>,
+  piece: Piece<T>,
+  visit: pure fn(edit T, edit Links),
+  keepable: SpecSet<Handle>,
+  by_key: Map<Handle, Handle>,
+  kept: [Handle],
+  matches: Map<Handle, Handle>,
+) {
+  require identical(keepable, arena.keepable(piece, visit, true))
+  require arena.has_key_matches(by_key, piece.keys) and is_one_to_one(by_key)
+  require every _, value in piece.values { links_of(value, visit) returns _ }
+  require every handle: Handle {
+    kept.has(handle) == arena.would_keep(handle, piece, visit, keepable)
+  }
+
+  require every handle: Handle {
+    matches.get(handle) == if kept.has(handle) { some(handle) } else { by_key.get(handle) }
+  }
+
+  claim arena.has_right_matches(matches, piece, visit, keepable)
+
+  prove every handle: Handle { by_key.has(handle) == arena.has_match(piece, handle) }
+  prove every handle in kept { keepable.has(handle) }
+  prove every handle in kept {
+    piece.values.has(handle) and arena.has(handle) and not by_key.has(handle)
+  }
+
+  // Two can only have the same match if one is kept, and the other's key leads to it.
+  prove every handle, existing in by_key {
+    if kept.has(existing) { arena.would_add(handle, piece, visit, keepable) }
+  } by {
+    nothing_merges(arena, piece, visit, by_key)
+  }
+}
+
+// A value is only keepable if the one whose key it has would be added even with all the very values
+// kept, and keeping fewer can only add more.
+proof fn nothing_merges<T: Owned + Copy>(
+  arena: Arena<T>,
+  piece: Piece<T>,
+  visit: pure fn(edit T, edit Links),
+  by_key: Map<Handle, Handle>,
+) {
+  spec allowed = arena.keepable(piece, visit, true)
+
+  require arena.has_key_matches(by_key, piece.keys)
+  require every _, value in piece.values { links_of(value, visit) returns _ }
 
   claim every handle, existing in by_key {
     if allowed.has(existing) { arena.would_add(handle, piece, visit, allowed) }
   }
 
-  adds_just_if_kept(arena, piece, visit, allowed, graph, by_key, keepable, to_add)
   keeping_more_adds_less(arena, piece, visit, allowed, arena.very_values(piece))
+  prove every handle, existing in by_key {
+    if not arena.would_merge(existing, piece, visit) {
+      arena.would_add(handle, piece, visit, arena.very_values(piece))
+    }
+  }
 }
 
 proof fn merges_just<T: Owned + Copy>(

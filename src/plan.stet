@@ -60,6 +60,8 @@ fn Arena.matches_for<T: Owned + Copy>(
 
       matches[handle] = handle
     }
+
+    proof kept_matches_are_right(self, piece, visit, keepable, by_key, kept, matches)
   }
 
   matches
@@ -93,16 +95,12 @@ fn Arena.kept_values<T: Owned + Copy>(
     result.has(handle) == @would_keep(handle, piece, visit, allowed)
   }
 
-  // A value whose key leads to one that's kept is added, so the two don't merge.
-  claim every handle, existing in by_key {
-    if allowed.has(existing) { @would_add(handle, piece, visit, allowed) }
-  }
-
   keepable = @keepable_values(piece, visit, graph, by_key)
   to_add = values_to_add(graph, piece.selection, by_key, keepable)
   kept = shared_among(keepable, graph, to_add)
 
-  proof keeps_just(self, piece, visit, graph, by_key, keepable, to_add, kept)
+  proof adds_just_if_kept(self, piece, visit, allowed, graph, by_key, keepable, to_add)
+  proof keeps_just(self, piece, visit, allowed, graph, to_add, kept)
   kept
 }
 

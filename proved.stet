@@ -203,8 +203,6 @@ fn mend_with(
     arena.get(handle) is some(node)
       and links == node.links()
       and undroppable[handle] == node.undroppable_links()
-  } by {
-    if arena.get(handle) is some(node) { finds_every_link(node, visitor) }
   }
 
   proof undroppables_are_links(arena, mending)

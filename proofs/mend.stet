@@ -16,12 +16,6 @@ proof fn removals_agree(mending: Mending, repairs: Repairs, stuck: [Reference]) 
   claim mending.allows(repairs)
 
   closed_is_settled(mending, repairs.redirection, stuck, SpecSet.of(repairs.removed.keys()))
-  prove mending.calls_for(repairs.removed)
-  prove every holder, _ in mending.undroppable {
-    if not repairs.removed.has(holder) { mending.can_be_followed(repairs, holder) }
-  } by {
-    only_droppables_go(mending, repairs, holder)
-  }
 }
 
 proof fn closed_is_settled(
@@ -120,13 +114,6 @@ proof fn reports_agree(mending: Mending, repairs: Repairs, mended: Mended) {
   require mending.is_followed_by(repairs.redirection)
     and repairs.is_reported_by(mended, mending.graph)
   claim mending.is_reported_by(mended)
-}
-
-proof fn only_droppables_go(mending: Mending, repairs: Repairs, holder: Handle) {
-  require mending.is_followed_by(repairs.redirection) and mending.is_consistent()
-  require mending.calls_for(repairs.removed)
-  require mending.undroppable.has(holder) and not repairs.removed.has(holder)
-  claim mending.can_be_followed(repairs, holder)
 }
 
 proof fn value_is_repaired<T: Owned + Copy>(

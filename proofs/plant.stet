@@ -19,18 +19,6 @@ proof fn stored_as_planned<T: Owned>(
       and identical(after.values[planted.handles[holder]], values[at])
       and after.key_of(planted.handles[holder]) == before.free_key(keys.key_of(holder))
   }
-
-  prove every at, new in planted.added {
-    after.has(new) and not before.has(new) and before.position_of(new) == at
-  }
-
-  prove every handle: Handle {
-    if after.has(handle) and not before.has(handle) { planted.added.has(handle) }
-  } by {
-    prove planted.added[before.position_of(handle)] == handle
-  }
-
-  prove every at, new in planted.added { planted.handles.get(plan.to_add[at]) == new }
 }
 
 proof fn table_keeps_rules<T: Owned + Copy>(
@@ -101,14 +89,6 @@ proof fn values_keep_rules<T: Owned + Copy>(
     planted.handles.get(plan.to_add[at]) == new
       and after.has(new)
       and identical(after.values[new], values[at])
-  }
-
-  prove every holder in plan.to_add {
-    value = after.values[planted.handles[holder]]
-    links_of(value, visit) returns _
-      and keeps_inner_links(graph[holder], links_of(value, visit), planted.handles)
-      and planting.translates(graph[holder], links_of(value, visit))
-      and planting.is_rewired(piece.values[holder], value, visit)
   }
 
   adds_no_strays(after, piece.selection, planted, visit, graph, plan.matches, plan.to_add)
@@ -195,7 +175,6 @@ proof fn adds_no_strays<T: Owned + Copy>(
       enough.has(handle) == (to_add.has(handle) and reached.has(planted.handles[handle]))
     }
 
-    prove every handle in selection { enough.has(handle) or matches.has(handle) }
     prove every holder in to_add {
       every link in graph[holder] {
         if enough.has(holder) and link.role is :owned | :shared and to_add.has(link.target) {

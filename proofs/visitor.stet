@@ -26,7 +26,6 @@ fn pass_parts(edit parts: List<Handle>, edit links: Links) {
   claim parts == (old parts).map(part => end_of(job, :owned, part))
 
   for at, edit part in parts {
-    invariant links.has_met(old links, links_with(:owned, (old parts)[..at]), is_droppable: false)
     invariant every i in 0..at { parts[i] == end_of(job, :owned, (old parts)[i]) }
 
     links.owned(edit part)
@@ -39,7 +38,6 @@ fn pass_styles(edit styles: List<Handle>, edit links: Links) {
   claim styles == (old styles).map(style => end_of(job, :shared, style))
 
   for at, edit style in styles {
-    invariant links.has_met(old links, links_with(:shared, (old styles)[..at]), is_droppable: false)
     invariant every i in 0..at { styles[i] == end_of(job, :shared, (old styles)[i]) }
 
     links.shared(edit style)
@@ -52,7 +50,6 @@ fn pass_anchors(edit anchors: List<(Text, Handle)>, edit links: Links) {
   claim anchors == (old anchors).map(anchor => moved_anchor(job, anchor))
 
   for at, edit anchor in anchors {
-    invariant links.has_met(old links, external_links((old anchors)[..at]), is_droppable: false)
     invariant every i in 0..at { anchors[i] == moved_anchor(job, (old anchors)[i]) }
 
     links.external(edit anchor.1, anchor.0)
@@ -66,7 +63,6 @@ fn pass_pins(edit pins: List<(Text, Handle?)>, edit links: Links) {
 
   for at, edit pin in pins {
     invariant links.has_met(old links, optional_links((old pins)[..at]), is_droppable: true)
-    invariant every i in 0..at { pins[i] == moved_pin(job, (old pins)[i]) }
 
     links.optional(edit pin.1, pin.0)
   }

@@ -55,27 +55,12 @@ proof fn values_are_translated<T: Owned + Copy>(
 
   claim planting.has_values(values, graph, plan, planted, visit)
 
-  prove every handle, _ in planting.table { piece.values.has(handle) }
-  prove every _, socket in planting.left_behind { piece.values.has(socket.origin) }
   prove every at, holder in plan.to_add {
     planting.translates(graph[holder], links_of(values[at], visit))
       and planting.is_rewired(piece.values[holder], values[at], visit)
       and keeps_inner_links(graph[holder], links_of(values[at], visit), planting.table)
   } by {
     translations_agree(planting, wiring, graph[holder], links_of(values[at], visit))
-  }
-
-  prove every at in 0..values.size {
-    every link in links_of(values[at], visit) {
-      if link.role is :owned { planted.added.has(link.target) }
-    }
-  } by {
-    parts_are_added(wiring, graph[plan.to_add[at]], links_of(values[at], visit), planted.added)
-  }
-
-  prove every _, new in planting.table { arena.has(new) or planted.added.has(new) }
-  prove every target: Handle {
-    if wiring.leads_to(target) { arena.has(target) or planted.added.has(target) }
   }
 }
 
@@ -99,17 +84,6 @@ proof fn translations_agree<T: Owned>(
   claim keeps_inner_links(before, after, planting.table)
 
   prove every link in before { planting.is_routed_by(wiring, link) }
-}
-
-proof fn parts_are_added(wiring: Wiring, before: [Link], after: [Link], added: [Handle]) {
-  require wiring.translates(before, after)
-  require every link in before {
-    if link.role is :owned and wiring.handles.get(link.target) is some(new) { added.has(new) }
-  }
-
-  claim every link in after {
-    if link.role is :owned { added.has(link.target) }
-  }
 }
 
 proof fn served_link_is_routed<T: Owned>(planting: Planting<T>, wiring: Wiring, link: Link) {

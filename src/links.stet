@@ -116,6 +116,8 @@ fn Links.pass_list(edit self, role: Role, edit handles: List<Handle>) {
       and handles.size == old handles.size
       and handles[at..] == (old handles)[at..]
     invariant @has_met(old self, links_with(role, (old handles)[..at]), is_droppable: true)
+
+    // The handles that stay are packed at the front, each at its new end.
     invariant handles[..kept]
       == (old handles)[..at].filter_map(target => (old @job).end_for(Link { role, target }))
 
